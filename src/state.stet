@@ -1,0 +1,35 @@
+// The stored data, and the rules that every change to it has to pass.
+import server/saved_state { Tx }
+import server/store
+
+pub type Title = Text where 1 <= it.char_count() <= 200, "must have 1 to 200 characters"
+
+// `editor` is a member's id.
+pub data Course { title: Title, editor: Text }
+
+pub data CourseIndexes { editor: store.Index<Text> }
+
+pub CourseIndexes is store.Indexes<Text, Course> {
+  fn add_keys(edit self, _id: Text, course: Course) { @editor.add(course.editor) }
+}
+
+pub type State {
+  pub courses: store.Table<Text, Course, store.InMemory, CourseIndexes> = store.Table(),
+}
+
+pub State is store.Tables
+
+pub const database = saved_state.Database<State>.new()
+
+pub State is saved_state.Stored {
+  keeps_members = true
+
+  fn rules(before: State, after: State, edit tx: Tx) {
+    // A new table won't compile until it's listed here.
+    State { courses } = after
+
+    by_editor = courses.all_old_rows(before.courses, course => course.editor == tx.user_id)
+      and courses.all_new_values(before.courses, course => course.editor, id => id == tx.user_id)
+    tx.guard_rule("only its editor changes a course", by_editor)
+  }
+}
