@@ -1,0 +1,104 @@
+// The published shape of a course: its sections in reading order, with their reading times. The
+// texts are stored apart from it.
+import server/store
+
+const max_sections = 500
+const max_parts = 2000
+
+// The name that authors give a section, by which others list it as a prerequisite.
+pub type SectionKey = Text
+  where is_section_key(it), "must be 1 to 64 lower-case letters, digits and hyphens"
+
+fn is_section_key(text: Str) -> Bool {
+  1 <= text.size <= 64 and text.bytes.all(byte => byte is 'a'..='z' | '0'..='9' | '-')
+}
+
+// A reading time, or the length of a ride.
+pub type Minutes = Int where 1 <= it <= 1440
+
+// Each publication makes the course's next edition, starting from 1.
+pub type Edition = Int
+
+// The stretch of a section between two stopping points, which is never split. `edition` is the one
+// that published its current text.
+pub data Part { minutes: Minutes, edition: Edition }
+
+// `id` is the edition that inserted the section. A section with one part is unbreakable.
+pub data Section {
+  id: Edition,
+  key: SectionKey,
+  title: Text,
+  prerequisites: List<SectionKey>,
+  parts: List<Part>,
+}
+
+pub type Outline { pub readonly edition: Edition = 0, pub readonly sections: List<Section> = [] }
+  claim every section in @sections { section.id <= @edition }
+  // allow(slow-guard): an outline has at most `max_sections` sections.
+  claim every later in 0..@sections.size {
+    every earlier in 0..later {
+      @sections[earlier].id != @sections[later].id
+        and @sections[earlier].key != @sections[later].key
+    }
+  }
+  // So reading in order meets every prerequisite, and there's no cycle of them.
+  // allow(slow-guard): an outline has at most `max_sections` sections.
+  claim every at, section in @sections {
+    every key in section.prerequisites {
+      any earlier in 0..at { @sections[earlier].key == key }
+    }
+  }
+
+pub Outline is store.Row
+
+// Why an outline can't take a change.
+pub type Misfit =
+  | key_taken
+  | unknown_section
+  | unknown_prerequisite
+  | prerequisite_comes_later
+  | course_full
+
+// A section to insert. It goes just ahead of the one that `before` names, or else at the end.
+pub data Insertion {
+  key: SectionKey,
+  title: Text,
+  prerequisites: List<SectionKey> = [],
+  part_minutes: List<Minutes>,
+  before: SectionKey? = none,
+}
+
+pub fn Outline.position(self, key: Str) -> Size? {
+  @sections.find_where(section => section.key == key)
+}
+
+pub fn Outline.insert(edit self, new: Insertion) {
+  claim if fails { self == old self }
+
+  if @position(new.key) is not none { fail Misfit.key_taken }
+  at = match new.before {
+    some(key) => @position(key) else fail Misfit.unknown_section
+    none => @sections.size
+  }
+
+  for key in new.prerequisites {
+    needed_at = @position(key) else fail Misfit.unknown_prerequisite
+    if needed_at >= at { fail Misfit.prerequisite_comes_later }
+  }
+
+  part_count = @sections.sum(section => section.parts.size) + new.part_minutes.size
+  if @sections.size >= max_sections or part_count > max_parts { fail Misfit.course_full }
+
+  edition = @edition + 1
+  parts = new.part_minutes.map(minutes => Part { minutes, edition })
+  section = Section {
+    id: edition,
+    key: new.key,
+    title: new.title,
+    prerequisites: new.prerequisites,
+    parts,
+  }
+
+  @sections.insert(at, section)
+  @edition = edition
+}
