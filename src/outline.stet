@@ -51,6 +51,8 @@ pub type Outline { pub readonly edition: Edition = 0, pub readonly sections: Lis
 
 pub Outline is store.Row
 
+pub fn Outline.new() -> Outline { Outline {} }
+
 // Why an outline can't take a change.
 pub type Misfit =
   | key_taken
