@@ -23,6 +23,9 @@ pub type Edition = Int
 // that published its current text.
 pub data Part { minutes: Minutes, edition: Edition }
 
+// `section` is a Section's id, and `index` counts its parts from 0.
+pub data PartId { section: Edition, index: Int }
+
 // `id` is the edition that inserted the section. A section with one part is unbreakable.
 pub data Section {
   id: Edition,
@@ -73,6 +76,13 @@ pub data Insertion {
 pub fn Outline.position(self, key: Str) -> Size? {
   @sections.find_where(section => section.key == key)
 }
+
+// The section of a part that has been published. No section is ever removed.
+pub fn Outline.section_of(self, id: PartId) -> read Section {
+  @sections.first_where(section => section.id == id.section) else panic("a section has gone")
+}
+
+pub fn Outline.part(self, id: PartId) -> Part { @section_of(id).parts[id.index] }
 
 pub fn Outline.insert(edit self, new: Insertion) {
   claim if fails { self == old self }

@@ -1,12 +1,20 @@
 // Decides what a learner reads next, and how much of it goes in one installment.
 import server/store
-import ./outline { Edition, Minutes, Outline, Section }
+import ./outline { Edition, Minutes, Outline, PartId, Section }
 
-// `section` is a Section's id, and `index` counts its parts from 0.
-pub data PartId { section: Edition, index: Int }
+const max_recapped_parts = 3
 
-// A `catch_up` is a part that was inserted behind the place that the learner had reached.
-pub type Kind = new | catch_up
+// A `catch_up` is a part that was inserted behind the place that the learner had reached. A `recap`
+// is the one-minute summary of a part that they've had.
+pub table Kind | is_first_reading: Bool {
+  new          | true
+  catch_up     | true
+  recap        | false
+}
+
+// Whether an installment opens with a recap. With `if_room`, one that would have the ride to itself
+// is left out.
+pub type Recap = not_due | due | if_room
 
 // One thing to read. `edition` is the one that published its text.
 pub data Piece { kind: Kind, part: PartId, edition: Edition, minutes: Minutes }
@@ -17,9 +25,9 @@ pub Progress is store.Row
 
 pub fn Progress.new() -> Progress { Progress {} }
 
-// Whether these pieces deliver that part.
+// Whether these pieces deliver that part as new.
 spec fn delivers(pieces: [Piece], part: PartId) -> Bool {
-  any piece in pieces { piece.part == part }
+  any piece in pieces { piece.kind.is_first_reading and piece.part == part }
 }
 
 // Whether a learner has the whole of a section once they've read these pieces.
@@ -34,7 +42,9 @@ pub spec fn follows_prerequisites(outline: Outline, progress: Progress, pieces: 
   every at, piece in pieces {
     every section in outline.sections {
       every needed in outline.sections {
-        if section.id == piece.part.section and section.prerequisites.has(needed.key) {
+        if piece.kind.is_first_reading
+            and section.id == piece.part.section
+            and section.prerequisites.has(needed.key) {
           completes(progress, pieces[..at], needed)
         }
       }
@@ -44,14 +54,16 @@ pub spec fn follows_prerequisites(outline: Outline, progress: Progress, pieces: 
 
 pub spec fn repeats_nothing(progress: Progress, pieces: [Piece]) -> Bool {
   every at, piece in pieces {
-    not progress.received.has(piece.part) and not delivers(pieces[..at], piece.part)
+    if piece.kind.is_first_reading {
+      not progress.received.has(piece.part) and not delivers(pieces[..at], piece.part)
+    }
   }
 }
 
-// Whether each piece is a whole part, with the text and the reading time that it has now.
+// Whether each first reading is a whole part, with the text and the reading time that it has now.
 pub spec fn is_as_published(outline: Outline, pieces: [Piece]) -> Bool {
   every piece in pieces {
-    any section in outline.sections {
+    not piece.kind.is_first_reading or any section in outline.sections {
       section.id == piece.part.section
         and section.parts.get(piece.part.index) is some(part)
         and part.edition == piece.edition
@@ -60,9 +72,44 @@ pub spec fn is_as_published(outline: Outline, pieces: [Piece]) -> Bool {
   }
 }
 
-// Everything that the learner has yet to read, in the order that they'll get it. That's the
-// course's own order, so a catch-up comes ahead of the rest, even of a section that they've begun.
-pub fn Progress.queue(self, outline: Outline) -> List<Piece> {
+// Everything that the learner has yet to read, in the order that they'll get it.
+pub fn Progress.queue(self, outline: Outline, minutes: Minutes, recap: Recap) -> List<Piece> {
+  claim every section in outline.sections { completes(self, result, section) }
+  claim follows_prerequisites(outline, self, result)
+  claim repeats_nothing(self, result)
+  claim is_as_published(outline, result)
+
+  unread = @unread(outline)
+  next = unread.first() else return []
+  @recap(outline, recap_size(recap, minutes, next.minutes)) + unread
+}
+
+// A recap is cut short if that lets it share the ride with what comes next.
+fn recap_size(recap: Recap, minutes: Minutes, next_minutes: Minutes) -> Size {
+  claim result <= minutes
+  claim if recap is :due { result >= 1 }
+
+  room = minutes - next_minutes
+  match recap {
+    :due | :if_room if room > 0 => min(room, max_recapped_parts)
+    :due => min(minutes, max_recapped_parts)
+    :not_due | :if_room => 0
+  }
+}
+
+// The summaries of the parts that the learner got last, as they read now.
+fn Progress.recap(self, outline: Outline, size: Size) -> List<Piece> {
+  claim every piece in result { piece.kind is :recap and @received.has(piece.part) }
+
+  if size == 0 { return [] }
+  @received.keys().last_items(size).map(part => {
+    Piece { kind: :recap, part, edition: outline.part(part).edition, minutes: 1 }
+  })
+}
+
+// These are in the course's own order, so a catch-up comes ahead of the rest, even of a section
+// that the learner has begun, which may rely on it.
+fn Progress.unread(self, outline: Outline) -> List<Piece> {
   claim every section in outline.sections { completes(self, result, section) }
   claim follows_prerequisites(outline, self, result)
   claim repeats_nothing(self, result)
@@ -130,7 +177,12 @@ pub fn installment_size(queue: [Piece], minutes: Minutes) -> Size {
 }
 
 // Returns the learner's next installment, and counts it as received.
-pub fn Progress.advance(edit self, outline: Outline, minutes: Minutes) -> List<Piece> {
+pub fn Progress.advance(
+  edit self,
+  outline: Outline,
+  minutes: Minutes,
+  recap: Recap,
+) -> List<Piece> {
   claim result.size == 1 or result.sum(piece => piece.minutes) <= minutes
   claim follows_prerequisites(outline, old self, result)
   claim repeats_nothing(old self, result)
@@ -143,8 +195,11 @@ pub fn Progress.advance(edit self, outline: Outline, minutes: Minutes) -> List<P
     every section in outline.sections { completes(self, [], section) }
   }
 
-  var pieces = @queue(outline)
+  var pieces = @queue(outline, minutes, recap)
   pieces.truncate(installment_size(pieces, minutes))
-  for piece in pieces { @received[piece.part] = piece.edition }
+  for piece in pieces {
+    if piece.kind.is_first_reading { @received[piece.part] = piece.edition }
+  }
+
   pieces
 }

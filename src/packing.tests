@@ -4,10 +4,8 @@ import ./outline { outline_of, section }
 pub fn spelled(outline: Outline, pieces: [Piece]) -> Text {
   pieces
     .map(piece => {
-      found =
-        outline.sections.first_where(it => it.id == piece.part.section) else panic("no section")
       label = if piece.kind is :new { "" } else { "{piece.kind.name}:" }
-      "{label}{found.key}{piece.part.index + 1}"
+      "{label}{outline.section_of(piece.part).key}{piece.part.index + 1}"
     })
     .join(" ")
 }
@@ -16,7 +14,7 @@ pub fn spelled(outline: Outline, pieces: [Piece]) -> Text {
 fn read_to_end(edit progress: Progress, outline: Outline, minutes: Minutes) -> Text {
   var installments = List<Text>()
   loop {
-    pieces = progress.advance(outline, minutes)
+    pieces = progress.advance(outline, minutes, :not_due)
     if pieces.is_empty() { return installments.join(" | ") }
     installments.push(spelled(outline, pieces))
   }
@@ -40,9 +38,9 @@ test packed {
 test "an insertion is a catch-up only for a learner who has begun something after it" {
   var outline = outline_of([section("a"), section("c", [5, 5])])
   var (at_a, in_c, done) = (Progress {}, Progress {}, Progress {})
-  _ = at_a.advance(outline, 5)
-  _ = in_c.advance(outline, 10)
-  _ = done.advance(outline, 15)
+  _ = at_a.advance(outline, 5, :not_due)
+  _ = in_c.advance(outline, 10, :not_due)
+  _ = done.advance(outline, 15, :not_due)
 
   outline.insert(section("b", [5, 5], before: "c"))
   outline.insert(section("d"))
@@ -53,5 +51,30 @@ test "an insertion is a catch-up only for a learner who has begun something afte
 
 test "an empty course has nothing to deliver" {
   var progress = Progress {}
-  expect progress.advance(Outline(), 10).is_empty()
+  expect progress.advance(Outline(), 10, :not_due).is_empty()
+}
+
+// The next installment of a learner who has had a's four parts, and has b's 10 minutes left.
+fn after_absence(minutes: Minutes, recap: Recap) -> Text {
+  var progress = Progress {}
+  outline = outline_of([section("a", [1, 1, 1, 1]), section("b", [10])])
+  _ = progress.advance(outline, 4, :not_due)
+  spelled(outline, progress.advance(outline, minutes, recap))
+}
+
+test after_absence {
+  30, :not_due => "b1"
+  30, :due     => "recap:a2 recap:a3 recap:a4 b1"
+  11, :due     => "recap:a4 b1"
+  10, :due     => "recap:a2 recap:a3 recap:a4"
+  2, :due      => "recap:a3 recap:a4"
+  12, :if_room => "recap:a3 recap:a4 b1"
+  10, :if_room => "b1"
+}
+
+test "there's no recap with nothing to follow it" {
+  var progress = Progress {}
+  outline = outline_of([section("a")])
+  _ = progress.advance(outline, 5, :not_due)
+  expect progress.advance(outline, 5, :due).is_empty()
 }
