@@ -72,6 +72,17 @@ pub spec fn is_as_published(outline: Outline, pieces: [Piece]) -> Bool {
   }
 }
 
+// Whether `after` has just what `before` had and what these pieces deliver.
+pub spec fn records(before: Progress, pieces: [Piece], after: Progress) -> Bool {
+  every part: PartId {
+    after.received.has(part) == (before.received.has(part) or delivers(pieces, part))
+  }
+}
+
+pub spec fn is_finished(outline: Outline, progress: Progress) -> Bool {
+  every section in outline.sections { completes(progress, [], section) }
+}
+
 // Everything that the learner has yet to read, in the order that they'll get it.
 pub fn Progress.queue(self, outline: Outline, minutes: Minutes, recap: Recap) -> List<Piece> {
   claim every section in outline.sections { completes(self, result, section) }
@@ -187,13 +198,8 @@ pub fn Progress.advance(
   claim follows_prerequisites(outline, old self, result)
   claim repeats_nothing(old self, result)
   claim is_as_published(outline, result)
-  claim every part: PartId {
-    @received.has(part) == ((old @received).has(part) or delivers(result, part))
-  }
-
-  claim if result.is_empty() {
-    every section in outline.sections { completes(self, [], section) }
-  }
+  claim records(old self, result, self)
+  claim if result.is_empty() { is_finished(outline, self) }
 
   var pieces = @queue(outline, minutes, recap)
   pieces.truncate(installment_size(pieces, minutes))

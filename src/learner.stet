@@ -1,0 +1,82 @@
+// One learner's way through a course: which installment is due when, and when they'll finish.
+import time { Date }
+import server/store
+import ./commute { Commute }
+import ./outline { Outline }
+import ./packing { Piece, Progress, Recap }
+
+// A weekly rider's gap is 7 days, so this is at least one missed ride for anyone.
+const long_absence_days = 14
+
+// What's read on one ride, whether it has been delivered or is only planned.
+pub data Ride { date: Date, pieces: List<Piece> }
+
+pub type Learner {
+  pub commute: Commute,
+  pub readonly progress: Progress = Progress(),
+  pub readonly last_ride: Date? = none,
+  last_was_only_recap: Bool = false,
+}
+
+pub Learner is store.Row
+
+pub fn Learner.new(commute: Commute) -> Learner { Learner { commute } }
+
+// Missed rides aren't made up, so this is never before today, and there's one ride a day at most.
+pub fn Learner.next_ride(self, today: Date) -> Date {
+  if @last_ride is some(last) and last >= today { return @commute.ride_after(last) }
+  @commute.ride_from(today)
+}
+
+fn Learner.recap_on(self, date: Date) -> Recap {
+  last = @last_ride else return :not_due
+  if time.days_between(last, date) < long_absence_days { return :not_due }
+
+  // Otherwise someone who came once a month might get nothing but recaps.
+  if @last_was_only_recap { :if_room } else { :due }
+}
+
+pub type NothingDue = not_started | no_ride_today | up_to_date
+
+// Returns today's installment, and counts it as delivered.
+pub fn Learner.collect(edit self, outline: Outline, today: Date) -> Ride {
+  claim if succeeds {
+    result.pieces.size == 1 or result.pieces.sum(piece => piece.minutes) <= @commute.minutes
+  }
+
+  claim if succeeds {
+    packing.follows_prerequisites(outline, old @progress, result.pieces)
+  }
+
+  claim if succeeds { packing.repeats_nothing(old @progress, result.pieces) }
+  claim if succeeds { packing.is_as_published(outline, result.pieces) }
+  claim if succeeds { packing.records(old @progress, result.pieces, @progress) }
+  claim if succeeds { result.date == today and today >= @commute.start_date }
+  claim if fails NothingDue.up_to_date { packing.is_finished(outline, @progress) }
+
+  if today < @commute.start_date { fail NothingDue.not_started }
+  if @next_ride(today) != today { fail NothingDue.no_ride_today }
+  pieces = @progress.advance(outline, @commute.minutes, @recap_on(today))
+  if pieces.is_empty() { fail NothingDue.up_to_date }
+
+  @last_ride = today
+  @last_was_only_recap = pieces.all(piece => piece.kind is :recap)
+  Ride { date: today, pieces }
+}
+
+// The installments to come, if the learner collects one on every ride from today.
+pub fn Learner.plan(self, outline: Outline, today: Date) -> List<Ride> {
+  var date = @next_ride(today), rides = List<Ride>(), at = 0
+  queue = @progress.queue(outline, @commute.minutes, @recap_on(date))
+  while at < queue.size {
+    end = at + packing.installment_size(queue[at..], @commute.minutes)
+    rides.push(Ride { date, pieces: copy queue[at..end] })
+    date = @commute.ride_after(date)
+    at = end
+  }
+
+  rides
+}
+
+// The day of the last installment, planned or delivered. It's none while the course is empty.
+pub fn Learner.finishing_date(self, plan: [Ride]) -> Date? { plan.last()?.date else @last_ride }

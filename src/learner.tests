@@ -1,0 +1,63 @@
+import ./commute { commute_of, date }
+import ./outline { outline_of, section }
+import ./packing { spelled }
+
+fn course() -> Outline {
+  outline_of([section("a", [5, 5]), section("b", [10]), section("c", [4])])
+}
+
+fn Learner.read_on(edit self, day: Str) -> Text {
+  spelled(course(), @collect(course(), date(day)).pieces)
+}
+
+fn Learner.plan_on(self, day: Str) -> Text {
+  @plan(course(), date(day)).map(ride => "{ride.date} {spelled(course(), ride.pieces)}").join(", ")
+}
+
+test "there's one installment for each ride, from the start date" {
+  var ann = Learner(commute_of(10, [:mon, :thu]))
+  expect ann.read_on("2027-02-25") fails :not_started
+  expect ann.read_on("2027-03-01") == "a1 a2"
+  expect ann.read_on("2027-03-01") fails :no_ride_today
+  expect ann.read_on("2027-03-02") fails :no_ride_today
+  expect ann.read_on("2027-03-08") == "b1"
+  expect ann.read_on("2027-03-04") fails :no_ride_today  // Her clock has gone back.
+  expect ann.read_on("2027-03-11") == "c1"
+  expect ann.read_on("2027-03-15") fails :up_to_date
+  expect ann.finishing_date(ann.plan(course(), date("2027-03-15"))) == date("2027-03-11")
+}
+
+test "a missed ride moves the plan back" {
+  var ann = Learner(commute_of(10, [:mon, :thu]))
+  expect ann.plan_on("2027-01-01") == "2027-03-01 a1 a2, 2027-03-04 b1, 2027-03-08 c1"
+  _ = ann.read_on("2027-03-01")
+  expect ann.plan_on("2027-03-01") == "2027-03-04 b1, 2027-03-08 c1"
+  expect ann.plan_on("2027-03-05") == "2027-03-08 b1, 2027-03-11 c1"
+
+  // Her next ride is 14 days after her last, so it's planned with a recap.
+  expect ann.plan_on("2027-03-12") == "2027-03-15 recap:a1 recap:a2, 2027-03-18 b1, 2027-03-22 c1"
+}
+
+fn on_return(day: Str) -> Text {
+  var ann = Learner(commute_of(12))
+  _ = ann.read_on("2027-03-01")
+  ann.read_on(day)
+}
+
+test on_return {
+  "2027-03-14" => "b1"
+  "2027-03-15" => "recap:a1 recap:a2 b1"
+}
+
+test "a late first installment has no recap, and a rare visitor still gets ahead" {
+  var ann = Learner(commute_of(10))
+  expect ann.read_on("2027-04-01") == "a1 a2"
+  expect ann.read_on("2027-05-01") == "recap:a1 recap:a2"
+  expect ann.read_on("2027-06-01") == "b1"
+  expect ann.read_on("2027-07-01") == "recap:a1 recap:a2 recap:b1 c1"
+}
+
+test "an empty course has no finishing date" {
+  ann = Learner(commute_of(10))
+  expect ann.finishing_date(ann.plan(Outline(), date("2027-03-01"))) is none
+}
