@@ -1,6 +1,6 @@
 // These tests run the real server on a simulated network, disk and clock.
 import server/scenarios { anonymous, kill, start }
-import ./helpers { refusal, sign_up }
+import ./helpers { new_course, refusal, sign_up }
 
 fn with_server(scene: fn()) { scenarios.run(main, scene) }
 
@@ -16,5 +16,31 @@ test "a member can create ten courses, which outlast a crash" with scenarios {
     kill()
     start([])
     expect refusal(eve.post("/courses", `{"title":"Tides"}`)) == "409 too_many_courses"
+  })
+}
+
+test "any member can page through the courses" with scenarios {
+  with_server(() => {
+    (eve, ann) = (sign_up("eve"), sign_up("ann"))
+    for title in ["Tides", "Stars"] { _ = new_course(eve, title) }
+    first = ann.get("/courses?limit=1")
+    expect first.text_at("items.0.title") == "Tides"
+    second = ann.get("/courses?limit=1&from={first.text_at("next")}")
+    expect second.text_at("items.0.title") == "Stars" and second.json_at("next") == "null"
+  })
+}
+
+test "only the editor chooses a course's authors" with scenarios {
+  with_server(() => {
+    (eve, al) = (sign_up("eve"), sign_up("al"))
+    course = new_course(eve)
+    expect refusal(al.put("{course}/authors/al", "")) == "403 not_the_editor"
+    expect refusal(al.get("{course}/authors")) == "403 not_an_author"
+    expect eve.put("{course}/authors/nobody", "").status() == 404
+    for _ in 0..2 { expect eve.put("{course}/authors/al", "").status() == 204 }
+    expect al.get("{course}/authors").body == `{"editor":"eve","authors":["al"]}`
+    expect refusal(al.delete("{course}/authors/al")) == "403 not_the_editor"
+    expect eve.delete("{course}/authors/al").status() == 204
+    expect refusal(al.get("{course}/authors")) == "403 not_an_author"
   })
 }

@@ -4,8 +4,11 @@ import server/store
 
 pub type Title = Text where 1 <= it.char_count() <= 200, "must have 1 to 200 characters"
 
-// `editor` is a member's id.
-pub data Course { title: Title, editor: Text }
+// `editor` and `authors` are members' ids.
+pub data Course { title: Title, editor: Text, authors: List<Text> = [] }
+
+// Whether that member may read and write the course's drafts.
+pub fn Course.has_writer(self, member: Str) -> Bool { @editor == member or @authors.has(member) }
 
 pub data CourseIndexes { editor: store.Index<Text> }
 

@@ -1,0 +1,23 @@
+// Who may do what. Any member may see a course's title and outline, so a refusal is a 403.
+import error
+import ./state { Course, State }
+
+// Returns the course if that member is its editor.
+pub fn as_editor(state: State, member: Str, course_id: Str) -> Course {
+  course = error.found(state.courses.get(course_id))
+  if course.editor != member {
+    fail error.forbidden("Only the course's editor may do that.", code: "not_the_editor")
+  }
+
+  course
+}
+
+// Returns the course if that member is its editor or one of its authors.
+pub fn as_writer(state: State, member: Str, course_id: Str) -> Course {
+  course = error.found(state.courses.get(course_id))
+  if not course.has_writer(member) {
+    fail error.forbidden("Only the course's editor and authors may do that.", code: "not_an_author")
+  }
+
+  course
+}
