@@ -3,8 +3,9 @@ import error
 import json { Json }
 import server/http { Created, Reply, Request, Response, SignedIn }
 import server/verbs { Verbs }
+import ./content { Title }
 import ./paging { Listing, Wanted }
-import ./state { Course, Title, database }
+import ./state { Course, database }
 
 const max_courses_per_editor = 10
 

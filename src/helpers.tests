@@ -18,3 +18,29 @@ pub fn refusal(reply: Reply) -> Text { "{reply.status()} {reply.text_at("error")
 pub fn new_course(editor: TestClient, title: Str = "Tides") -> Text {
   "/courses/{editor.post("/courses", json.object().put("title", title).finish()).text_at("id")}"
 }
+
+// A section's draft, whose parts read "a1", "a2" and so on if its key is "a".
+pub fn section(
+  key: Str,
+  minutes: [Int],
+  prerequisites: List<Text> = [],
+  before: Str? = none,
+) -> Text {
+  parts = List.filled_by(minutes.size, at => {
+    json.object().put("text", "{key}{at + 1}").put("minutes", minutes[at]).finish()
+  })
+
+  fields = json.object()
+    .put("kind", "section")
+    .put("key", key)
+    .put("title", "On {key}")
+    .put("prerequisites", prerequisites)
+    .put("before", before)
+    .finish()
+  "{fields.trim_suffix("}")},\"parts\":[{parts.join(",")}]}"
+}
+
+// Returns the new draft's path.
+pub fn new_draft(author: TestClient, course: Str, draft: Str) -> Text {
+  "{course}/drafts/{author.post("{course}/drafts", draft).text_at("id")}"
+}
