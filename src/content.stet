@@ -1,7 +1,8 @@
-// What authors write. These types are read from requests, stored as drafts and sent back as they
-// are.
+// What authors write. A draft is read from a request, stored and sent back in the same form.
 import json { Json }
 import ./outline { Minutes, SectionKey }
+
+const opening_characters = 300
 
 pub type Title = Text where 1 <= it.char_count() <= 200, "must have 1 to 200 characters"
 pub type Body = Text where 1 <= it.size <= 100_000, "must have 1 to 100,000 bytes"
@@ -11,6 +12,28 @@ pub type ShortText = Text where 1 <= it.char_count() <= 1000, "must have 1 to 1,
 
 // The text between two stopping points. Its summary is what a recap shows.
 pub data PartDraft is Json { text: Body, minutes: Minutes, summary: ShortText? }
+
+// A part's words, as they were published.
+pub data Passage { text: Text, summary: Text }
+
+pub fn PartDraft.passage(self) -> Passage {
+  Passage { text: @text, summary: @summary else opening(@text) }
+}
+
+// What stands in for a summary that the author didn't write.
+fn opening(text: Str) -> Text {
+  var start = "", count = 0
+  for character in text.chars {
+    if count == opening_characters { return start + "…" }
+    start.push_char(character)
+    count += 1
+  }
+
+  start
+}
+
+expect opening("é".repeat(300)) == "é".repeat(300)
+expect opening("é".repeat(301)) == "é".repeat(300) + "…"
 
 pub type Parts = List<PartDraft> where 1 <= it.size <= 100, "must list 1 to 100 parts"
 pub type Prerequisites = List<SectionKey> where it.size <= 50, "may list at most 50 sections"

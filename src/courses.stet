@@ -1,17 +1,21 @@
-// The routes that create courses, and that show them to any member.
+// The routes that create courses, and that show what they have published.
 import error
 import json { Json }
 import server/http { Created, Reply, Request, Response, SignedIn }
 import server/verbs { Verbs }
+import ./access
 import ./content { Title }
+import ./outline { Edition, PartId }
 import ./paging { Listing, Wanted }
-import ./state { Course, database }
+import ./state { Course, database, text_key }
 
 const max_courses_per_editor = 10
 
 pub fn add_routes(edit router: http.Router<Text>) {
   router.write("POST /courses", create)
   router.read("GET /courses", list)
+  router.read("GET /courses/:course", show)
+  router.read("GET /courses/:course/sections/:key", show_section)
 }
 
 data NewCourse is Json { title: Title }
@@ -36,5 +40,48 @@ fn list(_: SignedIn<Text>, request: Request, wanted: Wanted) -> Listing<CourseVi
       id,
       title: course.title,
     }))
+  })
+}
+
+data SectionLine is Json {
+  key: Text,
+  title: Text,
+  prerequisites: List<Text>,
+  part_minutes: List<Int>,
+}
+
+data OutlineView is Json { id: Text, title: Text, edition: Edition, sections: List<SectionLine> }
+
+fn show(_: SignedIn<Text>, request: Request, course: Str) -> OutlineView {
+  database.read(request, state => {
+    title = error.found(state.courses.get(course)).title
+    outline = state.outline(course)
+    sections = outline.sections.map(section => SectionLine {
+      key: section.key,
+      title: section.title,
+      prerequisites: section.prerequisites.map(key => key),
+      part_minutes: section.parts.map(part => part.minutes),
+    })
+
+    OutlineView { id: course, title, edition: outline.edition, sections }
+  })
+}
+
+data PartView is Json { text: Text, minutes: Int, summary: Text }
+data SectionView is Json { key: Text, title: Text, parts: List<PartView> }
+
+// Learners can't use this, or they could read a section ahead of its prerequisites.
+fn show_section(caller: SignedIn<Text>, request: Request, course: Str, key: Str) -> SectionView {
+  database.read(request, state => {
+    _ = access.as_writer(state, caller.id, course)
+    outline = state.outline(course)
+    section = outline.sections[error.found(outline.position(key))]
+    var parts = List<PartView>()
+    for index, part in section.parts {
+      passage = state.passage(text_key(course, PartId { section: section.id, index }, part.edition))
+      parts.push(PartView { text: passage.text, minutes: part.minutes, summary: passage.summary })
+    }
+
+    SectionView { key, title: section.title, parts }
   })
 }

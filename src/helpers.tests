@@ -44,3 +44,12 @@ pub fn section(
 pub fn new_draft(author: TestClient, course: Str, draft: Str) -> Text {
   "{course}/drafts/{author.post("{course}/drafts", draft).text_at("id")}"
 }
+
+// Drafts a change and tries to publish it.
+pub fn try_to_publish(editor: TestClient, course: Str, draft: Str) -> Reply {
+  editor.post("{new_draft(editor, course, draft)}/publish", "")
+}
+
+pub fn publish(editor: TestClient, course: Str, draft: Str) {
+  expect try_to_publish(editor, course, draft).status() == 200
+}

@@ -13,6 +13,7 @@ import ./accounts
 import ./authors
 import ./courses
 import ./drafts
+import ./publishing
 import ./state { database }
 
 fn add_routes(edit router: http.Router<Text>) {
@@ -20,6 +21,7 @@ fn add_routes(edit router: http.Router<Text>) {
   courses.add_routes(edit router)
   authors.add_routes(edit router)
   drafts.add_routes(edit router)
+  publishing.add_routes(edit router)
   router.health("/healthz", () => true)
 }
 

@@ -1,6 +1,6 @@
 // These tests run the real server on a simulated network, disk and clock.
 import server/scenarios { anonymous, kill, start }
-import ./helpers { new_course, new_draft, refusal, section, sign_up }
+import ./helpers { new_course, new_draft, publish, refusal, section, try_to_publish, sign_up }
 
 fn with_server(scene: fn()) { scenarios.run(main, scene) }
 
@@ -84,5 +84,41 @@ test "a malformed draft is refused" with scenarios {
     ] {
       expect eve.post("{course}/drafts", draft).status() == 400
     }
+  })
+}
+
+test "the editor publishes a draft once, after its prerequisites" with scenarios {
+  with_server(() => {
+    (eve, al, ann) = (sign_up("eve"), sign_up("al"), sign_up("ann"))
+    course = new_course(eve)
+    _ = eve.put("{course}/authors/al", "")
+    draft = new_draft(al, course, section("b", [5, 7], prerequisites: ["a"]))
+    expect refusal(eve.post("{draft}/publish", "")) == "409 unknown_prerequisite"
+    publish(eve, course, section("a", [5]))
+    expect refusal(al.post("{draft}/publish", "")) == "403 not_the_editor"
+    expect eve.post("{draft}/publish", "").int_at("edition") == 2
+    expect eve.post("{draft}/publish", "").status() == 404
+
+    expect ann.get(course).json_at("sections.1")
+      == `{"key":"b","title":"On b","prerequisites":["a"],"part_minutes":[5,7]}`
+    expect al.get("{course}/sections/b").text_at("parts.1.text") == "b2"
+    expect refusal(ann.get("{course}/sections/b")) == "403 not_an_author"
+  })
+}
+
+test "a section that doesn't fit the outline isn't published" with scenarios {
+  with_server(() => {
+    eve = sign_up("eve")
+    course = new_course(eve)
+    publish(eve, course, section("a", [5]))
+    for (draft, expected) in [
+      (section("a", [5]), "409 key_taken"),
+      (section("b", [5], before: "x"), "409 unknown_section"),
+      (section("b", [5], prerequisites: ["a"], before: "a"), "409 prerequisite_comes_later"),
+    ] {
+      expect refusal(try_to_publish(eve, course, draft)) == expected
+    }
+
+    expect eve.get(course).int_at("edition") == 1
   })
 }

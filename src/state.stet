@@ -1,10 +1,11 @@
 // The stored data, and the rules that every change to it has to pass.
 import server/saved_state { Tx }
 import server/store
-import ./content { Change, Title }
+import ./content { Change, Passage, Title }
+import ./outline { Edition, Outline, PartId }
 
 // `editor` and `authors` are members' ids.
-pub data Course { title: Title, editor: Text, authors: List<Text> = [] }
+pub data Course { title: Title, editor: Text, authors: List<Text> = [], published_bytes: Int = 0 }
 
 // Whether that member may read and write the course's drafts.
 pub fn Course.has_writer(self, member: Str) -> Bool { @editor == member or @authors.has(member) }
@@ -18,21 +19,41 @@ pub CourseIndexes is store.Indexes<Text, Course> {
 // `size` is the change's, kept so that a quota doesn't have to measure every draft again.
 pub data Draft { change: Change, size: Size }
 
+// A course, a section's id, a part's index and the edition that published the text.
+pub type TextKey = (Text, Edition, Int, Edition)
+
+pub fn text_key(course: Str, part: PartId, edition: Edition) -> TextKey {
+  (course, part.section, part.index, edition)
+}
+
 pub type State {
   pub courses: store.Table<Text, Course, store.InMemory, CourseIndexes> = store.Table(),
   pub drafts: store.Table<(Text, Text), Draft> = store.Table(),  // by course and id
+  pub outlines: store.Table<Text, Outline> = store.Table(),
+  pub passages: store.Table<TextKey, Passage> = store.Table(),
 }
 
 pub State is store.Tables
 
 pub const database = saved_state.Database<State>.new()
 
+// A course that has published nothing has no row.
+pub fn State.outline(self, course: Str) -> Outline { @outlines.get(course) else Outline() }
+
+pub fn State.passage(self, key: TextKey) -> Passage {
+  @passages.get(key) else panic("a published text has gone")
+}
+
+fn State.is_editor(self, member: Str, course: Str) -> Bool {
+  @courses.get(course) is some(found) and found.editor == member
+}
+
 pub State is saved_state.Stored {
   keeps_members = true
 
   fn rules(before: State, after: State, edit tx: Tx) {
     // A new table won't compile until it's listed here.
-    State { courses, drafts } = after
+    State { courses, drafts, outlines, passages } = after
 
     by_editor = courses.all_old_rows(before.courses, course => course.editor == tx.user_id)
       and courses.all_new_values(before.courses, course => course.editor, id => id == tx.user_id)
@@ -43,5 +64,18 @@ pub State is saved_state.Stored {
     })
 
     tx.guard_rule("only a course's editor and authors change its drafts", by_writer)
+
+    editor_publishes = outlines.all_changes(
+      before.outlines,
+      (course, _, _) => before.is_editor(tx.user_id, course),
+    )
+      and passages.all_changes(
+        before.passages,
+        ((course, _, _, _), _, _) => before.is_editor(tx.user_id, course),
+      )
+    tx.guard_rule("only a course's editor publishes", editor_publishes)
+
+    texts_stay = passages.all_old_rows(before.passages, _ => false)
+    tx.guard_rule("a published text is never changed or removed", texts_stay)
   }
 }

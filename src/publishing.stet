@@ -1,0 +1,72 @@
+// The routes by which an editor publishes a draft.
+import error
+import json { Json }
+import server/http { Request, Response, SignedIn }
+import server/verbs { Verbs }
+import ./access
+import ./content { Change }
+import ./outline { Edition, Insertion, Misfit, Outline, PartId }
+import ./state { Draft, State, database, text_key }
+
+const max_published_bytes = 10_000_000
+
+pub fn add_routes(edit router: http.Router<Text>) {
+  router.write("POST /courses/:course/drafts/:draft/publish", publish)
+}
+
+table explain(misfit: Misfit) -> error.Error {
+  :key_taken                => error.conflict("A published section has that key.", code: "key_taken")
+  :unknown_section          => error.conflict("The section that it names isn't published.", code: "unknown_section")
+  :unknown_prerequisite     => error.conflict("Publish its prerequisites first.", code: "unknown_prerequisite")
+  :prerequisite_comes_later => error.conflict("It would come before a prerequisite.", code: "prerequisite_comes_later")
+  :course_full              => error.conflict("The course has reached its size limit.", code: "course_full")
+}
+
+// The outline that the course would have with this draft published.
+fn outline_with(state: State, course: Str, draft: Draft) -> Outline {
+  published_bytes = error.found(state.courses.get(course)).published_bytes
+  if published_bytes + draft.size > max_published_bytes { fail explain(:course_full) }
+
+  var outline = state.outline(course)
+  apply(edit outline, draft) catch misfit { fail explain(misfit) }
+  outline
+}
+
+fn apply(edit outline: Outline, draft: Draft) {
+  match draft.change {
+    :section(section) => outline.insert(Insertion {
+      key: section.key,
+      title: section.title,
+      prerequisites: section.prerequisites,
+      part_minutes: section.parts.map(part => part.minutes),
+      before: section.before,
+    })
+  }
+}
+
+// Stores the texts that the outline's latest edition refers to.
+fn save_texts(edit state: State, course: Str, outline: Outline, change: Change) {
+  match change {
+    :section(section) => for index, part in section.parts {
+      id = PartId { section: outline.edition, index }
+      state.passages.insert(text_key(course, id, outline.edition), part.passage())
+    }
+  }
+}
+
+data Published is Json { edition: Edition }
+
+fn publish(caller: SignedIn<Text>, request: Request, course: Str, draft: Str) -> Response {
+  database.write(request, caller, (state, tx) => {
+    var edited = access.as_editor(state, tx.user_id, course)
+    found = error.found(state.drafts.get((course, draft)))
+    outline = outline_with(state, course, found)
+
+    save_texts(edit state, course, outline, found.change)
+    state.outlines.put(course, outline)
+    state.drafts.remove((course, draft))
+    edited.published_bytes += found.size
+    state.courses.put(course, edited)
+    http.json_of(200, Published { edition: outline.edition })
+  })
+}
