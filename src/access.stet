@@ -1,6 +1,6 @@
 // Who may do what. Any member may see a course's title and outline, so a refusal is a 403.
 import error
-import ./state { Course, State }
+import ./state { Course, Enrollment, State }
 
 // Returns the course if that member is its editor.
 pub fn as_editor(state: State, member: Str, course_id: Str) -> Course {
@@ -20,4 +20,13 @@ pub fn as_writer(state: State, member: Str, course_id: Str) -> Course {
   }
 
   course
+}
+
+// Returns that member's enrollment if they're taking the course now.
+pub fn as_learner(state: State, member: Str, course_id: Str) -> Enrollment {
+  if state.enrollments.get((member, course_id)) is some(found) and not found.has_left {
+    return found
+  }
+
+  fail error.new(404, "You aren't taking that course.", code: "not_enrolled")
 }

@@ -53,3 +53,10 @@ pub fn try_to_publish(editor: TestClient, course: Str, draft: Str) -> Reply {
 pub fn publish(editor: TestClient, course: Str, draft: Str) {
   expect try_to_publish(editor, course, draft).status() == 200
 }
+
+// Signs a member up, and has them join the course with that commute.
+pub fn new_learner(name: Str, course: Str, commute: Str) -> TestClient {
+  learner = sign_up(name)
+  expect learner.put("{course}/enrollment", commute).status() == 201
+  learner
+}

@@ -13,6 +13,7 @@ import ./accounts
 import ./authors
 import ./courses
 import ./drafts
+import ./enrollments
 import ./publishing
 import ./state { database }
 
@@ -22,6 +23,7 @@ fn add_routes(edit router: http.Router<Text>) {
   authors.add_routes(edit router)
   drafts.add_routes(edit router)
   publishing.add_routes(edit router)
+  enrollments.add_routes(edit router)
   router.health("/healthz", () => true)
 }
 

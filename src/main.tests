@@ -1,6 +1,8 @@
 // These tests run the real server on a simulated network, disk and clock.
 import server/scenarios { anonymous, kill, start }
-import ./helpers { new_course, new_draft, publish, refusal, section, try_to_publish, sign_up }
+import ./helpers {
+  new_course, new_draft, new_learner, publish, refusal, section, try_to_publish, sign_up,
+}
 
 fn with_server(scene: fn()) { scenarios.run(main, scene) }
 
@@ -120,5 +122,51 @@ test "a section that doesn't fit the outline isn't published" with scenarios {
     }
 
     expect eve.get(course).int_at("edition") == 1
+  })
+}
+
+// Every scene begins on Monday 2027-03-01, at 09:00 UTC.
+test "each learner's plan follows their own start date, rides and clock" with scenarios {
+  with_server(() => {
+    eve = sign_up("eve")
+    course = new_course(eve)
+    publish(eve, course, section("a", [10, 10, 10]))
+    enrollment = "{course}/enrollment"
+
+    ann = new_learner(
+      "ann",
+      course,
+      `{"minutes":20,"days":["tue","fri"],"start_date":"2027-03-03"}`,
+    )
+    expect ann.get(enrollment).text_at("upcoming.0.date") == "2027-03-05"
+    expect ann.get(enrollment).json_at("upcoming.1")
+      == `{"date":"2027-03-09","minutes":10,"items":[{"kind":"new","section":"a","part":3,"minutes":10}]}`
+    expect ann.put(enrollment, `{"minutes":10}`).text_at("finishing_date") == "2027-03-12"
+
+    bo = new_learner("bo", course, `{"minutes":30,"time_zone":"Pacific/Honolulu"}`)
+    expect bo.get(enrollment).text_at("finishing_date") == "2027-02-28"
+    expect bo.get("/enrollments").text_at("items.0.title") == "Tides"
+    expect bo.delete(enrollment).status() == 204
+    expect refusal(bo.get(enrollment)) == "404 not_enrolled"
+    expect refusal(eve.get(enrollment)) == "404 not_enrolled"
+  })
+}
+
+test "a commute that makes no sense is refused" with scenarios {
+  with_server(() => {
+    eve = sign_up("eve")
+    course = new_course(eve)
+    for commute in [
+      `{"minutes":0}`,
+      `{"minutes":10,"days":[]}`,
+      `{"minutes":10,"days":["someday"]}`,
+      `{"minutes":10,"time_zone":"Mars/Olympus"}`,
+      `{"minutes":10,"start_date":"2027-02-30"}`,
+      `{"minutes":10,"start_date":"9999-12-31"}`,
+    ] {
+      expect eve.put("{course}/enrollment", commute).status() == 400
+    }
+
+    expect eve.put("/courses/none/enrollment", `{"minutes":10}`).status() == 404
   })
 }

@@ -2,6 +2,7 @@
 import server/saved_state { Tx }
 import server/store
 import ./content { Change, Passage, Title }
+import ./learner { Learner }
 import ./outline { Edition, Outline, PartId }
 
 // `editor` and `authors` are members' ids.
@@ -26,11 +27,27 @@ pub fn text_key(course: Str, part: PartId, edition: Edition) -> TextKey {
   (course, part.section, part.index, edition)
 }
 
+// `name` is the member's, for the editor to see.
+pub data Enrollment { name: Text, learner: Learner, has_left: Bool = false }
+
+// `course` finds those who are taking a course now.
+pub data EnrollmentIndexes { course: store.Index<Text> }
+
+pub EnrollmentIndexes is store.Indexes<(Text, Text), Enrollment> {
+  fn add_keys(edit self, key: (Text, Text), enrollment: Enrollment) {
+    if not enrollment.has_left { @course.add(key.1) }
+  }
+}
+
 pub type State {
   pub courses: store.Table<Text, Course, store.InMemory, CourseIndexes> = store.Table(),
   pub drafts: store.Table<(Text, Text), Draft> = store.Table(),  // by course and id
   pub outlines: store.Table<Text, Outline> = store.Table(),
   pub passages: store.Table<TextKey, Passage> = store.Table(),
+
+  // By member and course.
+  pub enrollments: store.Table<(Text, Text), Enrollment, store.InMemory, EnrollmentIndexes> =
+    store.Table(),
 }
 
 pub State is store.Tables
@@ -53,7 +70,7 @@ pub State is saved_state.Stored {
 
   fn rules(before: State, after: State, edit tx: Tx) {
     // A new table won't compile until it's listed here.
-    State { courses, drafts, outlines, passages } = after
+    State { courses, drafts, outlines, passages, enrollments } = after
 
     by_editor = courses.all_old_rows(before.courses, course => course.editor == tx.user_id)
       and courses.all_new_values(before.courses, course => course.editor, id => id == tx.user_id)
@@ -77,5 +94,9 @@ pub State is saved_state.Stored {
 
     texts_stay = passages.all_old_rows(before.passages, _ => false)
     tx.guard_rule("a published text is never changed or removed", texts_stay)
+
+    by_learner =
+      enrollments.all_changes(before.enrollments, ((member, _), _, _) => member == tx.user_id)
+    tx.guard_rule("only its learner changes an enrollment", by_learner)
   }
 }

@@ -1,0 +1,140 @@
+// The routes by which a member joins a course, describes their commute and sees what's to come.
+import error
+import json { Json }
+import time { Date }
+import server/http { Request, Response, SignedIn }
+import server/verbs { Verbs }
+import ./access
+import ./authors
+import ./commute { Commute, RideDays, StartDate, Weekday }
+import ./learner { Learner, Ride }
+import ./outline { Minutes, Outline }
+import ./packing { Kind }
+import ./paging { Listing, Wanted }
+import ./state { Enrollment, State, database }
+
+const max_learners_per_course = 1000
+const max_courses_per_learner = 100
+
+pub fn add_routes(edit router: http.Router<Text>) {
+  router.read("GET /enrollments", list)
+  router.read("GET /courses/:course/enrollment", show)
+  router.write("PUT /courses/:course/enrollment", enroll)
+  router.write("DELETE /courses/:course/enrollment", leave)
+}
+
+// A field that's left out stays as it was, or has its default for a new learner.
+data CommuteForm is Json {
+  minutes: Minutes,
+  days: RideDays?,
+  time_zone: Text?,
+  start_date: StartDate?,
+}
+
+fn CommuteForm.applied_to(self, current: Commute?, now: Moment) -> Commute {
+  time_zone = @time_zone else current?.time_zone else "UTC"
+  if not commute.is_time_zone(time_zone) {
+    fail error.with_field(error.bad_request("must be a name such as Europe/Oslo"), "time_zone")
+  }
+
+  Commute {
+    minutes: @minutes,
+    days: @days else current?.days else copy Weekday.all,
+    time_zone,
+    start_date: @start_date else current?.start_date else commute.date_in(time_zone, now),
+  }
+}
+
+fn enroll(caller: SignedIn<Text>, request: Request, course: Str, form: CommuteForm) -> Response {
+  database.write(request, caller, (state, tx) => {
+    if not state.courses.has(course) { fail error.not_found() }
+    current = state.enrollments.get((tx.user_id, course))
+    new_commute = form.applied_to(current?.learner.commute, tx.now)
+    var learner = current?.learner else Learner(new_commute)
+    learner.commute = new_commute
+
+    name = authors.name_of(tx.members, tx.user_id)
+    state.enrollments.put((tx.user_id, course), Enrollment { name, learner })
+    check_quotas(state, tx.user_id, course)
+    status: u16 = if current is none { 201 } else { 200 }
+    http.json_of(status, view(learner, state.outline(course), tx.now))
+  })
+}
+
+fn check_quotas(state: State, member: Str, course: Str) {
+  if state.enrollments.count_by(it => it.course, course) > max_learners_per_course {
+    fail error.conflict("The course has no place left.", code: "too_many_learners")
+  }
+
+  if state.enrollments.count_under(member) > max_courses_per_learner {
+    fail error.conflict("You have joined too many courses.", code: "too_many_enrollments")
+  }
+}
+
+// The learner's progress is kept, so that nothing comes twice as new if they join again.
+fn leave(caller: SignedIn<Text>, request: Request, course: Str) -> Response {
+  database.write(request, caller, (state, tx) => {
+    var enrollment = access.as_learner(state, tx.user_id, course)
+    enrollment.has_left = true
+    state.enrollments.put((tx.user_id, course), enrollment)
+    http.empty(204)
+  })
+}
+
+data PlannedItem is Json { kind: Kind, section: Text, part: Int, minutes: Int }
+data PlannedRide is Json { date: Date, minutes: Int, items: List<PlannedItem> }
+
+data EnrollmentView {
+  minutes: Int,
+  days: List<Weekday>,
+  time_zone: Text,
+  start_date: Date,
+  finishing_date: Date?,
+  upcoming: List<PlannedRide>,
+}
+
+EnrollmentView is Json { writes_null = true }
+
+fn view(learner: Learner, outline: Outline, now: Moment) -> EnrollmentView {
+  Commute { minutes, days, time_zone, start_date } = learner.commute
+  plan = learner.plan(outline, learner.commute.today(now))
+  upcoming = plan.map(ride => ride_view(ride, outline))
+  EnrollmentView {
+    minutes,
+    days,
+    time_zone,
+    start_date,
+    finishing_date: learner.finishing_date(plan),
+    upcoming,
+  }
+}
+
+fn ride_view(ride: Ride, outline: Outline) -> PlannedRide {
+  items = ride.pieces.map(piece => PlannedItem {
+    kind: piece.kind,
+    section: outline.section_of(piece.part).key,
+    part: piece.part.index + 1,
+    minutes: piece.minutes,
+  })
+
+  PlannedRide { date: ride.date, minutes: items.sum(item => item.minutes), items }
+}
+
+fn show(caller: SignedIn<Text>, request: Request, course: Str) -> EnrollmentView {
+  now = Clock.now()
+  database.read(request, state => {
+    view(access.as_learner(state, caller.id, course).learner, state.outline(course), now)
+  })
+}
+
+data EnrollmentLine is Json { course: Text, title: Text, has_left: Bool }
+
+fn list(caller: SignedIn<Text>, request: Request, wanted: Wanted) -> Listing<EnrollmentLine> {
+  database.read(request, state => {
+    own = state.enrollments.all().under(caller.id)
+    Listing(own.page(wanted.from, wanted.limit, ((_, course), enrollment) => {
+      title = state.courses.get(course)?.title else panic("no course is ever removed")
+      EnrollmentLine { course, title, has_left: enrollment.has_left }
+    }))
+  })
+}
