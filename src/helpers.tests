@@ -60,3 +60,20 @@ pub fn new_learner(name: Str, course: Str, commute: Str) -> TestClient {
   expect learner.put("{course}/enrollment", commute).status() == 201
   learner
 }
+
+// An installment's texts, as in "recap:a1 a2", with the kind of each that isn't new.
+pub fn texts(installment: Reply) -> Text {
+  List
+    .filled_by(installment.int_at("items.size"), at => {
+      (kind, text) =
+        (installment.text_at("items.{at}.kind"), installment.text_at("items.{at}.text"))
+      if kind == "new" { text } else { "{kind}:{text}" }
+    })
+    .join(" ")
+}
+
+// Collects today's installment, and returns its texts or else the refusal.
+pub fn ride(learner: TestClient, course: Str) -> Text {
+  reply = learner.post("{course}/installments", "")
+  if reply.status() < 400 { texts(reply) } else { refusal(reply) }
+}

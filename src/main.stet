@@ -14,6 +14,7 @@ import ./authors
 import ./courses
 import ./drafts
 import ./enrollments
+import ./installments
 import ./publishing
 import ./state { database }
 
@@ -24,6 +25,7 @@ fn add_routes(edit router: http.Router<Text>) {
   drafts.add_routes(edit router)
   publishing.add_routes(edit router)
   enrollments.add_routes(edit router)
+  installments.add_routes(edit router)
   router.health("/healthz", () => true)
 }
 

@@ -1,7 +1,8 @@
 // These tests run the real server on a simulated network, disk and clock.
-import server/scenarios { anonymous, kill, start }
+import server/scenarios { anonymous, day, kill, start, wait }
 import ./helpers {
-  new_course, new_draft, new_learner, publish, refusal, section, try_to_publish, sign_up,
+  new_course, new_draft, new_learner, publish, refusal, ride, texts, section, try_to_publish,
+  sign_up,
 }
 
 fn with_server(scene: fn()) { scenarios.run(main, scene) }
@@ -168,5 +169,75 @@ test "a commute that makes no sense is refused" with scenarios {
     }
 
     expect eve.put("/courses/none/enrollment", `{"minutes":10}`).status() == 404
+  })
+}
+
+test "a learner collects one installment a ride, and keeps them" with scenarios {
+  with_server(() => {
+    eve = sign_up("eve")
+    course = new_course(eve)
+    publish(eve, course, section("a", [5, 5, 5]))
+    publish(eve, course, section("b", [25], prerequisites: ["a"]))
+    ann = new_learner(
+      "ann",
+      course,
+      `{"minutes":10,"days":["tue","thu"],"start_date":"2027-03-02"}`,
+    )
+    expect ride(ann, course) == "409 not_started"
+
+    wait(day)
+    first = ann.post("{course}/installments", "")
+    again = ann.post("{course}/installments", "")
+    expect texts(first) == "a1 a2" and first.status() == 201
+    expect again.body == first.body and again.status() == 200
+
+    for expected in ["409 no_ride_today", "a3"] {
+      wait(day)
+      expect ride(ann, course) == expected
+    }
+
+    // Leaving and joining again doesn't start the course over.
+    _ = ann.delete("{course}/enrollment")
+    expect ride(ann, course) == "404 not_enrolled"
+    expect ann.get("{course}/installments/2027-03-02").body == first.body
+    expect ann.put("{course}/enrollment", `{"minutes":10,"days":["fri","sat"]}`).status() == 200
+    for expected in ["b1", "409 up_to_date"] {
+      wait(day)
+      expect ride(ann, course) == expected
+    }
+
+    expect ann.get("{course}/installments").int_at("items.2.minutes") == 25
+    expect eve.get("{course}/installments/2027-03-02").status() == 404
+    expect eve.get("{course}/installments").status() == 404
+  })
+}
+
+test "the day turns at the learner's own midnight" with scenarios {
+  with_server(() => {
+    eve = sign_up("eve")
+    course = new_course(eve)
+    publish(eve, course, section("a", [5, 5]))
+    ann = new_learner("ann", course, `{"minutes":5,"time_zone":"Pacific/Auckland"}`)
+    bo = new_learner("bo", course, `{"minutes":5}`)
+    expect ride(ann, course) == "a1" and ride(bo, course) == "a1"
+    wait(2h)
+    expect ride(ann, course) == "a2" and ride(bo, course) == "a1"
+
+    // Moving west gives her a day again, but not another installment for it.
+    _ = ann.put("{course}/enrollment", `{"minutes":5,"time_zone":"UTC"}`)
+    expect ride(ann, course) == "a1"
+  })
+}
+
+test "after a long absence come a recap, then a catch-up, then the rest" with scenarios {
+  with_server(() => {
+    eve = sign_up("eve")
+    course = new_course(eve)
+    publish(eve, course, section("b", [5, 5, 4]).replace(`"b2"`, `"b2","summary":"gist"`))
+    ann = new_learner("ann", course, `{"minutes":11}`)
+    expect ride(ann, course) == "b1 b2"
+    publish(eve, course, section("a", [5], before: "b"))
+    wait(day * 14)
+    expect ride(ann, course) == "recap:b1 recap:gist catch_up:a1 b3"
   })
 }

@@ -1,9 +1,11 @@
 // The stored data, and the rules that every change to it has to pass.
+import time { Date }
 import server/saved_state { Tx }
 import server/store
 import ./content { Change, Passage, Title }
 import ./learner { Learner }
 import ./outline { Edition, Outline, PartId }
+import ./packing { Piece }
 
 // `editor` and `authors` are members' ids.
 pub data Course { title: Title, editor: Text, authors: List<Text> = [], published_bytes: Int = 0 }
@@ -30,6 +32,8 @@ pub fn text_key(course: Str, part: PartId, edition: Edition) -> TextKey {
 // `name` is the member's, for the editor to see.
 pub data Enrollment { name: Text, learner: Learner, has_left: Bool = false }
 
+fn Enrollment.has(self, part: PartId) -> Bool { @learner.progress.received.has(part) }
+
 // `course` finds those who are taking a course now.
 pub data EnrollmentIndexes { course: store.Index<Text> }
 
@@ -38,6 +42,12 @@ pub EnrollmentIndexes is store.Indexes<(Text, Text), Enrollment> {
     if not enrollment.has_left { @course.add(key.1) }
   }
 }
+
+// A piece names a published text, which never changes. `titles` has its section's title as it was
+// on the day, by the section's id.
+pub data Installment { pieces: List<Piece>, titles: Map<Edition, Text> }
+
+pub fn Installment.minutes(self) -> Int { @pieces.sum(piece => piece.minutes) }
 
 pub type State {
   pub courses: store.Table<Text, Course, store.InMemory, CourseIndexes> = store.Table(),
@@ -48,6 +58,9 @@ pub type State {
   // By member and course.
   pub enrollments: store.Table<(Text, Text), Enrollment, store.InMemory, EnrollmentIndexes> =
     store.Table(),
+
+  // By member, course and the day on the learner's clock.
+  pub installments: store.Table<(Text, Text, Date), Installment> = store.Table(),
 }
 
 pub State is store.Tables
@@ -70,7 +83,7 @@ pub State is saved_state.Stored {
 
   fn rules(before: State, after: State, edit tx: Tx) {
     // A new table won't compile until it's listed here.
-    State { courses, drafts, outlines, passages, enrollments } = after
+    State { courses, drafts, outlines, passages, enrollments, installments } = after
 
     by_editor = courses.all_old_rows(before.courses, course => course.editor == tx.user_id)
       and courses.all_new_values(before.courses, course => course.editor, id => id == tx.user_id)
@@ -95,8 +108,36 @@ pub State is saved_state.Stored {
     texts_stay = passages.all_old_rows(before.passages, _ => false)
     tx.guard_rule("a published text is never changed or removed", texts_stay)
 
-    by_learner =
-      enrollments.all_changes(before.enrollments, ((member, _), _, _) => member == tx.user_id)
-    tx.guard_rule("only its learner changes an enrollment", by_learner)
+    by_learner = enrollments.all_changes(
+      before.enrollments,
+      ((member, _), _, _) => member == tx.user_id,
+    )
+      and installments.all_changes(
+        before.installments,
+        ((member, _, _), _, _) => member == tx.user_id,
+      )
+    tx.guard_rule("only its learner changes an enrollment or collects for it", by_learner)
+
+    installments_stay = installments.all_old_rows(before.installments, _ => false)
+    tx.guard_rule("a delivered installment is never changed or removed", installments_stay)
+
+    // With the next rule, this keeps any part from being delivered twice as new.
+    nothing_forgotten = enrollments.all_changes(before.enrollments, (_, was, now) => {
+      earlier = was else return true
+      now is some(later) and earlier.learner.progress.received.all((part, _) => later.has(part))
+    })
+
+    tx.guard_rule("what a learner has received is never forgotten", nothing_forgotten)
+
+    first_time = installments.all_changes(before.installments, ((member, course, _), _, new) => {
+      installment = new else return true
+      was = before.enrollments.get((member, course)) else return false
+      now = enrollments.get((member, course)) else return false
+      installment.pieces.all(piece => {
+        not piece.kind.is_first_reading or (not was.has(piece.part) and now.has(piece.part))
+      })
+    })
+
+    tx.guard_rule("a part is new to its learner, and is recorded as received", first_time)
   }
 }

@@ -1,0 +1,103 @@
+// The routes by which a learner collects today's installment, and reads earlier ones again.
+import error
+import json { Json }
+import time { Date }
+import server/http { Request, Response, SignedIn }
+import server/verbs { Verbs }
+import ./access
+import ./learner { NothingDue }
+import ./outline { Edition, Outline }
+import ./packing { Kind, Piece }
+import ./paging { Listing, Wanted }
+import ./state { Installment, State, database, text_key }
+
+pub fn add_routes(edit router: http.Router<Text>) {
+  router.write("POST /courses/:course/installments", collect)
+  router.read("GET /courses/:course/installments", list)
+  router.read("GET /courses/:course/installments/:date", show)
+}
+
+// Asking again on the same day gives the same installment, so a client can always retry.
+fn collect(caller: SignedIn<Text>, request: Request, course: Str) -> Response {
+  database.write(request, caller, (state, tx) => {
+    var enrollment = access.as_learner(state, tx.user_id, course)
+    today = enrollment.learner.commute.today(tx.now)
+    if state.installments.get((tx.user_id, course, today)) is some(delivered) {
+      return http.json_of(200, view(state, course, today, delivered))
+    }
+
+    outline = state.outline(course)
+    pieces = enrollment.learner.collect(outline, today).pieces catch reason { fail explain(reason) }
+    installment = Installment { pieces, titles: titles_of(pieces, outline) }
+    state.installments.insert((tx.user_id, course, today), installment)
+    state.enrollments.put((tx.user_id, course), enrollment)
+    http.json_of(201, view(state, course, today, installment))
+  })
+}
+
+table explain(reason: NothingDue) -> error.Error {
+  :not_started   => error.conflict("Your start date hasn't come yet.", code: "not_started")
+  :no_ride_today => error.conflict("You have no ride today.", code: "no_ride_today")
+  :up_to_date    => error.conflict("You have had all that's published.", code: "up_to_date")
+}
+
+fn titles_of(pieces: [Piece], outline: Outline) -> Map<Edition, Text> {
+  Map.of(pieces, piece => (piece.part.section, outline.section_of(piece.part).title))
+}
+
+data ItemView is Json {
+  kind: Kind,
+  section: Text,
+  title: Text,
+  part: Int,
+  minutes: Int,
+  text: Text,
+}
+
+data InstallmentView is Json { date: Date, minutes: Int, items: List<ItemView> }
+
+fn view(state: State, course: Str, date: Date, installment: Installment) -> InstallmentView {
+  outline = state.outline(course)
+  items = installment.pieces.map(piece => ItemView {
+    kind: piece.kind,
+    section: outline.section_of(piece.part).key,
+    title: installment.titles[piece.part.section],
+    part: piece.part.index + 1,
+    minutes: piece.minutes,
+    text: text_of(state, course, piece),
+  })
+
+  InstallmentView { date, minutes: installment.minutes(), items }
+}
+
+fn text_of(state: State, course: Str, piece: Piece) -> Text {
+  key = text_key(course, piece.part, piece.edition)
+  match piece.kind {
+    :new | :catch_up => state.passage(key).text
+    :recap => state.passage(key).summary
+  }
+}
+
+// Someone who has left a course keeps what they were given.
+fn show(caller: SignedIn<Text>, request: Request, course: Str, date: Date) -> InstallmentView {
+  database.read(request, state => {
+    view(state, course, date, error.found(state.installments.get((caller.id, course, date))))
+  })
+}
+
+data InstallmentLine is Json { date: Date, minutes: Int }
+
+fn list(
+  caller: SignedIn<Text>,
+  request: Request,
+  course: Str,
+  wanted: Wanted,
+) -> Listing<InstallmentLine> {
+  database.read(request, state => {
+    if not state.enrollments.has((caller.id, course)) { fail error.not_found() }
+    own = state.installments.all().under((caller.id, course))
+    Listing(own.page(wanted.from, wanted.limit, ((_, _, date), installment) => {
+      InstallmentLine { date, minutes: installment.minutes() }
+    }))
+  })
+}
