@@ -46,12 +46,28 @@ pub data SectionDraft {
   parts: Parts,
 }
 
-pub type Change = section(SectionDraft)
+// What those who have read the old text get in their next installment.
+pub data CatchUpDraft { text: Body, minutes: Minutes }
+
+pub type PartNumber = Int where 1 <= it <= 100
+
+// `note` tells those who had the old text what changed. `title` renames the section.
+pub data CorrectionDraft {
+  section: SectionKey,
+  part: PartNumber,
+  note: ShortText,
+  replacement: PartDraft,
+  title: Title?,
+  catch_up: CatchUpDraft?,
+}
+
+pub type Change = section(SectionDraft) | correction(CorrectionDraft)
 pub Change is Json { tag = :member("kind") }
 
 pub fn Change.section_key(self) -> Str {
   match self {
     :section(section) => section.key
+    :correction(correction) => correction.section
   }
 }
 

@@ -29,6 +29,7 @@ data DraftLine is Json { id: Text, kind: Text, section: Text }
 fn line(id: Str, change: Change) -> DraftLine {
   kind = match change {
     :section(_) => "section"
+    :correction(_) => "correction"
   }
 
   DraftLine { id, kind, section: change.section_key() }
@@ -80,7 +81,12 @@ fn rewrite(
 
 // The sections that a draft names aren't looked up yet, since they may be drafts too.
 fn save(edit state: State, course: Str, id: Str, change: Change) {
-  state.drafts.put((course, id), Draft { change, size: change.size() })
+  state.drafts.put((course, id), Draft {
+    change,
+    size: change.size(),
+    drafted_at: state.outline(course).edition,
+  })
+
   sizes = state.drafts.all().under(course).map(row => row.value().size)
   if sizes.size > max_drafts or sizes.sum() > max_draft_bytes {
     fail error.conflict("Publish or delete some drafts first.", code: "too_many_drafts")

@@ -40,6 +40,22 @@ pub fn section(
   "{fields.trim_suffix("}")},\"parts\":[{parts.join(",")}]}"
 }
 
+// A correction's draft. Its note is "now TEXT", and its catch-up, if it has one, reads "see TEXT".
+pub fn correction(key: Str, part: Int, text: Str, minutes: Int, catch_up: Int? = none) -> Text {
+  var draft = json.object()
+    .put("kind", "correction")
+    .put("section", key)
+    .put("part", part)
+    .put("note", "now {text}")
+    .object("replacement", json.object().put("text", text).put("minutes", minutes))
+  if catch_up is some(reading) {
+    draft =
+      draft.object("catch_up", json.object().put("text", "see {text}").put("minutes", reading))
+  }
+
+  draft.finish()
+}
+
 // Returns the new draft's path.
 pub fn new_draft(author: TestClient, course: Str, draft: Str) -> Text {
   "{course}/drafts/{author.post("{course}/drafts", draft).text_at("id")}"

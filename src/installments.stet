@@ -54,7 +54,18 @@ data ItemView is Json {
   text: Text,
 }
 
-data InstallmentView is Json { date: Date, minutes: Int, items: List<ItemView> }
+data NoteView is Json { note: Text, published_at: Moment }
+
+// `text` is how the part reads now.
+data CorrectionView is Json { section: Text, part: Int, text: Text, notes: List<NoteView> }
+
+// `items` is as it was delivered, and only `corrections` can change.
+data InstallmentView is Json {
+  date: Date,
+  minutes: Int,
+  items: List<ItemView>,
+  corrections: List<CorrectionView>,
+}
 
 fn view(state: State, course: Str, date: Date, installment: Installment) -> InstallmentView {
   outline = state.outline(course)
@@ -67,13 +78,27 @@ fn view(state: State, course: Str, date: Date, installment: Installment) -> Inst
     text: text_of(state, course, piece),
   })
 
-  InstallmentView { date, minutes: installment.minutes(), items }
+  corrections =
+    installment.first_readings().filter_map(piece => correction_view(state, course, outline, piece))
+  InstallmentView { date, minutes: installment.minutes(), items, corrections }
+}
+
+fn correction_view(state: State, course: Str, outline: Outline, piece: Piece) -> CorrectionView? {
+  corrections = state.corrections_to(course, piece)
+  if corrections.is_empty() { return none }
+  CorrectionView {
+    section: outline.section_of(piece.part).key,
+    part: piece.part.index + 1,
+    text: state.passage(text_key(course, piece.part, outline.part(piece.part).edition)).text,
+    notes: corrections.map(it => NoteView { note: it.note, published_at: it.published_at }),
+  }
 }
 
 fn text_of(state: State, course: Str, piece: Piece) -> Text {
   key = text_key(course, piece.part, piece.edition)
   match piece.kind {
     :new | :catch_up => state.passage(key).text
+    :correction => state.corrections.get(key)?.catch_up else panic("a published text has gone")
     :recap => state.passage(key).summary
   }
 }
@@ -85,7 +110,8 @@ fn show(caller: SignedIn<Text>, request: Request, course: Str, date: Date) -> In
   })
 }
 
-data InstallmentLine is Json { date: Date, minutes: Int }
+// `corrections` counts the notes attached, so that a client can tell when there's a new one.
+data InstallmentLine is Json { date: Date, minutes: Int, corrections: Int }
 
 fn list(
   caller: SignedIn<Text>,
@@ -97,7 +123,9 @@ fn list(
     if not state.enrollments.has((caller.id, course)) { fail error.not_found() }
     own = state.installments.all().under((caller.id, course))
     Listing(own.page(wanted.from, wanted.limit, ((_, _, date), installment) => {
-      InstallmentLine { date, minutes: installment.minutes() }
+      corrections =
+        installment.first_readings().sum(piece => state.corrections_to(course, piece).size)
+      InstallmentLine { date, minutes: installment.minutes(), corrections }
     }))
   })
 }

@@ -1,8 +1,8 @@
 // These tests run the real server on a simulated network, disk and clock.
 import server/scenarios { anonymous, day, kill, start, wait }
 import ./helpers {
-  new_course, new_draft, new_learner, publish, refusal, ride, texts, section, try_to_publish,
-  sign_up,
+  correction, new_course, new_draft, new_learner, publish, refusal, ride, texts, section,
+  try_to_publish, sign_up,
 }
 
 fn with_server(scene: fn()) { scenarios.run(main, scene) }
@@ -239,5 +239,52 @@ test "after a long absence come a recap, then a catch-up, then the rest" with sc
     publish(eve, course, section("a", [5], before: "b"))
     wait(day * 14)
     expect ride(ann, course) == "recap:b1 recap:gist catch_up:a1 b3"
+  })
+}
+
+test "a correction is attached to a delivered installment, and built into a later one"
+    with scenarios {
+  with_server(() => {
+    eve = sign_up("eve")
+    course = new_course(eve)
+    publish(eve, course, section("a", [5, 5, 5]))
+    (ann, bo) =
+      (new_learner("ann", course, `{"minutes":10}`), new_learner("bo", course, `{"minutes":5}`))
+    delivered = ann.post("{course}/installments", "")
+    expect ride(bo, course) == "a1"
+
+    publish(
+      eve,
+      course,
+      correction("a", 2, "typo", 5).replace(`"note"`, `"title":"Renamed","note"`),
+    )
+    publish(eve, course, correction("a", 2, "fixed", 4, catch_up: 2))
+    later = ann.get("{course}/installments/2027-03-01")
+    expect later.json_at("items") == delivered.json_at("items") and later.int_at("minutes") == 10
+    expect later.int_at("corrections.size") == 1 and later.int_at("corrections.0.part") == 2
+    expect later.text_at("corrections.0.text") == "fixed"
+    expect later.text_at("corrections.0.notes.0.note") == "now typo"
+    expect later.text_at("corrections.0.notes.1.note") == "now fixed"
+    expect ann.get("{course}/installments").int_at("items.0.corrections") == 2
+
+    wait(day)
+    expect ride(ann, course) == "correction:see fixed a3"
+    fresh = bo.post("{course}/installments", "")
+    expect texts(fresh) == "fixed" and fresh.text_at("items.0.title") == "Renamed"
+    expect fresh.int_at("corrections.size") == 0
+  })
+}
+
+test "a correction doesn't undo one that its author hadn't seen" with scenarios {
+  with_server(() => {
+    eve = sign_up("eve")
+    course = new_course(eve)
+    publish(eve, course, section("a", [5]))
+    stale = new_draft(eve, course, correction("a", 1, "mine", 5))
+    publish(eve, course, correction("a", 1, "theirs", 5))
+    expect refusal(eve.post("{stale}/publish", "")) == "409 corrected_since"
+    _ = eve.put(stale, correction("a", 1, "both", 5))
+    expect eve.post("{stale}/publish", "").status() == 200
+    expect refusal(try_to_publish(eve, course, correction("a", 2, "x", 5))) == "409 unknown_part"
   })
 }

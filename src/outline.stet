@@ -4,6 +4,7 @@ import server/store
 
 const max_sections = 500
 const max_parts = 2000
+const max_catch_ups = 1000
 
 // The name that authors give a section, by which others list it as a prerequisite.
 pub type SectionKey = Text
@@ -35,7 +36,14 @@ pub data Section {
   parts: List<Part>,
 }
 
-pub type Outline { pub readonly edition: Edition = 0, pub readonly sections: List<Section> = [] }
+// The reading that comes with a correction, for those who had the part before that edition.
+pub data CatchUp { part: PartId, edition: Edition, minutes: Minutes }
+
+pub type Outline {
+  pub readonly edition: Edition = 0,
+  pub readonly sections: List<Section> = [],
+  pub readonly catch_ups: List<CatchUp> = [],  // oldest first
+}
   claim every section in @sections { section.id <= @edition }
   // allow(slow-guard): an outline has at most `max_sections` sections.
   claim every later in 0..@sections.size {
@@ -62,6 +70,8 @@ pub type Misfit =
   | unknown_section
   | unknown_prerequisite
   | prerequisite_comes_later
+  | unknown_part
+  | corrected_since
   | course_full
 
 // A section to insert. It goes just ahead of the one that `before` names, or else at the end.
@@ -112,5 +122,39 @@ pub fn Outline.insert(edit self, new: Insertion) {
   }
 
   @sections.insert(at, section)
+  @edition = edition
+}
+
+// A correction to one part. `drafted_at` is the edition that its author was looking at.
+pub data Amendment {
+  section: SectionKey,
+  index: Size,
+  minutes: Minutes,
+  title: Text? = none,
+  catch_up_minutes: Minutes? = none,
+  drafted_at: Edition,
+}
+
+pub fn Outline.find_part(self, key: Str, index: Size) -> PartId {
+  section = @sections[@position(key) else fail Misfit.unknown_section]
+  if index >= section.parts.size { fail Misfit.unknown_part }
+  PartId { section: section.id, index }
+}
+
+// A correction can't move a stopping point, since learners may be waiting at it.
+pub fn Outline.correct(edit self, amendment: Amendment) {
+  claim if fails { self == old self }
+
+  id = @find_part(amendment.section, amendment.index)
+  if @part(id).edition > amendment.drafted_at { fail Misfit.corrected_since }
+  edition = @edition + 1
+  if amendment.catch_up_minutes is some(minutes) {
+    if @catch_ups.size >= max_catch_ups { fail Misfit.course_full }
+    @catch_ups.push(CatchUp { part: id, edition, minutes })
+  }
+
+  edit section = @sections.first_where(it => it.id == id.section) else panic("it was just found")
+  section.parts[id.index] = Part { minutes: amendment.minutes, edition }
+  if amendment.title is some(title) { section.title = title }
   @edition = edition
 }

@@ -14,6 +14,23 @@ pub fn outline_of(insertions: [Insertion]) -> Outline {
   outline
 }
 
+// Corrects a part, counted from 1, as of the latest edition.
+pub fn amend(
+  edit outline: Outline,
+  key: SectionKey,
+  part: Int,
+  minutes: Minutes,
+  catch_up: Minutes? = none,
+) {
+  outline.correct(Amendment {
+    section: key,
+    index: part - 1,
+    minutes,
+    catch_up_minutes: catch_up,
+    drafted_at: outline.edition,
+  })
+}
+
 test "a section goes at the end, or ahead of the one that it names" {
   outline = outline_of([
     section("a"),
@@ -54,4 +71,25 @@ test is_section_key {
   ""        => false
   "Tides"   => false
   "a/b"     => false
+}
+
+test "a correction changes one part, unless that has been corrected since it was drafted" {
+  var outline = outline_of([section("a", [5, 5])])
+  amendment = Amendment { section: "a", index: 1, minutes: 8, title: "A", drafted_at: 1 }
+  outline.correct(amendment)
+  expect outline.sections[0].parts
+    == [Part { minutes: 5, edition: 1 }, Part { minutes: 8, edition: 2 }]
+  expect outline.sections[0].title == "A"
+
+  expect outline.correct(amendment) fails :corrected_since
+  expect outline.correct(Amendment { ..amendment, index: 2 }) fails :unknown_part
+  expect outline.correct(Amendment { ..amendment, section: "b" }) fails :unknown_section
+  expect outline.correct(Amendment { ..amendment, index: 0 }) succeeds
+}
+
+test "a course has at most 1,000 corrections with a catch-up" {
+  var outline = outline_of([section("a")])
+  for _ in 0..1000 { amend(edit outline, "a", 1, 5, catch_up: 1) }
+  expect amend(edit outline, "a", 1, 5, catch_up: 1) fails :course_full
+  expect amend(edit outline, "a", 1, 5) succeeds
 }

@@ -4,11 +4,13 @@ import ./outline { Edition, Minutes, Outline, PartId, Section }
 
 const max_recapped_parts = 3
 
-// A `catch_up` is a part that was inserted behind the place that the learner had reached. A `recap`
+// A `catch_up` is a part that was inserted behind the place that the learner had reached. A
+// `correction` is the catch-up reading for a part that was corrected after they had it. A `recap`
 // is the one-minute summary of a part that they've had.
 pub table Kind | is_first_reading: Bool {
   new          | true
   catch_up     | true
+  correction   | false
   recap        | false
 }
 
@@ -19,7 +21,8 @@ pub type Recap = not_due | due | if_room
 // One thing to read. `edition` is the one that published its text.
 pub data Piece { kind: Kind, part: PartId, edition: Edition, minutes: Minutes }
 
-// The parts that a learner has been given, each with the edition of its text.
+// The parts that a learner has been given, each with the edition that they're level with. That's
+// the one of its text, or of the last catch-up that they've had for it.
 pub type Progress { pub readonly received: Map<PartId, Edition> = Map() }
 pub Progress is store.Row
 
@@ -89,10 +92,29 @@ pub fn Progress.queue(self, outline: Outline, minutes: Minutes, recap: Recap) ->
   claim follows_prerequisites(outline, self, result)
   claim repeats_nothing(self, result)
   claim is_as_published(outline, result)
+  claim every piece in result { piece.kind.is_first_reading or @received.has(piece.part) }
+  claim every catch_up in outline.catch_ups {
+    if @received.get(catch_up.part) is some(had) and had < catch_up.edition {
+      any piece in result {
+        piece.kind is :correction and piece.edition == catch_up.edition
+      }
+    }
+  }
 
-  unread = @unread(outline)
-  next = unread.first() else return []
-  @recap(outline, recap_size(recap, minutes, next.minutes)) + unread
+  due = @corrections(outline) + @unread(outline)
+  next = due.first() else return []
+  @recap(outline, recap_size(recap, minutes, next.minutes)) + due
+}
+
+// Whether the learner has that part from before that edition.
+pub fn Progress.has_older(self, part: PartId, edition: Edition) -> Bool {
+  @received.get(part) is some(had) and had < edition
+}
+
+fn Progress.corrections(self, outline: Outline) -> List<Piece> {
+  outline.catch_ups.filter(it => @has_older(it.part, it.edition)).map(it => {
+    Piece { kind: :correction, part: it.part, edition: it.edition, minutes: it.minutes }
+  })
 }
 
 // A recap is cut short if that lets it share the ride with what comes next.
@@ -121,6 +143,7 @@ fn Progress.recap(self, outline: Outline, size: Size) -> List<Piece> {
 // These are in the course's own order, so a catch-up comes ahead of the rest, even of a section
 // that the learner has begun, which may rely on it.
 fn Progress.unread(self, outline: Outline) -> List<Piece> {
+  claim every piece in result { piece.kind.is_first_reading }
   claim every section in outline.sections { completes(self, result, section) }
   claim follows_prerequisites(outline, self, result)
   claim repeats_nothing(self, result)
@@ -204,7 +227,7 @@ pub fn Progress.advance(
   var pieces = @queue(outline, minutes, recap)
   pieces.truncate(installment_size(pieces, minutes))
   for piece in pieces {
-    if piece.kind.is_first_reading { @received[piece.part] = piece.edition }
+    if piece.kind is not :recap { @received[piece.part] = piece.edition }
   }
 
   pieces

@@ -1,4 +1,4 @@
-import ./outline { outline_of, section }
+import ./outline { amend, outline_of, section }
 
 // Writes pieces as in "a1 a2 catch_up:b1", which is the first two parts of a and the first of b.
 pub fn spelled(outline: Outline, pieces: [Piece]) -> Text {
@@ -77,4 +77,26 @@ test "there's no recap with nothing to follow it" {
   outline = outline_of([section("a")])
   _ = progress.advance(outline, 5, :not_due)
   expect progress.advance(outline, 5, :due).is_empty()
+}
+
+test "a correction's catch-up comes once, and only to those who had the old text" {
+  var outline = outline_of([section("a", [5, 5, 5])])
+  var (behind, ahead) = (Progress {}, Progress {})
+  _ = behind.advance(outline, 5, :not_due)
+  _ = ahead.advance(outline, 10, :not_due)
+
+  amend(edit outline, "a", 2, 6, catch_up: 2)
+  amend(edit outline, "a", 2, 6, catch_up: 20)
+  amend(edit outline, "a", 1, 5)
+  expect read_to_end(edit behind, outline, 10) == "a2 | a3"
+  expect read_to_end(edit ahead, outline, 10) == "correction:a2 | correction:a2 | a3"
+}
+
+test "a recap of a corrected part doesn't stand in for its catch-up" {
+  var outline = outline_of([section("a")]), progress = Progress {}
+  _ = progress.advance(outline, 5, :not_due)
+  amend(edit outline, "a", 1, 5, catch_up: 5)
+  expect progress.advance(outline, 5, :due).map(piece => (piece.kind, piece.edition))
+    == [(:recap, 2)]
+  expect read_to_end(edit progress, outline, 5) == "correction:a1"
 }

@@ -4,9 +4,9 @@ import json { Json }
 import server/http { Request, Response, SignedIn }
 import server/verbs { Verbs }
 import ./access
-import ./content { Change }
-import ./outline { Edition, Insertion, Misfit, Outline, PartId }
-import ./state { Draft, State, database, text_key }
+import ./content { Change, CorrectionDraft }
+import ./outline { Amendment, Edition, Insertion, Misfit, Outline, PartId }
+import ./state { Correction, Draft, State, database, text_key }
 
 const max_published_bytes = 10_000_000
 
@@ -19,6 +19,8 @@ table explain(misfit: Misfit) -> error.Error {
   :unknown_section          => error.conflict("The section that it names isn't published.", code: "unknown_section")
   :unknown_prerequisite     => error.conflict("Publish its prerequisites first.", code: "unknown_prerequisite")
   :prerequisite_comes_later => error.conflict("It would come before a prerequisite.", code: "prerequisite_comes_later")
+  :unknown_part             => error.conflict("The section has no such part.", code: "unknown_part")
+  :corrected_since          => error.conflict("That part was published after this draft was saved. Check it, and save the draft again.", code: "corrected_since")
   :course_full              => error.conflict("The course has reached its size limit.", code: "course_full")
 }
 
@@ -41,15 +43,36 @@ fn apply(edit outline: Outline, draft: Draft) {
       part_minutes: section.parts.map(part => part.minutes),
       before: section.before,
     })
+    :correction(correction) => outline.correct(Amendment {
+      section: correction.section,
+      index: correction.part - 1,
+      minutes: correction.replacement.minutes,
+      title: correction.title.map(title => title),
+      catch_up_minutes: correction.catch_up?.minutes,
+      drafted_at: draft.drafted_at,
+    })
   }
 }
 
+fn corrected_part(outline: Outline, correction: CorrectionDraft) -> PartId {
+  outline.find_part(correction.section, correction.part - 1) catch misfit { fail explain(misfit) }
+}
+
 // Stores the texts that the outline's latest edition refers to.
-fn save_texts(edit state: State, course: Str, outline: Outline, change: Change) {
+fn save_texts(edit state: State, course: Str, outline: Outline, change: Change, now: Moment) {
   match change {
     :section(section) => for index, part in section.parts {
       id = PartId { section: outline.edition, index }
       state.passages.insert(text_key(course, id, outline.edition), part.passage())
+    }
+    :correction(correction) => {
+      key = text_key(course, corrected_part(outline, correction), outline.edition)
+      state.passages.insert(key, correction.replacement.passage())
+      state.corrections.insert(key, Correction {
+        note: correction.note,
+        catch_up: correction.catch_up?.text,
+        published_at: now,
+      })
     }
   }
 }
@@ -62,7 +85,7 @@ fn publish(caller: SignedIn<Text>, request: Request, course: Str, draft: Str) ->
     found = error.found(state.drafts.get((course, draft)))
     outline = outline_with(state, course, found)
 
-    save_texts(edit state, course, outline, found.change)
+    save_texts(edit state, course, outline, found.change, tx.now)
     state.outlines.put(course, outline)
     state.drafts.remove((course, draft))
     edited.published_bytes += found.size

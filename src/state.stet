@@ -20,7 +20,11 @@ pub CourseIndexes is store.Indexes<Text, Course> {
 }
 
 // `size` is the change's, kept so that a quota doesn't have to measure every draft again.
-pub data Draft { change: Change, size: Size }
+// `drafted_at` is the course's edition when the draft was last saved.
+pub data Draft { change: Change, size: Size, drafted_at: Edition }
+
+// What was published along with a part's corrected text.
+pub data Correction { note: Text, catch_up: Text?, published_at: Moment }
 
 // A course, a section's id, a part's index and the edition that published the text.
 pub type TextKey = (Text, Edition, Int, Edition)
@@ -47,6 +51,10 @@ pub EnrollmentIndexes is store.Indexes<(Text, Text), Enrollment> {
 // on the day, by the section's id.
 pub data Installment { pieces: List<Piece>, titles: Map<Edition, Text> }
 
+pub fn Installment.first_readings(self) -> List<Piece> {
+  @pieces.filter(piece => piece.kind.is_first_reading)
+}
+
 pub fn Installment.minutes(self) -> Int { @pieces.sum(piece => piece.minutes) }
 
 pub type State {
@@ -54,6 +62,7 @@ pub type State {
   pub drafts: store.Table<(Text, Text), Draft> = store.Table(),  // by course and id
   pub outlines: store.Table<Text, Outline> = store.Table(),
   pub passages: store.Table<TextKey, Passage> = store.Table(),
+  pub corrections: store.Table<TextKey, Correction> = store.Table(),
 
   // By member and course.
   pub enrollments: store.Table<(Text, Text), Enrollment, store.InMemory, EnrollmentIndexes> =
@@ -74,6 +83,12 @@ pub fn State.passage(self, key: TextKey) -> Passage {
   @passages.get(key) else panic("a published text has gone")
 }
 
+// The corrections to a piece's part that came after its text, oldest first.
+pub fn State.corrections_to(self, course: Str, piece: Piece) -> List<Correction> {
+  all = @corrections.all().under((course, piece.part.section, piece.part.index))
+  all.after(text_key(course, piece.part, piece.edition)).values()
+}
+
 fn State.is_editor(self, member: Str, course: Str) -> Bool {
   @courses.get(course) is some(found) and found.editor == member
 }
@@ -83,7 +98,7 @@ pub State is saved_state.Stored {
 
   fn rules(before: State, after: State, edit tx: Tx) {
     // A new table won't compile until it's listed here.
-    State { courses, drafts, outlines, passages, enrollments, installments } = after
+    State { courses, drafts, outlines, passages, corrections, enrollments, installments } = after
 
     by_editor = courses.all_old_rows(before.courses, course => course.editor == tx.user_id)
       and courses.all_new_values(before.courses, course => course.editor, id => id == tx.user_id)
@@ -103,9 +118,14 @@ pub State is saved_state.Stored {
         before.passages,
         ((course, _, _, _), _, _) => before.is_editor(tx.user_id, course),
       )
+      and corrections.all_changes(
+        before.corrections,
+        ((course, _, _, _), _, _) => before.is_editor(tx.user_id, course),
+      )
     tx.guard_rule("only a course's editor publishes", editor_publishes)
 
     texts_stay = passages.all_old_rows(before.passages, _ => false)
+      and corrections.all_old_rows(before.corrections, _ => false)
     tx.guard_rule("a published text is never changed or removed", texts_stay)
 
     by_learner = enrollments.all_changes(
