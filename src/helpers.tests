@@ -61,9 +61,21 @@ pub fn new_draft(author: TestClient, course: Str, draft: Str) -> Text {
   "{course}/drafts/{author.post("{course}/drafts", draft).text_at("id")}"
 }
 
+// Asks to publish a draft, with that preview's confirmation.
+pub fn confirm(editor: TestClient, draft: Str, preview: Reply) -> Reply {
+  body = json.object().put("confirmation", preview.text_at("confirmation")).finish()
+  editor.post("{draft}/publish", body)
+}
+
+// Previews a draft and publishes it. Returns the first refusal, if there is one.
+pub fn release(editor: TestClient, draft: Str) -> Reply {
+  preview = editor.get("{draft}/preview")
+  if preview.status() == 200 { confirm(editor, draft, preview) } else { preview }
+}
+
 // Drafts a change and tries to publish it.
 pub fn try_to_publish(editor: TestClient, course: Str, draft: Str) -> Reply {
-  editor.post("{new_draft(editor, course, draft)}/publish", "")
+  release(editor, new_draft(editor, course, draft))
 }
 
 pub fn publish(editor: TestClient, course: Str, draft: Str) {

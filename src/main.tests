@@ -1,8 +1,8 @@
 // These tests run the real server on a simulated network, disk and clock.
 import server/scenarios { anonymous, day, kill, start, wait }
 import ./helpers {
-  correction, new_course, new_draft, new_learner, publish, refusal, ride, texts, section,
-  try_to_publish, sign_up,
+  confirm, correction, release, new_course, new_draft, new_learner, publish, refusal, ride, texts,
+  section, try_to_publish, sign_up,
 }
 
 fn with_server(scene: fn()) { scenarios.run(main, scene) }
@@ -96,11 +96,13 @@ test "the editor publishes a draft once, after its prerequisites" with scenarios
     course = new_course(eve)
     _ = eve.put("{course}/authors/al", "")
     draft = new_draft(al, course, section("b", [5, 7], prerequisites: ["a"]))
-    expect refusal(eve.post("{draft}/publish", "")) == "409 unknown_prerequisite"
+    expect refusal(release(eve, draft)) == "409 unknown_prerequisite"
     publish(eve, course, section("a", [5]))
-    expect refusal(al.post("{draft}/publish", "")) == "403 not_the_editor"
-    expect eve.post("{draft}/publish", "").int_at("edition") == 2
-    expect eve.post("{draft}/publish", "").status() == 404
+    expect refusal(al.get("{draft}/preview")) == "403 not_the_editor"
+    preview = eve.get("{draft}/preview")
+    expect refusal(confirm(al, draft, preview)) == "403 not_the_editor"
+    expect confirm(eve, draft, preview).int_at("edition") == 2
+    expect confirm(eve, draft, preview).status() == 404
 
     expect ann.get(course).json_at("sections.1")
       == `{"key":"b","title":"On b","prerequisites":["a"],"part_minutes":[5,7]}`
@@ -282,9 +284,69 @@ test "a correction doesn't undo one that its author hadn't seen" with scenarios 
     publish(eve, course, section("a", [5]))
     stale = new_draft(eve, course, correction("a", 1, "mine", 5))
     publish(eve, course, correction("a", 1, "theirs", 5))
-    expect refusal(eve.post("{stale}/publish", "")) == "409 corrected_since"
+    expect refusal(release(eve, stale)) == "409 corrected_since"
     _ = eve.put(stale, correction("a", 1, "both", 5))
-    expect eve.post("{stale}/publish", "").status() == 200
+    expect release(eve, stale).status() == 200
     expect refusal(try_to_publish(eve, course, correction("a", 2, "x", 5))) == "409 unknown_part"
+  })
+}
+
+test "a preview shows who needs a catch-up and whose finishing date moves" with scenarios {
+  with_server(() => {
+    eve = sign_up("eve")
+    course = new_course(eve)
+    for key in ["a", "c", "d"] { publish(eve, course, section(key, [10])) }
+    for (name, minutes) in [("ann", 10), ("bo", 25), ("cy", 30), ("di", 30)] {
+      learner = new_learner(name, course, "\{\"minutes\":{minutes}}")
+      _ = ride(learner, course)
+      if name == "di" { _ = learner.delete("{course}/enrollment") }
+    }
+
+    // Ann hasn't reached c. Bo has, with room to spare on his last ride. Cy had finished.
+    insertion = eve.get("{new_draft(eve, course, section("b", [10], before: "c"))}/preview")
+    expect insertion.json_at("needs_catch_up") == `["bo","cy"]`
+    expect insertion.int_at("finishing_date_moves.size") == 2
+    expect insertion.json_at("finishing_date_moves.0")
+      == `{"learner":"ann","from":"2027-03-03","to":"2027-03-04"}`
+    expect insertion.json_at("finishing_date_moves.1")
+      == `{"learner":"cy","from":"2027-03-01","to":"2027-03-02"}`
+
+    fix = eve.get("{new_draft(eve, course, correction("d", 1, "x", 10, catch_up: 1))}/preview")
+    expect fix.json_at("needs_catch_up") == `["cy"]`
+    typo = eve.get("{new_draft(eve, course, correction("d", 1, "x", 10))}/preview")
+    expect typo.json_at("needs_catch_up") == "[]" and typo.json_at("finishing_date_moves") == "[]"
+    expect eve.get(course).int_at("edition") == 3
+  })
+}
+
+test "a preview is outdated once the draft, the course or its impact has changed" with scenarios {
+  with_server(() => {
+    eve = sign_up("eve")
+    course = new_course(eve)
+    publish(eve, course, section("b", [5]))
+    ann = new_learner("ann", course, `{"minutes":30}`)
+    draft = new_draft(eve, course, section("a", [5], before: "b"))
+    preview = eve.get("{draft}/preview")
+    match each("draft", "course", "impact") {
+      "draft" => _ = eve.put(draft, section("a", [6], before: "b"))
+      "course" => publish(eve, course, section("c", [5]))
+      else => _ = ride(ann, course)
+    }
+
+    expect refusal(confirm(eve, draft, preview)) == "409 preview_outdated"
+    expect release(eve, draft).status() == 200
+  })
+}
+
+test "a ride that goes to plan doesn't outdate a preview" with scenarios {
+  with_server(() => {
+    eve = sign_up("eve")
+    course = new_course(eve)
+    publish(eve, course, section("a", [5, 5]))
+    ann = new_learner("ann", course, `{"minutes":5}`)
+    draft = new_draft(eve, course, section("b", [5]))
+    preview = eve.get("{draft}/preview")
+    expect ride(ann, course) == "a1"
+    expect confirm(eve, draft, preview).status() == 200
   })
 }

@@ -1,16 +1,21 @@
-// The routes by which an editor publishes a draft.
+// The routes by which an editor previews a draft and publishes it.
+import codec
 import error
+import format { Flat }
 import json { Json }
+import sha256
 import server/http { Request, Response, SignedIn }
 import server/verbs { Verbs }
 import ./access
 import ./content { Change, CorrectionDraft }
+import ./impact { Impact }
 import ./outline { Amendment, Edition, Insertion, Misfit, Outline, PartId }
 import ./state { Correction, Draft, State, database, text_key }
 
 const max_published_bytes = 10_000_000
 
 pub fn add_routes(edit router: http.Router<Text>) {
+  router.read("GET /courses/:course/drafts/:draft/preview", preview)
   router.write("POST /courses/:course/drafts/:draft/publish", publish)
 }
 
@@ -77,13 +82,49 @@ fn save_texts(edit state: State, course: Str, outline: Outline, change: Change, 
   }
 }
 
+// `confirmation` is a digest of the draft, the edition that it would make and the impact.
+// Publishing takes it back, so the editor can only publish what they've seen, with the effects that
+// they saw.
+data Preview is Json { impact: Flat<Impact>, confirmation: Text }
+
+fn preview_of(state: State, course: Str, change: Change, after: Outline, now: Moment) -> Preview {
+  before = state.outline(course)
+  var impact = Impact {}
+  for row in state.enrollments.all_with_key(it => it.course, course) {
+    impact.add(row.value(), before, after, now)
+  }
+
+  seen = "{course} {after.edition} {json.encode(change)} {json.encode(impact)}"
+  Preview { impact: Flat(impact), confirmation: codec.hex(sha256.sha256(seen)) }
+}
+
+fn preview(caller: SignedIn<Text>, request: Request, course: Str, draft: Str) -> Preview {
+  now = Clock.now()
+  database.read(request, state => {
+    _ = access.as_editor(state, caller.id, course)
+    found = error.found(state.drafts.get((course, draft)))
+    preview_of(state, course, found.change, outline_with(state, course, found), now)
+  })
+}
+
+data Confirmed is Json { confirmation: Text }
 data Published is Json { edition: Edition }
 
-fn publish(caller: SignedIn<Text>, request: Request, course: Str, draft: Str) -> Response {
+fn publish(
+  caller: SignedIn<Text>,
+  request: Request,
+  course: Str,
+  draft: Str,
+  confirmed: Confirmed,
+) -> Response {
   database.write(request, caller, (state, tx) => {
     var edited = access.as_editor(state, tx.user_id, course)
     found = error.found(state.drafts.get((course, draft)))
     outline = outline_with(state, course, found)
+    if preview_of(state, course, found.change, outline, tx.now).confirmation
+        != confirmed.confirmation {
+      fail error.conflict("Look at the draft's preview again.", code: "preview_outdated")
+    }
 
     save_texts(edit state, course, outline, found.change, tx.now)
     state.outlines.put(course, outline)
