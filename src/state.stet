@@ -1,4 +1,4 @@
-// The stored data, and the rules that every change to it has to pass.
+// The stored data.
 import time { Date }
 import server/saved_state { Tx }
 import server/store
@@ -6,6 +6,7 @@ import ./content { Change, Passage, Title }
 import ./learner { Learner }
 import ./outline { Edition, Outline, PartId }
 import ./packing { Piece }
+import ./rules
 
 // `editor` and `authors` are members' ids.
 pub data Course { title: Title, editor: Text, authors: List<Text> = [], published_bytes: Int = 0 }
@@ -36,7 +37,7 @@ pub fn text_key(course: Str, part: PartId, edition: Edition) -> TextKey {
 // `name` is the member's, for the editor to see.
 pub data Enrollment { name: Text, learner: Learner, has_left: Bool = false }
 
-fn Enrollment.has(self, part: PartId) -> Bool { @learner.progress.received.has(part) }
+pub fn Enrollment.has(self, part: PartId) -> Bool { @learner.progress.received.has(part) }
 
 // `course` finds those who are taking a course now.
 pub data EnrollmentIndexes { course: store.Index<Text> }
@@ -89,75 +90,58 @@ pub fn State.corrections_to(self, course: Str, piece: Piece) -> List<Correction>
   all.after(text_key(course, piece.part, piece.edition)).values()
 }
 
-fn State.is_editor(self, member: Str, course: Str) -> Bool {
-  @courses.get(course) is some(found) and found.editor == member
-}
-
 pub State is saved_state.Stored {
   keeps_members = true
 
   fn rules(before: State, after: State, edit tx: Tx) {
-    // A new table won't compile until it's listed here.
-    State { courses, drafts, outlines, passages, corrections, enrollments, installments } = after
+    // A new table won't compile until it's listed here. Give it a rule in rules.stet.
+    State {
+      courses: _,
+      drafts: _,
+      outlines: _,
+      passages: _,
+      corrections: _,
+      enrollments: _,
+      installments: _,
+    } = after
 
-    by_editor = courses.all_old_rows(before.courses, course => course.editor == tx.user_id)
-      and courses.all_new_values(before.courses, course => course.editor, id => id == tx.user_id)
-    tx.guard_rule("only its editor changes a course", by_editor)
+    member = tx.user_id
 
-    by_writer = drafts.all_changes(before.drafts, ((course, _), _, _) => {
-      before.courses.get(course) is some(found) and found.has_writer(tx.user_id)
-    })
-
-    tx.guard_rule("only a course's editor and authors change its drafts", by_writer)
-
-    editor_publishes = outlines.all_changes(
-      before.outlines,
-      (course, _, _) => before.is_editor(tx.user_id, course),
+    by_editor = tx.keeps_rule(
+      "only its editor changes a course or publishes in it",
+      rules.is_by_editor(before, after, member),
     )
-      and passages.all_changes(
-        before.passages,
-        ((course, _, _, _), _, _) => before.is_editor(tx.user_id, course),
-      )
-      and corrections.all_changes(
-        before.corrections,
-        ((course, _, _, _), _, _) => before.is_editor(tx.user_id, course),
-      )
-    tx.guard_rule("only a course's editor publishes", editor_publishes)
+    proved require by_editor
 
-    texts_stay = passages.all_old_rows(before.passages, _ => false)
-      and corrections.all_old_rows(before.corrections, _ => false)
-    tx.guard_rule("a published text is never changed or removed", texts_stay)
-
-    by_learner = enrollments.all_changes(
-      before.enrollments,
-      ((member, _), _, _) => member == tx.user_id,
+    by_writer = tx.keeps_rule(
+      "only a course's editor and authors change its drafts",
+      rules.is_by_writer(before, after, member),
     )
-      and installments.all_changes(
-        before.installments,
-        ((member, _, _), _, _) => member == tx.user_id,
-      )
-    tx.guard_rule("only its learner changes an enrollment or collects for it", by_learner)
+    proved require by_writer
 
-    installments_stay = installments.all_old_rows(before.installments, _ => false)
-    tx.guard_rule("a delivered installment is never changed or removed", installments_stay)
+    by_learner = tx.keeps_rule(
+      "only its learner changes an enrollment or collects for it",
+      rules.is_by_learner(before, after, member),
+    )
+    proved require by_learner
 
-    // With the next rule, this keeps any part from being delivered twice as new.
-    nothing_forgotten = enrollments.all_changes(before.enrollments, (_, was, now) => {
-      earlier = was else return true
-      now is some(later) and earlier.learner.progress.received.all((part, _) => later.has(part))
-    })
+    history_stays = tx.keeps_rule(
+      "what's delivered or published is never changed",
+      rules.keeps_history(before, after),
+    )
+    proved require history_stays
 
-    tx.guard_rule("what a learner has received is never forgotten", nothing_forgotten)
+    only_once =
+      tx.keeps_rule("no part is delivered twice as new", rules.delivers_once(before, after))
+    proved require only_once
 
-    first_time = installments.all_changes(before.installments, ((member, course, _), _, new) => {
-      installment = new else return true
-      was = before.enrollments.get((member, course)) else return false
-      now = enrollments.get((member, course)) else return false
-      installment.pieces.all(piece => {
-        not piece.kind.is_first_reading or (not was.has(piece.part) and now.has(piece.part))
-      })
-    })
+    in_time =
+      tx.keeps_rule("an installment fits its learner's minutes", rules.fits_minutes(before, after))
+    proved require in_time
 
-    tx.guard_rule("a part is new to its learner, and is recorded as received", first_time)
+    // This one is too slow to check at run time, so it's only proved.
+    if not tx.skips_proof {
+      proved require rules.follows_prerequisites(before, after)
+    }
   }
 }

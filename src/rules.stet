@@ -1,0 +1,78 @@
+// The rules that every change to the stored data has to pass, whichever route makes it. Each
+// compares the State before a change with the State after it.
+import time { Date }
+import ./packing
+import ./state { State }
+
+pub fn is_by_editor(before: State, after: State, member: Str) -> Bool {
+  after.courses.all_old_rows(before.courses, course => course.editor == member)
+    and after.courses.all_new_values(before.courses, course => course.editor, id => id == member)
+    and after.outlines.all_changes(before.outlines, (course, _, _) => edits(before, member, course))
+    and after.passages.all_changes(before.passages, (key, _, _) => edits(before, member, key.0))
+    and after.corrections.all_changes(
+      before.corrections,
+      (key, _, _) => edits(before, member, key.0),
+    )
+}
+
+fn edits(state: State, member: Str, course: Str) -> Bool {
+  state.courses.get(course) is some(found) and found.editor == member
+}
+
+pub fn is_by_writer(before: State, after: State, member: Str) -> Bool {
+  after.drafts.all_changes(before.drafts, ((course, _), _, _) => {
+    before.courses.get(course) is some(found)
+      and (found.editor == member or found.authors.has(member))
+  })
+}
+
+pub fn is_by_learner(before: State, after: State, member: Str) -> Bool {
+  after.enrollments.all_changes(before.enrollments, (key, _, _) => key.0 == member)
+    and after.installments.all_changes(before.installments, (key, _, _) => key.0 == member)
+}
+
+// An installment refers to published texts, so it only keeps its contents if they stay too.
+pub fn keeps_history(before: State, after: State) -> Bool {
+  after.installments.all_old_rows(before.installments, _ => false)
+    and after.passages.all_old_rows(before.passages, _ => false)
+    and after.corrections.all_old_rows(before.corrections, _ => false)
+}
+
+// A part is only delivered as new if it isn't on the learner's record, delivering it puts it there,
+// and nothing takes it off.
+pub fn delivers_once(before: State, after: State) -> Bool {
+  is_recorded = after.installments.all_changes(
+    before.installments,
+    ((member, course, _), _, new) => {
+      installment = new else return true
+      was = before.enrollments.get((member, course)) else return false
+      now = after.enrollments.get((member, course)) else return false
+      installment.pieces.all(piece => {
+        not piece.kind.is_first_reading or (not was.has(piece.part) and now.has(piece.part))
+      })
+    },
+  )
+
+  is_recorded and after.enrollments.all_changes(before.enrollments, (_, was, now) => {
+    earlier = was else return true
+    now is some(later) and earlier.learner.progress.received.all((part, _) => later.has(part))
+  })
+}
+
+pub fn fits_minutes(before: State, after: State) -> Bool {
+  after.installments.all_changes(before.installments, ((member, course, _), _, new) => {
+    installment = new else return true
+    enrollment = before.enrollments.get((member, course)) else return false
+    installment.pieces.size == 1 or installment.minutes() <= enrollment.learner.commute.minutes
+  })
+}
+
+pub spec fn follows_prerequisites(before: State, after: State) -> Bool {
+  every key: (Text, Text, Date) {
+    if after.installments.row(key) is some(new) and before.installments.row(key) is none {
+      before.enrollments.row((key.0, key.1)) is some(enrollment)
+        and before.outlines.row(key.1) is some(outline)
+        and packing.follows_prerequisites(outline, enrollment.learner.progress, new.pieces)
+    }
+  }
+}

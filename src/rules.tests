@@ -1,0 +1,104 @@
+// These tests break each rule on purpose. The routes never do, so nothing else would notice if one
+// were weakened or left out of `State.rules`.
+import server/saved_state
+import ./commute { commute_of, date }
+import ./content { Passage, SectionDraft, PartDraft }
+import ./learner { Learner }
+import ./outline { outline_of, section }
+import ./state { Correction, Course, Draft, Enrollment, Installment }
+
+// Eve edits course "c" and Al writes for it. Ann rides for 10 minutes, and has had two of its five
+// 5-minute parts.
+fn underway() -> State {
+  var state = State {}
+  state.courses.put("c", Course { title: "Tides", editor: "eve", authors: ["al"] })
+  state.outlines.put("c", outline_of([section("a", [5, 5, 5, 5, 5])]))
+  state.passages.put(("c", 1, 0, 1), Passage { text: "a1", summary: "a1" })
+  state.corrections.put(("c", 1, 0, 1), Correction {
+    note: "typo",
+    catch_up: none,
+    published_at: Moment.epoch(),
+  })
+
+  state.enrollments.put(("ann", "c"), Enrollment { name: "ann", learner: Learner(commute_of(10)) })
+  deliver(edit state, "2027-03-01", 10)
+  state
+}
+
+fn deliver(edit state: State, day: Str, minutes: Int) {
+  var enrollment = state.enrollments.get(("ann", "c")) else panic("she's enrolled")
+  enrollment.learner.commute = commute_of(minutes)
+  pieces = enrollment.learner.collect(state.outline("c"), date(day)).pieces
+  state.installments.put(("ann", "c", date(day)), Installment { pieces, titles: Map() })
+  state.enrollments.put(("ann", "c"), enrollment)
+}
+
+// The name of the first rule that this edit breaks, or "" if it breaks none.
+fn broken_by(member: Str, make_edit: fn(edit State)) -> Text {
+  before = underway()
+  var after = copy before, tx = saved_state.fake_tx(member, Moment.epoch())
+  make_edit(edit after)
+  saved_state.run_rules(before, after, edit tx)
+  if tx.broken_rule is some(rule) { "{rule.text()}" } else { "" }
+}
+
+test "only its editor changes a course or publishes in it" {
+  rule = "only its editor changes a course or publishes in it"
+  passage = Passage { text: "x", summary: "x" }
+  expect broken_by("eve", state => state.passages.put(("c", 1, 1, 1), passage)) == ""
+  expect broken_by("al", state => state.passages.put(("c", 1, 1, 1), passage)) == rule
+  expect broken_by("al", state => state.outlines.remove("c")) == rule
+  expect broken_by("al", state => state.corrections.remove(("c", 1, 0, 1))) == rule
+  expect broken_by("al", state => state.courses.put("c", Course { title: "Mine", editor: "al" }))
+    == rule
+  expect broken_by("al", state => state.courses.put("d", Course { title: "Hers", editor: "eve" }))
+    == rule
+}
+
+test "only a course's editor and authors change its drafts" {
+  parts = [PartDraft { text: "x", minutes: 1, summary: none }]
+  change: content.Change =
+    :section(SectionDraft { key: "b", title: "B", before: none, parts: copy parts[..] })
+  draft = Draft { change, size: 1, drafted_at: 1 }
+  expect broken_by("al", state => state.drafts.put(("c", "d"), draft)) == ""
+  expect broken_by("ann", state => state.drafts.put(("c", "d"), draft))
+    == "only a course's editor and authors change its drafts"
+}
+
+test "only its learner collects an installment, and it has to fit" {
+  expect broken_by("ann", state => deliver(edit state, "2027-03-02", 10)) == ""
+  expect broken_by("eve", state => deliver(edit state, "2027-03-02", 10))
+    == "only its learner changes an enrollment or collects for it"
+  expect broken_by("ann", state => deliver(edit state, "2027-03-02", 15))
+    == "an installment fits its learner's minutes"
+}
+
+test "what's delivered or published is never changed" {
+  rule = "what's delivered or published is never changed"
+  first = ("ann", "c", date("2027-03-01"))
+  expect broken_by("ann", state => state.installments.remove(first)) == rule
+  expect broken_by("ann", state => _ = state.installments.update(first, it => it.pieces.clear()))
+    == rule
+  expect broken_by("eve", state => _ = state.passages.update(("c", 1, 0, 1), it => it.text = "x"))
+    == rule
+  expect broken_by("eve", state => state.corrections.remove(("c", 1, 0, 1))) == rule
+}
+
+test "no part is delivered twice as new" {
+  rule = "no part is delivered twice as new"
+  ann = underway().enrollments.get(("ann", "c")) else panic("she's enrolled")
+  first = underway().installments.get(("ann", "c", date("2027-03-01"))) else panic("she has had it")
+  expect broken_by("ann", state => state.installments.put(("ann", "c", date("2027-03-02")), first))
+    == rule
+  expect broken_by("ann", state => state.enrollments.remove(("ann", "c"))) == rule
+
+  starting_over = Enrollment { name: "ann", learner: Learner(commute_of(10)) }
+  expect broken_by("ann", state => state.enrollments.put(("ann", "c"), starting_over)) == rule
+
+  unrecorded = broken_by("ann", state => {
+    deliver(edit state, "2027-03-02", 10)
+    state.enrollments.put(("ann", "c"), ann)
+  })
+
+  expect unrecorded == rule
+}
