@@ -1,8 +1,11 @@
 // These tests run the real server on a simulated network, disk and clock.
+import tasks
+import server/access_test { Customer }
+import server/request_search
 import server/scenarios { anonymous, day, kill, start, wait }
 import ./helpers {
-  confirm, correction, release, new_course, new_draft, new_learner, publish, refusal, ride, texts,
-  section, try_to_publish, sign_up,
+  log_in, confirm, correction, release, new_course, new_draft, new_learner, publish, refusal, ride,
+  texts, section, try_to_publish, sign_up,
 }
 
 fn with_server(scene: fn()) { scenarios.run(main, scene) }
@@ -149,6 +152,7 @@ test "each learner's plan follows their own start date, rides and clock" with sc
     bo = new_learner("bo", course, `{"minutes":30,"time_zone":"Pacific/Honolulu"}`)
     expect bo.get(enrollment).text_at("finishing_date") == "2027-02-28"
     expect bo.get("/enrollments").text_at("items.0.title") == "Tides"
+    expect eve.get("/enrollments").int_at("items.size") == 0
     expect bo.delete(enrollment).status() == 204
     expect refusal(bo.get(enrollment)) == "404 not_enrolled"
     expect refusal(eve.get(enrollment)) == "404 not_enrolled"
@@ -349,4 +353,101 @@ test "a ride that goes to plan doesn't outdate a preview" with scenarios {
     expect ride(ann, course) == "a1"
     expect confirm(eve, draft, preview).status() == 200
   })
+}
+
+test "two devices that collect at once get the same installment" with scenarios {
+  with_server(() => {
+    eve = sign_up("eve")
+    course = new_course(eve)
+    publish(eve, course, section("a", [5, 5]))
+    ann = new_learner("ann", course, `{"minutes":5}`)
+    replies =
+      simulate(only: [], () => tasks.map_index(3, _ => ann.post("{course}/installments", "")))
+    expect replies.all(reply => texts(reply) == "a1")
+    expect replies.count(reply => reply.status() == 201) == 1
+  })
+}
+
+test "a publication that races with a ride has the impact that was previewed, or is refused"
+    with scenarios {
+  with_server(() => {
+    eve = sign_up("eve")
+    course = new_course(eve)
+    publish(eve, course, section("b", [5]))
+    ann = new_learner("ann", course, `{"minutes":10}`)
+    draft = new_draft(eve, course, section("a", [5], before: "b"))
+    preview = eve.get("{draft}/preview")
+    replies = simulate(only: [], () => tasks.map_index(3, i => {
+      if i == 0 { ann.post("{course}/installments", "") } else { confirm(eve, draft, preview) }
+    }))
+
+    statuses = replies[1..].map(reply => reply.status()).sorted()
+    expect (texts(replies[0]) == "a1 b1" and statuses == [200, 404])
+      or (texts(replies[0]) == "b1" and statuses == [409, 409])
+  })
+}
+
+test "whatever fails, no part is skipped or repeated, and a correction is whole or absent"
+    with scenarios {
+  with_server(() => {
+    eve = sign_up("eve")
+    course = new_course(eve)
+    publish(eve, course, section("a", [5, 5, 5]))
+    ann = new_learner("ann", course, `{"minutes":5}`)
+    expect ride(ann, course) == "a1"
+    wait(day)
+    draft = new_draft(eve, course, correction("a", 1, "fixed", 5))
+    preview = eve.get("{draft}/preview")
+    replies = simulate(() => tasks.map_index(2, i => {
+      if i == 0 { ann.post("{course}/installments", "") } else { confirm(eve, draft, preview) }
+    }))
+
+    retry = ann.post("{course}/installments", "")
+    expect texts(retry) == "a2"
+    if replies[0].end is :status(201) { expect retry.status() == 200 }
+
+    is_published = eve.get(draft).status() == 404
+    if replies[1].end is :status(200) { expect is_published }
+    expect ann.get("{course}/installments/2027-03-01").int_at("corrections.size")
+      == if is_published { 1 } else { 0 }
+    wait(day)
+    expect ride(ann, course) == "a3"
+  })
+}
+
+// A customer is a course, with its editor, an author and a learner. The next two tests find each
+// route by themselves.
+fn set_up_customer(name: Str) -> Customer {
+  (editor, author, spare) = (sign_up(name), sign_up("{name}-author"), log_in(name))
+  course = new_course(editor, "{name}'s course")
+  _ = editor.put("{course}/authors/{name}-author", "")
+  publish(editor, course, section("a", [5, 5]).replace(`"a1"`, `"` + name + `'s text"`))
+  learner = new_learner("{name}-learner", course, `{"minutes":5}`)
+  _ = ride(learner, course)
+  _ = learner.get("{course}/installments/2027-03-01")
+  _ = editor.get("{course}/sections/a")
+  publish(editor, course, correction("a", 1, "{name}'s fix", 5, catch_up: 1))
+  draft =
+    new_draft(author, course, section("b", [5], before: "a").replace("On b", "{name}'s draft"))
+  _ = editor.get("{draft}/preview")
+  Customer {
+    people: [editor, author, learner],
+    leavers: [(spare, spare.new_request("POST", "/logout", ""))],
+  }
+}
+
+test "each route keeps courses and learners apart" with scenarios {
+  set_time_limit(5m)
+  access_test.run(with_server, set_up_customer, [
+    // Any member may see what courses there are, and join one.
+    :shared("GET /courses"),
+    :shared("GET /courses/:course"),
+    :shared("PUT /courses/:course/enrollment"),
+    // An editor may ask any member to write for their own course.
+    :shared_input("PUT /courses/:course/authors/:name", "name"),
+  ])
+}
+
+test "no sequence of requests breaks a rule" (seed: request_search.Seed) with scenarios {
+  request_search.run(with_server, seed, set_up_customer)
 }
