@@ -1,12 +1,16 @@
 // These tests run the real server on a simulated network, disk and clock.
+import json
 import tasks
+import time
 import server/access_test { Customer }
 import server/request_search
-import server/scenarios { anonymous, day, kill, start, wait }
+import server/scenarios { TestClient, anonymous, day, kill, start, wait }
 import ./helpers {
   log_in, confirm, correction, release, new_course, new_draft, new_learner, publish, refusal, ride,
   texts, section, try_to_publish, sign_up,
 }
+
+import ./model { Chapter, Reading, Rider, School }
 
 fn with_server(scene: fn()) { scenarios.run(main, scene) }
 
@@ -450,4 +454,152 @@ test "each route keeps courses and learners apart" with scenarios {
 
 test "no sequence of requests breaks a rule" (seed: request_search.Seed) with scenarios {
   request_search.run(with_server, seed, set_up_customer)
+}
+
+// A class that's run on the server and on the model side by side.
+type Class {
+  course: Text,
+  editor: TestClient,
+  learners: List<TestClient>,
+  model: School,
+  today: Int = 0,
+  publications: Int = 0,
+  delivered: List<(Int, Text, Text)> = [],  // each installment's learner, path and items
+}
+
+type Short = Int where 1 <= it <= 8
+type Gap = overnight | few_days | thirteen_days | two_weeks
+
+type Action =
+  | insert(place: u8, first: Short, second: Short?, third: Short?)
+  | correct(place: u8, part: u8, minutes: Short, catch_up: Short?)
+  | set_minutes(is_first: Bool, minutes: Short)
+  | travel(gap: Gap, first_rides: Bool, second_rides: Bool)
+
+type Actions = List<Action> where it.size <= 24
+
+fn date_of(day_number: Int) -> Text {
+  "{time.Date.parse("2027-03-01")?.plus_days(day_number) else panic("that's a date")}"
+}
+
+// Checks the draft's preview against what it did to the model, and publishes it.
+fn Class.publish(edit self, draft: Str, before: School, catching_up: List<Text>) {
+  path = new_draft(@editor, @course, draft)
+  preview = @editor.get("{path}/preview")
+  expect preview.json_at("needs_catch_up") == json.encode(catching_up)
+
+  var moves = List<Text>()
+  for at, rider in @model.riders {
+    from = date_of(before.riders[at].finishing_day(before.course, @today))
+    to = date_of(rider.finishing_day(@model.course, @today))
+    if from != to {
+      moves.push(json.object().put("learner", rider.name).put("from", from).put("to", to).finish())
+    }
+  }
+
+  expect preview.json_at("finishing_date_moves") == "[{moves.join(",")}]"
+  expect confirm(@editor, path, preview).status() == 200
+  @publications += 1
+}
+
+fn Class.ride(edit self, who: Int) {
+  reply = @learners[who].post("{@course}/installments", "")
+  expected = @model.riders[who].ride(@model.course, @today)
+  expect (reply.status() == 201) == (expected is not none)
+  if expected is some(text) {
+    expect texts(reply) == text
+    @delivered.push((who, "{@course}/installments/{date_of(@today)}", reply.json_at("items")))
+  }
+}
+
+fn Class.act(edit self, action: Action) {
+  before = copy @model
+  key = "s{@publications}-"
+  match action {
+    :insert(place, first, second, third) => {
+      at = Int(place) % (before.course.size + 1)
+      minutes = [some(first), second, third].filter_map(length => length.map(it => Int(it)))
+      catching_up = @model.insert(at, chapter(key, minutes))
+      @publish(section(key, minutes, before: before.course.get(at)?.key), before, catching_up)
+    }
+    :correct(place, part, minutes, catch_up) => {
+      at = Int(place) % before.course.size
+      index = Int(part) % before.course[at].parts.size
+      reading = catch_up.map(length => Int(length))
+      catching_up = @model.correct(at, index, key, minutes, reading)
+      @publish(
+        correction(before.course[at].key, index + 1, key, minutes, reading),
+        before,
+        catching_up,
+      )
+    }
+    :set_minutes(is_first, minutes) => {
+      who = if is_first { 0 } else { 1 }
+      @model.riders[who].minutes = minutes
+      expect @learners[who].put(
+        "{@course}/enrollment",
+        json.object().put("minutes", minutes).finish(),
+      ).status() == 200
+    }
+    :travel(gap, first_rides, second_rides) => {
+      days = [1, 3, 13, 14][Int(gap)]
+      wait(day * days)
+      @today += days
+
+      // A session only lasts 30 days.
+      @editor = log_in("eve")
+      @learners = @model.riders.map(rider => log_in(rider.name))
+      if first_rides { @ride(0) }
+      if second_rides { @ride(1) }
+    }
+  }
+}
+
+fn chapter(key: Str, minutes: [Int]) -> Chapter {
+  parts = List.filled_by(minutes.size, at => Reading {
+    name: "{key}{at + 1}",
+    text: "{key}{at + 1}",
+    minutes: minutes[at],
+  })
+
+  Chapter { key, parts }
+}
+
+test "the server agrees with a plain model" (actions: Actions) with scenarios {
+  set_time_limit(5m)
+  with_server(() => {
+    editor = sign_up("eve")
+    course = new_course(editor)
+    for key in ["a", "b", "c"] { publish(editor, course, section(key, [2, 3])) }
+    var class = Class {
+      course,
+      editor,
+      learners: [
+        new_learner("ann", course, `{"minutes":7}`),
+        new_learner("bo", course, `{"minutes":4,"days":["mon","tue","thu","sun"]}`),
+      ],
+      model: School {
+        course: [chapter("a", [2, 3]), chapter("b", [2, 3]), chapter("c", [2, 3])],
+        riders: [
+          Rider { name: "ann", minutes: 7, weekdays: [0, 1, 2, 3, 4, 5, 6] },
+          Rider { name: "bo", minutes: 4, weekdays: [0, 1, 3, 6] },
+        ],
+      },
+    }
+
+    for who in 0..2 { class.ride(who) }
+    for action in actions { class.act(action) }
+
+    kill()
+    start([])
+    class.act(:travel(:two_weeks, true, true))
+    for who, rider in class.model.riders {
+      expect class.learners[who].get("{course}/enrollment").text_at("finishing_date")
+        == date_of(rider.finishing_day(class.model.course, class.today))
+    }
+
+    for (who, path, items) in class.delivered {
+      expect class.learners[who].get(path).json_at("items") == items
+    }
+  })
 }
