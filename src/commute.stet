@@ -24,12 +24,22 @@ pub fn Commute.today(self, now: Moment) -> Date { date_in(@time_zone, now) }
 // The first ride on or after that date.
 pub fn Commute.ride_from(self, earliest: Date) -> Date {
   var date = if earliest < @start_date { @start_date } else { earliest }
-  while not @rides_on(date) { date = day_after(date) }
+  while not @rides_on(date) { date = days_after(date, 1) }
   date
 }
 
-pub fn Commute.ride_after(self, date: Date) -> Date { @ride_from(day_after(date)) }
+pub fn Commute.ride_after(self, date: Date) -> Date { @ride_from(days_after(date, 1)) }
+
+// The ride that comes that many after the one on `first`. Whole weeks are skipped at once.
+pub fn Commute.later_ride(self, first: Date, rides: Size) -> Date {
+  per_week = Weekday.all.count(day => @days.has(day))
+  var date = days_after(first, rides / per_week * 7)
+  for _ in 0..rides % per_week { date = @ride_after(date) }
+  date
+}
 
 fn Commute.rides_on(self, date: Date) -> Bool { @days.has(Weekday.all[date.weekday() - 1]) }
 
-fn day_after(date: Date) -> Date { date.plus_days(1) else panic("the calendar has ended") }
+fn days_after(date: Date, days: Int) -> Date {
+  date.plus_days(days) else panic("the calendar has ended")
+}

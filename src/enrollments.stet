@@ -97,14 +97,15 @@ EnrollmentView is Json { writes_null = true }
 
 fn view(learner: Learner, outline: Outline, now: Moment) -> EnrollmentView {
   Commute { minutes, days, time_zone, start_date } = learner.commute
-  plan = learner.plan(outline, learner.commute.today(now))
-  upcoming = plan.map(ride => ride_view(ride, outline))
+  today = learner.commute.today(now)
+  queue = learner.queue(outline, today)
+  upcoming = learner.plan(queue, today).map(ride => ride_view(ride, outline))
   EnrollmentView {
     minutes,
     days,
     time_zone,
     start_date,
-    finishing_date: learner.finishing_date(plan),
+    finishing_date: learner.finishing_date(queue, today),
     upcoming,
   }
 }

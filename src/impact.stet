@@ -12,17 +12,15 @@ pub Move is Json { writes_null = true }
 // Learners are given by name.
 pub data Impact is Json { needs_catch_up: List<Text> = [], finishing_date_moves: List<Move> = [] }
 
-// Adds one learner, by comparing their plans for the two outlines.
+// Adds one learner, by comparing what they have left to read in the two outlines.
 pub fn Impact.add(edit self, enrollment: Enrollment, before: Outline, after: Outline, now: Moment) {
   Enrollment { name, learner, .. } = enrollment
   today = learner.commute.today(now)
-  plan = learner.plan(after, today)
-  if plan.any(ride => ride.pieces.any(piece => is_catch_up_for(piece, after.edition))) {
-    @needs_catch_up.push(name)
-  }
+  queue = learner.queue(after, today)
+  if queue.any(piece => is_catch_up_for(piece, after.edition)) { @needs_catch_up.push(name) }
 
-  from = learner.finishing_date(learner.plan(before, today))
-  to = learner.finishing_date(plan)
+  from = learner.finishing_date(learner.queue(before, today), today)
+  to = learner.finishing_date(queue, today)
   if from != to { @finishing_date_moves.push(Move { learner: name, from, to }) }
 }
 

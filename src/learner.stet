@@ -64,10 +64,14 @@ pub fn Learner.collect(edit self, outline: Outline, today: Date) -> Ride {
   Ride { date: today, pieces }
 }
 
-// The installments to come, if the learner collects one on every ride from today.
-pub fn Learner.plan(self, outline: Outline, today: Date) -> List<Ride> {
+// All that the learner has yet to read, as of their next ride.
+pub fn Learner.queue(self, outline: Outline, today: Date) -> List<Piece> {
+  @progress.queue(outline, @commute.minutes, @recap_on(@next_ride(today)))
+}
+
+// The installments that their queue makes, if they collect one on every ride from today.
+pub fn Learner.plan(self, queue: [Piece], today: Date) -> List<Ride> {
   var date = @next_ride(today), rides = List<Ride>(), at = 0
-  queue = @progress.queue(outline, @commute.minutes, @recap_on(date))
   while at < queue.size {
     end = at + packing.installment_size(queue[at..], @commute.minutes)
     rides.push(Ride { date, pieces: copy queue[at..end] })
@@ -79,4 +83,13 @@ pub fn Learner.plan(self, outline: Outline, today: Date) -> List<Ride> {
 }
 
 // The day of the last installment, planned or delivered. It's none while the course is empty.
-pub fn Learner.finishing_date(self, plan: [Ride]) -> Date? { plan.last()?.date else @last_ride }
+// Publishing works this out for every learner while other writes wait, so it doesn't build a plan.
+pub fn Learner.finishing_date(self, queue: [Piece], today: Date) -> Date? {
+  var rides = 0, at = 0
+  while at < queue.size {
+    at += packing.installment_size(queue[at..], @commute.minutes)
+    rides += 1
+  }
+
+  if rides == 0 { @last_ride } else { @commute.later_ride(@next_ride(today), rides - 1) }
+}

@@ -1,4 +1,4 @@
-import ./commute { commute_of, date }
+import ./commute { Weekday, commute_of, date }
 import ./outline { outline_of, section }
 import ./packing { spelled }
 
@@ -11,7 +11,13 @@ fn Learner.read_on(edit self, day: Str) -> Text {
 }
 
 fn Learner.plan_on(self, day: Str) -> Text {
-  @plan(course(), date(day)).map(ride => "{ride.date} {spelled(course(), ride.pieces)}").join(", ")
+  @plan(@queue(course(), date(day)), date(day))
+    .map(ride => "{ride.date} {spelled(course(), ride.pieces)}")
+    .join(", ")
+}
+
+fn Learner.finishing_on(self, outline: Outline, day: Str) -> Date? {
+  @finishing_date(@queue(outline, date(day)), date(day))
 }
 
 test "there's one installment for each ride, from the start date" {
@@ -24,7 +30,7 @@ test "there's one installment for each ride, from the start date" {
   expect ann.read_on("2027-03-04") fails :no_ride_today  // Her clock has gone back.
   expect ann.read_on("2027-03-11") == "c1"
   expect ann.read_on("2027-03-15") fails :up_to_date
-  expect ann.finishing_date(ann.plan(course(), date("2027-03-15"))) == date("2027-03-11")
+  expect ann.finishing_on(course(), "2027-03-15") == date("2027-03-11")
 }
 
 test "a missed ride moves the plan back" {
@@ -59,5 +65,17 @@ test "a late first installment has no recap, and a rare visitor still gets ahead
 
 test "an empty course has no finishing date" {
   ann = Learner(commute_of(10))
-  expect ann.finishing_date(ann.plan(Outline(), date("2027-03-01"))) is none
+  expect ann.finishing_on(Outline(), "2027-03-01") is none
+}
+
+test "the finishing date is that of the plan's last ride" (
+  day: Weekday,
+  more: [Weekday; 4],
+  parts: u8,
+  weekday: Weekday,
+) {
+  ann = Learner(commute_of(10, [day, more[0], more[1], more[2], more[3]]))
+  today = date("2027-03-0{Int(weekday) + 1}")
+  queue = ann.queue(outline_of([section("a", List.filled_by(parts, _ => 4))]), today)
+  expect ann.finishing_date(queue, today) == ann.plan(queue, today).last()?.date
 }
