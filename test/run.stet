@@ -8,8 +8,16 @@ import web
 
 data Login is Json { name: Text, password: Text }
 data Joined is Json { token: Text }
-data NewCourse is Json { title: Text }
-data Course is Json { id: Text }
+data Part { text: Text, minutes: Int }
+data Section is Json { kind: Text, key: Text, title: Text, parts: List<Part> }
+data Made is Json { id: Text }
+data Preview is Json { confirmation: Text }
+data Published is Json { edition: Int }
+data Item is Json { text: Text }
+data Installment is Json { date: Text, items: List<Item> }
+
+// Ten parts of this size make a draft that's just within the largest request.
+const part_bytes = 99_000
 
 // Starts the server, and waits until it says that it's ready.
 fn start() -> exec.Child {
@@ -26,7 +34,28 @@ fn main() {
   login = Login { name: "ann", password: "a long password" }
   token = api.post_json<Joined>("/join", json.encode(login)).token
   api.auth = web.bearer_from_secret(copy token, url)
-  _ = api.post_json<Course>("/courses", json.encode(NewCourse { title: "Tides" }))
+  course = api.post_json<Made>("/courses", `{"title":"Tides"}`).id
+
+  parts = List.filled(10, Part { text: "a".repeat(part_bytes), minutes: 2 })
+  section = json.encode(Section { kind: "section", key: "a", title: "A", parts })
+  draft = api.post_json<Made>("/courses/{course}/drafts", section).id
+  preview = api.get_json<Preview>("/courses/{course}/drafts/{draft}/preview")
+  _ = api.post_json<Published>("/courses/{course}/drafts/{draft}/publish", json.encode(preview))
+
+  _ = api.request("/courses/{course}/enrollment", web.Request {
+    method: "PUT",
+    body: :bytes("application/json", copy `{"minutes":19}`.bytes),
+  })
+
+  delivered = api.post_json<Installment>("/courses/{course}/installments", `{}`)
+  if delivered.items.size != 9 { panic("19 minutes should hold nine parts") }
+
+  // The installment is really on the disk.
+  _ = exec.stop(server, :kill, 0s)
+  server = start()
+  if api.get_json<Installment>("/courses/{course}/installments/{delivered.date}") != delivered {
+    panic("the installment has changed")
+  }
 
   // On Windows, :term is a kill.
   stopped = exec.stop(server, :term, 10s)

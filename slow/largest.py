@@ -1,0 +1,141 @@
+#!/usr/bin/env python3
+"""Fills one course to its quotas on the built server, and sends every route its largest request.
+
+It takes about a minute. Run it in an empty folder, with the program's path in PROGRAM and a
+free port in PORT.
+"""
+import http.client
+import json
+import os
+import subprocess
+import time
+from concurrent.futures import ThreadPoolExecutor
+
+SECTIONS, PARTS, LEARNERS, CATCH_UPS = 500, 4, 1000, 1000
+TEXT = "x" * 4400  # With the corrections, this brings the course close to its 10 MB.
+slowest = {}
+
+
+def call(token, method, path, body=None, status=200, label=None, source="127.0.0.1"):
+    connection = http.client.HTTPConnection(
+        "127.0.0.1", int(os.environ["PORT"]), timeout=60, source_address=(source, 0))
+    headers = {"content-type": "application/json"}
+    if token:
+        headers["authorization"] = f"Bearer {token}"
+    began = time.monotonic()
+    connection.request(method, path, None if body is None else json.dumps(body), headers)
+    response = connection.getresponse()
+    reply = response.read()
+    connection.close()
+    if label:
+        slowest[label] = max(slowest.get(label, 0), time.monotonic() - began)
+    assert response.status == status, (method, path, response.status, reply[:300])
+    return json.loads(reply) if reply else None
+
+
+def start():
+    with open("server.log", "a") as log:
+        server = subprocess.Popen([os.environ["PROGRAM"]], stdout=subprocess.PIPE, stderr=log)
+    assert server.stdout.readline(), "the server didn't start"
+    return server
+
+
+def sign_up(name, source="127.0.0.1"):
+    login = {"name": name, "password": "a long password"}
+    return call(None, "POST", "/join", login, source=source)["token"]
+
+
+def section(key, parts, **more):
+    return {"kind": "section", "key": key, "title": key, "parts": parts, **more}
+
+
+def correction(number):
+    return {"kind": "correction", "section": f"s{number // PARTS}", "part": number % PARTS + 1,
+            "note": "fixed", "replacement": {"text": "fixed", "minutes": 1},
+            "catch_up": {"text": "what changed", "minutes": 1}}
+
+
+def draft(editor, course, change):
+    created = call(editor, "POST", f"{course}/drafts", change, 201, "draft")
+    return f"{course}/drafts/{created['id']}"
+
+
+def publish(editor, course, change):
+    path = draft(editor, course, change)
+    preview = call(editor, "GET", f"{path}/preview", label="preview")
+    call(editor, "POST", f"{path}/publish", {"confirmation": preview["confirmation"]}, label="publish")
+    return preview
+
+
+def enroll(course, name, minutes, days, source="127.0.0.1"):
+    token = sign_up(name, source)
+    commute = {"minutes": minutes, "time_zone": "America/New_York", **days}
+    call(token, "PUT", f"{course}/enrollment", commute, 201, "enroll")
+    return token
+
+
+def fill_drafts(editor):
+    course = "/courses/" + call(editor, "POST", "/courses", {"title": "Drafts"}, 201)["id"]
+    change = section("big", [{"text": "x" * 99_000, "minutes": 1}] * 10)
+    paths = [draft(editor, course, change) for _ in range(10)]
+    assert call(editor, "POST", f"{course}/drafts", change, 409)["error"] == "too_many_drafts"
+    assert len(call(editor, "GET", paths[0], label="show draft")["parts"]) == 10
+    for path in paths:
+        call(editor, "DELETE", path, status=204)
+    for number in range(10):
+        publish(editor, course, {**change, "key": f"big{number}"})
+    assert call(editor, "GET", draft(editor, course, change) + "/preview", status=409)["error"] == "course_full"
+
+
+def fill_course(editor):
+    """Returns the course, and a learner with the longest installment that there can be."""
+    course = "/courses/" + call(editor, "POST", "/courses", {"title": "Tides"}, 201)["id"]
+    for number in range(SECTIONS):
+        needs = [f"s{earlier}" for earlier in range(max(0, number - 50), number)]
+        parts = [{"text": TEXT, "minutes": 1}] * PARTS
+        publish(editor, course, section(f"s{number}", parts, prerequisites=needs))
+
+    reader = enroll(course, "reader", 1440, {})
+    first = call(reader, "POST", f"{course}/installments", status=201, label="collect")
+    assert len(first["items"]) == 1440
+    for number in range(CATCH_UPS - 1):
+        publish(editor, course, correction(number))
+
+    # A minute a week gives the longest plan. Sign-ups are limited by address, so these use several.
+    def join(number):
+        return enroll(course, f"learner{number}", 1, {"days": ["mon"]}, f"127.0.0.{2 + number % 4}")
+
+    with ThreadPoolExecutor(4) as pool:
+        list(pool.map(join, range(LEARNERS - 1)))
+    full = call(editor, "PUT", f"{course}/enrollment", {"minutes": 1}, 409)
+    assert full["error"] == "too_many_learners"
+
+    last = correction(CATCH_UPS - 1)
+    last["replacement"]["minutes"] = 2
+    assert publish(editor, course, last)["needs_catch_up"] == ["reader"]
+    return course, reader, first
+
+
+server = start()
+try:
+    editor = sign_up("editor")
+    fill_drafts(editor)
+    course, reader, first = fill_course(editor)
+
+    server.kill()
+    server.wait()
+    began = time.monotonic()
+    server = start()
+    slowest["restart"] = time.monotonic() - began
+
+    again = call(reader, "GET", f"{course}/installments/{first['date']}", label="show installment")
+    assert again["items"] == first["items"] and len(again["corrections"]) == CATCH_UPS
+    listed = call(reader, "GET", f"{course}/installments", label="list installments")
+    assert listed["items"][0]["corrections"] == CATCH_UPS
+    assert len(call(reader, "GET", f"{course}/enrollment", label="plan")["upcoming"]) == 2
+    assert len(call(reader, "GET", course, label="outline")["sections"]) == SECTIONS
+    for label, seconds in slowest.items():
+        print(f"{label}: {seconds:.3f} s")
+finally:
+    server.kill()
+    server.wait()
