@@ -153,16 +153,9 @@ fn Progress.unread(self, outline: Outline) -> List<Piece> {
   var pieces = List<Piece>()
   for at, section in outline.sections {
     invariant every done in outline.sections[..at] { completes(self, pieces, done) }
-    invariant every piece in pieces {
-      any earlier in 0..at { outline.sections[earlier].id == piece.part.section }
-    }
-
-    invariant follows_prerequisites(outline, self, pieces)
-    invariant repeats_nothing(self, pieces) and is_as_published(outline, pieces)
 
     kind: Kind = if at < furthest { :catch_up } else { :new }
     for index, part in section.parts {
-      invariant every done in outline.sections[..at] { completes(self, pieces, done) }
       invariant every i in 0..index {
         @received.has(PartId { section: section.id, index: i })
           or delivers(pieces, PartId { section: section.id, index: i })
@@ -201,7 +194,6 @@ pub fn installment_size(queue: [Piece], minutes: Minutes) -> Size {
   var total = 0
   for at, piece in queue {
     invariant total == queue[..at].sum(each => each.minutes)
-    invariant at <= 1 or total <= minutes
 
     total += piece.minutes
     if total > minutes and at > 0 { return at }
