@@ -15,7 +15,7 @@ pub fn as_editor(state: State, member: Str, course_id: Str) -> Course {
 // Returns the course if that member is its editor or one of its authors.
 pub fn as_writer(state: State, member: Str, course_id: Str) -> Course {
   course = error.found(state.courses.get(course_id))
-  if not course.has_writer(member) {
+  if course.editor != member and not course.authors.has(member) {
     fail error.forbidden("Only the course's editor and authors may do that.", code: "not_an_author")
   }
 

@@ -125,7 +125,7 @@ pub fn Outline.insert(edit self, new: Insertion) {
   @edition = edition
 }
 
-// A correction to one part. `drafted_at` is the edition that its author was looking at.
+// A correction to one part. `drafted_at` is the course's edition when its draft was saved.
 pub data Amendment {
   section: SectionKey,
   index: Size,

@@ -11,9 +11,6 @@ import ./rules
 // `editor` and `authors` are members' ids.
 pub data Course { title: Title, editor: Text, authors: List<Text> = [], published_bytes: Int = 0 }
 
-// Whether that member may read and write the course's drafts.
-pub fn Course.has_writer(self, member: Str) -> Bool { @editor == member or @authors.has(member) }
-
 pub data CourseIndexes { editor: store.Index<Text> }
 
 pub CourseIndexes is store.Indexes<Text, Course> {
