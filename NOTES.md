@@ -9,6 +9,8 @@
   someone who rides once a week isn't absent.
 - **Are installments sent or collected?** Collected: the learner asks for one on the day of a ride.
   That's how the service can tell an absence.
+- **Who may run or take a course?** Anyone may sign up, create a course or join any course. Its
+  editor then sees their name and finishing date in previews.
 
 ## Rules that must always hold
 1. An installment that I've been given never changes. Corrections are attached beside it.
@@ -19,3 +21,45 @@
 6. As the editor, I see who will need a catch-up and whose finishing date will move before I
    publish, and nobody else can publish.
 7. Nobody else reads or moves my installments, and learners don't see drafts.
+
+## Other rules
+Rides
+- A new learner rides every day, on UTC, from today, unless they say otherwise. A field that's left
+  out of a later change stays as it was.
+- There's one installment for each ride day, on the learner's clock. Missed rides don't pile up, and
+  a start date in the past gives no extra ones.
+- A finishing date assumes that the learner collects on every ride from today. For someone who has
+  finished, it's the day of their last installment, and it moves if more is published.
+- Someone who leaves keeps their installments and drops out of previews. If they join again, they go
+  on where they stopped.
+
+Packing
+- An installment has the recap, then corrections' catch-ups from the oldest, then unread parts in the
+  course's order. It ends at the first that doesn't fit, and nothing later is pulled forward.
+- An insertion is a catch-up for anyone who has begun a later section. It comes even ahead of the
+  rest of a section that they're in the middle of.
+- A correction's catch-up is unbreakable, and goes only to those who had that part before it.
+- A recap has the current summaries of the last three parts, counted as a minute each. A part with no
+  summary shows its first 300 characters.
+- A recap is shortened to share the ride with what comes next. If there's no room at all, it has the
+  ride to itself, but never twice running. There's none if nothing is left to read.
+
+Publishing
+- A course's editor and authors can all change any of its drafts.
+- A draft may name sections that aren't published yet, but can't be published until they are, and it
+  has to go after its prerequisites.
+- A published section can't be moved or removed, and its stopping points and prerequisites are fixed.
+  To give it new groundwork, insert a section before it.
+- A correction replaces the part's text, minutes and summary. It's refused if the part was published
+  or corrected after the draft was last saved.
+- A correction is attached to the installment that first delivered the part, and not to recaps of it.
+  Those who haven't had the part just get the corrected text.
+- Courses and accounts can't be deleted.
+
+Quotas
+- A member edits at most 10 courses, and joins at most 100, counting those that they've left.
+- A course has at most 1,000 learners, 100 authors, 500 sections, 2,000 parts, 1,000 corrections with
+  a catch-up, and 10 MB published in all. It has at most 500 drafts, of 10 MB together.
+- A draft has at most 1 MB, 100 parts and 50 prerequisites. A text has at most 100,000 bytes, a summary
+  or a note 1,000 characters, and a title 200.
+- A reading time or a ride is 1 to 1,440 whole minutes, and a start date is before the year 9000.
