@@ -64,6 +64,24 @@ pub Outline is store.Row
 
 pub fn Outline.new() -> Outline { Outline {} }
 
+// Whether all that was published in `earlier` is still here, in the same order and shape.
+pub fn Outline.only_adds_to(self, earlier: Outline) -> Bool {
+  kept = @sections.filter(section => section.id <= earlier.edition)
+  earlier.edition <= @edition
+    and kept.size == earlier.sections.size
+    and (every at, section in earlier.sections { keeps_shape(section, kept[at], earlier.edition) })
+    and @catch_ups.first_items(earlier.catch_ups.size) == earlier.catch_ups
+}
+
+// Only a section's title may change, and its parts, each by an edition after the one given.
+fn keeps_shape(was: Section, now: Section, edition: Edition) -> Bool {
+  now.id == was.id
+    and now.key == was.key
+    and now.prerequisites == was.prerequisites
+    and now.parts.size == was.parts.size
+    and every index, part in now.parts { part == was.parts[index] or part.edition > edition }
+}
+
 // Why an outline can't take a change.
 pub type Misfit =
   | key_taken
@@ -96,6 +114,7 @@ pub fn Outline.part(self, id: PartId) -> Part { @section_of(id).parts[id.index] 
 
 pub fn Outline.insert(edit self, new: Insertion) {
   claim if fails { self == old self }
+  claim if succeeds { @only_adds_to(old self) }
 
   if @position(new.key) is not none { fail Misfit.key_taken }
   at = match new.before {
@@ -123,6 +142,8 @@ pub fn Outline.insert(edit self, new: Insertion) {
 
   @sections.insert(at, section)
   @edition = edition
+  proof filter_all(old @sections, it => it.id <= old @edition)
+  prove @sections.filter(it => it.id <= old @edition) == old @sections
 }
 
 // A correction to one part. `drafted_at` is the course's edition when its draft was saved.
@@ -144,6 +165,7 @@ pub fn Outline.find_part(self, key: Str, index: Size) -> PartId {
 // A correction can't move a stopping point, since learners may be waiting at it.
 pub fn Outline.correct(edit self, amendment: Amendment) {
   claim if fails { self == old self }
+  claim if succeeds { @only_adds_to(old self) }
 
   id = @find_part(amendment.section, amendment.index)
   if @part(id).edition > amendment.drafted_at { fail Misfit.corrected_since }
@@ -157,4 +179,5 @@ pub fn Outline.correct(edit self, amendment: Amendment) {
   section.parts[id.index] = Part { minutes: amendment.minutes, edition }
   if amendment.title is some(title) { section.title = title }
   @edition = edition
+  proof filter_all(@sections, it => it.id <= old @edition)
 }

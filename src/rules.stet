@@ -38,6 +38,15 @@ pub fn keeps_history(before: State, after: State) -> Bool {
     and after.corrections.all_old_rows(before.corrections, _ => false)
 }
 
+// An installment is shown with its sections' keys from the outline, and a learner's record counts
+// parts by their place in a section. So what's published has to keep its shape.
+pub fn keeps_outlines(before: State, after: State) -> Bool {
+  after.outlines.all_changes(before.outlines, (_, was, now) => {
+    earlier = was else return true
+    now is some(later) and later.only_adds_to(earlier)
+  })
+}
+
 // A part is only delivered as new if it isn't on the learner's record, delivering it puts it there,
 // and nothing takes it off.
 pub fn delivers_once(before: State, after: State) -> Bool {

@@ -4,7 +4,7 @@ import server/saved_state
 import ./commute { commute_of, date }
 import ./content { Passage, SectionDraft, PartDraft }
 import ./learner { Learner }
-import ./outline { outline_of, section }
+import ./outline { Outline, amend, outline_of, section }
 import ./state { Correction, Course, Draft, Enrollment, Installment }
 
 // Eve edits course "c" and Al writes for it. Ann rides for 10 minutes, and has had two of its five
@@ -35,7 +35,10 @@ fn deliver(edit state: State, day: Str, minutes: Int) {
 
 // The name of the first rule that this edit breaks, or "" if it breaks none.
 fn broken_by(member: Str, make_edit: fn(edit State)) -> Text {
-  before = underway()
+  broken_from(underway(), member, make_edit)
+}
+
+fn broken_from(before: State, member: Str, make_edit: fn(edit State)) -> Text {
   var after = copy before, tx = saved_state.fake_tx(member, Moment.epoch())
   make_edit(edit after)
   saved_state.run_rules(before, after, edit tx)
@@ -101,4 +104,41 @@ test "no part is delivered twice as new" {
   })
 
   expect unrecorded == rule
+}
+
+// The first rule that's broken if Eve gives her course that outline in place of `was`.
+fn broken_by_outline(was: Outline, now: Outline?) -> Text {
+  var before = underway()
+  before.outlines.put("c", was)
+  broken_from(before, "eve", state => {
+    if now is some(outline) { state.outlines.put("c", outline) } else { state.outlines.remove("c") }
+  })
+}
+
+test "a published section keeps its place, key, stopping points and prerequisites" {
+  rule = "a published section keeps its place, key, stopping points and prerequisites"
+  (a, b) = (section("a", [5, 5]), section("b"))
+  was = outline_of([a, b])
+  var grown = copy was
+  grown.insert(section("between", before: "b"))
+  amend(edit grown, "a", 2, 9, catch_up: 1)
+  expect broken_by_outline(was, grown) == ""
+
+  expect broken_by_outline(was, none) == rule
+  for now in [
+    outline_of([a]),
+    outline_of([a, section("renamed")]),
+    outline_of([a, section("b", before: "a")]),
+    outline_of([a, section("b", prerequisites: ["a"])]),
+    outline_of([section("a", [5]), b]),
+    outline_of([section("a", [5, 5, 5]), b]),
+    outline_of([section("a", [5, 1]), b]),
+  ] {
+    expect broken_by_outline(was, now) == rule
+  }
+
+  // A catch-up that learners may be waiting for can't be withdrawn.
+  var without_catch_up = outline_of([a, b, section("between", before: "b")])
+  amend(edit without_catch_up, "a", 2, 9)
+  expect broken_by_outline(grown, without_catch_up) == rule
 }

@@ -128,6 +128,12 @@ pub State is saved_state.Stored {
     )
     proved require history_stays
 
+    outlines_stay = tx.keeps_rule(
+      "a published section keeps its place, key, stopping points and prerequisites",
+      rules.keeps_outlines(before, after),
+    )
+    proved require outlines_stay
+
     only_once =
       tx.keeps_rule("no part is delivered twice as new", rules.delivers_once(before, after))
     proved require only_once
