@@ -9,6 +9,7 @@ import ./learner { NothingDue }
 import ./outline { Edition, Outline }
 import ./packing { Kind, Piece }
 import ./paging { Listing, Wanted }
+import ./rules
 import ./state { Installment, State, database, text_key }
 
 pub fn add_routes(edit router: http.Router<Text>) {
@@ -69,18 +70,64 @@ data InstallmentView is Json {
 
 fn view(state: State, course: Str, date: Date, installment: Installment) -> InstallmentView {
   outline = state.outline(course)
-  items = installment.pieces.map(piece => ItemView {
+  items = installment.pieces.map(piece => item_view(state, course, outline, installment, piece))
+  corrections =
+    installment.first_readings().filter_map(piece => correction_view(state, course, outline, piece))
+  InstallmentView { date, minutes: installment.minutes(), items, corrections }
+}
+
+fn item_view(
+  state: State,
+  course: Str,
+  outline: Outline,
+  installment: Installment,
+  piece: Piece,
+) -> ItemView {
+  ItemView {
     kind: piece.kind,
     section: outline.section_of(piece.part).key,
     title: installment.titles[piece.part.section],
     part: piece.part.index + 1,
     minutes: piece.minutes,
     text: text_of(state, course, piece),
-  })
+  }
+}
 
-  corrections =
-    installment.first_readings().filter_map(piece => correction_view(state, course, outline, piece))
-  InstallmentView { date, minutes: installment.minutes(), items, corrections }
+// After any change that passes the store's rules, a delivered installment shows what it did before.
+pub proof fn shows_the_same_items(
+  before: State,
+  after: State,
+  member: Text,
+  course: Text,
+  date: Date,
+) {
+  require after.comes_from(before)
+  require rules.keeps_history(before, after), rules.keeps_outlines(before, after)
+
+  claim if before.installments.row((member, course, date)) is some(delivered)
+      and view(before, course, date, delivered) returns shown {
+    after.installments.row((member, course, date)) is some(kept)
+      and if view(after, course, date, kept) returns later {
+        later.items == shown.items and later.minutes == shown.minutes
+      }
+  }
+
+  delivered = before.installments.row((member, course, date)) else return
+  kept = after.installments.row((member, course, date)) else return
+  prove kept == delivered
+  prove every piece in delivered.pieces {
+    if item_view(before, course, before.outline(course), delivered, piece) returns item {
+      item_view(after, course, after.outline(course), kept, piece) == item
+    }
+  } by {
+    prove if text_of(before, course, piece) returns text { text_of(after, course, piece) == text }
+    prove before.outlines.row(course) is some(earlier)
+      and after.outlines.row(course) is some(later)
+      and later.only_adds_to(earlier)
+    prove if before.outline(course).section_of(piece.part) returns section {
+      after.outline(course).section_of(piece.part).key == section.key
+    }
+  }
 }
 
 fn correction_view(state: State, course: Str, outline: Outline, piece: Piece) -> CorrectionView? {

@@ -74,6 +74,14 @@ pub State is store.Tables
 
 pub const database = saved_state.Database<State>.new()
 
+// Whether one change made this state from `before`. The rules can't compare any other two.
+pub spec fn State.comes_from(self, before: State) -> Bool {
+  @outlines.has_same_origin(before.outlines)
+    and @passages.has_same_origin(before.passages)
+    and @corrections.has_same_origin(before.corrections)
+    and @installments.has_same_origin(before.installments)
+}
+
 // A course that has published nothing has no row.
 pub fn State.outline(self, course: Str) -> Outline { @outlines.get(course) else Outline() }
 
