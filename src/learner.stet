@@ -48,6 +48,7 @@ pub fn Learner.collect(edit self, outline: Outline, today: Date) -> Ride {
     packing.follows_prerequisites(outline, old @progress, result.pieces)
   }
 
+  claim if succeeds { packing.keeps_parts_in_order(old @progress, result.pieces) }
   claim if succeeds { packing.repeats_nothing(old @progress, result.pieces) }
   claim if succeeds { packing.is_as_published(outline, result.pieces) }
   claim if succeeds { packing.records(old @progress, result.pieces, @progress) }

@@ -55,6 +55,18 @@ pub spec fn follows_prerequisites(outline: Outline, progress: Progress, pieces: 
   }
 }
 
+// Whether each part that's new comes after all the earlier parts of its section.
+pub spec fn keeps_parts_in_order(progress: Progress, pieces: [Piece]) -> Bool {
+  every at, piece in pieces {
+    every index in 0..piece.part.index {
+      earlier = PartId { section: piece.part.section, index }
+      not piece.kind.is_first_reading
+        or progress.received.has(earlier)
+        or delivers(pieces[..at], earlier)
+    }
+  }
+}
+
 pub spec fn repeats_nothing(progress: Progress, pieces: [Piece]) -> Bool {
   every at, piece in pieces {
     if piece.kind.is_first_reading {
@@ -90,6 +102,7 @@ pub spec fn is_finished(outline: Outline, progress: Progress) -> Bool {
 pub fn Progress.queue(self, outline: Outline, minutes: Minutes, recap: Recap) -> List<Piece> {
   claim every section in outline.sections { completes(self, result, section) }
   claim follows_prerequisites(outline, self, result)
+  claim keeps_parts_in_order(self, result)
   claim repeats_nothing(self, result)
   claim is_as_published(outline, result)
   claim every piece in result { piece.kind.is_first_reading or @received.has(piece.part) }
@@ -146,6 +159,7 @@ fn Progress.unread(self, outline: Outline) -> List<Piece> {
   claim every piece in result { piece.kind.is_first_reading }
   claim every section in outline.sections { completes(self, result, section) }
   claim follows_prerequisites(outline, self, result)
+  claim keeps_parts_in_order(self, result)
   claim repeats_nothing(self, result)
   claim is_as_published(outline, result)
 
@@ -167,6 +181,7 @@ fn Progress.unread(self, outline: Outline) -> List<Piece> {
       }
 
       invariant follows_prerequisites(outline, self, pieces)
+      invariant keeps_parts_in_order(self, pieces)
       invariant repeats_nothing(self, pieces) and is_as_published(outline, pieces)
 
       id = PartId { section: section.id, index }
@@ -211,6 +226,7 @@ pub fn Progress.advance(
 ) -> List<Piece> {
   claim result.size == 1 or result.sum(piece => piece.minutes) <= minutes
   claim follows_prerequisites(outline, old self, result)
+  claim keeps_parts_in_order(old self, result)
   claim repeats_nothing(old self, result)
   claim is_as_published(outline, result)
   claim records(old self, result, self)

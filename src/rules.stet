@@ -1,7 +1,7 @@
 // The rules that every change to the stored data has to pass, whichever route makes it. Each
 // compares the State before a change with the State after it.
 import time { Date }
-import ./packing
+import ./packing { Piece }
 import ./state { State }
 
 pub fn is_by_editor(before: State, after: State, member: Str) -> Bool {
@@ -76,12 +76,18 @@ pub fn fits_minutes(before: State, after: State) -> Bool {
   })
 }
 
-pub spec fn follows_prerequisites(before: State, after: State) -> Bool {
+pub spec fn delivers_in_order(before: State, after: State) -> Bool {
   every key: (Text, Text, Date) {
     if after.installments.row(key) is some(new) and before.installments.row(key) is none {
-      before.enrollments.row((key.0, key.1)) is some(enrollment)
-        and before.outlines.row(key.1) is some(outline)
-        and packing.follows_prerequisites(outline, enrollment.learner.progress, new.pieces)
+      may_come_next(before, key.0, key.1, new.pieces)
     }
   }
+}
+
+// Whether that learner may be given these pieces, going by what's stored.
+spec fn may_come_next(state: State, member: Text, course: Text, pieces: [Piece]) -> Bool {
+  state.enrollments.row((member, course)) is some(enrollment)
+    and state.outlines.row(course) is some(outline)
+    and packing.follows_prerequisites(outline, enrollment.learner.progress, pieces)
+    and packing.keeps_parts_in_order(enrollment.learner.progress, pieces)
 }

@@ -4,7 +4,7 @@ import server/saved_state
 import ./commute { commute_of, date }
 import ./content { Passage, SectionDraft, PartDraft }
 import ./learner { Learner }
-import ./outline { Outline, amend, outline_of, section }
+import ./outline { Edition, Outline, PartId, amend, outline_of, section }
 import ./state { Correction, Course, Draft, Enrollment, Installment }
 
 // Eve edits course "c" and Al writes for it. Ann rides for 10 minutes, and has had two of its five
@@ -141,4 +141,39 @@ test "a published section keeps its place, key, stopping points and prerequisite
   var without_catch_up = outline_of([a, b, section("between", before: "b")])
   amend(edit without_catch_up, "a", 2, 9)
   expect broken_by_outline(grown, without_catch_up) == rule
+}
+
+// Ann has had nothing yet of a course in which b needs a.
+fn beginning() -> State {
+  var state = underway()
+  state.outlines.put("c", outline_of([section("a", [5, 5]), section("b", prerequisites: ["a"])]))
+  state.installments.remove(("ann", "c", date("2027-03-01")))
+  state.enrollments.put(("ann", "c"), Enrollment { name: "ann", learner: Learner(commute_of(10)) })
+  state
+}
+
+// A 5-minute part as it was first published, by its section's id and its index.
+fn part(id: Edition, index: Int) -> Piece {
+  Piece { kind: :new, part: PartId { section: id, index }, edition: id, minutes: 5 }
+}
+
+spec fn ann_may_get(state: State, pieces: [Piece]) -> Bool {
+  may_come_next(state, "ann", "c", pieces)
+}
+
+test "no section comes before the whole of its prerequisites" {
+  state = beginning()
+  (a1, a2, b1) = (part(1, 0), part(1, 1), part(2, 0))
+  claim ann_may_get(state, [a1, a2, b1])
+  claim not ann_may_get(state, [b1])
+  claim not ann_may_get(state, [a1, b1, a2])
+  claim not ann_may_get(state, [a1, b1])
+}
+
+test "a section's parts come in order" {
+  state = underway()
+  claim ann_may_get(state, [part(1, 2), part(1, 3)])
+  claim not ann_may_get(state, [part(1, 3)])
+  claim not ann_may_get(state, [part(1, 3), part(1, 2)])
+  claim not ann_may_get(state, [part(1, 2), part(1, 4)])
 }
