@@ -51,6 +51,7 @@ pub fn Learner.collect(edit self, outline: Outline, today: Date) -> Ride {
   claim if succeeds { packing.keeps_parts_in_order(old @progress, result.pieces) }
   claim if succeeds { packing.repeats_nothing(old @progress, result.pieces) }
   claim if succeeds { packing.is_as_published(outline, result.pieces) }
+  claim if succeeds { packing.revisits_only_the_past(old @progress, result.pieces) }
   claim if succeeds { packing.records(old @progress, result.pieces, @progress) }
   claim if succeeds { result.date == today and today >= @commute.start_date }
   claim if fails NothingDue.up_to_date { packing.is_finished(outline, @progress) }

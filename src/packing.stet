@@ -75,15 +75,35 @@ pub spec fn repeats_nothing(progress: Progress, pieces: [Piece]) -> Bool {
   }
 }
 
-// Whether each first reading is a whole part, with the text and the reading time that it has now.
+// Whether each piece is one whole thing that's published, with the reading time that it has now.
 pub spec fn is_as_published(outline: Outline, pieces: [Piece]) -> Bool {
   every piece in pieces {
-    not piece.kind.is_first_reading or any section in outline.sections {
-      section.id == piece.part.section
-        and section.parts.get(piece.part.index) is some(part)
-        and part.edition == piece.edition
-        and part.minutes == piece.minutes
+    match piece.kind {
+      :new | :catch_up => any section in outline.sections {
+        section.id == piece.part.section
+          and section.parts.get(piece.part.index) is some(part)
+          and part.edition == piece.edition
+          and part.minutes == piece.minutes
+      }
+      :correction => any catch_up in outline.catch_ups {
+        catch_up.part == piece.part
+          and catch_up.edition == piece.edition
+          and catch_up.minutes == piece.minutes
+      }
+      :recap => piece.minutes == 1 and any section in outline.sections {
+        section.id == piece.part.section
+          and section.parts.get(piece.part.index) is some(part)
+          and part.edition == piece.edition
+      }
     }
+  }
+}
+
+// Whether each recap and each correction's catch-up is of a part that the learner has had, so that
+// neither can bring them a part ahead of its turn.
+pub spec fn revisits_only_the_past(progress: Progress, pieces: [Piece]) -> Bool {
+  every piece in pieces {
+    piece.kind.is_first_reading or progress.received.has(piece.part)
   }
 }
 
@@ -105,7 +125,7 @@ pub fn Progress.queue(self, outline: Outline, minutes: Minutes, recap: Recap) ->
   claim keeps_parts_in_order(self, result)
   claim repeats_nothing(self, result)
   claim is_as_published(outline, result)
-  claim every piece in result { piece.kind.is_first_reading or @received.has(piece.part) }
+  claim revisits_only_the_past(self, result)
   claim every catch_up in outline.catch_ups {
     if @received.get(catch_up.part) is some(had) and had < catch_up.edition {
       any piece in result {
@@ -146,6 +166,7 @@ fn recap_size(recap: Recap, minutes: Minutes, next_minutes: Minutes) -> Size {
 // The summaries of the parts that the learner got last, as they read now.
 fn Progress.recap(self, outline: Outline, size: Size) -> List<Piece> {
   claim every piece in result { piece.kind is :recap and @received.has(piece.part) }
+  claim is_as_published(outline, result)
 
   if size == 0 { return [] }
   @received.keys().last_items(size).map(part => {
@@ -229,6 +250,7 @@ pub fn Progress.advance(
   claim keeps_parts_in_order(old self, result)
   claim repeats_nothing(old self, result)
   claim is_as_published(outline, result)
+  claim revisits_only_the_past(old self, result)
   claim records(old self, result, self)
   claim if result.is_empty() { is_finished(outline, self) }
 

@@ -68,15 +68,19 @@ pub fn delivers_once(before: State, after: State) -> Bool {
   })
 }
 
+// Only one unbreakable thing may run over: a part, or a correction's catch-up. `may_come_next` ties
+// the minutes that a piece records to those that were published.
 pub fn fits_minutes(before: State, after: State) -> Bool {
   after.installments.all_changes(before.installments, ((member, course, _), _, new) => {
     installment = new else return true
     enrollment = before.enrollments.get((member, course)) else return false
-    installment.pieces.size == 1 or installment.minutes() <= enrollment.learner.commute.minutes
+    is_unbreakable = installment.pieces is [only] and only.kind is not :recap
+    is_unbreakable
+      or installment.pieces.sum(piece => piece.minutes) <= enrollment.learner.commute.minutes
   })
 }
 
-pub spec fn delivers_in_order(before: State, after: State) -> Bool {
+pub spec fn delivers_what_may_come_next(before: State, after: State) -> Bool {
   every key: (Text, Text, Date) {
     if after.installments.row(key) is some(new) and before.installments.row(key) is none {
       may_come_next(before, key.0, key.1, new.pieces)
@@ -90,4 +94,6 @@ spec fn may_come_next(state: State, member: Text, course: Text, pieces: [Piece])
     and state.outlines.row(course) is some(outline)
     and packing.follows_prerequisites(outline, enrollment.learner.progress, pieces)
     and packing.keeps_parts_in_order(enrollment.learner.progress, pieces)
+    and packing.revisits_only_the_past(enrollment.learner.progress, pieces)
+    and packing.is_as_published(outline, pieces)
 }

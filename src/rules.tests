@@ -177,3 +177,35 @@ test "a section's parts come in order" {
   claim not ann_may_get(state, [part(1, 3), part(1, 2)])
   claim not ann_may_get(state, [part(1, 2), part(1, 4)])
 }
+
+test "a piece is one published thing, with its published minutes" {
+  var state = underway()
+  _ = state.outlines.update("c", outline => amend(edit outline, "a", 1, 5, catch_up: 30))
+  catch_up = Piece { ..part(1, 0), kind: :correction, edition: 2, minutes: 30 }
+  recap = Piece { ..part(1, 0), kind: :recap, edition: 2, minutes: 1 }
+  claim ann_may_get(state, [recap, catch_up, part(1, 2)])
+
+  forged = [
+    Piece { ..part(1, 2), minutes: 1 },
+    Piece { ..part(1, 2), minutes: 15 },
+    Piece { ..part(1, 2), edition: 2 },
+    Piece { ..catch_up, minutes: 1 },
+    Piece { ..catch_up, part: part(1, 1).part },
+    Piece { ..recap, minutes: 30 },
+    Piece { ..recap, edition: 1 },
+    part(9, 0),
+  ]
+
+  claim every piece in forged { not ann_may_get(state, [piece]) }
+}
+
+test "a recap can't bring a part ahead of its turn" {
+  claim not ann_may_get(underway(), [Piece { ..part(1, 4), kind: :recap, minutes: 1 }])
+}
+
+test "a recap can't run over, even by itself" {
+  pieces = [Piece { ..part(1, 0), kind: :recap, minutes: 11 }]
+  long = Installment { pieces: copy pieces[..], titles: Map() }
+  expect broken_by("ann", state => state.installments.put(("ann", "c", date("2027-03-02")), long))
+    == "an installment fits its learner's minutes"
+}

@@ -152,7 +152,7 @@ pub State is saved_state.Stored {
 
     // This one is too slow to check at run time, so it's only proved.
     if not tx.skips_proof {
-      proved require rules.delivers_in_order(before, after)
+      proved require rules.delivers_what_may_come_next(before, after)
     }
   }
 }
