@@ -54,6 +54,7 @@ pub fn Learner.collect(edit self, outline: Outline, today: Date) -> Ride {
   claim if succeeds { packing.revisits_only_the_past(old @progress, result.pieces) }
   claim if succeeds { packing.records(old @progress, result.pieces, @progress) }
   claim if succeeds { result.date == today and today >= @commute.start_date }
+  claim if succeeds { @last_ride == some(today) }
   claim if fails NothingDue.up_to_date { packing.is_finished(outline, @progress) }
 
   if today < @commute.start_date { fail NothingDue.not_started }

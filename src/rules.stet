@@ -1,6 +1,7 @@
 // The rules that every change to the stored data has to pass, whichever route makes it. Each
 // compares the State before a change with the State after it.
 import time { Date }
+import ./outline { PartId }
 import ./packing { Piece }
 import ./state { State }
 
@@ -68,6 +69,32 @@ pub fn delivers_once(before: State, after: State) -> Bool {
   })
 }
 
+// A part only goes on a learner's record by being delivered. The other rules trust that record, so
+// without this one a route could skip a part, and count it as a prerequisite that was met.
+pub fn records_only_deliveries(before: State, after: State) -> Bool {
+  after.enrollments.all_changes(before.enrollments, ((member, course), was, now) => {
+    later = now else return true
+    delivered = just_delivered(before, after, member, course, later.learner.last_ride)
+    later.learner.progress.received.all((part, _) => {
+      delivered.has(part) or (was is some(earlier) and earlier.has(part))
+    })
+  })
+}
+
+// The parts that this change delivers as new in that day's installment.
+fn just_delivered(
+  before: State,
+  after: State,
+  member: Str,
+  course: Str,
+  day: Date?,
+) -> Set<PartId> {
+  key = (member, course, day else return Set())
+  if before.installments.has(key) { return Set() }
+  installment = after.installments.get(key) else return Set()
+  Set.of(installment.first_readings().map(piece => piece.part))
+}
+
 // Only one unbreakable thing may run over: a part, or a correction's catch-up. `may_come_next` ties
 // the minutes that a piece records to those that were published.
 pub fn fits_minutes(before: State, after: State) -> Bool {
@@ -94,6 +121,7 @@ spec fn may_come_next(state: State, member: Text, course: Text, pieces: [Piece])
     and state.outlines.row(course) is some(outline)
     and packing.follows_prerequisites(outline, enrollment.learner.progress, pieces)
     and packing.keeps_parts_in_order(enrollment.learner.progress, pieces)
+    and packing.repeats_nothing(enrollment.learner.progress, pieces)
     and packing.revisits_only_the_past(enrollment.learner.progress, pieces)
     and packing.is_as_published(outline, pieces)
 }

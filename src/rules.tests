@@ -209,3 +209,25 @@ test "a recap can't run over, even by itself" {
   expect broken_by("ann", state => state.installments.put(("ann", "c", date("2027-03-02")), long))
     == "an installment fits its learner's minutes"
 }
+
+test "no part comes twice in one installment" {
+  claim not ann_may_get(underway(), [part(1, 2), part(1, 2)])
+}
+
+test "no part counts as read unless it was delivered" {
+  rule = "no part counts as read unless it was delivered"
+  second = ("ann", "c", date("2027-03-02"))
+  never_saved = broken_by("ann", state => {
+    deliver(edit state, "2027-03-02", 10)
+    state.installments.remove(second)
+  })
+
+  cut_short = broken_by("ann", state => {
+    deliver(edit state, "2027-03-02", 10)
+    _ = state.installments.update(second, it => it.pieces.truncate(1))
+  })
+
+  ann = underway().enrollments.get(("ann", "c")) else panic("she's enrolled")
+  expect never_saved == rule and cut_short == rule
+  expect broken_by("bo", state => state.enrollments.put(("bo", "c"), ann)) == rule
+}

@@ -146,6 +146,12 @@ pub State is saved_state.Stored {
       tx.keeps_rule("no part is delivered twice as new", rules.delivers_once(before, after))
     proved require only_once
 
+    none_skipped = tx.keeps_rule(
+      "no part counts as read unless it was delivered",
+      rules.records_only_deliveries(before, after),
+    )
+    proved require none_skipped
+
     in_time =
       tx.keeps_rule("an installment fits its learner's minutes", rules.fits_minutes(before, after))
     proved require in_time
