@@ -120,6 +120,7 @@ pub proof fn shows_the_same_items(
       item_view(after, course, after.outline(course), kept, piece) == item
     }
   } by {
+    prove kept.titles.get(piece.part.section) == delivered.titles.get(piece.part.section)
     prove if text_of(before, course, piece) returns text { text_of(after, course, piece) == text }
     prove before.outlines.row(course) is some(earlier)
       and after.outlines.row(course) is some(later)

@@ -53,6 +53,14 @@ pub fn Learner.collect(edit self, outline: Outline, today: Date) -> Ride {
   claim if succeeds { packing.is_as_published(outline, result.pieces) }
   claim if succeeds { packing.revisits_only_the_past(old @progress, result.pieces) }
   claim if succeeds { packing.records(old @progress, result.pieces, @progress) }
+  claim if succeeds {
+    packing.brings_owed_catch_ups(outline, old @progress, result.pieces)
+  }
+
+  claim if succeeds {
+    packing.settles(outline, old @progress, result.pieces, @progress)
+  }
+
   claim if succeeds { result.date == today and today >= @commute.start_date }
   claim if succeeds { @last_ride == some(today) }
   claim if fails NothingDue.up_to_date { packing.is_finished(outline, @progress) }

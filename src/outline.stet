@@ -59,6 +59,23 @@ pub type Outline {
       any earlier in 0..at { @sections[earlier].key == key }
     }
   }
+  claim every section in @sections {
+    every part in section.parts { part.edition <= @edition }
+  }
+  // So whoever gets a part as it reads now is owed none of its catch-ups.
+  // allow(slow-guard): an outline has at most `max_catch_ups` catch-ups.
+  claim every catch_up in @catch_ups {
+    any section in @sections {
+      section.id == catch_up.part.section
+        and section.parts.get(catch_up.part.index) is some(part)
+        and catch_up.edition <= part.edition
+    }
+  }
+  // So one edition for each part is enough to record which catch-ups a learner has had.
+  // allow(slow-guard): an outline has at most `max_catch_ups` catch-ups.
+  claim every later in 0..@catch_ups.size {
+    every earlier in 0..later { @catch_ups[earlier].edition < @catch_ups[later].edition }
+  }
 
 pub Outline is store.Row
 

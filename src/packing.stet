@@ -1,6 +1,8 @@
 // Decides what a learner reads next, and how much of it goes in one installment.
+part proofs/packing
+
 import server/store
-import ./outline { Edition, Minutes, Outline, PartId, Section }
+import ./outline { CatchUp, Edition, Minutes, Outline, PartId, Section }
 
 const max_recapped_parts = 3
 
@@ -109,13 +111,51 @@ pub spec fn revisits_only_the_past(progress: Progress, pieces: [Piece]) -> Bool 
 
 // Whether `after` has just what `before` had and what these pieces deliver.
 pub spec fn records(before: Progress, pieces: [Piece], after: Progress) -> Bool {
-  every part: PartId {
+  (every part: PartId {
     after.received.has(part) == (before.received.has(part) or delivers(pieces, part))
+  })
+    and every part, edition in after.received {
+      before.received.get(part) == some(edition) or any piece in pieces {
+        piece.kind is not :recap and piece.part == part and piece.edition == edition
+      }
+    }
+}
+
+// Whether the learner had the text that a correction replaced, and hasn't had its catch-up.
+pub spec fn is_owed(progress: Progress, catch_up: CatchUp) -> Bool {
+  progress.received.get(catch_up.part) is some(had) and had < catch_up.edition
+}
+
+spec fn brings(pieces: [Piece], catch_up: CatchUp) -> Bool {
+  any piece in pieces {
+    piece.kind is :correction and piece.edition == catch_up.edition
+  }
+}
+
+// Whether each catch-up among these pieces is owed, and comes after all the older ones that are.
+pub spec fn brings_owed_catch_ups(outline: Outline, progress: Progress, pieces: [Piece]) -> Bool {
+  every at, piece in pieces {
+    if piece.kind is :correction {
+      progress.received.get(piece.part) is some(had)
+        and had < piece.edition
+        and every catch_up in outline.catch_ups {
+          brings(pieces[..at], catch_up)
+            == (is_owed(progress, catch_up) and catch_up.edition < piece.edition)
+        }
+    }
+  }
+}
+
+// Whether `after` is owed just the catch-ups that `before` was, less those among these pieces.
+pub spec fn settles(outline: Outline, before: Progress, pieces: [Piece], after: Progress) -> Bool {
+  every catch_up in outline.catch_ups {
+    is_owed(after, catch_up) == (is_owed(before, catch_up) and not brings(pieces, catch_up))
   }
 }
 
 pub spec fn is_finished(outline: Outline, progress: Progress) -> Bool {
-  every section in outline.sections { completes(progress, [], section) }
+  (every section in outline.sections { completes(progress, [], section) })
+    and every catch_up in outline.catch_ups { not is_owed(progress, catch_up) }
 }
 
 // Everything that the learner has yet to read, in the order that they'll get it.
@@ -126,17 +166,17 @@ pub fn Progress.queue(self, outline: Outline, minutes: Minutes, recap: Recap) ->
   claim repeats_nothing(self, result)
   claim is_as_published(outline, result)
   claim revisits_only_the_past(self, result)
-  claim every catch_up in outline.catch_ups {
-    if @received.get(catch_up.part) is some(had) and had < catch_up.edition {
-      any piece in result {
-        piece.kind is :correction and piece.edition == catch_up.edition
-      }
-    }
-  }
+  claim every catch_up in outline.catch_ups { brings(result, catch_up) == is_owed(self, catch_up) }
+  claim brings_owed_catch_ups(outline, self, result)
 
-  due = @corrections(outline) + @unread(outline)
+  corrections = @corrections(outline)
+  unread = @unread(outline)
+  proof keeps_order_behind(outline, self, corrections, unread)
+  due = corrections + unread
   next = due.first() else return []
-  @recap(outline, recap_size(recap, minutes, next.minutes)) + due
+  opening = @recap(outline, recap_size(recap, minutes, next.minutes))
+  proof keeps_order_behind(outline, self, opening, due)
+  opening + due
 }
 
 // Whether the learner has that part from before that edition.
@@ -145,6 +185,11 @@ pub fn Progress.has_older(self, part: PartId, edition: Edition) -> Bool {
 }
 
 fn Progress.corrections(self, outline: Outline) -> List<Piece> {
+  claim every piece in result { piece.kind is :correction }
+  claim is_as_published(outline, result)
+  claim every catch_up in outline.catch_ups { brings(result, catch_up) == is_owed(self, catch_up) }
+  claim brings_owed_catch_ups(outline, self, result)
+
   outline.catch_ups.filter(it => @has_older(it.part, it.edition)).map(it => {
     Piece { kind: :correction, part: it.part, edition: it.edition, minutes: it.minutes }
   })
@@ -252,6 +297,8 @@ pub fn Progress.advance(
   claim is_as_published(outline, result)
   claim revisits_only_the_past(old self, result)
   claim records(old self, result, self)
+  claim brings_owed_catch_ups(outline, old self, result)
+  claim settles(outline, old self, result, self)
   claim if result.is_empty() { is_finished(outline, self) }
 
   var pieces = @queue(outline, minutes, recap)

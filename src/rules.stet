@@ -1,7 +1,7 @@
 // The rules that every change to the stored data has to pass, whichever route makes it. Each
 // compares the State before a change with the State after it.
 import time { Date }
-import ./outline { PartId }
+import ./outline { Edition, PartId }
 import ./packing { Piece }
 import ./state { State }
 
@@ -69,30 +69,32 @@ pub fn delivers_once(before: State, after: State) -> Bool {
   })
 }
 
-// A part only goes on a learner's record by being delivered. The other rules trust that record, so
-// without this one a route could skip a part, and count it as a prerequisite that was met.
+// A part or a catch-up only goes on a learner's record by being delivered. The other rules trust
+// that record, so without this one a route could skip a part, and count it as a prerequisite met.
 pub fn records_only_deliveries(before: State, after: State) -> Bool {
   after.enrollments.all_changes(before.enrollments, ((member, course), was, now) => {
     later = now else return true
     delivered = just_delivered(before, after, member, course, later.learner.last_ride)
-    later.learner.progress.received.all((part, _) => {
-      delivered.has(part) or (was is some(earlier) and earlier.has(part))
+    later.learner.progress.received.all((part, edition) => {
+      delivered.has((part, edition))
+        or (was is some(earlier) and earlier.learner.progress.received.get(part) == some(edition))
     })
   })
 }
 
-// The parts that this change delivers as new in that day's installment.
+// What this change delivers in that day's installment, apart from its recap.
 fn just_delivered(
   before: State,
   after: State,
   member: Str,
   course: Str,
   day: Date?,
-) -> Set<PartId> {
+) -> Set<(PartId, Edition)> {
   key = (member, course, day else return Set())
   if before.installments.has(key) { return Set() }
   installment = after.installments.get(key) else return Set()
-  Set.of(installment.first_readings().map(piece => piece.part))
+  readings = installment.pieces.filter(piece => piece.kind is not :recap)
+  Set.of(readings.map(piece => (piece.part, piece.edition)))
 }
 
 // Only one unbreakable thing may run over: a part, or a correction's catch-up. `may_come_next` ties
@@ -111,6 +113,7 @@ pub spec fn delivers_what_may_come_next(before: State, after: State) -> Bool {
   every key: (Text, Text, Date) {
     if after.installments.row(key) is some(new) and before.installments.row(key) is none {
       may_come_next(before, key.0, key.1, new.pieces)
+        and settles_catch_ups(before, after, key.0, key.1, new.pieces)
     }
   }
 }
@@ -123,5 +126,20 @@ spec fn may_come_next(state: State, member: Text, course: Text, pieces: [Piece])
     and packing.keeps_parts_in_order(enrollment.learner.progress, pieces)
     and packing.repeats_nothing(enrollment.learner.progress, pieces)
     and packing.revisits_only_the_past(enrollment.learner.progress, pieces)
+    and packing.brings_owed_catch_ups(outline, enrollment.learner.progress, pieces)
     and packing.is_as_published(outline, pieces)
+}
+
+// Whether the learner stops being owed the catch-ups among these pieces, and no others.
+spec fn settles_catch_ups(
+  before: State,
+  after: State,
+  member: Text,
+  course: Text,
+  pieces: [Piece],
+) -> Bool {
+  before.enrollments.row((member, course)) is some(was)
+    and after.enrollments.row((member, course)) is some(now)
+    and before.outlines.row(course) is some(outline)
+    and packing.settles(outline, was.learner.progress, pieces, now.learner.progress)
 }

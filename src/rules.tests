@@ -214,8 +214,8 @@ test "no part comes twice in one installment" {
   claim not ann_may_get(underway(), [part(1, 2), part(1, 2)])
 }
 
-test "no part counts as read unless it was delivered" {
-  rule = "no part counts as read unless it was delivered"
+test "nothing counts as read unless it was delivered" {
+  rule = "nothing counts as read unless it was delivered"
   second = ("ann", "c", date("2027-03-02"))
   never_saved = broken_by("ann", state => {
     deliver(edit state, "2027-03-02", 10)
@@ -230,4 +230,37 @@ test "no part counts as read unless it was delivered" {
   ann = underway().enrollments.get(("ann", "c")) else panic("she's enrolled")
   expect never_saved == rule and cut_short == rule
   expect broken_by("bo", state => state.enrollments.put(("bo", "c"), ann)) == rule
+}
+
+// Both of the parts that Ann has had are then corrected, each with a 5-minute catch-up.
+fn corrected() -> State {
+  var state = underway()
+  for number in [1, 2] {
+    _ = state.outlines.update("c", outline => amend(edit outline, "a", number, 5, catch_up: 5))
+  }
+
+  state
+}
+
+test "a catch-up comes once, in its turn, to someone who had the old text" {
+  before = corrected()
+  first = Piece { ..part(1, 0), kind: :correction, edition: 2 }
+  second = Piece { ..part(1, 1), kind: :correction, edition: 3 }
+  claim ann_may_get(before, [first, second])
+  claim not ann_may_get(before, [second])
+  claim not ann_may_get(before, [first, first])
+
+  var after = copy before
+  deliver(edit after, "2027-03-02", 10)
+  claim not ann_may_get(after, [first])
+  claim settles_catch_ups(before, after, "ann", "c", [first, second])
+  claim not settles_catch_ups(before, after, "ann", "c", [first])
+  claim not settles_catch_ups(before, before, "ann", "c", [first])
+
+  skipped = broken_from(before, "ann", state => {
+    deliver(edit state, "2027-03-02", 10)
+    state.installments.remove(("ann", "c", date("2027-03-02")))
+  })
+
+  expect skipped == "nothing counts as read unless it was delivered"
 }

@@ -147,7 +147,7 @@ pub State is saved_state.Stored {
     proved require only_once
 
     none_skipped = tx.keeps_rule(
-      "no part counts as read unless it was delivered",
+      "nothing counts as read unless it was delivered",
       rules.records_only_deliveries(before, after),
     )
     proved require none_skipped
