@@ -2,7 +2,7 @@
 import json { Json }
 import time { Date }
 import ./outline { Edition, Outline }
-import ./packing { Piece }
+import ./packing { Piece, Progress }
 import ./state { Enrollment }
 
 // `from` is none if the course was empty.
@@ -12,8 +12,28 @@ pub Move is Json { writes_null = true }
 // Learners are given by name.
 pub data Impact is Json { needs_catch_up: List<Text> = [], finishing_date_moves: List<Move> = [] }
 
+// Whether an outline's latest edition gives this learner a catch-up: it put a section that they
+// lack behind their place, or it corrected a part that they've had and came with one.
+pub spec fn needs_catch_up(outline: Outline, progress: Progress) -> Bool {
+  (any at, section in outline.sections {
+    section.id == outline.edition
+      and packing.has_passed(outline, progress, at)
+      and not packing.completes(progress, [], section)
+  })
+    or any catch_up in outline.catch_ups {
+      catch_up.edition == outline.edition and packing.is_owed(progress, catch_up)
+    }
+}
+
 // Adds one learner, by comparing what they have left to read in the two outlines.
 pub fn Impact.add(edit self, enrollment: Enrollment, before: Outline, after: Outline, now: Moment) {
+  claim @needs_catch_up
+    == if needs_catch_up(after, enrollment.learner.progress) {
+      old @needs_catch_up + [enrollment.name]
+    } else {
+      old @needs_catch_up
+    }
+
   Enrollment { name, learner, .. } = enrollment
   today = learner.commute.today(now)
   queue = learner.queue(after, today)

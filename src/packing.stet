@@ -36,7 +36,7 @@ spec fn delivers(pieces: [Piece], part: PartId) -> Bool {
 }
 
 // Whether a learner has the whole of a section once they've read these pieces.
-spec fn completes(progress: Progress, pieces: [Piece], section: Section) -> Bool {
+pub spec fn completes(progress: Progress, pieces: [Piece], section: Section) -> Bool {
   every index in 0..section.parts.size {
     part = PartId { section: section.id, index }
     progress.received.has(part) or delivers(pieces, part)
@@ -158,6 +158,24 @@ pub spec fn is_finished(outline: Outline, progress: Progress) -> Bool {
     and every catch_up in outline.catch_ups { not is_owed(progress, catch_up) }
 }
 
+// Whether the learner has begun a section that comes after the one at that position.
+pub spec fn has_passed(outline: Outline, progress: Progress, at: Int) -> Bool {
+  any later, section in outline.sections {
+    later > at and progress.received.has(PartId { section: section.id, index: 0 })
+  }
+}
+
+// Whether just the parts that are behind the learner's place are marked as catch-ups.
+pub spec fn marks_catch_ups(outline: Outline, progress: Progress, pieces: [Piece]) -> Bool {
+  every piece in pieces {
+    every at, section in outline.sections {
+      if piece.kind.is_first_reading and piece.part.section == section.id {
+        (piece.kind is :catch_up) == has_passed(outline, progress, at)
+      }
+    }
+  }
+}
+
 // Everything that the learner has yet to read, in the order that they'll get it.
 pub fn Progress.queue(self, outline: Outline, minutes: Minutes, recap: Recap) -> List<Piece> {
   claim every section in outline.sections { completes(self, result, section) }
@@ -165,6 +183,7 @@ pub fn Progress.queue(self, outline: Outline, minutes: Minutes, recap: Recap) ->
   claim keeps_parts_in_order(self, result)
   claim repeats_nothing(self, result)
   claim is_as_published(outline, result)
+  claim marks_catch_ups(outline, self, result)
   claim revisits_only_the_past(self, result)
   claim every catch_up in outline.catch_ups { brings(result, catch_up) == is_owed(self, catch_up) }
   claim brings_owed_catch_ups(outline, self, result)
@@ -228,6 +247,7 @@ fn Progress.unread(self, outline: Outline) -> List<Piece> {
   claim keeps_parts_in_order(self, result)
   claim repeats_nothing(self, result)
   claim is_as_published(outline, result)
+  claim marks_catch_ups(outline, self, result)
 
   furthest = outline.sections.find_last_where(section => @has_begun(section)) else 0
   var pieces = List<Piece>()
@@ -247,6 +267,7 @@ fn Progress.unread(self, outline: Outline) -> List<Piece> {
       }
 
       invariant follows_prerequisites(outline, self, pieces)
+      invariant marks_catch_ups(outline, self, pieces)
       invariant keeps_parts_in_order(self, pieces)
       invariant repeats_nothing(self, pieces) and is_as_published(outline, pieces)
 
