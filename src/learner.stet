@@ -1,5 +1,5 @@
 // One learner's way through a course: which installment is due when, and when they'll finish.
-import time { Date }
+import time { Date, epoch_day }
 import server/store
 import ./commute { Commute }
 import ./outline { Outline }
@@ -22,8 +22,20 @@ pub Learner is store.Row
 
 pub fn Learner.new(commute: Commute) -> Learner { Learner { commute } }
 
+// The first day on which the learner may have another installment.
+spec fn Learner.first_open_day(self, today: Date) -> Int {
+  if @last_ride is some(last) {
+    max(epoch_day(last) + 1, epoch_day(today))
+  } else {
+    epoch_day(today)
+  }
+}
+
 // Missed rides aren't made up, so this is never before today, and there's one ride a day at most.
 pub fn Learner.next_ride(self, today: Date) -> Date {
+  claim commute.is_ride_after(@commute, @first_open_day(today), 0, result)
+
+  proof if @last_ride is some(last) { time.epoch_day_is_monotonic(last, today) }
   if @last_ride is some(last) and last >= today { return @commute.ride_after(last) }
   @commute.ride_from(today)
 }
@@ -63,8 +75,14 @@ pub fn Learner.collect(edit self, outline: Outline, today: Date) -> Ride {
 
   claim if succeeds { result.date == today and today >= @commute.start_date }
   claim if succeeds { @last_ride == some(today) }
+  claim (succeeds or fails NothingDue.up_to_date)
+    == (commute.has_ride(@commute, epoch_day(today))
+      and (old self).first_open_day(today) == epoch_day(today))
   claim if fails NothingDue.up_to_date { packing.is_finished(outline, @progress) }
 
+  proof time.epoch_day_is_monotonic(today, @commute.start_date)
+  proof time.epoch_day_round_trip(today)
+  proof time.epoch_day_round_trip(@next_ride(today))
   if today < @commute.start_date { fail NothingDue.not_started }
   if @next_ride(today) != today { fail NothingDue.no_ride_today }
   pieces = @progress.advance(outline, @commute.minutes, @recap_on(today))
