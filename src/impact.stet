@@ -1,6 +1,7 @@
 // What a publication would do to those who are taking the course.
 import json { Json }
 import time { Date }
+import ./learner { Learner }
 import ./outline { Edition, Outline }
 import ./packing { Piece, Progress }
 import ./state { Enrollment }
@@ -25,6 +26,12 @@ pub spec fn needs_catch_up(outline: Outline, progress: Progress) -> Bool {
     }
 }
 
+// The finishing date that the learner would be shown, with that outline.
+pub spec fn finishing_date(learner: Learner, outline: Outline, now: Moment) -> Date? {
+  today = learner.commute.today(now)
+  learner.finishing_date(learner.queue(outline, today), today)
+}
+
 // Adds one learner, by comparing what they have left to read in the two outlines.
 pub fn Impact.add(edit self, enrollment: Enrollment, before: Outline, after: Outline, now: Moment) {
   claim @needs_catch_up
@@ -32,6 +39,15 @@ pub fn Impact.add(edit self, enrollment: Enrollment, before: Outline, after: Out
       old @needs_catch_up + [enrollment.name]
     } else {
       old @needs_catch_up
+    }
+
+  spec from_date = finishing_date(enrollment.learner, before, now)
+  spec to_date = finishing_date(enrollment.learner, after, now)
+  claim @finishing_date_moves
+    == if from_date == to_date {
+      old @finishing_date_moves
+    } else {
+      old @finishing_date_moves + [Move { learner: enrollment.name, from: from_date, to: to_date }]
     }
 
   Enrollment { name, learner, .. } = enrollment

@@ -111,14 +111,31 @@ pub fn Learner.plan(self, queue: [Piece], today: Date) -> List<Ride> {
   rides
 }
 
+// Whether that's the day of the learner's last installment, if they take every ride from today.
+pub spec fn Learner.finishes_on(self, queue: [Piece], today: Date, date: Date?) -> Bool {
+  if queue.is_empty() { return date == @last_ride }
+  rides = packing.rides_needed(queue, @commute.minutes, 0)
+  date is some(last) and commute.is_ride_after(@commute, @first_open_day(today), rides - 1, last)
+}
+
 // The day of the last installment, planned or delivered. It's none while the course is empty.
 // Publishing works this out for every learner while other writes wait, so it doesn't build a plan.
 pub fn Learner.finishing_date(self, queue: [Piece], today: Date) -> Date? {
+  claim @finishes_on(queue, today, result)
+
   var rides = 0, at = 0
   while at < queue.size {
+    invariant packing.rides_needed(queue, @commute.minutes, 0)
+      == rides + packing.rides_needed(queue[at..], @commute.minutes, 0)
+    invariant (rides == 0) == (at == 0)
+
     at += packing.installment_size(queue[at..], @commute.minutes)
     rides += 1
   }
 
-  if rides == 0 { @last_ride } else { @commute.later_ride(@next_ride(today), rides - 1) }
+  if rides == 0 { return @last_ride }
+  first = @next_ride(today)
+  last = @commute.later_ride(first, rides - 1)
+  proof commute.rides_add_up(@commute, @first_open_day(today), epoch_day(first), epoch_day(last))
+  last
 }

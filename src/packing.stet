@@ -285,6 +285,18 @@ fn Progress.has_begun(self, section: Section) -> Bool {
   @received.has(PartId { section: section.id, index: 0 })
 }
 
+// How many more rides these pieces take, if the ride that's under way has `room` minutes left.
+pub spec fn rides_needed(pieces: [Piece], minutes: Int, room: Int) -> Int {
+  claim result >= 0
+
+  first = pieces.first() else return 0
+  if first.minutes <= room {
+    return rides_needed(pieces[1..], minutes, room - first.minutes)
+  }
+
+  1 + rides_needed(pieces[1..], minutes, minutes - first.minutes)
+}
+
 // How many pieces from the front of the queue make one installment.
 pub fn installment_size(queue: [Piece], minutes: Minutes) -> Size {
   claim result <= queue.size and (result == 0) == queue.is_empty()
@@ -292,10 +304,15 @@ pub fn installment_size(queue: [Piece], minutes: Minutes) -> Size {
 
   // Nothing is held back that would have fitted.
   claim result == queue.size or queue[..result + 1].sum(piece => piece.minutes) > minutes
+  claim if not queue.is_empty() {
+    rides_needed(queue, minutes, 0) == 1 + rides_needed(queue[result..], minutes, 0)
+  }
 
   var total = 0
   for at, piece in queue {
     invariant total == queue[..at].sum(each => each.minutes)
+    invariant at == 0
+      or rides_needed(queue, minutes, 0) == 1 + rides_needed(queue[at..], minutes, minutes - total)
 
     total += piece.minutes
     if total > minutes and at > 0 { return at }

@@ -1,6 +1,6 @@
 part of commute
 
-proof fn rides_add_up(commute: Commute, from: Int, middle: Int, to: Int) {
+pub proof fn rides_add_up(commute: Commute, from: Int, middle: Int, to: Int) {
   require from <= middle <= to
   claim rides_between(commute, from, to)
     == rides_between(commute, from, middle) + rides_between(commute, middle, to)
