@@ -4,7 +4,7 @@ import time { Date }
 import ./learner { Learner }
 import ./outline { Edition, Outline }
 import ./packing { Piece, Progress }
-import ./state { Enrollment }
+import ./state { Enrollment, State }
 
 // `from` is none if the course was empty.
 pub data Move { learner: Text, from: Date?, to: Date? }
@@ -32,8 +32,87 @@ pub spec fn finishing_date(learner: Learner, outline: Outline, now: Moment) -> D
   learner.finishing_date(learner.queue(outline, today), today)
 }
 
+// How that learner's finishing date differs between the two outlines, if it does.
+spec fn move_of(enrollment: Enrollment, before: Outline, after: Outline, now: Moment) -> Move? {
+  from = finishing_date(enrollment.learner, before, now)
+  to = finishing_date(enrollment.learner, after, now)
+  if from == to { none } else { Move { learner: enrollment.name, from, to } }
+}
+
+spec fn taking(state: State, member: Text, course: Str) -> Enrollment? {
+  if state.enrollments.row((member, course)) is some(found) and not found.has_left {
+    found
+  } else {
+    none
+  }
+}
+
+// Whether this lists whatever the change of outline does to that learner.
+spec fn Impact.covers(self, it: Enrollment, before: Outline, after: Outline, now: Moment) -> Bool {
+  (if needs_catch_up(after, it.learner.progress) { @needs_catch_up.has(it.name) })
+    and (if move_of(it, before, after, now) is some(move) { @finishing_date_moves.has(move) })
+}
+
+// Whether all that this lists would really happen to someone who's taking the course.
+spec fn Impact.invents_nothing(
+  self,
+  state: State,
+  course: Str,
+  after: Outline,
+  now: Moment,
+) -> Bool {
+  catch_ups_are_real = every name in @needs_catch_up {
+    any member: Text {
+      taking(state, member, course) is some(it)
+        and it.name == name
+        and needs_catch_up(after, it.learner.progress)
+    }
+  }
+
+  catch_ups_are_real and every move in @finishing_date_moves {
+    any member: Text {
+      taking(state, member, course) is some(it)
+        and move_of(it, state.outline(course), after, now) == some(move)
+    }
+  }
+}
+
+// What it would do to give the course that outline.
+pub fn Impact.of(state: State, course: Str, after: Outline, now: Moment) -> Impact {
+  claim every member: Text {
+    if taking(state, member, course) is some(it) {
+      result.covers(it, state.outline(course), after, now)
+    }
+  }
+
+  claim result.invents_nothing(state, course, after, now)
+
+  before = state.outline(course)
+  var impact = Impact {}
+  for row in state.enrollments.all_with_key(it => it.course, course) {
+    invariant every key: (Text, Text) {
+      if _rest.rows_left().get(key) is some(it) {
+        key.1 == course and taking(state, key.0, course) is some(same) and identical(it, same)
+      }
+    }
+
+    invariant every member: Text {
+      if taking(state, member, course) is some(it) {
+        _rest.rows_left().has((member, course)) or impact.covers(it, before, after, now)
+      }
+    }
+
+    invariant impact.invents_nothing(state, course, after, now)
+
+    prove taking(state, row.key().0, course) is some(it) and identical(it, row.value())
+    impact.add(row.value(), before, after, now)
+  }
+
+  impact
+}
+
 // Adds one learner, by comparing what they have left to read in the two outlines.
-pub fn Impact.add(edit self, enrollment: Enrollment, before: Outline, after: Outline, now: Moment) {
+fn Impact.add(edit self, enrollment: Enrollment, before: Outline, after: Outline, now: Moment) {
   claim @needs_catch_up
     == if needs_catch_up(after, enrollment.learner.progress) {
       old @needs_catch_up + [enrollment.name]
@@ -41,14 +120,10 @@ pub fn Impact.add(edit self, enrollment: Enrollment, before: Outline, after: Out
       old @needs_catch_up
     }
 
-  spec from_date = finishing_date(enrollment.learner, before, now)
-  spec to_date = finishing_date(enrollment.learner, after, now)
-  claim @finishing_date_moves
-    == if from_date == to_date {
-      old @finishing_date_moves
-    } else {
-      old @finishing_date_moves + [Move { learner: enrollment.name, from: from_date, to: to_date }]
-    }
+  claim @finishing_date_moves == match move_of(enrollment, before, after, now) {
+    some(move) => old @finishing_date_moves + [move]
+    none => old @finishing_date_moves
+  }
 
   Enrollment { name, learner, .. } = enrollment
   today = learner.commute.today(now)

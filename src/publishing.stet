@@ -88,12 +88,7 @@ fn save_texts(edit state: State, course: Str, outline: Outline, change: Change, 
 data Preview is Json { impact: Flat<Impact>, confirmation: Text }
 
 fn preview_of(state: State, course: Str, change: Change, after: Outline, now: Moment) -> Preview {
-  before = state.outline(course)
-  var impact = Impact {}
-  for row in state.enrollments.all_with_key(it => it.course, course) {
-    impact.add(row.value(), before, after, now)
-  }
-
+  impact = Impact.of(state, course, after, now)
   seen = "{course} {after.edition} {json.encode(change)} {json.encode(impact)}"
   Preview { impact: Flat(impact), confirmation: codec.hex(sha256.sha256(seen)) }
 }
