@@ -8,3 +8,5 @@ limits src/main.stet
   may edit ($DATA or data) including $MORE_DATA
   // A change that skipped its proof could break the rules that are only proved.
   nobody may use saved_state.Tx.skip_proof
+  // So that nothing is published without a preview.
+  only src/publishing may use src/outline.Outline.insert, src/outline.Outline.correct

@@ -85,7 +85,7 @@ fn save_texts(edit state: State, course: Str, outline: Outline, change: Change, 
 // `confirmation` is a digest of the draft, the edition that it would make and the impact.
 // Publishing takes it back, so the editor can only publish what they've seen, with the effects that
 // they saw.
-data Preview is Json { impact: Flat<Impact>, confirmation: Text }
+pub data Preview is Json { impact: Flat<Impact>, confirmation: Text }
 
 fn preview_of(state: State, course: Str, change: Change, after: Outline, now: Moment) -> Preview {
   impact = Impact.of(state, course, after, now)
@@ -95,11 +95,18 @@ fn preview_of(state: State, course: Str, change: Change, after: Outline, now: Mo
 
 fn preview(caller: SignedIn<Text>, request: Request, course: Str, draft: Str) -> Preview {
   now = Clock.now()
-  database.read(request, state => {
-    _ = access.as_editor(state, caller.id, course)
-    found = error.found(state.drafts.get((course, draft)))
-    preview_of(state, course, found.change, outline_with(state, course, found), now)
-  })
+  database.read(request, state => preview_for(state, caller.id, course, draft, now))
+}
+
+pub fn preview_for(state: State, member: Str, course: Str, draft: Str, now: Moment) -> Preview {
+  claim if succeeds {
+    state.drafts.row((course, draft)) is some(found)
+      and result.impact.value == Impact.of(state, course, outline_with(state, course, found), now)
+  }
+
+  _ = access.as_editor(state, member, course)
+  found = error.found(state.drafts.get((course, draft)))
+  preview_of(state, course, found.change, outline_with(state, course, found), now)
 }
 
 data Confirmed is Json { confirmation: Text }
@@ -113,19 +120,41 @@ fn publish(
   confirmed: Confirmed,
 ) -> Response {
   database.write(request, caller, (state, tx) => {
-    var edited = access.as_editor(state, tx.user_id, course)
-    found = error.found(state.drafts.get((course, draft)))
-    outline = outline_with(state, course, found)
-    if preview_of(state, course, found.change, outline, tx.now).confirmation
-        != confirmed.confirmation {
-      fail error.conflict("Look at the draft's preview again.", code: "preview_outdated")
-    }
-
-    save_texts(edit state, course, outline, found.change, tx.now)
-    state.outlines.put(course, outline)
-    state.drafts.remove((course, draft))
-    edited.published_bytes += found.size
-    state.courses.put(course, edited)
-    http.json_of(200, Published { edition: outline.edition })
+    edition = publish_draft(edit state, tx.user_id, course, draft, confirmed.confirmation, tx.now)
+    http.json_of(200, Published { edition })
   })
+}
+
+fn publish_draft(
+  edit state: State,
+  member: Str,
+  course: Str,
+  draft: Str,
+  confirmation: Str,
+  now: Moment,
+) -> Edition {
+  // It takes the confirmation of a preview that would be shown now, and no other.
+  claim succeeds
+    == (preview_for(old state, member, course, draft, now) returns shown
+      and shown.confirmation == confirmation)
+
+  // The course gets the outline whose impact was shown.
+  claim if succeeds {
+    (old state).drafts.row((course, draft)) is some(found)
+      and state.outlines.row(course) == some(outline_with(old state, course, found))
+  }
+
+  var edited = access.as_editor(state, member, course)
+  found = error.found(state.drafts.get((course, draft)))
+  outline = outline_with(state, course, found)
+  if preview_of(state, course, found.change, outline, now).confirmation != confirmation {
+    fail error.conflict("Look at the draft's preview again.", code: "preview_outdated")
+  }
+
+  save_texts(edit state, course, outline, found.change, now)
+  state.outlines.put(course, outline)
+  state.drafts.remove((course, draft))
+  edited.published_bytes += found.size
+  state.courses.put(course, edited)
+  outline.edition
 }
