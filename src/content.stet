@@ -17,6 +17,8 @@ pub data PartDraft is Json { text: Body, minutes: Minutes, summary: ShortText? }
 pub data Passage { text: Text, summary: Text }
 
 pub fn PartDraft.passage(self) -> Passage {
+  claim result.text == @text
+
   Passage { text: @text, summary: @summary else opening(@text) }
 }
 

@@ -9,8 +9,8 @@ import server/verbs { Verbs }
 import ./access
 import ./content { Change, CorrectionDraft }
 import ./impact { Impact }
-import ./outline { Amendment, Edition, Insertion, Misfit, Outline, PartId }
-import ./state { Correction, Draft, State, database, text_key }
+import ./outline { Amendment, CatchUp, Edition, Insertion, Misfit, Outline, Part, PartId }
+import ./state { Correction, Draft, State, TextKey, database, text_key }
 
 const max_published_bytes = 10_000_000
 
@@ -39,7 +39,32 @@ fn outline_with(state: State, course: Str, draft: Draft) -> Outline {
   outline
 }
 
+// Whether the outline's latest edition has the prerequisites, stopping points and reading times
+// that the change gives.
+spec fn has_shape_of(outline: Outline, change: Change) -> Bool {
+  edition = outline.edition
+  match change {
+    :section(written) => any section in outline.sections {
+      section.id == edition
+        and section.key == written.key
+        and section.prerequisites == written.prerequisites
+        and section.parts == written.parts.map(part => Part { minutes: part.minutes, edition })
+    }
+    :correction(written) => any section in outline.sections {
+      part = PartId { section: section.id, index: written.part - 1 }
+      section.key == written.section
+        and section.parts.get(part.index)
+          == some(Part { minutes: written.replacement.minutes, edition })
+        and if written.catch_up is some(catch_up) {
+          outline.catch_ups.has(CatchUp { part, edition, minutes: catch_up.minutes })
+        }
+    }
+  }
+}
+
 fn apply(edit outline: Outline, draft: Draft) {
+  claim if succeeds { has_shape_of(outline, draft.change) }
+
   match draft.change {
     :section(section) => outline.insert(Insertion {
       key: section.key,
@@ -63,10 +88,38 @@ fn corrected_part(outline: Outline, correction: CorrectionDraft) -> PartId {
   outline.find_part(correction.section, correction.part - 1) catch misfit { fail explain(misfit) }
 }
 
+// Whether the change's texts are stored where the outline's latest edition refers to them.
+spec fn has_texts_of(state: State, course: Str, outline: Outline, change: Change) -> Bool {
+  edition = outline.edition
+  match change {
+    :section(written) => every index, part in written.parts {
+      state.passages.row((course, edition, index, edition)) is some(passage)
+        and passage.text == part.text
+    }
+    :correction(written) => every section in outline.sections {
+      key: TextKey = (course, section.id, written.part - 1, edition)
+      if section.key == written.section {
+        state.passages.row(key) is some(passage)
+          and passage.text == written.replacement.text
+          and state.corrections.row(key) is some(attached)
+          and attached.note == written.note
+          and attached.catch_up == written.catch_up?.text
+      }
+    }
+  }
+}
+
 // Stores the texts that the outline's latest edition refers to.
 fn save_texts(edit state: State, course: Str, outline: Outline, change: Change, now: Moment) {
+  claim if succeeds { has_texts_of(state, course, outline, change) }
+
   match change {
     :section(section) => for index, part in section.parts {
+      invariant every done in 0..index {
+        state.passages.row((course, outline.edition, done, outline.edition)) is some(passage)
+          and passage.text == section.parts[done].text
+      }
+
       id = PartId { section: outline.edition, index }
       state.passages.insert(text_key(course, id, outline.edition), part.passage())
     }
@@ -142,6 +195,13 @@ fn publish_draft(
   claim if succeeds {
     (old state).drafts.row((course, draft)) is some(found)
       and state.outlines.row(course) == some(outline_with(old state, course, found))
+  }
+
+  // It's published as it was written.
+  claim if succeeds and (old state).drafts.row((course, draft)) is some(found) {
+    state.outlines.row(course) is some(outline)
+      and has_shape_of(outline, found.change)
+      and has_texts_of(state, course, outline, found.change)
   }
 
   var edited = access.as_editor(state, member, course)
