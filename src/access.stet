@@ -2,8 +2,19 @@
 import error
 import ./state { Course, Enrollment, State }
 
+pub spec fn is_editor(state: State, member: Str, course_id: Str) -> Bool {
+  state.courses.row(course_id) is some(course) and course.editor == member
+}
+
+pub spec fn is_writer(state: State, member: Str, course_id: Str) -> Bool {
+  state.courses.row(course_id) is some(course)
+    and (course.editor == member or course.authors.has(member))
+}
+
 // Returns the course if that member is its editor.
 pub fn as_editor(state: State, member: Str, course_id: Str) -> Course {
+  claim succeeds == is_editor(state, member, course_id)
+
   course = error.found(state.courses.get(course_id))
   if course.editor != member {
     fail error.forbidden("Only the course's editor may do that.", code: "not_the_editor")
@@ -14,6 +25,8 @@ pub fn as_editor(state: State, member: Str, course_id: Str) -> Course {
 
 // Returns the course if that member is its editor or one of its authors.
 pub fn as_writer(state: State, member: Str, course_id: Str) -> Course {
+  claim succeeds == is_writer(state, member, course_id)
+
   course = error.found(state.courses.get(course_id))
   if course.editor != member and not course.authors.has(member) {
     fail error.forbidden("Only the course's editor and authors may do that.", code: "not_an_author")

@@ -7,7 +7,7 @@ import ./access
 import ./content { Title }
 import ./outline { Edition, PartId }
 import ./paging { Listing, Wanted }
-import ./state { Course, database, text_key }
+import ./state { Course, State, database, text_key }
 
 const max_courses_per_editor = 10
 
@@ -19,7 +19,7 @@ pub fn add_routes(edit router: http.Router<Text>) {
 }
 
 data NewCourse is Json { title: Title }
-data CourseView is Json { id: Text, title: Text }
+pub data CourseView is Json { id: Text, title: Text }
 
 fn create(caller: SignedIn<Text>, request: Request, new: NewCourse) -> Response {
   database.write(request, caller, (state, tx) => {
@@ -34,54 +34,67 @@ fn create(caller: SignedIn<Text>, request: Request, new: NewCourse) -> Response 
 }
 
 fn list(_: SignedIn<Text>, request: Request, wanted: Wanted) -> Listing<CourseView> {
-  database.read(request, state => {
-    courses = state.courses.all()
-    Listing(courses.page(wanted.from, wanted.limit, (id, course) => CourseView {
-      id,
-      title: course.title,
-    }))
-  })
+  database.read(request, state => listing(state, wanted))
 }
 
-data SectionLine is Json {
+pub fn listing(state: State, wanted: Wanted) -> Listing<CourseView> {
+  courses = state.courses.all()
+  Listing(courses.page(wanted.from, wanted.limit, (id, course) => CourseView {
+    id,
+    title: course.title,
+  }))
+}
+
+pub data SectionLine is Json {
   key: Text,
   title: Text,
   prerequisites: List<Text>,
   part_minutes: List<Int>,
 }
 
-data OutlineView is Json { id: Text, title: Text, edition: Edition, sections: List<SectionLine> }
-
-fn show(_: SignedIn<Text>, request: Request, course: Str) -> OutlineView {
-  database.read(request, state => {
-    title = error.found(state.courses.get(course)).title
-    outline = state.outline(course)
-    sections = outline.sections.map(section => SectionLine {
-      key: section.key,
-      title: section.title,
-      prerequisites: section.prerequisites.map(key => key),
-      part_minutes: section.parts.map(part => part.minutes),
-    })
-
-    OutlineView { id: course, title, edition: outline.edition, sections }
-  })
+pub data OutlineView is Json {
+  id: Text,
+  title: Text,
+  edition: Edition,
+  sections: List<SectionLine>,
 }
 
-data PartView is Json { text: Text, minutes: Int, summary: Text }
-data SectionView is Json { key: Text, title: Text, parts: List<PartView> }
+fn show(_: SignedIn<Text>, request: Request, course: Str) -> OutlineView {
+  database.read(request, state => outline_of(state, course))
+}
+
+pub fn outline_of(state: State, course: Str) -> OutlineView {
+  title = error.found(state.courses.get(course)).title
+  outline = state.outline(course)
+  sections = outline.sections.map(section => SectionLine {
+    key: section.key,
+    title: section.title,
+    prerequisites: section.prerequisites.map(key => key),
+    part_minutes: section.parts.map(part => part.minutes),
+  })
+
+  OutlineView { id: course, title, edition: outline.edition, sections }
+}
+
+pub data PartView is Json { text: Text, minutes: Int, summary: Text }
+pub data SectionView is Json { key: Text, title: Text, parts: List<PartView> }
+
+fn show_section(caller: SignedIn<Text>, request: Request, course: Str, key: Str) -> SectionView {
+  database.read(request, state => section_for(state, caller.id, course, key))
+}
 
 // Learners can't use this, or they could read a section ahead of its prerequisites.
-fn show_section(caller: SignedIn<Text>, request: Request, course: Str, key: Str) -> SectionView {
-  database.read(request, state => {
-    _ = access.as_writer(state, caller.id, course)
-    outline = state.outline(course)
-    section = outline.sections[error.found(outline.position(key))]
-    var parts = List<PartView>()
-    for index, part in section.parts {
-      passage = state.passage(text_key(course, PartId { section: section.id, index }, part.edition))
-      parts.push(PartView { text: passage.text, minutes: part.minutes, summary: passage.summary })
-    }
+pub fn section_for(state: State, member: Str, course: Str, key: Str) -> SectionView {
+  claim if succeeds { access.is_writer(state, member, course) }
 
-    SectionView { key, title: section.title, parts }
-  })
+  _ = access.as_writer(state, member, course)
+  outline = state.outline(course)
+  section = outline.sections[error.found(outline.position(key))]
+  var parts = List<PartView>()
+  for index, part in section.parts {
+    passage = state.passage(text_key(course, PartId { section: section.id, index }, part.edition))
+    parts.push(PartView { text: passage.text, minutes: part.minutes, summary: passage.summary })
+  }
+
+  SectionView { key, title: section.title, parts }
 }

@@ -23,8 +23,8 @@ pub fn add_routes(edit router: http.Router<Text>) {
 }
 
 data DraftBody is Json { change: Flat<Change> }
-data DraftView is Json { id: Text, change: Flat<Change> }
-data DraftLine is Json { id: Text, kind: Text, section: Text }
+pub data DraftView is Json { id: Text, change: Flat<Change> }
+pub data DraftLine is Json { id: Text, kind: Text, section: Text }
 
 fn line(id: Str, change: Change) -> DraftLine {
   kind = match change {
@@ -41,18 +41,32 @@ fn list(
   course: Str,
   wanted: Wanted,
 ) -> Listing<DraftLine> {
-  database.read(request, state => {
-    _ = access.as_writer(state, caller.id, course)
-    drafts = state.drafts.all().under(course)
-    Listing(drafts.page(wanted.from, wanted.limit, ((_, id), draft) => line(id, draft.change)))
-  })
+  database.read(request, state => listing_for(state, caller.id, course, wanted))
+}
+
+pub fn listing_for(state: State, member: Str, course: Str, wanted: Wanted) -> Listing<DraftLine> {
+  claim succeeds == access.is_writer(state, member, course)
+  claim if succeeds {
+    every item in result.items {
+      state.drafts.row((course, item.id)) is some(draft) and item == line(item.id, draft.change)
+    }
+  }
+
+  _ = access.as_writer(state, member, course)
+  drafts = state.drafts.all().under(course)
+  Listing(drafts.page(wanted.from, wanted.limit, ((_, id), draft) => line(id, draft.change)))
 }
 
 fn show(caller: SignedIn<Text>, request: Request, course: Str, draft: Str) -> DraftView {
-  database.read(request, state => {
-    _ = access.as_writer(state, caller.id, course)
-    DraftView { id: draft, change: Flat(error.found(state.drafts.get((course, draft))).change) }
-  })
+  database.read(request, state => draft_for(state, caller.id, course, draft))
+}
+
+pub fn draft_for(state: State, member: Str, course: Str, draft: Str) -> DraftView {
+  claim succeeds
+    == (access.is_writer(state, member, course) and state.drafts.row((course, draft)) is not none)
+
+  _ = access.as_writer(state, member, course)
+  DraftView { id: draft, change: Flat(error.found(state.drafts.get((course, draft))).change) }
 }
 
 fn create(caller: SignedIn<Text>, request: Request, course: Str, body: DraftBody) -> Response {

@@ -81,10 +81,10 @@ fn leave(caller: SignedIn<Text>, request: Request, course: Str) -> Response {
   })
 }
 
-data PlannedItem is Json { kind: Kind, section: Text, part: Int, minutes: Int }
-data PlannedRide is Json { date: Date, minutes: Int, items: List<PlannedItem> }
+pub data PlannedItem is Json { kind: Kind, section: Text, part: Int, minutes: Int }
+pub data PlannedRide is Json { date: Date, minutes: Int, items: List<PlannedItem> }
 
-data EnrollmentView {
+pub data EnrollmentView {
   minutes: Int,
   days: List<Weekday>,
   time_zone: Text,
@@ -93,7 +93,7 @@ data EnrollmentView {
   upcoming: List<PlannedRide>,
 }
 
-EnrollmentView is Json { writes_null = true }
+pub EnrollmentView is Json { writes_null = true }
 
 fn view(learner: Learner, outline: Outline, now: Moment) -> EnrollmentView {
   Commute { minutes, days, time_zone, start_date } = learner.commute
@@ -123,19 +123,27 @@ fn ride_view(ride: Ride, outline: Outline) -> PlannedRide {
 
 fn show(caller: SignedIn<Text>, request: Request, course: Str) -> EnrollmentView {
   now = Clock.now()
-  database.read(request, state => {
-    view(access.as_learner(state, caller.id, course).learner, state.outline(course), now)
-  })
+  database.read(request, state => enrollment_for(state, caller.id, course, now))
 }
 
-data EnrollmentLine is Json { course: Text, title: Text, has_left: Bool }
+pub fn enrollment_for(state: State, member: Str, course: Str, now: Moment) -> EnrollmentView {
+  view(access.as_learner(state, member, course).learner, state.outline(course), now)
+}
+
+pub data EnrollmentLine is Json { course: Text, title: Text, has_left: Bool }
 
 fn list(caller: SignedIn<Text>, request: Request, wanted: Wanted) -> Listing<EnrollmentLine> {
-  database.read(request, state => {
-    own = state.enrollments.all().under(caller.id)
-    Listing(own.page(wanted.from, wanted.limit, ((_, course), enrollment) => {
-      title = state.courses.get(course)?.title else panic("no course is ever removed")
-      EnrollmentLine { course, title, has_left: enrollment.has_left }
-    }))
-  })
+  database.read(request, state => listing_for(state, caller.id, wanted))
+}
+
+pub fn listing_for(state: State, member: Str, wanted: Wanted) -> Listing<EnrollmentLine> {
+  claim every item in result.items {
+    state.enrollments.row((member, item.course))?.has_left == some(item.has_left)
+  }
+
+  own = state.enrollments.all().under(member)
+  Listing(own.page(wanted.from, wanted.limit, ((_, course), enrollment) => {
+    title = state.courses.get(course)?.title else panic("no course is ever removed")
+    EnrollmentLine { course, title, has_left: enrollment.has_left }
+  }))
 }

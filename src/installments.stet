@@ -46,7 +46,7 @@ fn titles_of(pieces: [Piece], outline: Outline) -> Map<Edition, Text> {
   Map.of(pieces, piece => (piece.part.section, outline.section_of(piece.part).title))
 }
 
-data ItemView is Json {
+pub data ItemView is Json {
   kind: Kind,
   section: Text,
   title: Text,
@@ -55,13 +55,13 @@ data ItemView is Json {
   text: Text,
 }
 
-data NoteView is Json { note: Text, published_at: Moment }
+pub data NoteView is Json { note: Text, published_at: Moment }
 
 // `text` is how the part reads now.
-data CorrectionView is Json { section: Text, part: Int, text: Text, notes: List<NoteView> }
+pub data CorrectionView is Json { section: Text, part: Int, text: Text, notes: List<NoteView> }
 
 // `items` is as it was delivered, and only `corrections` can change.
-data InstallmentView is Json {
+pub data InstallmentView is Json {
   date: Date,
   minutes: Int,
   items: List<ItemView>,
@@ -151,15 +151,19 @@ fn text_of(state: State, course: Str, piece: Piece) -> Text {
   }
 }
 
-// Someone who has left a course keeps what they were given.
 fn show(caller: SignedIn<Text>, request: Request, course: Str, date: Date) -> InstallmentView {
-  database.read(request, state => {
-    view(state, course, date, error.found(state.installments.get((caller.id, course, date))))
-  })
+  database.read(request, state => installment_for(state, caller.id, course, date))
+}
+
+// Someone who has left a course keeps what they were given.
+pub fn installment_for(state: State, member: Str, course: Str, date: Date) -> InstallmentView {
+  claim succeeds == (state.installments.row((member, course, date)) is not none)
+
+  view(state, course, date, error.found(state.installments.get((member, course, date))))
 }
 
 // `corrections` counts the notes attached, so that a client can tell when there's a new one.
-data InstallmentLine is Json { date: Date, minutes: Int, corrections: Int }
+pub data InstallmentLine is Json { date: Date, minutes: Int, corrections: Int }
 
 fn list(
   caller: SignedIn<Text>,
@@ -167,13 +171,31 @@ fn list(
   course: Str,
   wanted: Wanted,
 ) -> Listing<InstallmentLine> {
-  database.read(request, state => {
-    if not state.enrollments.has((caller.id, course)) { fail error.not_found() }
-    own = state.installments.all().under((caller.id, course))
-    Listing(own.page(wanted.from, wanted.limit, ((_, _, date), installment) => {
-      corrections =
-        installment.first_readings().sum(piece => state.corrections_to(course, piece).size)
-      InstallmentLine { date, minutes: installment.minutes(), corrections }
-    }))
-  })
+  database.read(request, state => listing_for(state, caller.id, course, wanted))
+}
+
+pub fn listing_for(
+  state: State,
+  member: Str,
+  course: Str,
+  wanted: Wanted,
+) -> Listing<InstallmentLine> {
+  claim succeeds == (state.enrollments.row((member, course)) is not none)
+  claim if succeeds {
+    every item in result.items {
+      state.installments.row((member, course, item.date)) is some(own)
+        and item.minutes == own.pieces.sum(piece => piece.minutes)
+    }
+  }
+
+  if not state.enrollments.has((member, course)) { fail error.not_found() }
+  own = state.installments.all().under((member, course))
+  days = own.page(wanted.from, wanted.limit, ((_, _, date), _) => date)
+  Listing { items: days.items.map(date => line(state, member, course, date)), next: days.next }
+}
+
+fn line(state: State, member: Str, course: Str, date: Date) -> InstallmentLine {
+  installment = state.installments.get((member, course, date)) else panic("it was just listed")
+  corrections = installment.first_readings().sum(piece => state.corrections_to(course, piece).size)
+  InstallmentLine { date, minutes: installment.minutes(), corrections }
 }

@@ -217,6 +217,9 @@ test "a learner collects one installment a ride, and keeps them" with scenarios 
     }
 
     expect ann.get("{course}/installments").int_at("items.2.minutes") == 25
+    page = ann.get("{course}/installments?limit=2")
+    rest = ann.get("{course}/installments?from={page.text_at("next")}")
+    expect rest.body == `{"items":[{"date":"2027-03-05","minutes":25,"corrections":0}],"next":null}`
     expect eve.get("{course}/installments/2027-03-02").status() == 404
     expect eve.get("{course}/installments").status() == 404
   })

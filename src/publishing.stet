@@ -152,6 +152,7 @@ fn preview(caller: SignedIn<Text>, request: Request, course: Str, draft: Str) ->
 }
 
 pub fn preview_for(state: State, member: Str, course: Str, draft: Str, now: Moment) -> Preview {
+  claim if succeeds { access.is_editor(state, member, course) }
   claim if succeeds {
     state.drafts.row((course, draft)) is some(found)
       and result.impact.value == Impact.of(state, course, outline_with(state, course, found), now)
