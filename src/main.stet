@@ -15,6 +15,7 @@ import ./courses
 import ./drafts
 import ./enrollments
 import ./installments
+import ./privacy
 import ./publishing
 import ./state { database }
 

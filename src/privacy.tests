@@ -1,0 +1,61 @@
+// Each scene runs with a secret and without it, and then outsiders try every route in both. They
+// have a course and installments of their own, so that their own lists have something in them.
+import server/scenarios { TestClient, anonymous, day, wait }
+import server/two_worlds
+import ./helpers { new_course, new_draft, new_learner, publish, ride, section, sign_up }
+import ./main
+
+with scenarios
+
+fn with_server(scene: fn()) { scenarios.run(main.main, scene) }
+
+data Cast { course: Text, eve: TestClient, al: TestClient, ann: TestClient, bo: TestClient }
+
+// Eve edits the course and Al writes for it. Ann and Bo take it, and Bo edits another.
+fn cast() -> Cast {
+  (eve, al) = (sign_up("eve"), sign_up("al"))
+  course = new_course(eve)
+  _ = eve.put("{course}/authors/al", "")
+  publish(eve, course, section("a", [5, 5, 5]))
+  (ann, bo) =
+    (new_learner("ann", course, `{"minutes":5}`), new_learner("bo", course, `{"minutes":5}`))
+  expect ride(ann, course) == "a1" and ride(bo, course) == "a1"
+  _ = new_draft(bo, new_course(bo, "Stars"), section("own", [5]))
+  wait(day)
+  Cast { course, eve, al, ann, bo }
+}
+
+test "a learner can't tell that there's a draft" {
+  set_time_limit(5m)
+  two_worlds.run(with_server, worlds => {
+    Cast { course, al, bo, .. } = cast()
+    _ = worlds.secretly(owner: al, outsiders: [bo, anonymous()], () => {
+      al.post("{course}/drafts", section("b", [5], before: "a"))
+    })
+  })
+}
+
+test "neither another learner nor an author can tell that I've collected an installment" {
+  set_time_limit(5m)
+  two_worlds.run(with_server, worlds => {
+    Cast { course, al, ann, bo, .. } = cast()
+    _ = worlds.secretly(
+      owner: ann,
+      outsiders: [bo, al],
+      () => ann.post("{course}/installments", ""),
+    )
+  })
+}
+
+test "neither another learner nor an author can tell that I've joined a course" {
+  set_time_limit(5m)
+  two_worlds.run(with_server, worlds => {
+    Cast { course, al, bo, .. } = cast()
+    cy = sign_up("cy")
+    _ = worlds.secretly(
+      owner: cy,
+      outsiders: [bo, al],
+      () => cy.put("{course}/enrollment", `{"minutes":5}`),
+    )
+  })
+}
