@@ -10,7 +10,7 @@ import ./helpers {
   texts, section, try_to_publish, sign_up,
 }
 
-import ./model { Chapter, Reading, Rider, School }
+import ./model { Chapter, Reading, Rider, School, Zone }
 
 fn with_server(scene: fn()) { scenarios.run(main, scene) }
 
@@ -464,23 +464,42 @@ test "no sequence of requests breaks a rule" (seed: request_search.Seed) with sc
 type Class {
   course: Text,
   editor: TestClient,
-  learners: List<TestClient>,
+  learners: List<TestClient> = [],
   model: School,
-  today: Int = 0,
+  hour: Int = 9,  // since the model's day 0 began
   publications: Int = 0,
   delivered: List<(Int, Text, Text)> = [],  // each installment's learner, path and items
 }
 
 type Short = Int where 1 <= it <= 8
-type Gap = overnight | few_days | thirteen_days | two_weeks
+type DaysAhead = Int where -3 <= it <= 20
+type Who = first | second
 
+table Gap       | hours: Int {
+  no_time       | 0
+  seven_hours   | 7
+  overnight     | 24
+  few_days      | 3 * 24 + 11
+  thirteen_days | 13 * 24
+  two_weeks     | 14 * 24
+}
+
+// What a learner sends besides their minutes. A set of weekdays has a bit for each.
+type WeekdaySet = Int where 1 <= it <= 127
+data Settings { days: WeekdaySet? = none, zone: Zone? = none, start: DaysAhead? = none }
+
+// `needs` picks prerequisites from the whole course, so some insertions have to be refused.
+// Someone who has left joins again by `set_commute`.
 type Action =
-  | insert(place: u8, first: Short, second: Short?, third: Short?)
+  | insert(place: u8, first: Short, second: Short?, third: Short?, needs: (u8?, u8?))
   | correct(place: u8, part: u8, minutes: Short, catch_up: Short?)
-  | set_minutes(is_first: Bool, minutes: Short)
-  | travel(gap: Gap, first_rides: Bool, second_rides: Bool)
+  | set_commute(who: Who, minutes: Short, settings: Settings)
+  | leave(who: Who)
+  | nothing
 
-type Actions = List<Action> where it.size <= 24
+// After each action, time passes and either learner may ask for an installment.
+data Step { action: Action, gap: Gap, first_rides: Bool, second_rides: Bool }
+type Steps = List<Step> where it.size <= 24
 
 fn date_of(day_number: Int) -> Text {
   "{time.Date.parse("2027-03-01")?.plus_days(day_number) else panic("that's a date")}"
@@ -494,9 +513,9 @@ fn Class.publish(edit self, draft: Str, before: School, catching_up: List<Text>)
 
   var moves = List<Text>()
   for at, rider in @model.riders {
-    from = date_of(before.riders[at].finishing_day(before.course, @today))
-    to = date_of(rider.finishing_day(@model.course, @today))
-    if from != to {
+    from = date_of(before.riders[at].finishing_day(before.course, @hour))
+    to = date_of(rider.finishing_day(@model.course, @hour))
+    if from != to and not rider.has_left {
       moves.push(json.object().put("learner", rider.name).put("from", from).put("to", to).finish())
     }
   }
@@ -508,23 +527,67 @@ fn Class.publish(edit self, draft: Str, before: School, catching_up: List<Text>)
 
 fn Class.ride(edit self, who: Int) {
   reply = @learners[who].post("{@course}/installments", "")
-  expected = @model.riders[who].ride(@model.course, @today)
-  expect (reply.status() == 201) == (expected is not none)
-  if expected is some(text) {
-    expect texts(reply) == text
-    @delivered.push((who, "{@course}/installments/{date_of(@today)}", reply.json_at("items")))
+  edit rider = @model.riders[who]
+  (today, earlier_trips) = (rider.zone.day_at(@hour), rider.trips.size)
+  expect (if reply.status() < 400 { texts(reply) } else { refusal(reply) })
+    == rider.ride(@model.course, today)
+  expect (reply.status() == 201) == (rider.trips.size > earlier_trips)
+  if reply.status() < 400 {
+    @delivered.push((who, "{@course}/installments/{date_of(today)}", reply.json_at("items")))
   }
+}
+
+// Gives the model's learner that commute, and sends it to the server. Returns the status.
+fn Class.set_commute(edit self, who: Int, minutes: Int, settings: Settings) -> Int {
+  edit rider = @model.riders[who]
+  var form = json.object().put("minutes", minutes)
+  rider.minutes = minutes
+  rider.has_left = false
+  if settings.days is some(bits) {
+    names = ["mon", "tue", "wed", "thu", "fri", "sat", "sun"]
+    rider.weekdays = List.filled_by(7, at => Int(at)).filter(at => ((bits >> at) & 1) == 1)
+    form = form.put("days", rider.weekdays.map(at => "{names[at]}"))
+  }
+
+  if settings.zone is some(zone) {
+    rider.zone = zone
+    form = form.put("time_zone", zone.label)
+  }
+
+  if settings.start is some(ahead) {
+    rider.start_day = rider.zone.day_at(@hour) + ahead
+    form = form.put("start_date", date_of(rider.start_day))
+  }
+
+  @learners[who].put("{@course}/enrollment", form.finish()).status()
+}
+
+fn Class.join(edit self, name: Str, minutes: Int, settings: Settings) {
+  start_day = (settings.zone else Zone.utc).day_at(@hour)
+  @learners.push(sign_up(name))
+  @model.riders.push(Rider { name, minutes, zone: :utc, start_day })
+  expect @set_commute(@learners.size - 1, minutes, settings) == 201
 }
 
 fn Class.act(edit self, action: Action) {
   before = copy @model
   key = "s{@publications}-"
   match action {
-    :insert(place, first, second, third) => {
+    :insert(place, first, second, third, (one, another)) => {
       at = Int(place) % (before.course.size + 1)
       minutes = [some(first), second, third].filter_map(length => length.map(it => Int(it)))
-      catching_up = @model.insert(at, chapter(key, minutes))
-      @publish(section(key, minutes, before: before.course.get(at)?.key), before, catching_up)
+      prerequisites = [one, another].filter_map(pick => {
+        pick.map(it => before.course[Int(it) % before.course.size].key)
+      })
+
+      new = Chapter { ..chapter(key, minutes), prerequisites }
+      draft = section(key, minutes, prerequisites, before.course.get(at)?.key)
+      if before.can_insert(at, new) {
+        catching_up = @model.insert(at, new)
+        @publish(draft, before, catching_up)
+      } else {
+        expect refusal(try_to_publish(@editor, @course, draft)) == "409 prerequisite_comes_later"
+      }
     }
     :correct(place, part, minutes, catch_up) => {
       at = Int(place) % before.course.size
@@ -537,24 +600,65 @@ fn Class.act(edit self, action: Action) {
         catching_up,
       )
     }
-    :set_minutes(is_first, minutes) => {
-      who = if is_first { 0 } else { 1 }
-      @model.riders[who].minutes = minutes
-      expect @learners[who].put(
-        "{@course}/enrollment",
-        json.object().put("minutes", minutes).finish(),
-      ).status() == 200
+    :set_commute(who, minutes, settings) => expect @set_commute(Int(who), minutes, settings) == 200
+    :leave(who) => {
+      status = @learners[Int(who)].delete("{@course}/enrollment").status()
+      expect status == if before.riders[Int(who)].has_left { 404 } else { 204 }
+      @model.riders[Int(who)].has_left = true
     }
-    :travel(gap, first_rides, second_rides) => {
-      days = [1, 3, 13, 14][Int(gap)]
-      wait(day * days)
-      @today += days
+    :nothing => {}
+  }
+}
 
-      // A session only lasts 30 days.
-      @editor = log_in("eve")
-      @learners = @model.riders.map(rider => log_in(rider.name))
-      if first_rides { @ride(0) }
-      if second_rides { @ride(1) }
+fn Class.travel(edit self, gap: Gap) {
+  if gap is :no_time { return }
+  wait(1h * gap.hours)
+  @hour += gap.hours
+
+  // A session only lasts 30 days.
+  @editor = log_in("eve")
+  @learners = @model.riders.map(rider => log_in(rider.name))
+}
+
+fn Class.check_plans(self) {
+  for who, rider in @model.riders {
+    shown = @learners[who].get("{@course}/enrollment")
+    expect shown.status() == if rider.has_left { 404 } else { 200 }
+    if rider.has_left { continue }
+
+    expect shown.text_at("finishing_date") == date_of(rider.finishing_day(@model.course, @hour))
+    upcoming = List.filled_by(
+      shown.int_at("upcoming.size"),
+      at => (
+        shown.text_at("upcoming.{at}.date"),
+        shown.int_at("upcoming.{at}.minutes"),
+        shown.int_at("upcoming.{at}.items.size"),
+      ),
+    )
+
+    expect upcoming == rider.plan(@model.course, @hour)
+      .map(it => (date_of(it.day), it.minutes, Int(it.texts.size)))
+  }
+}
+
+// Each installment is as it was delivered, and has the notes of just its own parts' corrections.
+fn Class.check_history(self) {
+  for (who, path, items) in @delivered { expect @learners[who].get(path).json_at("items") == items }
+
+  for who, rider in @model.riders {
+    listed = @learners[who].get("{@course}/installments")
+    expect listed.int_at("items.size") == rider.trips.size
+    for at, trip in rider.trips {
+      expect listed.int_at("items.{at}.corrections") == trip.notes.size
+      shown = @learners[who].get("{@course}/installments/{date_of(trip.day)}")
+      var notes = List<Text>()
+      for part in 0..shown.int_at("corrections.size") {
+        for note in 0..shown.int_at("corrections.{part}.notes.size") {
+          notes.push(shown.text_at("corrections.{part}.notes.{note}.note"))
+        }
+      }
+
+      expect notes.sorted() == trip.notes.sorted()
     }
   }
 }
@@ -569,41 +673,36 @@ fn chapter(key: Str, minutes: [Int]) -> Chapter {
   Chapter { key, parts }
 }
 
-test "the server agrees with a plain model" (actions: Actions) with scenarios {
-  set_time_limit(5m)
+// Ann has the default commute, and Bo joins with the one that's given.
+fn compare_with_model(bo: Settings, steps: [Step]) {
   with_server(() => {
     editor = sign_up("eve")
     course = new_course(editor)
     for key in ["a", "b", "c"] { publish(editor, course, section(key, [2, 3])) }
-    var class = Class {
-      course,
-      editor,
-      learners: [
-        new_learner("ann", course, `{"minutes":7}`),
-        new_learner("bo", course, `{"minutes":4,"days":["mon","tue","thu","sun"]}`),
-      ],
-      model: School {
-        course: [chapter("a", [2, 3]), chapter("b", [2, 3]), chapter("c", [2, 3])],
-        riders: [
-          Rider { name: "ann", minutes: 7, weekdays: [0, 1, 2, 3, 4, 5, 6] },
-          Rider { name: "bo", minutes: 4, weekdays: [0, 1, 3, 6] },
-        ],
-      },
-    }
+    chapters = [chapter("a", [2, 3]), chapter("b", [2, 3]), chapter("c", [2, 3])]
+    var class = Class { course, editor, model: School { course: copy chapters[..], riders: [] } }
+    class.join("ann", 7, Settings {})
+    class.join("bo", 4, bo)
 
     for who in 0..2 { class.ride(who) }
-    for action in actions { class.act(action) }
+    for step in steps {
+      class.act(step.action)
+      class.check_plans()
+      class.travel(step.gap)
+      if step.first_rides { class.ride(0) }
+      if step.second_rides { class.ride(1) }
+    }
 
     kill()
     start([])
-    class.act(:travel(:two_weeks, true, true))
-    for who, rider in class.model.riders {
-      expect class.learners[who].get("{course}/enrollment").text_at("finishing_date")
-        == date_of(rider.finishing_day(class.model.course, class.today))
-    }
-
-    for (who, path, items) in class.delivered {
-      expect class.learners[who].get(path).json_at("items") == items
-    }
+    class.travel(:two_weeks)
+    for who in 0..2 { class.ride(who) }
+    class.check_plans()
+    class.check_history()
   })
+}
+
+test "the server agrees with a plain model" (bo: Settings, steps: Steps) with scenarios {
+  set_time_limit(5m)
+  compare_with_model(bo, steps)
 }

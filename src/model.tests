@@ -3,26 +3,56 @@
 
 // Something to read. `name` says which part it is, whatever its text has been corrected to.
 pub data Reading { name: Text, text: Text, minutes: Int }
-pub data Chapter { key: Text, parts: List<Reading> }
+pub data Chapter { key: Text, parts: List<Reading>, prerequisites: List<Text> = [] }
+
+pub table Zone | label: Str           | winter_hours: Int {
+  utc          | "UTC"                | 0
+  honolulu     | "Pacific/Honolulu"   | -10
+  new_york     | "America/New_York"   | -5
+  kiritimati   | "Pacific/Kiritimati" | 14
+}
+
+// The day there, so many hours after day 0 began in UTC. Only New York has a summer time, which in
+// 2027 is from March 14 to November 7.
+pub fn Zone.day_at(self, hour: Int) -> Int {
+  is_summer = self is :new_york and 13 * 24 + 7 <= hour < 251 * 24 + 6
+  (hour + @winter_hours + if is_summer { 1 } else { 0 }).floor_div(24)
+}
+
+// `texts` are as `helpers.texts` writes them, and `notes` are those of the corrections since.
+pub data Trip {
+  day: Int,
+  texts: List<Text> = [],
+  minutes: Int = 0,
+  new_parts: List<Text> = [],
+  notes: List<Text> = [],
+}
 
 pub data Rider {
   name: Text,
   minutes: Int,
-  weekdays: List<Int>,
+  weekdays: List<Int> = [0, 1, 2, 3, 4, 5, 6],
+  zone: Zone,
+  start_day: Int,
+  has_left: Bool = false,
+  trips: List<Trip> = [],
   had: List<Text> = [],
   owed: List<Reading> = [],  // catch-ups for corrections, handed out as those are published
-  last_day: Int? = none,
-  last_was_only_recap: Bool = false,
 }
 
 fn Rider.has_passed(self, later: [Chapter]) -> Bool {
   later.any(chapter => chapter.parts.any(part => @had.has(part.name)))
 }
 
+fn Rider.has_finished(self, course: [Chapter], key: Str) -> Bool {
+  course.any(chapter => chapter.key == key and chapter.parts.all(part => @had.has(part.name)))
+}
+
 // What comes next, with its text as `helpers.texts` writes it.
 fn Rider.next(self, course: [Chapter]) -> Reading? {
   if @owed.first() is some(owed) { return Reading { ..owed, text: "correction:{owed.text}" } }
   for at, chapter in course {
+    if not chapter.prerequisites.all(key => @has_finished(course, key)) { continue }
     part = chapter.parts.first_where(it => not @had.has(it.name)) else continue
     label = if @has_passed(course[at + 1..]) { "catch_up:" } else { "" }
     return Reading { ..part, text: "{label}{part.text}" }
@@ -31,56 +61,74 @@ fn Rider.next(self, course: [Chapter]) -> Reading? {
   none
 }
 
-// Returns the day's installment, or none if there isn't one.
-pub fn Rider.ride(edit self, course: [Chapter], day: Int) -> Text? {
-  if not @weekdays.has(day % 7) or @last_day == day { return none }
-  first = try @next(course)
+// Asks for that day's installment, and returns what `helpers.ride` would.
+pub fn Rider.ride(edit self, course: [Chapter], day: Int) -> Text {
+  if @has_left { return "404 not_enrolled" }
+  if @trips.first_where(trip => trip.day == day) is some(trip) { return trip.texts.join(" ") }
+  if day < @start_day { return "409 not_started" }
+  if not @weekdays.has(day.floor_mod(7)) or @trips.any(trip => trip.day > day) {
+    return "409 no_ride_today"
+  }
 
-  var texts = List<Text>()
-  if @last_day is some(last) and day - last >= 14 {
+  first = @next(course) else return "409 up_to_date"
+  var trip = Trip { day }
+  if @trips.last() is some(last) and day - last.day >= 14 {
     room = @minutes - first.minutes
-    allowed = if room > 0 { room } else if @last_was_only_recap { 0 } else { @minutes }
+    was_only_recap = last.texts.all(text => text.starts_with("recap:"))
+    allowed = if room > 0 { room } else if was_only_recap { 0 } else { @minutes }
     for name in @had.last_items(min(3, allowed)) {
       for chapter in course {
         for part in chapter.parts {
-          if part.name == name { texts.push("recap:{part.text}") }
+          if part.name == name { trip.texts.push("recap:{part.text}") }
         }
       }
     }
   }
 
-  var used = texts.size
-  @last_was_only_recap = true
+  trip.minutes = trip.texts.size
   loop {
     next = @next(course) else break
-    if used > 0 and used + next.minutes > @minutes { break }
-    if @owed.is_empty() { @had.push(next.name) } else { _ = @owed.remove(0) }
-    texts.push(next.text)
-    used += next.minutes
-    @last_was_only_recap = false
+    if trip.minutes > 0 and trip.minutes + next.minutes > @minutes { break }
+    if @owed.is_empty() {
+      @had.push(next.name)
+      trip.new_parts.push(next.name)
+    } else {
+      _ = @owed.remove(0)
+    }
+
+    trip.texts.push(next.text)
+    trip.minutes += next.minutes
   }
 
-  @last_day = day
-  texts.join(" ")
+  @trips.push(trip)
+  trip.texts.join(" ")
 }
 
-// Finds the finishing day by taking every ride until nothing is left.
-pub fn Rider.finishing_day(self, course: [Chapter], today: Int) -> Int {
-  var rider = copy self, day = today
+// Finds what's to come by asking every day until nothing is left.
+pub fn Rider.plan(self, course: [Chapter], hour: Int) -> List<Trip> {
+  var rider = Rider { ..self, has_left: false }, day = @zone.day_at(hour)
   while rider.next(course) is not none {
     _ = rider.ride(course, day)
     day += 1
   }
 
-  rider.last_day else panic("the course isn't empty")
+  copy rider.trips[@trips.size..]
+}
+
+pub fn Rider.finishing_day(self, course: [Chapter], hour: Int) -> Int {
+  (@trips + @plan(course, hour)).last()?.day else panic("the course isn't empty")
 }
 
 pub data School { course: List<Chapter>, riders: List<Rider> }
 
-// Each of these returns the names of those who will need a catch-up.
+pub fn School.can_insert(self, at: Int, chapter: Chapter) -> Bool {
+  chapter.prerequisites.all(key => @course[..at].any(earlier => earlier.key == key))
+}
+
+// Each of these returns the names of those who will need a catch-up, and haven't left.
 pub fn School.insert(edit self, at: Int, chapter: Chapter) -> List<Text> {
   @course.insert(at, chapter)
-  @riders.filter(rider => rider.has_passed(@course[at + 1..])).map(rider => rider.name)
+  @names_of(rider => rider.has_passed(@course[at + 1..]))
 }
 
 pub fn School.correct(
@@ -93,12 +141,17 @@ pub fn School.correct(
 ) -> List<Text> {
   name = copy @course[at].parts[index].name
   @course[at].parts[index] = Reading { name, text, minutes }
-  reading = catch_up else return []
   for edit rider in @riders {
-    if rider.had.has(name) {
+    edit trip = rider.trips.first_where(it => it.new_parts.has(name)) else continue
+    trip.notes.push("now {text}")
+    if catch_up is some(reading) {
       rider.owed.push(Reading { name, text: "see {text}", minutes: reading })
     }
   }
 
-  @riders.filter(rider => rider.had.has(name)).map(rider => rider.name)
+  @names_of(rider => catch_up is not none and rider.had.has(name))
+}
+
+fn School.names_of(self, is_affected: fn(Rider) -> Bool) -> List<Text> {
+  @riders.filter(rider => not rider.has_left and is_affected(rider)).map(rider => rider.name)
 }
