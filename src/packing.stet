@@ -176,6 +176,29 @@ pub spec fn marks_catch_ups(outline: Outline, progress: Progress, pieces: [Piece
   }
 }
 
+// Whether one piece belongs ahead of another: a recap comes first, then corrections' catch-ups from
+// the oldest, and then parts in the course's order.
+spec fn goes_before(outline: Outline, one: Piece, other: Piece) -> Bool {
+  match one.kind {
+    :recap => true
+    :correction =>
+      other.kind.is_first_reading or (other.kind is :correction and one.edition < other.edition)
+    :new | :catch_up => other.kind.is_first_reading and every at, section in outline.sections {
+      every other_at, other_section in outline.sections {
+        if section.id == one.part.section and other_section.id == other.part.section {
+          at < other_at or (at == other_at and one.part.index < other.part.index)
+        }
+      }
+    }
+  }
+}
+
+pub spec fn is_in_order(outline: Outline, pieces: [Piece]) -> Bool {
+  every later, piece in pieces {
+    every earlier in 0..later { goes_before(outline, pieces[earlier], piece) }
+  }
+}
+
 // Everything that the learner has yet to read, in the order that they'll get it.
 pub fn Progress.queue(self, outline: Outline, minutes: Minutes, recap: Recap) -> List<Piece> {
   claim every section in outline.sections { completes(self, result, section) }
@@ -185,6 +208,11 @@ pub fn Progress.queue(self, outline: Outline, minutes: Minutes, recap: Recap) ->
   claim is_as_published(outline, result)
   claim marks_catch_ups(outline, self, result)
   claim revisits_only_the_past(self, result)
+  claim is_in_order(outline, result)
+  claim every at, piece in result {
+    if piece.kind is :recap { recap is not :not_due and at < minutes }
+  }
+
   claim every catch_up in outline.catch_ups { brings(result, catch_up) == is_owed(self, catch_up) }
   claim brings_owed_catch_ups(outline, self, result)
 
@@ -205,6 +233,7 @@ pub fn Progress.has_older(self, part: PartId, edition: Edition) -> Bool {
 
 fn Progress.corrections(self, outline: Outline) -> List<Piece> {
   claim every piece in result { piece.kind is :correction }
+  claim is_in_order(outline, result)
   claim is_as_published(outline, result)
   claim every catch_up in outline.catch_ups { brings(result, catch_up) == is_owed(self, catch_up) }
   claim brings_owed_catch_ups(outline, self, result)
@@ -229,6 +258,7 @@ fn recap_size(recap: Recap, minutes: Minutes, next_minutes: Minutes) -> Size {
 
 // The summaries of the parts that the learner got last, as they read now.
 fn Progress.recap(self, outline: Outline, size: Size) -> List<Piece> {
+  claim result.size <= size
   claim every piece in result { piece.kind is :recap and @received.has(piece.part) }
   claim is_as_published(outline, result)
 
@@ -248,6 +278,7 @@ fn Progress.unread(self, outline: Outline) -> List<Piece> {
   claim repeats_nothing(self, result)
   claim is_as_published(outline, result)
   claim marks_catch_ups(outline, self, result)
+  claim is_in_order(outline, result)
 
   furthest = outline.sections.find_last_where(section => @has_begun(section)) else 0
   var pieces = List<Piece>()
@@ -268,6 +299,7 @@ fn Progress.unread(self, outline: Outline) -> List<Piece> {
 
       invariant follows_prerequisites(outline, self, pieces)
       invariant marks_catch_ups(outline, self, pieces)
+      invariant is_in_order(outline, pieces)
       invariant keeps_parts_in_order(self, pieces)
       invariant repeats_nothing(self, pieces) and is_as_published(outline, pieces)
 
