@@ -49,6 +49,7 @@ pub spec fn is_ride_after(commute: Commute, from: Int, skipped: Int, date: Date)
 // The first ride on or after that date.
 pub fn Commute.ride_from(self, earliest: Date) -> Date {
   claim is_ride_after(self, epoch_day(earliest), 0, result)
+  claim epoch_day(result) < max(epoch_day(earliest), epoch_day(@start_date)) + 7
 
   proof time.epoch_day_is_monotonic(earliest, @start_date)
   var date = if earliest < @start_date { @start_date } else { earliest }
@@ -59,6 +60,8 @@ pub fn Commute.ride_from(self, earliest: Date) -> Date {
     date = days_after(date, 1)
   }
 
+  proof rides_in_a_week(self, max(epoch_day(earliest), epoch_day(@start_date)))
+  prove Weekday.all.has(@days[0])
   date
 }
 

@@ -1,4 +1,6 @@
 // One learner's way through a course: which installment is due when, and when they'll finish.
+part proofs/learner
+
 import time { Date, epoch_day }
 import server/store
 import ./commute { Commute }

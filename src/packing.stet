@@ -199,6 +199,33 @@ pub spec fn is_in_order(outline: Outline, pieces: [Piece]) -> Bool {
   }
 }
 
+// A piece, whether or not it's marked as a catch-up.
+spec fn unmarked(piece: Piece) -> Piece {
+  if piece.kind is :catch_up { Piece { ..piece, kind: :new } } else { piece }
+}
+
+// Whether that's something published that the learner has yet to read.
+spec fn is_due(outline: Outline, progress: Progress, piece: Piece) -> Bool {
+  is_as_published(outline, [piece]) and match piece.kind {
+    :new => not progress.received.has(piece.part)
+    :correction => progress.received.get(piece.part) is some(had) and had < piece.edition
+    :catch_up | :recap => false
+  }
+}
+
+spec fn lists(pieces: [Piece], due: Piece) -> Bool {
+  any piece in pieces { unmarked(piece) == due }
+}
+
+// Whether these pieces are all that the learner has yet to read, in order and with no recap.
+pub spec fn is_all_thats_due(outline: Outline, progress: Progress, pieces: [Piece]) -> Bool {
+  is_in_order(outline, pieces)
+    and (every piece in pieces { is_due(outline, progress, unmarked(piece)) })
+    and every due: Piece {
+      if is_due(outline, progress, due) { lists(pieces, due) }
+    }
+}
+
 // Everything that the learner has yet to read, in the order that they'll get it.
 pub fn Progress.queue(self, outline: Outline, minutes: Minutes, recap: Recap) -> List<Piece> {
   claim every section in outline.sections { completes(self, result, section) }
@@ -209,6 +236,7 @@ pub fn Progress.queue(self, outline: Outline, minutes: Minutes, recap: Recap) ->
   claim marks_catch_ups(outline, self, result)
   claim revisits_only_the_past(self, result)
   claim is_in_order(outline, result)
+  claim if recap is :not_due { is_all_thats_due(outline, self, result) }
   claim every at, piece in result {
     if piece.kind is :recap { recap is not :not_due and at < minutes }
   }
@@ -223,6 +251,7 @@ pub fn Progress.queue(self, outline: Outline, minutes: Minutes, recap: Recap) ->
   next = due.first() else return []
   opening = @recap(outline, recap_size(recap, minutes, next.minutes))
   proof keeps_order_behind(outline, self, opening, due)
+  proof misses_nothing_due(outline, self, opening + due)
   opening + due
 }
 
@@ -371,11 +400,21 @@ pub fn Progress.advance(
   claim settles(outline, old self, result, self)
   claim if result.is_empty() { is_finished(outline, self) }
 
+  // It's the front of the queue, and the rest stays due.
+  spec waiting = (old self).queue(outline, minutes, recap)
+  claim result == waiting[..installment_size(waiting, minutes)]
+  claim is_all_thats_due(outline, self, waiting[result.size..])
+
   var pieces = @queue(outline, minutes, recap)
+  proof misses_nothing_due(outline, self, pieces)
+  spec queue = pieces
   pieces.truncate(installment_size(pieces, minutes))
+  prove every piece in queue[pieces.size..] { piece.kind is not :recap }
+  prove every piece in queue[pieces.size..] { is_due(outline, self, unmarked(piece)) }
   for piece in pieces {
     if piece.kind is not :recap { @received[piece.part] = piece.edition }
   }
 
+  proof rest_stays_due(outline, old self, self, queue, pieces.size)
   pieces
 }

@@ -63,3 +63,17 @@ proof fn rides_in_weeks(commute: Commute, from: Int, weeks: Int) {
     rides_add_up(commute, from, from + (weeks - 1) * 7, from + weeks * 7)
   }
 }
+
+pub proof fn one_date_per_ride(commute: Commute, from: Int, skipped: Int, one: Date, other: Date) {
+  require is_ride_after(commute, from, skipped, one), is_ride_after(commute, from, skipped, other)
+  claim one == other
+
+  rides_add_up(
+    commute,
+    from,
+    min(epoch_day(one), epoch_day(other)),
+    max(epoch_day(one), epoch_day(other)),
+  )
+  time.epoch_day_round_trip(one)
+  time.epoch_day_round_trip(other)
+}

@@ -17,3 +17,102 @@ proof fn keeps_order_behind(outline: Outline, progress: Progress, ahead: [Piece]
     }
   }
 }
+
+// There's only one list of what's due, apart from which of its parts are marked as catch-ups.
+pub proof fn what_is_due_takes_as_long(
+  outline: Outline,
+  progress: Progress,
+  one: [Piece],
+  other: [Piece],
+  minutes: Int,
+) {
+  require is_all_thats_due(outline, progress, one), is_all_thats_due(outline, progress, other)
+  claim one.size == other.size and rides_needed(one, minutes, 0) == rides_needed(other, minutes, 0)
+
+  same_members_sorted(one.map(unmarked), other.map(unmarked), (a, b) => {
+    is_due(outline, progress, a) and is_due(outline, progress, b) and goes_before(outline, a, b)
+  })
+
+  prove one.size == other.size
+  prove every at in 0..one.size {
+    one.map(unmarked)[at].minutes == other.map(unmarked)[at].minutes
+  }
+
+  marks_take_no_time(one, other, minutes, 0)
+}
+
+proof fn marks_take_no_time(one: [Piece], other: [Piece], minutes: Int, room: Int) {
+  require one.size == other.size, every at, piece in one { piece.minutes == other[at].minutes }
+  claim rides_needed(one, minutes, room) == rides_needed(other, minutes, room)
+
+  first = one.first() else return
+  marks_take_no_time(one[1..], other[1..], minutes, room - first.minutes)
+  marks_take_no_time(one[1..], other[1..], minutes, minutes - first.minutes)
+}
+
+proof fn misses_nothing_due(outline: Outline, progress: Progress, queue: [Piece]) {
+  require is_as_published(outline, queue)
+  require every section in outline.sections { completes(progress, queue, section) }
+  require every catch_up in outline.catch_ups {
+    brings(queue, catch_up) == is_owed(progress, catch_up)
+  }
+
+  claim every due: Piece {
+    if is_due(outline, progress, due) { lists(queue, due) }
+  }
+
+  prove every due: Piece {
+    if is_due(outline, progress, due) { lists(queue, due) }
+  } by {
+    due_is_listed(outline, progress, queue, due)
+    if due.kind is :new { prove delivers(queue, due.part) }
+  }
+}
+
+// Among published pieces, a part's id or a catch-up's edition is enough to tell which one it is.
+proof fn due_is_listed(outline: Outline, progress: Progress, pieces: [Piece], due: Piece) {
+  require is_as_published(outline, pieces), is_due(outline, progress, due)
+  claim if due.kind is :new { lists(pieces, due) == delivers(pieces, due.part) }
+  claim if due.kind is :correction {
+    lists(pieces, due)
+      == brings(pieces, CatchUp { part: due.part, edition: due.edition, minutes: due.minutes })
+  }
+
+  prove every piece in pieces {
+    if piece.kind.is_first_reading and due.kind is :new and piece.part == due.part {
+      unmarked(piece) == due
+    }
+  }
+
+  prove every piece in pieces {
+    if piece.kind is :correction and due.kind is :correction and piece.edition == due.edition {
+      piece == due
+    }
+  }
+}
+
+// Once the front of a queue has been delivered, the rest is all that's due.
+proof fn rest_stays_due(
+  outline: Outline,
+  before: Progress,
+  after: Progress,
+  queue: [Piece],
+  size: Int,
+) {
+  require 0 <= size <= queue.size, is_in_order(outline, queue), is_as_published(outline, queue)
+  require every piece in queue[size..] { is_due(outline, before, unmarked(piece)) }
+  require every due: Piece {
+    if is_due(outline, before, due) { lists(queue, due) }
+  }
+
+  require records(before, queue[..size], after), settles(outline, before, queue[..size], after)
+  claim is_all_thats_due(outline, after, queue[size..])
+
+  prove every due: Piece {
+    is_due(outline, after, due) == (is_due(outline, before, due) and not lists(queue[..size], due))
+  } by {
+    if is_due(outline, before, due) { due_is_listed(outline, before, queue[..size], due) }
+  }
+
+  prove every piece in queue[size..] { not lists(queue[..size], unmarked(piece)) }
+}
