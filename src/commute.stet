@@ -51,17 +51,14 @@ pub fn Commute.ride_from(self, earliest: Date) -> Date {
   claim is_ride_after(self, epoch_day(earliest), 0, result)
   claim epoch_day(result) < max(epoch_day(earliest), epoch_day(@start_date)) + 7
 
-  proof time.epoch_day_is_monotonic(earliest, @start_date)
   var date = if earliest < @start_date { @start_date } else { earliest }
   while not @rides_on(date) {
-    invariant epoch_day(date) >= epoch_day(earliest) and epoch_day(date) >= epoch_day(@start_date)
     invariant every day in epoch_day(earliest)..epoch_day(date) { not has_ride(self, day) }
 
     date = days_after(date, 1)
   }
 
   proof rides_in_a_week(self, max(epoch_day(earliest), epoch_day(@start_date)))
-  prove Weekday.all.has(@days[0])
   date
 }
 
@@ -99,6 +96,5 @@ fn Commute.rides_on(self, date: Date) -> Bool {
 fn days_after(date: Date, days: Int) -> Date {
   claim epoch_day(result) == epoch_day(date) + days
 
-  proof time.date_round_trip_from_day(epoch_day(date) + days)
   date.plus_days(days) else panic("the calendar has ended")
 }

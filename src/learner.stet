@@ -37,7 +37,6 @@ spec fn Learner.first_open_day(self, today: Date) -> Int {
 pub fn Learner.next_ride(self, today: Date) -> Date {
   claim commute.is_ride_after(@commute, @first_open_day(today), 0, result)
 
-  proof if @last_ride is some(last) { time.epoch_day_is_monotonic(last, today) }
   if @last_ride is some(last) and last >= today { return @commute.ride_after(last) }
   @commute.ride_from(today)
 }
@@ -82,9 +81,6 @@ pub fn Learner.collect(edit self, outline: Outline, today: Date) -> Ride {
       and (old self).first_open_day(today) == epoch_day(today))
   claim if fails NothingDue.up_to_date { packing.is_finished(outline, @progress) }
 
-  proof time.epoch_day_is_monotonic(today, @commute.start_date)
-  proof time.epoch_day_round_trip(today)
-  proof time.epoch_day_round_trip(@next_ride(today))
   if today < @commute.start_date { fail NothingDue.not_started }
   if @next_ride(today) != today { fail NothingDue.no_ride_today }
   pieces = @progress.advance(outline, @commute.minutes, @recap_on(today))
@@ -135,9 +131,5 @@ pub fn Learner.finishing_date(self, queue: [Piece], today: Date) -> Date? {
     rides += 1
   }
 
-  if rides == 0 { return @last_ride }
-  first = @next_ride(today)
-  last = @commute.later_ride(first, rides - 1)
-  proof commute.rides_add_up(@commute, @first_open_day(today), epoch_day(first), epoch_day(last))
-  last
+  if rides == 0 { @last_ride } else { @commute.later_ride(@next_ride(today), rides - 1) }
 }

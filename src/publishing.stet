@@ -115,11 +115,6 @@ fn save_texts(edit state: State, course: Str, outline: Outline, change: Change, 
 
   match change {
     :section(section) => for index, part in section.parts {
-      invariant every done in 0..index {
-        state.passages.row((course, outline.edition, done, outline.edition)) is some(passage)
-          and passage.text == section.parts[done].text
-      }
-
       id = PartId { section: outline.edition, index }
       state.passages.insert(text_key(course, id, outline.edition), part.passage())
     }

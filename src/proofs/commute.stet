@@ -32,10 +32,8 @@ proof fn weeks_are_alike(commute: Commute, offset: Int) {
 
   if offset > 0 {
     weeks_are_alike(commute, offset - 1)
-    prove (offset + 6).floor_mod(7) == (offset - 1).floor_mod(7)
   } else if offset < 0 {
     weeks_are_alike(commute, offset + 1)
-    prove (offset + 7).floor_mod(7) == offset.floor_mod(7)
   }
 }
 
@@ -44,9 +42,7 @@ proof fn rides_in_a_week(commute: Commute, from: Int) {
   require from >= epoch_day(commute.start_date)
   claim rides_between(commute, from, from + 7) == Weekday.all.count(day => commute.days.has(day))
 
-  prove rides_between(commute, from, from + 7) == week_from(commute, from + 3) by {
-    unfold rides_between(commute, from, from + 7) 8
-  }
+  prove rides_between(commute, from, from + 7) == week_from(commute, from + 3)
 
   weeks_are_alike(commute, from + 3)
   prove week_from(commute, 0) == Weekday.all.count(day => commute.days.has(day))
@@ -74,6 +70,4 @@ pub proof fn one_date_per_ride(commute: Commute, from: Int, skipped: Int, one: D
     min(epoch_day(one), epoch_day(other)),
     max(epoch_day(one), epoch_day(other)),
   )
-  time.epoch_day_round_trip(one)
-  time.epoch_day_round_trip(other)
 }

@@ -1,3 +1,4 @@
+// Nothing calls this code. It is here to be proved.
 part of learner
 
 // A finishing date comes true. A learner who asks on their next ride gets an installment, and then
@@ -10,19 +11,17 @@ pub fn keeps_its_finishing_date(edit learner: Learner, outline: Outline, today: 
   forecast = learner.finishing_date(queue, today)
   day = learner.next_ride(today)
   spec was = learner
-  proof time.epoch_day_round_trip(day)
   again = learner.next_ride(day)
-  proof time.epoch_day_round_trip(again)
   prove again == day
   ride = learner.collect(outline, day) catch reason {
     return reason is :up_to_date and forecast == learner.last_ride
   }
 
+  // The next ride is too soon for a recap, so the new queue is just the rest of the old one.
   spec minutes = learner.commute.minutes
   next = learner.next_ride(day)
   prove epoch_day(next) <= epoch_day(day) + 7
   rest = learner.queue(outline, day)
-  prove packing.is_all_thats_due(outline, learner.progress, rest)
   prove packing.is_all_thats_due(outline, learner.progress, queue[ride.pieces.size..])
   proof packing.what_is_due_takes_as_long(
     outline,
@@ -33,6 +32,7 @@ pub fn keeps_its_finishing_date(edit learner: Learner, outline: Outline, today: 
   )
   prove packing.rides_needed(queue, minutes, 0) == 1 + packing.rides_needed(rest, minutes, 0)
 
+  // So it takes one ride fewer, counted from one ride later.
   later = learner.finishing_date(rest, day)
   proof if forecast is some(last) and later is some(also_last) {
     commute.rides_add_up(

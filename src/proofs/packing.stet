@@ -11,6 +11,7 @@ proof fn keeps_order_behind(outline: Outline, progress: Progress, ahead: [Piece]
   claim if keeps_parts_in_order(progress, unread) { keeps_parts_in_order(progress, ahead + unread) }
   claim if repeats_nothing(progress, unread) { repeats_nothing(progress, ahead + unread) }
 
+  // What's ahead delivers nothing as new, so each part has the same ones before it.
   prove every at in ahead.size..ahead.size + unread.size {
     every part: PartId {
       delivers((ahead + unread)[..at], part) == delivers(unread[..at - ahead.size], part)
@@ -32,11 +33,6 @@ pub proof fn what_is_due_takes_as_long(
   same_members_sorted(one.map(unmarked), other.map(unmarked), (a, b) => {
     is_due(outline, progress, a) and is_due(outline, progress, b) and goes_before(outline, a, b)
   })
-
-  prove one.size == other.size
-  prove every at in 0..one.size {
-    one.map(unmarked)[at].minutes == other.map(unmarked)[at].minutes
-  }
 
   marks_take_no_time(one, other, minutes, 0)
 }
@@ -60,35 +56,6 @@ proof fn misses_nothing_due(outline: Outline, progress: Progress, queue: [Piece]
   claim every due: Piece {
     if is_due(outline, progress, due) { lists(queue, due) }
   }
-
-  prove every due: Piece {
-    if is_due(outline, progress, due) { lists(queue, due) }
-  } by {
-    due_is_listed(outline, progress, queue, due)
-    if due.kind is :new { prove delivers(queue, due.part) }
-  }
-}
-
-// Among published pieces, a part's id or a catch-up's edition is enough to tell which one it is.
-proof fn due_is_listed(outline: Outline, progress: Progress, pieces: [Piece], due: Piece) {
-  require is_as_published(outline, pieces), is_due(outline, progress, due)
-  claim if due.kind is :new { lists(pieces, due) == delivers(pieces, due.part) }
-  claim if due.kind is :correction {
-    lists(pieces, due)
-      == brings(pieces, CatchUp { part: due.part, edition: due.edition, minutes: due.minutes })
-  }
-
-  prove every piece in pieces {
-    if piece.kind.is_first_reading and due.kind is :new and piece.part == due.part {
-      unmarked(piece) == due
-    }
-  }
-
-  prove every piece in pieces {
-    if piece.kind is :correction and due.kind is :correction and piece.edition == due.edition {
-      piece == due
-    }
-  }
 }
 
 // Once the front of a queue has been delivered, the rest is all that's due.
@@ -107,12 +74,4 @@ proof fn rest_stays_due(
 
   require records(before, queue[..size], after), settles(outline, before, queue[..size], after)
   claim is_all_thats_due(outline, after, queue[size..])
-
-  prove every due: Piece {
-    is_due(outline, after, due) == (is_due(outline, before, due) and not lists(queue[..size], due))
-  } by {
-    if is_due(outline, before, due) { due_is_listed(outline, before, queue[..size], due) }
-  }
-
-  prove every piece in queue[size..] { not lists(queue[..size], unmarked(piece)) }
 }
