@@ -109,6 +109,14 @@ pub fn fits_minutes(before: State, after: State) -> Bool {
   })
 }
 
+// Each installment is judged by the record from before the change, so two in one change could both
+// have the same part. There can't be two if each is for the learner's last ride.
+pub fn delivers_one_at_a_time(before: State, after: State) -> Bool {
+  after.installments.all_changes(before.installments, ((member, course, date), _, new) => {
+    new is none or after.enrollments.get((member, course))?.learner.last_ride == some(date)
+  })
+}
+
 pub spec fn delivers_what_may_come_next(before: State, after: State) -> Bool {
   every key: (Text, Text, Date) {
     if after.installments.row(key) is some(new) and before.installments.row(key) is none {

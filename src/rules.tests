@@ -264,3 +264,13 @@ test "a catch-up comes once, in its turn, to someone who had the old text" {
 
   expect skipped == "nothing counts as read unless it was delivered"
 }
+
+test "one change can't deliver the same installment for two days" {
+  twice = broken_by("ann", state => {
+    deliver(edit state, "2027-03-03", 10)
+    new = state.installments.get(("ann", "c", date("2027-03-03"))) else panic("she has just had it")
+    state.installments.put(("ann", "c", date("2027-03-02")), new)
+  })
+
+  expect twice == "a learner gets one installment at a time"
+}

@@ -156,6 +156,12 @@ pub State is saved_state.Stored {
       tx.keeps_rule("an installment fits its learner's minutes", rules.fits_minutes(before, after))
     proved require in_time
 
+    one_at_a_time = tx.keeps_rule(
+      "a learner gets one installment at a time",
+      rules.delivers_one_at_a_time(before, after),
+    )
+    proved require one_at_a_time
+
     // This one is too slow to check at run time, so it's only proved.
     if not tx.skips_proof {
       proved require rules.delivers_what_may_come_next(before, after)
