@@ -14,7 +14,7 @@
 
 ## Rules that must always hold
 1. An installment that I've been given never changes. Corrections are attached beside it.
-2. I never get a section before the whole of each of its prerequisites.
+2. I never get a section before the whole of each of its prerequisites, and its parts come in order.
 3. I never get the same thing twice as new.
 4. An installment fits my minutes, unless it's one unbreakable stretch that is longer by itself.
 5. I miss nothing: whatever is published reaches me, even if it's put behind the place I've reached.
@@ -27,7 +27,8 @@ Rides
 - A new learner rides every day, on UTC, from today, unless they say otherwise. A field that's left
   out of a later change stays as it was.
 - There's one installment for each ride day, on the learner's clock. Missed rides don't pile up, and
-  a start date in the past gives no extra ones.
+  a start date in the past gives no extra ones. If a change of time zone takes a learner back to a
+  day before their last installment's, they get no new one for it.
 - A finishing date assumes that the learner collects on every ride from today. For someone who has
   finished, it's the day of their last installment, and it moves if more is published.
 - Someone who leaves keeps their installments and drops out of previews. If they join again, they go

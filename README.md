@@ -73,29 +73,64 @@ previous page's `next`. An error is `{"error": code, "message": text}`.
 
 ## What's proved and what's tested
 
-Proved for every route, trusting the library's store and sign-in (src/rules.stet):
-- A stored installment, and the published texts that it refers to, are never changed or removed.
-- No part is delivered as new until all of its section's prerequisites have been, earlier in that
-  installment or before it.
-- No part that a learner has had is delivered as new in a later installment.
-- An installment fits the learner's minutes, recap and catch-ups included, or else has a single item.
-- Only the editor publishes, only the editor and authors change drafts, and only a learner changes
-  their enrollment or collects for it.
+The proofs trust the library's store and sign-in. They're about requests that get an answer, so that
+none panics is only tested. The numbers are those of the rules in NOTES.md.
 
-Proved of the code that packs an installment (src/learner.stet and src/packing.stet):
-- Nothing is collected before the start date.
-- An item that's new is one whole part, with its published reading time, and comes once in its
-  installment.
-- A learner's queue has every part that they lack, and they're only told that they're up to date when
-  they have them all.
+Proved for every route, including any that's added later (src/rules.stet):
+- A stored installment, and the published texts that it refers to, are never changed or removed. A
+  published section keeps its key, prerequisites, stopping points and order among the others. So no
+  change alters the items or the minutes that a delivered installment shows. (1)
+- No part is delivered as new until all of its section's prerequisites have been, and the earlier
+  parts of its own section. A recap or a correction's catch-up is only of a part already had. (2)
+- No part is delivered twice as new, in one installment or in two. A correction's catch-up comes at
+  most once, from the oldest, and only to someone who had the part before it. (3)
+- Each item has its published reading time, or a minute for a recap. An installment fits the
+  learner's minutes, or else is one whole part or one correction's catch-up, by itself. (4)
+- Nothing is counted as read unless it was delivered. (5)
+- Only the editor publishes, only the editor and authors change drafts, and only a learner changes
+  their enrollment or collects for it. (6, 7)
+
+Most of these are checked at run time too, at every change. Those that are only proved are in
+`may_come_next` and `settles_catch_ups`.
+
+Proved of the code that packs and plans installments (src/learner.stet and src/packing.stet):
+- A learner who asks on a ride day, from their start date and after their last ride, gets an
+  installment unless they've had every part and every catch-up that they're owed. On any other day
+  they get no new one. (5)
+- An installment is the front of the learner's queue, and holds back nothing there that would have
+  fitted. The queue has any recap, then the catch-ups that they're owed, then every part that they
+  lack in the course's order. A part is marked `catch_up` just if they've begun a later section.
+- A finishing date comes true: a learner who takes every ride ends on that day, if neither the
+  course nor their commute changes.
+
+Proved of today's routes for publishing (src/impact.stet and src/publishing.stet):
+- A preview lists everyone taking the course who will need a catch-up, and everyone whose finishing
+  date will move, with both dates. It lists nobody else. (6)
+- Publishing succeeds just if it's given the `confirmation` that a preview would have at that
+  moment, and the course gets the outline that the preview was worked out for. That the
+  confirmation changes whenever the draft or its impact does is only tested.
+- A draft's key, prerequisites, stopping points, reading times, texts, note and catch-up are
+  published as they were written. Its place, title and summaries are only tested.
+
+Proved of today's GET routes, trusting each handler to pass on the real caller (src/privacy.stet):
+- Only the editor gets a preview, and only the editor and authors get a draft or look up a section's
+  text. They can read any of their course's drafts, and a learner any of their own installments.
+- No reply or refusal depends on a draft of a course that the caller doesn't write for, or on
+  someone else's installment. None depends on someone else's enrollment, apart from the editor's
+  previews. (7)
+- That leaves out the caller's own lists of drafts, installments and enrollments. There it's proved
+  that each item is one of theirs, and only tested that the list shows nothing else.
 
 Only tested:
-- Previews, finishing dates, ride days, recaps, the order of a section's parts, and that a
-  correction's catch-up comes once to each who had the old text. The server is compared with a plain
-  model for these.
-- That a draft is published as it was written, and that a reply shows the stored installment with
-  the right corrections.
-- Time zones, who may read what, and races, crashes and disk faults.
+- When a recap is due and what it has, the `upcoming` rides, which day it is in a learner's time
+  zone, what a change of commute keeps, and which corrections a reply attaches. The server is
+  compared with a plain model for these, over drawn insertions, prerequisites, corrections, start
+  dates, time zones, ride days, absences, and leaving and joining again.
+- That the route saves and sends the installment that was packed, and refuses with the right code.
+- That the replies to writes give nothing away, and nor does a route that's added later
+  (src/privacy.tests). How long a reply takes isn't checked. Ids begin with a counter, so they hint
+  at how many courses and drafts the server has had.
+- Quotas, races, crashes and disk faults.
 
 slow/largest.py fills a course to its quotas on the built program. With 1,000 learners and 2,000
 parts, a preview or a publication took about 0.1 s.
