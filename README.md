@@ -97,9 +97,9 @@ Proved of the code that packs and plans installments (src/learner.stet and src/p
 - A learner who asks on a ride day, from their start date and after their last ride, gets an
   installment unless they've had every part and every catch-up that they're owed. On any other day
   they get no new one. (5)
-- An installment is the front of the learner's queue, and holds back nothing there that would have
-  fitted. The queue has any recap, then the catch-ups that they're owed, then every part that they
-  lack in the course's order. A part is marked `catch_up` just if they've begun a later section.
+- An installment is the front of the learner's queue, up to the first thing that doesn't fit. The
+  queue has any recap, then the catch-ups that they're owed, then every part that they lack in the
+  course's order. A part is marked `catch_up` just if they've begun a later section.
 - A finishing date comes true: a learner who takes every ride ends on that day, if neither the
   course nor their commute changes.
 
@@ -128,8 +128,7 @@ Only tested:
   dates, time zones, ride days, absences, and leaving and joining again.
 - That the route saves and sends the installment that was packed, and refuses with the right code.
 - That the replies to writes give nothing away, and nor does a route that's added later
-  (src/privacy.tests). How long a reply takes isn't checked. Ids begin with a counter, so they hint
-  at how many courses and drafts the server has had.
+  (src/privacy.tests). How long a reply takes isn't checked.
 - Quotas, races, crashes and disk faults.
 
 slow/largest.py fills a course to its quotas on the built program. With 1,000 learners and 2,000

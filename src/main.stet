@@ -15,7 +15,7 @@ import ./courses
 import ./drafts
 import ./enrollments
 import ./installments
-import ./privacy
+import ./privacy  // so that its claims are proved with the program
 import ./publishing
 import ./state { database }
 
