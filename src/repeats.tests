@@ -1,6 +1,7 @@
 // A client that gets no reply sends its write again, under the same idempotency key.
-import server/scenarios { TestClient, stored_rows, wait }
-import ./helpers { new_course, new_learner, publish, section, sign_up, texts }
+import json
+import server/scenarios { Reply, TestClient, served_routes, stored_rows, wait }
+import ./helpers { new_course, new_draft, new_learner, publish, section, sign_up, texts }
 import ./main
 
 with scenarios
@@ -54,5 +55,59 @@ test "a retry after midnight gets the installment that was lost, and not the nex
     wait(16h)
     expect texts(keyed(ann, "monday").post("{course}/installments", "")) == "a1"
     expect texts(keyed(ann, "tuesday").post("{course}/installments", "")) == "a2"
+  })
+}
+
+// The routes that a scene has tried, as in "POST /courses".
+type Tried { routes: Set<Text> = Set() }
+
+// Sends a write twice under one key, and returns the reply, which has to be the same both times.
+fn Tried.twice(edit self, client: TestClient, route: Str, path: Str, body: Str = "") -> Reply {
+  (method, _) = route.cut(' ')
+  sender = keyed(client, "key-{@routes.size}")
+  (first, again) = (sender.call(method, path, body), sender.call(method, path, body))
+  expect first.status() < 300 and again.status() == first.status() and again.body == first.body
+  expect again.header("x-already-done") == "1"
+  expect stored_rows("kit_keys_used").all(row => row.value.size < 2500)
+  @routes.add(route)
+  first
+}
+
+// Each reply here is as long as a title, a text or a plan can make it. A new route fails this test
+// until it's added.
+test "every write can be repeated, and its key takes little room however long its reply is" {
+  with_server(() => {
+    (eve, ann) = (sign_up("eve"), sign_up("ann"))
+    var tried = Tried {}
+    title = json.object().put("title", "\u{1}".repeat(200)).finish()
+    course = "/courses/{tried.twice(eve, "POST /courses", "/courses", title).text_at("id")}"
+    for method in ["PUT", "DELETE"] {
+      _ = tried.twice(eve, "{method} /courses/:course/authors/:name", "{course}/authors/ann")
+    }
+
+    (drafts, long) = ("{course}/drafts", long_section("a".repeat(64), 1))
+    draft =
+      "{drafts}/{tried.twice(eve, "POST /courses/:course/drafts", drafts, long).text_at("id")}"
+    _ = tried.twice(eve, "PUT /courses/:course/drafts/:draft", draft, long)
+    confirmation = eve.get("{draft}/preview").text_at("confirmation")
+    confirmed = json.object().put("confirmation", confirmation).finish()
+    _ = tried.twice(
+      eve,
+      "POST /courses/:course/drafts/:draft/publish",
+      "{draft}/publish",
+      confirmed,
+    )
+    _ = tried.twice(eve, "DELETE /courses/:course/drafts/:draft", new_draft(eve, course, long))
+
+    publish(eve, course, section("b", List.filled_by(100, _ => 1)))
+    enrollment = "{course}/enrollment"
+    _ = tried.twice(ann, "PUT /courses/:course/enrollment", enrollment, `{"minutes":1}`)
+    _ = tried.twice(ann, "POST /courses/:course/installments", "{course}/installments")
+    _ = tried.twice(ann, "DELETE /courses/:course/enrollment", enrollment)
+
+    for (method, path) in served_routes() {
+      is_sign_in = path is "/join" | "/login" | "/logout"
+      expect method == "GET" or is_sign_in or tried.routes.has("{method} {path}")
+    }
   })
 }
