@@ -57,6 +57,11 @@ Publishing
   Those who haven't had the part just get the corrected text.
 - Courses and accounts can't be deleted.
 
+Retries
+- A write that's sent again within a day, under the same `idempotency-key`, isn't done again. For an
+  installment, the reply is the one that the key collected, even after midnight, with its
+  corrections as they are now. For an enrollment, it's the commute and the plan as they are now.
+
 Quotas
 - A member edits at most 10 courses, and joins at most 100, counting those that they've left.
 - A course has at most 1,000 learners, 100 authors, 500 sections, 2,000 parts, 1,000 corrections with

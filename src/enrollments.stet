@@ -11,6 +11,7 @@ import ./learner { Learner, Ride }
 import ./outline { Minutes, Outline }
 import ./packing { Kind }
 import ./paging { Listing, Wanted }
+import ./repeats
 import ./state { Enrollment, State, database }
 
 const max_learners_per_course = 1000
@@ -46,7 +47,7 @@ fn CommuteForm.applied_to(self, current: Commute?, now: Moment) -> Commute {
 }
 
 fn enroll(caller: SignedIn<Text>, request: Request, course: Str, form: CommuteForm) -> Response {
-  database.write(request, caller, (state, tx) => {
+  receipt = database.write(request, caller, (state, tx) => {
     if not state.courses.has(course) { fail error.not_found() }
     current = state.enrollments.get((tx.user_id, course))
     new_commute = form.applied_to(current?.learner.commute, tx.now)
@@ -56,9 +57,12 @@ fn enroll(caller: SignedIn<Text>, request: Request, course: Str, form: CommuteFo
     name = authors.name_of(tx.members, tx.user_id)
     state.enrollments.put((tx.user_id, course), Enrollment { name, learner })
     check_quotas(state, tx.user_id, course)
-    status: u16 = if current is none { 201 } else { 200 }
-    http.json_of(status, view(learner, state.outline(course), tx.now))
+    http.empty(if current is none { 201 } else { 200 })
   })
+
+  saved = database.state()
+  enrollment = saved.enrollments.get((caller.id, course)) else panic("an enrollment has gone")
+  repeats.in_place_of(receipt, view(enrollment.learner, saved.outline(course), Clock.now()))
 }
 
 fn check_quotas(state: State, member: Str, course: Str) {

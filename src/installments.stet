@@ -9,6 +9,7 @@ import ./learner { NothingDue }
 import ./outline { Edition, Outline }
 import ./packing { Kind, Piece }
 import ./paging { Listing, Wanted }
+import ./repeats
 import ./rules
 import ./state { Installment, State, database, text_key }
 
@@ -18,13 +19,16 @@ pub fn add_routes(edit router: http.Router<Text>) {
   router.read("GET /courses/:course/installments/:date", show)
 }
 
-// Asking again on the same day gives the same installment, so a client can always retry.
+data Collected is Json { date: Date }
+
+// Asking again on the same day gives the same installment, so a client can always retry. With an
+// idempotency key, so does a retry after midnight.
 fn collect(caller: SignedIn<Text>, request: Request, course: Str) -> Response {
-  database.write(request, caller, (state, tx) => {
+  receipt = database.write(request, caller, (state, tx) => {
     var enrollment = access.as_learner(state, tx.user_id, course)
     today = enrollment.learner.commute.today(tx.now)
-    if state.installments.get((tx.user_id, course, today)) is some(delivered) {
-      return http.json_of(200, view(state, course, today, delivered))
+    if state.installments.has((tx.user_id, course, today)) {
+      return http.json_of(200, Collected { date: today })
     }
 
     outline = state.outline(course)
@@ -32,8 +36,12 @@ fn collect(caller: SignedIn<Text>, request: Request, course: Str) -> Response {
     installment = Installment { pieces, titles: titles_of(pieces, outline) }
     state.installments.insert((tx.user_id, course, today), installment)
     state.enrollments.put((tx.user_id, course), enrollment)
-    http.json_of(201, view(state, course, today, installment))
+    http.json_of(201, Collected { date: today })
   })
+
+  body = receipt.bytes()?.utf8() else panic("a receipt has a body")
+  collected = json.try_decode<Collected>(body) else panic("a receipt has its date")
+  repeats.in_place_of(receipt, installment_for(database.state(), caller.id, course, collected.date))
 }
 
 table explain(reason: NothingDue) -> error.Error {

@@ -17,6 +17,7 @@ import ./enrollments
 import ./installments
 import ./privacy  // so that its claims are proved with the program
 import ./publishing
+import ./repeats
 import ./state { database }
 
 fn add_routes(edit router: http.Router<Text>) {
@@ -39,7 +40,11 @@ fn main() {
   system.private_file_modes()  // so that this machine's other users can't read what it saves
   host = settings.host("HOST") else "127.0.0.1"
   port = settings.port("PORT") else 8080
-  http_config = http.Config { max_body: 65_536, logged_params: ["course", "draft"] }
+  http_config = http.Config {
+    max_body: 65_536,
+    max_kept_response: repeats.max_kept_reply,
+    logged_params: ["course", "draft"],
+  }
 
   // Check the settings first, since opening the data may upgrade it, and that can't be undone.
   http_config.validate(host)

@@ -1,7 +1,7 @@
 // A client that gets no reply sends its write again, under the same idempotency key.
-import json
-import server/scenarios { Reply, TestClient, served_routes, stored_rows, wait }
-import ./helpers { new_course, new_draft, new_learner, publish, section, sign_up, texts }
+import tasks
+import server/scenarios { Reply, TestClient, served_routes, set_disk_fault, stored_rows, wait }
+import ./helpers { new_course, new_draft, new_learner, publish, refusal, section, sign_up, texts }
 import ./main
 
 with scenarios
@@ -55,6 +55,35 @@ test "a retry after midnight gets the installment that was lost, and not the nex
     wait(16h)
     expect texts(keyed(ann, "monday").post("{course}/installments", "")) == "a1"
     expect texts(keyed(ann, "tuesday").post("{course}/installments", "")) == "a2"
+  })
+}
+
+test "a repeat of an enrollment doesn't undo a later change, and a key can't be used for another" {
+  with_server(() => {
+    eve = sign_up("eve")
+    enrollment = "{new_course(eve)}/enrollment"
+    expect keyed(eve, "join").put(enrollment, `{"minutes":5}`).int_at("minutes") == 5
+    _ = eve.put(enrollment, `{"minutes":9}`)
+    _ = eve.delete(enrollment)
+    again = keyed(eve, "join").put(enrollment, `{"minutes":5}`)
+    expect again.status() == 201 and again.int_at("minutes") == 9
+    expect refusal(eve.get(enrollment)) == "404 not_enrolled"
+    expect refusal(keyed(eve, "join").put(enrollment, `{"minutes":6}`)) == "409 key_reused"
+  })
+}
+
+test "a request that arrives while the first is being saved gets the installment too" {
+  with_server(() => {
+    eve = sign_up("eve")
+    course = new_course(eve)
+    publish(eve, course, section("a", [5, 5]))
+    ann = new_learner("ann", course, `{"minutes":5}`)
+    set_disk_fault(:slow(1s))
+    replies = tasks.map_index(4, i => {
+      (if i < 2 { keyed(ann, "same") } else { ann }).post("{course}/installments", "")
+    })
+
+    expect replies.all(reply => texts(reply) == "a1")
   })
 }
 
