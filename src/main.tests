@@ -266,11 +266,7 @@ test "a correction is attached to a delivered installment, and built into a late
     delivered = ann.post("{course}/installments", "")
     expect ride(bo, course) == "a1"
 
-    publish(
-      eve,
-      course,
-      correction("a", 2, "typo", 5).replace(`"note"`, `"title":"Renamed","note"`),
-    )
+    publish(eve, course, correction("a", 2, "typo", 5, title: "Renamed"))
     publish(eve, course, correction("a", 2, "fixed", 4, catch_up: 2))
     later = ann.get("{course}/installments/2027-03-01")
     expect later.json_at("items") == delivered.json_at("items") and later.int_at("minutes") == 10
@@ -299,6 +295,22 @@ test "a correction doesn't undo one that its author hadn't seen" with scenarios 
     _ = eve.put(stale, correction("a", 1, "both", 5))
     expect release(eve, stale).status() == 200
     expect refusal(try_to_publish(eve, course, correction("a", 2, "x", 5))) == "409 unknown_part"
+  })
+}
+
+test "a correction doesn't undo a new title that its author hadn't seen" with scenarios {
+  with_server(() => {
+    eve = sign_up("eve")
+    course = new_course(eve)
+    publish(eve, course, section("a", [5, 5]))
+    stale = new_draft(eve, course, correction("a", 2, "x", 5, title: "Old idea"))
+    publish(eve, course, correction("a", 1, "y", 5, title: "Right"))
+    outcome = release(eve, stale)
+    expect eve.get(course).text_at("sections.0.title") == "Right"
+    expect refusal(outcome) == "409 corrected_since"
+    _ = eve.put(stale, correction("a", 2, "x", 5, title: "Better"))
+    expect release(eve, stale).status() == 200
+    expect eve.get(course).text_at("sections.0.title") == "Better"
   })
 }
 
