@@ -93,3 +93,38 @@ test "a course has at most 1,000 corrections with a catch-up" {
   expect amend(edit outline, "a", 1, 5, catch_up: 1) fails :course_full
   expect amend(edit outline, "a", 1, 5) succeeds
 }
+
+type Choice = Int where 0 <= it <= 2
+
+// A correction that was drafted `age` editions before it's published.
+data Revision { section: Choice, index: Choice, title: Choice?, age: Choice }
+
+test "a correction replaces only what its author had seen" (revisions: List<Revision>) {
+  var editions: List<Outline> = [outline_of(["a", "b", "c"].map(key => section(key, [5, 5, 5])))]
+  for revision in revisions {
+    var outline = copy editions[editions.size - 1]
+    drafted_in = copy editions[max(0, editions.size - 1 - revision.age)]
+    seen = drafted_in.sections[revision.section]
+    was = copy outline.sections[revision.section]
+    title = revision.title.map(number => "Title {number}")
+    amendment = Amendment {
+      section: was.key,
+      index: revision.index,
+      minutes: 5,
+      title,
+      drafted_at: drafted_in.edition,
+    }
+
+    outline.correct(amendment) catch _ {
+      // It's only refused if its part has changed, or if it would rename a section that has.
+      renames = title is some(new) and new != was.title
+      expect was.parts[revision.index] != seen.parts[revision.index] or (renames and was != seen)
+      continue
+    }
+
+    now = outline.sections[revision.section]
+    expect now.title == was.title or was.title == seen.title
+    for at, part in was.parts { expect now.parts[at] == part or part == seen.parts[at] }
+    editions.push(outline)
+  }
+}
