@@ -52,7 +52,8 @@ Publishing
 - A published section can't be moved or removed, and its stopping points and prerequisites are fixed.
   To give it new groundwork, insert a section before it.
 - A correction replaces the part's text, minutes and summary. It's refused if the part was published
-  or corrected after the draft was last saved.
+  or corrected after the draft was last saved. One that renames the section is refused if any of its
+  parts was.
 - A correction is attached to the installment that first delivered the part, and not to recaps of it.
   Those who haven't had the part just get the corrected text.
 - Courses and accounts can't be deleted.

@@ -41,7 +41,14 @@ pub fn section(
 }
 
 // A correction's draft. Its note is "now TEXT", and its catch-up, if it has one, reads "see TEXT".
-pub fn correction(key: Str, part: Int, text: Str, minutes: Int, catch_up: Int? = none, title: Str? = none) -> Text {
+pub fn correction(
+  key: Str,
+  part: Int,
+  text: Str,
+  minutes: Int,
+  catch_up: Int? = none,
+  title: Str? = none,
+) -> Text {
   var draft = json.object()
     .put("kind", "correction")
     .put("section", key)

@@ -173,6 +173,16 @@ pub data Amendment {
   drafted_at: Edition,
 }
 
+// Whether this could replace something that its author hadn't seen. A title has no edition of its
+// own, but it only changes along with one of its section's parts.
+fn Amendment.is_stale_for(self, section: Section) -> Bool {
+  if @title is some(title) and title != section.title {
+    return section.parts.any(part => part.edition > @drafted_at)
+  }
+
+  section.parts[@index].edition > @drafted_at
+}
+
 pub fn Outline.find_part(self, key: Str, index: Size) -> PartId {
   section = @sections[@position(key) else fail Misfit.unknown_section]
   if index >= section.parts.size { fail Misfit.unknown_part }
@@ -185,7 +195,7 @@ pub fn Outline.correct(edit self, amendment: Amendment) {
   claim if succeeds { @only_adds_to(old self) }
 
   id = @find_part(amendment.section, amendment.index)
-  if @part(id).edition > amendment.drafted_at { fail Misfit.corrected_since }
+  if amendment.is_stale_for(@section_of(id)) { fail Misfit.corrected_since }
   edition = @edition + 1
   if amendment.catch_up_minutes is some(minutes) {
     if @catch_ups.size >= max_catch_ups { fail Misfit.course_full }

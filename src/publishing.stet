@@ -25,7 +25,7 @@ table explain(misfit: Misfit) -> error.Error {
   :unknown_prerequisite     => error.conflict("Publish its prerequisites first.", code: "unknown_prerequisite")
   :prerequisite_comes_later => error.conflict("It would come before a prerequisite.", code: "prerequisite_comes_later")
   :unknown_part             => error.conflict("The section has no such part.", code: "unknown_part")
-  :corrected_since          => error.conflict("That part was published after this draft was saved. Check it, and save the draft again.", code: "corrected_since")
+  :corrected_since          => error.conflict("That part, or the section that it renames, has changed since this draft was saved. Check it, and save the draft again.", code: "corrected_since")
   :course_full              => error.conflict("The course has reached its size limit.", code: "course_full")
 }
 
