@@ -284,6 +284,20 @@ test "a correction is attached to a delivered installment, and built into a late
   })
 }
 
+test "a corrected title is attached to an installment that has the wrong one" with scenarios {
+  with_server(() => {
+    eve = sign_up("eve")
+    course = new_course(eve)
+    publish(eve, course, section("a", [5]))
+    ann = new_learner("ann", course, `{"minutes":5}`)
+    _ = ride(ann, course)
+    publish(eve, course, correction("a", 1, "a1", 5, title: "Right"))
+    later = ann.get("{course}/installments/2027-03-01")
+    expect later.text_at("items.0.title") == "On a"
+    expect later.text_at("corrections.0.title") == "Right"
+  })
+}
+
 test "a correction doesn't undo one that its author hadn't seen" with scenarios {
   with_server(() => {
     eve = sign_up("eve")
