@@ -4,7 +4,7 @@ import tasks
 import time
 import server/access_test { Customer }
 import server/request_search
-import server/scenarios { TestClient, anonymous, day, kill, start, wait }
+import server/scenarios { Reply, TestClient, anonymous, day, kill, start, wait }
 import ./helpers {
   log_in, confirm, correction, release, new_course, new_draft, new_learner, publish, refusal, ride,
   texts, section, try_to_publish, sign_up,
@@ -518,7 +518,7 @@ data Settings { days: WeekdaySet? = none, zone: Zone? = none, start: DaysAhead? 
 // Someone who has left joins again by `set_commute`.
 type Action =
   | insert(place: u8, first: Short, second: Short?, third: Short?, needs: (u8?, u8?))
-  | correct(place: u8, part: u8, minutes: Short, catch_up: Short?)
+  | correct(place: u8, part: u8, minutes: Short, catch_up: Short?, renames: Bool)
   | set_commute(who: Who, minutes: Short, settings: Settings)
   | leave(who: Who)
   | nothing
@@ -615,13 +615,14 @@ fn Class.act(edit self, action: Action) {
         expect refusal(try_to_publish(@editor, @course, draft)) == "409 prerequisite_comes_later"
       }
     }
-    :correct(place, part, minutes, catch_up) => {
+    :correct(place, part, minutes, catch_up, renames) => {
       at = Int(place) % before.course.size
       index = Int(part) % before.course[at].parts.size
       reading = catch_up.map(length => Int(length))
-      catching_up = @model.correct(at, index, key, minutes, reading)
+      title: Text? = if renames { "Title {key}" } else { none }
+      catching_up = @model.correct(at, index, key, minutes, reading, title)
       @publish(
-        correction(before.course[at].key, index + 1, key, minutes, reading),
+        correction(before.course[at].key, index + 1, key, minutes, reading, title),
         before,
         catching_up,
       )
@@ -667,6 +668,14 @@ fn Class.check_plans(self) {
   }
 }
 
+// An attached correction has all the words that a learner who got the part today would read.
+fn Class.check_attached(self, installment: Reply, at: Str) {
+  key = installment.text_at("{at}.section")
+  now = @model.course.first_where(it => it.key == key) else panic("there's no section {key}")
+  expect installment.text_at("{at}.text") == now.parts[installment.int_at("{at}.part") - 1].text
+  expect installment.text_at("{at}.title") == now.title
+}
+
 // Each installment is as it was delivered, and has the notes of just its own parts' corrections.
 fn Class.check_history(self) {
   for (who, path, items) in @delivered { expect @learners[who].get(path).json_at("items") == items }
@@ -679,6 +688,7 @@ fn Class.check_history(self) {
       shown = @learners[who].get("{@course}/installments/{date_of(trip.day)}")
       var notes = List<Text>()
       for part in 0..shown.int_at("corrections.size") {
+        @check_attached(shown, "corrections.{part}")
         for note in 0..shown.int_at("corrections.{part}.notes.size") {
           notes.push(shown.text_at("corrections.{part}.notes.{note}.note"))
         }
@@ -696,7 +706,7 @@ fn chapter(key: Str, minutes: [Int]) -> Chapter {
     minutes: minutes[at],
   })
 
-  Chapter { key, parts }
+  Chapter { key, title: "On {key}", parts }
 }
 
 // Ann has the default commute, and Bo joins with the one that's given.

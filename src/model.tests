@@ -3,7 +3,7 @@
 
 // Something to read. `name` says which part it is, whatever its text has been corrected to.
 pub data Reading { name: Text, text: Text, minutes: Int }
-pub data Chapter { key: Text, parts: List<Reading>, prerequisites: List<Text> = [] }
+pub data Chapter { key: Text, title: Text, parts: List<Reading>, prerequisites: List<Text> = [] }
 
 pub table Zone | label: Str           | winter_hours: Int {
   utc          | "UTC"                | 0
@@ -138,7 +138,9 @@ pub fn School.correct(
   text: Str,
   minutes: Int,
   catch_up: Int?,
+  title: Str?,
 ) -> List<Text> {
+  if title is some(new) { @course[at].title = new }
   name = copy @course[at].parts[index].name
   @course[at].parts[index] = Reading { name, text, minutes }
   for edit rider in @riders {
