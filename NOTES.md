@@ -55,7 +55,8 @@ Publishing
   or corrected after the draft was last saved. One that renames the section is refused if any of its
   parts was.
 - A correction is attached to the installment that first delivered the part, and not to recaps of it.
-  Those who haven't had the part just get the corrected text.
+  It shows the part's text and its section's title as they are now. Those who haven't had the part
+  just get the corrected text.
 - Courses and accounts can't be deleted.
 
 Retries

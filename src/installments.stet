@@ -65,8 +65,14 @@ pub data ItemView is Json {
 
 pub data NoteView is Json { note: Text, published_at: Moment }
 
-// `text` is how the part reads now.
-pub data CorrectionView is Json { section: Text, part: Int, text: Text, notes: List<NoteView> }
+// `title` and `text` are how the part reads now.
+pub data CorrectionView is Json {
+  section: Text,
+  title: Text,
+  part: Int,
+  text: Text,
+  notes: List<NoteView>,
+}
 
 // `items` is as it was delivered, and only `corrections` can change.
 pub data InstallmentView is Json {
@@ -142,8 +148,10 @@ pub proof fn shows_the_same_items(
 fn correction_view(state: State, course: Str, outline: Outline, piece: Piece) -> CorrectionView? {
   corrections = state.corrections_to(course, piece)
   if corrections.is_empty() { return none }
+  section = outline.section_of(piece.part)
   CorrectionView {
-    section: outline.section_of(piece.part).key,
+    section: section.key,
+    title: section.title,
     part: piece.part.index + 1,
     text: state.passage(text_key(course, piece.part, outline.part(piece.part).edition)).text,
     notes: corrections.map(it => NoteView { note: it.note, published_at: it.published_at }),
