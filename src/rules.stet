@@ -90,6 +90,14 @@ fn just_delivered(
   course: Str,
   day: Date?,
 ) -> Set<(PartId, Edition)> {
+  claim if day is some(date)
+      and before.installments.row((member, course, date)) is none
+      and after.installments.row((member, course, date)) is some(new) {
+    every piece in new.pieces {
+      piece.kind is :recap or result.has((piece.part, piece.edition))
+    }
+  }
+
   key = (member, course, day else return Set())
   if before.installments.has(key) { return Set() }
   installment = after.installments.get(key) else return Set()
