@@ -62,8 +62,28 @@ spec fn has_shape_of(outline: Outline, change: Change) -> Bool {
   }
 }
 
+// Whether all that has come since that edition is in the change: no other part has a new text, and
+// there's no catch-up that it didn't ask for.
+spec fn has_nothing_but(outline: Outline, change: Change, since: Edition) -> Bool {
+  parts_are_its_own = every section in outline.sections {
+    every index, part in section.parts {
+      part.edition <= since
+        or (section.key == change.section_key()
+          and if change is :correction(written) { index == written.part - 1 })
+    }
+  }
+
+  parts_are_its_own and every catch_up in outline.catch_ups {
+    catch_up.edition <= since
+      or (catch_up.edition == outline.edition
+        and change is :correction(written)
+        and written.catch_up is not none)
+  }
+}
+
 fn apply(edit outline: Outline, draft: Draft) {
   claim if succeeds { has_shape_of(outline, draft.change) }
+  claim if succeeds { has_nothing_but(outline, draft.change, old outline.edition) }
 
   match draft.change {
     :section(section) => outline.insert(Insertion {
@@ -193,10 +213,11 @@ fn publish_draft(
       and state.outlines.row(course) == some(outline_with(old state, course, found))
   }
 
-  // It's published as it was written.
+  // It's published as it was written, and nothing else is.
   claim if succeeds and (old state).drafts.row((course, draft)) is some(found) {
     state.outlines.row(course) is some(outline)
       and has_shape_of(outline, found.change)
+      and has_nothing_but(outline, found.change, (old state).outline(course).edition)
       and has_texts_of(state, course, outline, found.change)
   }
 
