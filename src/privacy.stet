@@ -1,18 +1,20 @@
-// Proves that no read tells a member anything about drafts or installments that aren't theirs to
-// see. Nothing calls this code. Each function makes a reply, changes a secret and makes it again.
+// Proves that no read tells a member anything about drafts, texts or installments that aren't
+// theirs to see. Nothing calls this code. Each function makes a reply, changes a secret and makes
+// it again.
 //
 // A proof can't compare two walks of a table that has changed, so the member's own lists are left
 // out. Each `listing_for` claims that its items are their own, and privacy.tests tries the rest.
 import error
 import time { Date }
 import ./access
+import ./content { Passage }
 import ./courses
 import ./drafts
 import ./enrollments
 import ./installments
 import ./paging { Listing, Wanted }
 import ./publishing
-import ./state { Course, Draft, Enrollment, Installment, State }
+import ./state { Course, Draft, Enrollment, Installment, State, TextKey }
 
 // Every GET route that reads the stored data, with its parameters. Add a case for each new one.
 pub type Get =
@@ -137,6 +139,29 @@ pub fn enrollments_are_hidden(
 
   before = reply_to(state, member, get)
   if other is some(it) { state.enrollments.put(key, it) } else { state.enrollments.remove(key) }
+  after = reply_to(state, member, get)
+  proof_only(identical(before, after))
+}
+
+// Nor does a published text, so no read lets a learner get ahead. That leaves out the two replies
+// that are made of texts: an installment that the member has been given, and a section, which
+// `section_for` claims that only its course's writers get.
+pub fn texts_are_hidden(
+  edit state: State,
+  member: Str,
+  get: Get,
+  key: TextKey,
+  other: Passage,
+) -> ProofOnly<Bool> fails nothing {
+  claim result
+
+  if get is :section(..) { return proof_only(true) }
+  if get is :installment(course, date) and state.installments.has((member, course, date)) {
+    return proof_only(true)
+  }
+
+  before = reply_to(state, member, get)
+  state.passages.put(key, other)
   after = reply_to(state, member, get)
   proof_only(identical(before, after))
 }
