@@ -41,6 +41,11 @@ pub fn Learner.next_ride(self, today: Date) -> Date {
   @commute.ride_from(today)
 }
 
+// The 14 is from NOTES.md, and not `long_absence_days`, so that a slip there is caught.
+spec fn Learner.has_been_absent(self, today: Date) -> Bool {
+  @last_ride is some(last) and epoch_day(today) - epoch_day(last) >= 14
+}
+
 fn Learner.recap_on(self, date: Date) -> Recap {
   last = @last_ride else return :not_due
   if time.days_between(last, date) < long_absence_days { return :not_due }
@@ -72,6 +77,22 @@ pub fn Learner.collect(edit self, outline: Outline, today: Date) -> Ride {
 
   claim if succeeds {
     packing.settles(outline, old @progress, result.pieces, @progress)
+  }
+
+  // A recap comes only after a long absence, and always then, unless the last ride was just one.
+  claim if succeeds and result.pieces.any(piece => piece.kind is :recap) {
+    (old self).has_been_absent(today)
+  }
+
+  claim if succeeds
+      and (old self).has_been_absent(today)
+      and old @progress.received.size > 0
+      and not old @last_was_only_recap {
+    result.pieces.first() is some(first) and first.kind is :recap
+  }
+
+  claim if succeeds {
+    @last_was_only_recap == every piece in result.pieces { piece.kind is :recap }
   }
 
   claim if succeeds { result.date == today and today >= @commute.start_date }

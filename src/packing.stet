@@ -45,6 +45,10 @@ pub fn Progress.queue(self, outline: Outline, minutes: Minutes, recap: Recap) ->
     if piece.kind is :recap { recap is not :not_due and at < minutes }
   }
 
+  claim if recap is :due and @received.size > 0 and result.first() is some(first) {
+    first.kind is :recap
+  }
+
   claim every catch_up in outline.catch_ups { brings(result, catch_up) == is_owed(self, catch_up) }
   claim brings_owed_catch_ups(outline, self, result)
 
@@ -91,7 +95,7 @@ fn recap_size(recap: Recap, minutes: Minutes, next_minutes: Minutes) -> Size {
 
 // The summaries of the parts that the learner got last, as they read now.
 fn Progress.recap(self, outline: Outline, size: Size) -> List<Piece> {
-  claim result.size <= size
+  claim result.size == min(size, @received.size)
   claim every piece in result { piece.kind is :recap and @received.has(piece.part) }
   claim is_as_published(outline, result)
 
