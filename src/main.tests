@@ -375,6 +375,34 @@ test "a preview is outdated once the draft, the course or its impact has changed
   })
 }
 
+test "a preview is outdated if just one of its two lists has changed" with scenarios {
+  with_server(() => {
+    eve = sign_up("eve")
+    course = new_course(eve)
+    for key in ["b", "c"] { publish(eve, course, section(key, [6])) }
+    ann = new_learner("ann", course, `{"minutes":10}`)
+
+    // One minute fits in beside b or c, and ten need another ride.
+    (minutes, changed, same) = each(
+      (1, "needs_catch_up", "finishing_date_moves"),
+      (10, "finishing_date_moves", "needs_catch_up"),
+    )
+
+    draft = new_draft(eve, course, section("a", [minutes], before: "b"))
+    preview = eve.get("{draft}/preview")
+    if changed == "needs_catch_up" {
+      _ = ride(ann, course)
+    } else {
+      _ = ann.put("{course}/enrollment", `{"minutes":10,"days":["mon"]}`)
+    }
+
+    later = eve.get("{draft}/preview")
+    expect later.json_at(changed) != preview.json_at(changed)
+    expect later.json_at(same) == preview.json_at(same)
+    expect refusal(confirm(eve, draft, preview)) == "409 preview_outdated"
+  })
+}
+
 test "a ride that goes to plan doesn't outdate a preview" with scenarios {
   with_server(() => {
     eve = sign_up("eve")
