@@ -4,13 +4,24 @@
 - **A section has stopping points, but the stretch between two of them is longer than the ride.**
   The spec lets only "a single unbreakable section" run over. We count such a stretch as one, and
   deliver it alone, since the other choices are to cut it where its author didn't permit or to
-  leave the learner stuck.
+  leave the learner stuck. A correction's catch-up that's longer than the ride runs over too.
 - **How long is "a long absence"?** We take 14 days or more since the last installment, so that
-  someone who rides once a week isn't absent.
+  someone who rides once a week isn't absent. That includes someone who asked every day and was up
+  to date, so a recap may put their next section back by a ride. The alternative is to count from
+  when they last asked.
 - **Are installments sent or collected?** Collected: the learner asks for one on the day of a ride.
   That's how the service can tell an absence.
 - **Who may run or take a course?** Anyone may sign up, create a course or join any course. Its
-  editor then sees their name and finishing date in previews.
+  editor then sees their name and finishing date in previews. The editor can't remove a learner, so
+  strangers can take all of a course's places, and one who keeps changing their commute can outdate
+  every preview and stop the course from publishing. Nothing limits the number of accounts, each of
+  which may store 200 MB of courses and drafts. The alternative is to admit people by invitation.
+- **Does the editor approve a draft's words, or just its impact?** Just its impact. If an author
+  rewrites a draft after the editor has read it and before the preview, the new words are published
+  unread. The alternative is to show the draft in its preview.
+- **Is a correction attached wherever the mistake was shown?** Only to the installment that first
+  delivered the part. An earlier recap or catch-up of that part gets no note, and nor does another
+  part of a section that's renamed.
 
 ## Rules that must always hold
 1. An installment that I've been given never changes. Corrections are attached beside it.

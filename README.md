@@ -69,7 +69,11 @@ and may have a `catch_up` and a new `title` for the section.
 
 An installment's `items` each have a `kind`: `new`, `catch_up` (a part inserted behind the learner),
 `correction` (a correction's catch-up) or `recap`. A list takes `limit`, and `from`, which is the
-previous page's `next`. An error is `{"error": code, "message": text}`.
+previous page's `next`. An error is `{"error": code, "message": text}`. A write may have an
+`idempotency-key` header, which makes it safe to send again.
+
+A `confirmation` is for the draft as it was at the preview, which doesn't show its words. So to be
+sure of what you publish, read the draft after you've asked for the preview.
 
 ## What's proved and what's tested
 
@@ -100,6 +104,8 @@ Proved of the code that packs and plans installments (src/learner.stet and src/p
 - An installment is the front of the learner's queue, up to the first thing that doesn't fit. The
   queue has any recap, then the catch-ups that they're owed, then every part that they lack in the
   course's order. A part is marked `catch_up` just if they've begun a later section.
+- An installment has a recap only if the learner's last was 14 days ago or more. Then it opens with
+  one, if they've had any part and their last wasn't just a recap.
 - A finishing date comes true: a learner who takes every ride ends on that day, if neither the
   course nor their commute changes.
 
@@ -108,9 +114,11 @@ Proved of today's routes for publishing (src/impact.stet and src/publishing.stet
   date will move, with both dates. It lists nobody else. (6)
 - Publishing succeeds just if it's given the `confirmation` that a preview would have at that
   moment, and the course gets the outline that the preview was worked out for. That the
-  confirmation changes whenever the draft or its impact does is only tested.
+  confirmation changes whenever the draft or its impact does is only tested, and so is which drafts
+  get a preview and which are refused.
 - A draft's key, prerequisites, stopping points, reading times, texts, note and catch-up are
-  published as they were written. Its place, title and summaries are only tested.
+  published as they were written, and no other part or catch-up comes with it. Its place, title and
+  summaries are only tested.
 
 Proved of today's GET routes, trusting each handler to pass on the real caller (src/privacy.stet):
 - Only the editor gets a preview, and only the editor and authors get a draft or look up a section's
@@ -120,16 +128,21 @@ Proved of today's GET routes, trusting each handler to pass on the real caller (
   previews. (7)
 - That leaves out the caller's own lists of drafts, installments and enrollments. There it's proved
   that each item is one of theirs, and only tested that the list shows nothing else.
+- No reply depends on a part's published text or summary, apart from a section that a writer looks
+  up and an installment that the caller was given. (2) That those two show the right texts is only
+  tested.
 
 Only tested:
-- When a recap is due and what it has, the `upcoming` rides, which day it is in a learner's time
-  zone, what a change of commute keeps, and which corrections a reply attaches. The server is
-  compared with a plain model for these, over drawn insertions, prerequisites, corrections, start
-  dates, time zones, ride days, absences, and leaving and joining again.
+- What a recap has and that it never has two rides running to itself, the `upcoming` rides, which
+  day it is in a learner's time zone, what a change of commute keeps, and the corrections that a
+  reply attaches. The server is compared with a plain model for these, over drawn insertions,
+  prerequisites, corrections, start dates, time zones, ride days, absences, and leaving and joining
+  again.
+- That a correction replaces nothing that has changed since its draft was saved.
 - That the route saves and sends the installment that was packed, and refuses with the right code.
 - That the replies to writes give nothing away, and nor does a route that's added later
   (src/privacy.tests). How long a reply takes isn't checked.
-- Quotas, races, crashes and disk faults.
+- Quotas, repeated writes, races, crashes and disk faults.
 
 slow/largest.py fills a course to its quotas on the built program. With 1,000 learners and 2,000
 parts, a preview or a publication took about 0.1 s.

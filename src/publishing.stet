@@ -151,8 +151,8 @@ fn save_texts(edit state: State, course: Str, outline: Outline, change: Change, 
 }
 
 // `confirmation` is a digest of the draft, the edition that it would make and the impact.
-// Publishing takes it back, so the editor can only publish what they've seen, with the effects that
-// they saw.
+// Publishing takes it back, so the editor can only publish the draft as it was at the preview, with
+// the effects that they saw. The preview doesn't show the draft's words.
 pub data Preview is Json { impact: Flat<Impact>, confirmation: Text }
 
 fn preview_of(state: State, course: Str, change: Change, after: Outline, now: Moment) -> Preview {
