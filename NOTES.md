@@ -1,21 +1,6 @@
 # Notes
 
 ## Open questions about the spec
-- **A section has stopping points, but the stretch between two of them is longer than the ride.**
-  The spec lets only "a single unbreakable section" run over. We count such a stretch as one, and
-  deliver it alone, since the other choices are to cut it where its author didn't permit or to
-  leave the learner stuck. A correction's catch-up that's longer than the ride runs over too.
-- **How long is "a long absence"?** We take 14 days or more since the last installment, so that
-  someone who rides once a week isn't absent. That includes someone who asked every day and was up
-  to date, so a recap may put their next section back by a ride. The alternative is to count from
-  when they last asked.
-- **Are installments sent or collected?** Collected: the learner asks for one on the day of a ride.
-  That's how the service can tell an absence.
-- **Who may run or take a course?** Anyone may sign up, create a course or join any course. Its
-  editor then sees their name and finishing date in previews. The editor can't remove a learner, so
-  strangers can take all of a course's places, and one who keeps changing their commute can outdate
-  every preview and stop the course from publishing. Nothing limits the number of accounts, each of
-  which may store 200 MB of courses and drafts. The alternative is to admit people by invitation.
 - **Does the editor approve a draft's words, or just its impact?** Just its impact. If an author
   rewrites a draft after the editor has read it and before the preview, the new words are published
   unread. The alternative is to show the draft in its preview.
@@ -31,10 +16,27 @@
 5. I miss nothing: whatever is published reaches me, even if it's put behind the place I've reached.
 6. As the editor, I see who will need a catch-up and whose finishing date will move before I
    publish, and nobody else can publish.
-7. Nobody else reads or moves my installments, and learners don't see drafts.
+7. Nobody else reads or moves my installments, and learners don't see drafts. The editor may list
+   learners and end an enrollment, but can't start one, or change its commute or progress.
+8. While my course is by invitation, nobody joins it unless I've invited them, and nobody outside it
+   can outdate my previews, apart from its authors.
+9. Being removed costs me nothing that I was given, and if I come back I go on where I stopped.
 
 ## Other rules
+Admission
+- Anyone may sign up and create a course. A course is open to every member until its editor makes it
+  by invitation. Then even its editor and authors need an invitation to join it.
+- Those who are already taking it carry on, and may change their commute. If they leave, they need
+  an invitation to come back.
+- An invitation lasts until the editor withdraws it, even if the member leaves or the course is
+  opened. It holds no place, and doesn't count against the member's quota. Whoever has one may join
+  at any time, which can outdate a preview.
+- Removing a member withdraws their invitation, and is otherwise as if they had left. So in an open
+  course they can join again at once.
+- The editor's list of learners is in the order of their names.
+
 Rides
+- A learner collects an installment by asking for it on the day of a ride. Nothing is sent.
 - A new learner rides every day, on UTC, from today, unless they say otherwise. A field that's left
   out of a later change stays as it was.
 - There's one installment for each ride day, on the learner's clock. Missed rides don't pile up, and
@@ -46,11 +48,15 @@ Rides
   on where they stopped.
 
 Packing
+- What's unbreakable is the stretch between two stopping points. One that's longer than the ride is
+  delivered alone, even if its section has others.
 - An installment has the recap, then corrections' catch-ups from the oldest, then unread parts in the
   course's order. It ends at the first that doesn't fit, and nothing later is pulled forward.
 - An insertion is a catch-up for anyone who has begun a later section. It comes even ahead of the
   rest of a section that they're in the middle of.
 - A correction's catch-up is unbreakable, and goes only to those who had that part before it.
+- A long absence is 14 days or more since the last installment, even for someone who asked every day
+  and was up to date. So a recap may put their next section back by a ride.
 - A recap has the current summaries of the last three parts, counted as a minute each. A part with no
   summary shows its first 300 characters.
 - A recap is shortened to share the ride with what comes next. If there's no room at all, it has the
@@ -77,8 +83,9 @@ Retries
 
 Quotas
 - A member edits at most 10 courses, and joins at most 100, counting those that they've left.
-- A course has at most 1,000 learners, 100 authors, 500 sections, 2,000 parts, 1,000 corrections with
-  a catch-up, and 10 MB published in all. It has at most 500 drafts, of 10 MB together.
+- A course has at most 1,000 learners, 1,000 invitations, 100 authors, 500 sections, 2,000 parts,
+  1,000 corrections with a catch-up, and 10 MB published in all. It has at most 500 drafts, of 10 MB
+  together.
 - A draft has at most 1 MB, 100 parts and 50 prerequisites. A text has at most 100,000 bytes, a summary
   or a note 1,000 characters, and a title 200.
 - A reading time or a ride is 1 to 1,440 whole minutes, and a start date is before the year 9000.

@@ -10,6 +10,9 @@ publishes it. Learners collect one installment on each day that they ride.
 `HOST` and `PORT` say where it listens, `HOSTS` lists its public names, and `DATA` is the folder for
 its data (data/ by default).
 
+Anyone who can reach the server may sign up and create a course. Nothing limits the number of
+accounts, and each may store 200 MB of courses and drafts.
+
 ## Try it
 
 ```sh
