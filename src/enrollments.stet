@@ -75,12 +75,10 @@ fn check_quotas(state: State, member: Str, course: Str) {
   }
 }
 
-// The learner's progress is kept, so that nothing comes twice as new if they join again.
 fn leave(caller: SignedIn<Text>, request: Request, course: Str) -> Response {
   database.write(request, caller, (state, tx) => {
-    var enrollment = access.as_learner(state, tx.user_id, course)
-    enrollment.has_left = true
-    state.enrollments.put((tx.user_id, course), enrollment)
+    _ = access.as_learner(state, tx.user_id, course)
+    state.end_enrollment(tx.user_id, course)
     http.empty(204)
   })
 }

@@ -10,6 +10,7 @@ import server/http
 import server/members
 import server/saved_state
 import ./accounts
+import ./admission
 import ./authors
 import ./courses
 import ./drafts
@@ -26,6 +27,7 @@ fn add_routes(edit router: http.Router<Text>) {
   authors.add_routes(edit router)
   drafts.add_routes(edit router)
   publishing.add_routes(edit router)
+  admission.add_routes(edit router)
   enrollments.add_routes(edit router)
   installments.add_routes(edit router)
   router.health("/healthz", () => true)

@@ -548,7 +548,7 @@ type Action =
   | insert(place: u8, first: Short, second: Short?, third: Short?, needs: (u8?, u8?))
   | correct(place: u8, part: u8, minutes: Short, catch_up: Short?, renames: Bool)
   | set_commute(who: Who, minutes: Short, settings: Settings)
-  | leave(who: Who)
+  | leave(who: Who, by_editor: Bool)
   | nothing
 
 // After each action, time passes and either learner may ask for an installment.
@@ -656,9 +656,14 @@ fn Class.act(edit self, action: Action) {
       )
     }
     :set_commute(who, minutes, settings) => expect @set_commute(Int(who), minutes, settings) == 200
-    :leave(who) => {
-      status = @learners[Int(who)].delete("{@course}/enrollment").status()
-      expect status == if before.riders[Int(who)].has_left { 404 } else { 204 }
+    :leave(who, by_editor) => {
+      reply = if by_editor {
+        @editor.delete("{@course}/learners/{before.riders[Int(who)].name}")
+      } else {
+        @learners[Int(who)].delete("{@course}/enrollment")
+      }
+
+      expect reply.status() == if before.riders[Int(who)].has_left { 404 } else { 204 }
       @model.riders[Int(who)].has_left = true
     }
     :nothing => {}

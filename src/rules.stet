@@ -3,7 +3,7 @@
 import time { Date }
 import ./outline { Edition, PartId }
 import ./packing { Piece }
-import ./state { State }
+import ./state { Enrollment, State }
 
 pub fn is_by_editor(before: State, after: State, member: Str) -> Bool {
   after.courses.all_old_rows(before.courses, course => course.editor == member)
@@ -28,8 +28,14 @@ pub fn is_by_writer(before: State, after: State, member: Str) -> Bool {
 }
 
 pub fn is_by_learner(before: State, after: State, member: Str) -> Bool {
-  after.enrollments.all_changes(before.enrollments, (key, _, _) => key.0 == member)
-    and after.installments.all_changes(before.installments, (key, _, _) => key.0 == member)
+  after.installments.all_changes(before.installments, (key, _, _) => key.0 == member)
+    and after.enrollments.all_changes(before.enrollments, ((learner, course), was, now) => {
+      learner == member or (edits(before, member, course) and only_ends(was, now))
+    })
+}
+
+fn only_ends(was: Enrollment?, now: Enrollment?) -> Bool {
+  was is some(earlier) and now == some(Enrollment { ..earlier, has_left: true })
 }
 
 // An installment refers to published texts, so it only keeps its contents if they stay too.

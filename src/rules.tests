@@ -68,10 +68,33 @@ test "only a course's editor and authors change its drafts" {
     == "only a course's editor and authors change its drafts"
 }
 
+const by_learner =
+  "only its learner changes an enrollment or collects for it, though the editor may end it"
+
+test "the editor may end an enrollment, and do nothing else to it" {
+  key = ("ann", "c")
+  expect broken_by("eve", state => state.end_enrollment("ann", "c")) == ""
+  expect broken_by("al", state => state.end_enrollment("ann", "c")) == by_learner
+  expect broken_by("eve", state => state.enrollments.remove(key)) == by_learner
+
+  ann = underway().enrollments.get(key) else panic("she's enrolled")
+  fresh = Enrollment { name: "ann", learner: Learner(commute_of(10)) }
+  var slower = copy ann
+  slower.learner.commute = commute_of(5)
+  has_left = each(true, false)
+  for (whose, enrollment) in [("bo", fresh), ("ann", fresh), ("ann", slower)] {
+    changed = Enrollment { ..enrollment, has_left }
+    expect broken_by("eve", state => state.enrollments.put((whose, "c"), changed)) == by_learner
+  }
+
+  var ended = underway()
+  ended.end_enrollment("ann", "c")
+  expect broken_from(ended, "eve", state => state.enrollments.put(key, ann)) == by_learner
+}
+
 test "only its learner collects an installment, and it has to fit" {
   expect broken_by("ann", state => deliver(edit state, "2027-03-02", 10)) == ""
-  expect broken_by("eve", state => deliver(edit state, "2027-03-02", 10))
-    == "only its learner changes an enrollment or collects for it"
+  expect broken_by("eve", state => deliver(edit state, "2027-03-02", 10)) == by_learner
   expect broken_by("ann", state => deliver(edit state, "2027-03-02", 15))
     == "an installment fits its learner's minutes"
 }

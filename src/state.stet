@@ -85,6 +85,15 @@ pub spec fn State.comes_from(self, before: State) -> Bool {
 // A course that has published nothing has no row.
 pub fn State.outline(self, course: Str) -> Outline { @outlines.get(course) else Outline() }
 
+pub fn State.is_taking(self, member: Str, course: Str) -> Bool {
+  @enrollments.get((member, course)) is some(found) and not found.has_left
+}
+
+// The learner's progress is kept, so that nothing comes twice as new if they join again.
+pub fn State.end_enrollment(edit self, member: Str, course: Str) {
+  _ = @enrollments.update((member, course), enrollment => enrollment.has_left = true)
+}
+
 pub fn State.passage(self, key: TextKey) -> Passage {
   @passages.get(key) else panic("a published text has gone")
 }
@@ -125,7 +134,7 @@ pub State is saved_state.Stored {
     proved require by_writer
 
     by_learner = tx.keeps_rule(
-      "only its learner changes an enrollment or collects for it",
+      "only its learner changes an enrollment or collects for it, though the editor may end it",
       rules.is_by_learner(before, after, member),
     )
     proved require by_learner

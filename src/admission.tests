@@ -1,0 +1,79 @@
+// An editor decides who takes her course.
+import json
+import server/scenarios { anonymous, as_user, day, wait }
+import ./helpers { new_course, new_draft, new_learner, publish, refusal, ride, section, sign_up }
+import ./main
+
+with scenarios
+
+fn with_server(scene: fn()) { scenarios.run(main.main, scene) }
+
+test "being removed is just like leaving, and I go on where I stopped" {
+  with_server(() => {
+    eve = sign_up("eve")
+    course = new_course(eve)
+    publish(eve, course, section("moon", [10, 10]))
+    sam = new_learner("sam", course, `{"minutes":10,"days":["mon","tue"]}`)
+    first = sam.post("{course}/installments", "")
+    ending = if each(true, false) {
+      eve.delete("{course}/learners/sam")
+    } else {
+      sam.delete("{course}/enrollment")
+    }
+
+    expect ending.status() == 204
+    expect eve.delete("{course}/learners/sam").status() == 404
+    expect ride(sam, course) == "404 not_enrolled"
+    expect sam.get("/enrollments").json_at("items.0.has_left") == "true"
+    expect sam.get("{course}/installments/2027-03-01").body == first.body
+    preview = eve.get("{new_draft(eve, course, section("sun", [10]))}/preview")
+    expect preview.json_at("finishing_date_moves") == "[]"
+
+    back = sam.put("{course}/enrollment", `{"minutes":10}`)
+    expect back.status() == 200 and back.json_at("days") == `["mon","tue"]`
+    expect ride(sam, course) == "moon1"
+    wait(day)
+    expect ride(sam, course) == "moon2"
+  })
+}
+
+test "only the editor decides who takes a course" {
+  with_server(() => {
+    (eve, amy, _) = (sign_up("eve"), sign_up("amy"), sign_up("bob"))
+    course = new_course(eve)
+    _ = eve.put("{course}/authors/amy", "")
+    ann = new_learner("ann", course, `{"minutes":10}`)
+    for other in [amy, ann] {
+      for name in ["ann", "nobody"] {
+        expect refusal(other.delete("{course}/learners/{name}")) == "403 not_the_editor"
+      }
+    }
+
+    for name in ["bob", "nobody"] {
+      expect eve.delete("{course}/learners/{name}").status() == 404
+    }
+
+    expect ann.get("{course}/enrollment").status() == 200
+  })
+}
+
+fn check_name(name: Str) {
+  with_server(() => {
+    eve = sign_up("the-editor")
+    course = new_course(eve)
+    login = json.object().put("name", name).put("password", "a long password").finish()
+    joined = anonymous().post("/join", login)
+    if joined.status() == 400 { return }  // Nobody can have that name.
+
+    sam = as_user("sam").with_login(joined)
+    expect sam.put("{course}/enrollment", `{"minutes":10}`).status() == 201
+    expect eve.delete("{course}/learners/{name.percent_encode()}").status() == 204
+    expect ride(sam, course) == "404 not_enrolled"
+  })
+}
+
+test "a name that looks like an address or a path doesn't put a learner out of reach" {
+  check_name(each("sam@example.com", "Sam", "a b", "a%2Fb", "%2e%2e", `..\a`, `\`, "...", "é?#"))
+}
+
+test "nor does any other name" (name: Text) { check_name(name) }
