@@ -34,6 +34,8 @@ Admission
 - Removing a member withdraws their invitation, and is otherwise as if they had left. So in an open
   course they can join again at once.
 - The editor's list of learners is in the order of their names.
+- A name that looks like an email address is invited and removed like any other. Nobody has checked
+  that the address is that member's.
 
 Rides
 - A learner collects an installment by asking for it on the day of a ride. Nothing is sent.

@@ -59,7 +59,8 @@ All but `/join`, `/login` and `/healthz` need a bearer token. `C` stands for `/c
 | `GET`, `PUT`, `DELETE C/drafts/:draft` | editor, author | Shows, replaces or discards one |
 | `GET C/drafts/:draft/preview` | editor | `needs_catch_up`, `finishing_date_moves` and a `confirmation` |
 | `POST C/drafts/:draft/publish` | editor | Takes the `confirmation`. It gets 409 `preview_outdated` if the draft, the course or what the preview showed has changed |
-| `DELETE C/learners/:name` | editor | Removes a member from the course, as if they had left |
+| `PUT`, `DELETE C/learners/:name` | editor | Invites a member, or withdraws any invitation and removes them from the course, as if they had left |
+| `GET C/learners` | editor | The `name` of each member who is `invited` or `taking` the course |
 | `PUT C/enrollment` | member | Joins, or changes the commute: `minutes`, and optionally `days` (as in `["mon", "thu"]`), `time_zone` and `start_date` |
 | `GET`, `DELETE C/enrollment` | learner | The commute, the `upcoming` rides and the `finishing_date`, or leaves |
 | `GET /enrollments` | member | The courses that the caller has joined |

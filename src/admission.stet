@@ -1,25 +1,85 @@
 // The routes by which an editor decides who takes a course.
 import error
+import json { Json }
 import server/http { Request, Response, SignedIn }
 import server/members { Member, Members }
+import server/store
 import server/verbs { Verbs }
 import ./access
-import ./state { database }
+import ./paging { Listing, Wanted }
+import ./state { Invitation, State, database }
+
+const max_invitations = 1000
 
 pub fn add_routes(edit router: http.Router<Text>) {
+  router.read("GET /courses/:course/learners", list)
+  router.write("PUT /courses/:course/learners/:name", invite)
   router.write("DELETE /courses/:course/learners/:name", remove)
 }
 
 // `by_name` doesn't find a name that looks like an email address, since this service confirms none.
-// Whoever signed up with one could then never be removed.
+// Whoever signed up with one could then never be invited or removed.
 fn member_named(known: Members, name: Str) -> Member { error.found(known.any_by_name(name)) }
+
+fn invite(caller: SignedIn<Text>, request: Request, course: Str, name: Str) -> Response {
+  database.write(request, caller, (state, tx) => {
+    _ = access.as_editor(state, tx.user_id, course)
+    member = member_named(tx.members, name)
+    state.invitations.put((course, member.id), Invitation { name: member.name })
+    if state.invitations.count_under(course) > max_invitations {
+      fail error.conflict("The course has too many invitations.", code: "too_many_invitations")
+    }
+
+    http.empty(204)
+  })
+}
 
 fn remove(caller: SignedIn<Text>, request: Request, course: Str, name: Str) -> Response {
   database.write(request, caller, (state, tx) => {
     _ = access.as_editor(state, tx.user_id, course)
     member = member_named(tx.members, name).id
-    if not state.is_taking(member, course) { fail error.not_found() }
+    if not state.invitations.has((course, member)) and not state.is_taking(member, course) {
+      fail error.not_found()
+    }
+
+    state.invitations.remove((course, member))
     state.end_enrollment(member, course)
     http.empty(204)
   })
+}
+
+pub data LearnerLine is Json { name: Text, invited: Bool, taking: Bool }
+
+fn list(
+  caller: SignedIn<Text>,
+  request: Request,
+  course: Str,
+  wanted: Wanted,
+) -> Listing<LearnerLine> {
+  database.read(request, state => listing_for(state, caller.id, course, wanted))
+}
+
+pub fn listing_for(state: State, member: Str, course: Str, wanted: Wanted) -> Listing<LearnerLine> {
+  claim succeeds == access.is_editor(state, member, course)
+
+  _ = access.as_editor(state, member, course)
+  Listing(
+    members_of(state, course).all().page(wanted.from, wanted.limit, (name, id) => LearnerLine {
+      name,
+      invited: state.invitations.has((course, id)),
+      taking: state.is_taking(id, course),
+    })
+  )
+}
+
+// The ids of those who are invited or taking the course, by name. It's a table so that it's paged
+// like the stored ones, and the quotas keep it small.
+fn members_of(state: State, course: Str) -> store.Table<Text, Text> {
+  var ids = store.Table<Text, Text>()
+  for row in state.invitations.all().under(course) { ids.put(row.value().name, row.key().1) }
+  for row in state.enrollments.all_with_key(it => it.course, course) {
+    ids.put(row.value().name, row.key().0)
+  }
+
+  ids
 }

@@ -1,12 +1,24 @@
 // An editor decides who takes her course.
 import json
-import server/scenarios { anonymous, as_user, day, wait }
-import ./helpers { new_course, new_draft, new_learner, publish, refusal, ride, section, sign_up }
+import server/scenarios { Reply, anonymous, as_user, day, kill, start, wait }
+import ./helpers {
+  log_in, new_course, new_draft, new_learner, publish, refusal, ride, section, sign_up,
+}
 import ./main
 
 with scenarios
 
 fn with_server(scene: fn()) { scenarios.run(main.main, scene) }
+
+// A page of learners, as in "ann:invited+taking bob:invited".
+fn lines(page: Reply) -> Text {
+  List
+    .filled_by(page.int_at("items.size"), at => {
+      marks = ["invited", "taking"].filter(mark => page.json_at("items.{at}.{mark}") == "true")
+      "{page.text_at("items.{at}.name")}:{marks.join("+")}"
+    })
+    .join(" ")
+}
 
 test "being removed is just like leaving, and I go on where I stopped" {
   with_server(() => {
@@ -44,7 +56,9 @@ test "only the editor decides who takes a course" {
     _ = eve.put("{course}/authors/amy", "")
     ann = new_learner("ann", course, `{"minutes":10}`)
     for other in [amy, ann] {
+      expect refusal(other.get("{course}/learners")) == "403 not_the_editor"
       for name in ["ann", "nobody"] {
+        expect refusal(other.put("{course}/learners/{name}", "")) == "403 not_the_editor"
         expect refusal(other.delete("{course}/learners/{name}")) == "403 not_the_editor"
       }
     }
@@ -53,7 +67,55 @@ test "only the editor decides who takes a course" {
       expect eve.delete("{course}/learners/{name}").status() == 404
     }
 
-    expect ann.get("{course}/enrollment").status() == 200
+    expect eve.put("{course}/learners/nobody", "").status() == 404
+    expect eve.get("{course}/learners").body
+      == `{"items":[{"name":"ann","invited":false,"taking":true}],"next":null}`
+  })
+}
+
+test "an invitation lasts until the editor withdraws it, and is for one course" {
+  with_server(() => {
+    (eve, ann) = (sign_up("eve"), sign_up("ann"))
+    (course, other) = (new_course(eve), new_course(eve, "Stars"))
+    for name in ["ann", "ANN"] {
+      expect eve.put("{course}/learners/{name}", "").status() == 204
+    }
+
+    expect lines(eve.get("{course}/learners")) == "ann:invited"
+    expect ann.get("/enrollments").int_at("items.size") == 0
+    expect ann.put("{course}/enrollment", `{"minutes":10}`).status() == 201
+    expect lines(eve.get("{course}/learners")) == "ann:invited+taking"
+    expect lines(eve.get("{other}/learners")) == ""
+    expect eve.delete("{other}/learners/ann").status() == 404
+
+    if each(true, false) {
+      _ = ann.delete("{course}/enrollment")
+      expect lines(eve.get("{course}/learners")) == "ann:invited"
+    }
+
+    expect eve.delete("{course}/learners/ann").status() == 204
+    expect lines(eve.get("{course}/learners")) == ""
+  })
+}
+
+test "the list of learners has each once, whatever changes between its pages" {
+  with_server(() => {
+    eve = sign_up("eve")
+    course = new_course(eve)
+    for name in ["ed", "bo", "al"] { _ = new_learner(name, course, `{"minutes":10}`) }
+    for name in ["di", "cy"] { _ = sign_up(name) }
+    for name in ["di", "cy", "bo"] { _ = eve.put("{course}/learners/{name}", "") }
+    first = eve.get("{course}/learners?limit=2")
+    expect lines(first) == "al:taking bo:invited+taking"
+
+    _ = eve.delete("{course}/learners/bo")
+    _ = log_in("cy").put("{course}/enrollment", `{"minutes":10}`)
+    kill()
+    start([])
+    second = eve.get("{course}/learners?limit=2&from={first.text_at("next")}")
+    expect lines(second) == "cy:invited+taking di:invited"
+    third = eve.get("{course}/learners?limit=2&from={second.text_at("next")}")
+    expect lines(third) == "ed:taking" and third.json_at("next") == "null"
   })
 }
 
@@ -67,7 +129,8 @@ fn check_name(name: Str) {
 
     sam = as_user("sam").with_login(joined)
     expect sam.put("{course}/enrollment", `{"minutes":10}`).status() == 201
-    expect eve.delete("{course}/learners/{name.percent_encode()}").status() == 204
+    path = "{course}/learners/{name.percent_encode()}"
+    expect eve.put(path, "").status() == 204 and eve.delete(path).status() == 204
     expect ride(sam, course) == "404 not_enrolled"
   })
 }

@@ -504,8 +504,9 @@ test "each route keeps courses and learners apart" with scenarios {
     :shared("GET /courses"),
     :shared("GET /courses/:course"),
     :shared("PUT /courses/:course/enrollment"),
-    // An editor may ask any member to write for their own course.
+    // An editor may ask any member to write for their own course, or to take it.
     :shared_input("PUT /courses/:course/authors/:name", "name"),
+    :shared_input("PUT /courses/:course/learners/:name", "name"),
   ])
 }
 

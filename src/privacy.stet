@@ -7,6 +7,7 @@
 import error
 import time { Date }
 import ./access
+import ./admission
 import ./content { Passage }
 import ./courses
 import ./drafts
@@ -14,7 +15,7 @@ import ./enrollments
 import ./installments
 import ./paging { Listing, Wanted }
 import ./publishing
-import ./state { Course, Draft, Enrollment, Installment, State, TextKey }
+import ./state { Course, Draft, Enrollment, Installment, Invitation, State, TextKey }
 
 // Every GET route that reads the stored data, with its parameters. Add a case for each new one.
 pub type Get =
@@ -25,6 +26,7 @@ pub type Get =
   | draft_list(course: Text, wanted: Wanted)
   | draft(course: Text, id: Text)
   | preview(course: Text, draft: Text, now: Moment)
+  | learner_list(course: Text, wanted: Wanted)
   | enrollment_list(wanted: Wanted)
   | enrollment(course: Text, now: Moment)
   | installment_list(course: Text, wanted: Wanted)
@@ -38,6 +40,7 @@ type Reply =
   | draft_list(Listing<drafts.DraftLine>)
   | draft(drafts.DraftView)
   | preview(publishing.Preview)
+  | learner_list(Listing<admission.LearnerLine>)
   | enrollment_list(Listing<enrollments.EnrollmentLine>)
   | enrollment(enrollments.EnrollmentView)
   | installment_list(Listing<installments.InstallmentLine>)
@@ -58,6 +61,8 @@ fn answer(state: State, member: Str, get: Get) -> Reply {
     :draft(course, id) => :draft(drafts.draft_for(state, member, course, id))
     :preview(course, draft, now) =>
       :preview(publishing.preview_for(state, member, course, draft, now))
+    :learner_list(course, wanted) =>
+      :learner_list(admission.listing_for(state, member, course, wanted))
     :enrollment_list(wanted) => :enrollment_list(enrollments.listing_for(state, member, wanted))
     :enrollment(course, now) => :enrollment(enrollments.enrollment_for(state, member, course, now))
     :installment_list(course, wanted) =>
@@ -121,7 +126,7 @@ pub fn installments_are_hidden(
   proof_only(identical(before, after))
 }
 
-// Nor does a learner's commute or progress, apart from an editor's previews.
+// Nor does an enrollment, apart from an editor's previews and list of learners.
 pub fn enrollments_are_hidden(
   edit state: State,
   member: Str,
@@ -136,9 +141,28 @@ pub fn enrollments_are_hidden(
   }
 
   if get is :preview(course, _, _) and edits(state, member, course) { return proof_only(true) }
+  if get is :learner_list(course, _) and edits(state, member, course) { return proof_only(true) }
 
   before = reply_to(state, member, get)
   if other is some(it) { state.enrollments.put(key, it) } else { state.enrollments.remove(key) }
+  after = reply_to(state, member, get)
+  proof_only(identical(before, after))
+}
+
+// Nor does an invitation, apart from an editor's list of learners.
+pub fn invitations_are_hidden(
+  edit state: State,
+  member: Str,
+  get: Get,
+  key: (Text, Text),
+  other: Invitation?,
+) -> ProofOnly<Bool> fails nothing {
+  claim result
+
+  if get is :learner_list(course, _) and edits(state, member, course) { return proof_only(true) }
+
+  before = reply_to(state, member, get)
+  if other is some(it) { state.invitations.put(key, it) } else { state.invitations.remove(key) }
   after = reply_to(state, member, get)
   proof_only(identical(before, after))
 }

@@ -59,3 +59,12 @@ test "neither another learner nor an author can tell that I've joined a course" 
     )
   })
 }
+
+test "neither a learner nor an author can tell whom I've invited" {
+  set_time_limit(5m)
+  two_worlds.run(with_server, worlds => {
+    Cast { course, eve, al, bo, .. } = cast()
+    _ = sign_up("cy")
+    _ = worlds.secretly(owner: eve, outsiders: [bo, al], () => eve.put("{course}/learners/cy", ""))
+  })
+}

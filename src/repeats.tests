@@ -133,8 +133,9 @@ test "every write can be repeated, and its key takes little room however long it
     _ = tried.twice(ann, "PUT /courses/:course/enrollment", enrollment, `{"minutes":1}`)
     _ = tried.twice(ann, "POST /courses/:course/installments", "{course}/installments")
     _ = tried.twice(ann, "DELETE /courses/:course/enrollment", enrollment)
-    _ = ann.put(enrollment, `{"minutes":1}`)
-    _ = tried.twice(eve, "DELETE /courses/:course/learners/:name", "{course}/learners/ann")
+    for method in ["PUT", "DELETE"] {
+      _ = tried.twice(eve, "{method} /courses/:course/learners/:name", "{course}/learners/ann")
+    }
 
     for (method, path) in served_routes() {
       is_sign_in = path is "/join" | "/login" | "/logout"

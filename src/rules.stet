@@ -14,6 +14,10 @@ pub fn is_by_editor(before: State, after: State, member: Str) -> Bool {
       before.corrections,
       (key, _, _) => edits(before, member, key.0),
     )
+    and after.invitations.all_changes(
+      before.invitations,
+      (key, _, _) => edits(before, member, key.0),
+    )
 }
 
 fn edits(state: State, member: Str, course: Str) -> Bool {

@@ -5,7 +5,7 @@ import ./commute { commute_of, date }
 import ./content { Passage, SectionDraft, PartDraft }
 import ./learner { Learner }
 import ./outline { Edition, Outline, PartId, amend, outline_of, section }
-import ./state { Correction, Course, Draft, Enrollment, Installment }
+import ./state { Correction, Course, Draft, Enrollment, Installment, Invitation }
 
 // Eve edits course "c" and Al writes for it. Ann rides for 10 minutes, and has had two of its five
 // 5-minute parts.
@@ -45,12 +45,16 @@ fn broken_from(before: State, member: Str, make_edit: fn(edit State)) -> Text {
   if tx.broken_rule is some(rule) { "{rule.text()}" } else { "" }
 }
 
-test "only its editor changes a course or publishes in it" {
-  rule = "only its editor changes a course or publishes in it"
+test "only its editor changes a course, publishes in it or invites to it" {
+  rule = "only its editor changes a course, publishes in it or invites to it"
   passage = Passage { text: "x", summary: "x" }
   expect broken_by("eve", state => state.passages.put(("c", 1, 1, 1), passage)) == ""
   expect broken_by("al", state => state.passages.put(("c", 1, 1, 1), passage)) == rule
   expect broken_by("al", state => state.outlines.remove("c")) == rule
+  expect broken_by("eve", state => state.invitations.put(("c", "al"), Invitation { name: "al" }))
+    == ""
+  expect broken_by("al", state => state.invitations.put(("c", "al"), Invitation { name: "al" }))
+    == rule
   expect broken_by("al", state => state.corrections.remove(("c", 1, 0, 1))) == rule
   expect broken_by("al", state => state.courses.put("c", Course { title: "Mine", editor: "al" }))
     == rule

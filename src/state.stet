@@ -45,6 +45,9 @@ pub EnrollmentIndexes is store.Indexes<(Text, Text), Enrollment> {
   }
 }
 
+// `name` is the member's, for the editor to see.
+pub data Invitation { name: Text }
+
 // A piece names a published text, which never changes. `titles` has its section's title as it was
 // on the day, by the section's id.
 pub data Installment { pieces: List<Piece>, titles: Map<Edition, Text> }
@@ -61,6 +64,9 @@ pub type State {
   pub outlines: store.Table<Text, Outline> = store.Table(),
   pub passages: store.Table<TextKey, Passage> = store.Table(),
   pub corrections: store.Table<TextKey, Correction> = store.Table(),
+
+  // By course and member.
+  pub invitations: store.Table<(Text, Text), Invitation> = store.Table(),
 
   // By member and course.
   pub enrollments: store.Table<(Text, Text), Enrollment, store.InMemory, EnrollmentIndexes> =
@@ -115,6 +121,7 @@ pub State is saved_state.Stored {
       outlines: _,
       passages: _,
       corrections: _,
+      invitations: _,
       enrollments: _,
       installments: _,
     } = after
@@ -122,7 +129,7 @@ pub State is saved_state.Stored {
     member = tx.user_id
 
     by_editor = tx.keeps_rule(
-      "only its editor changes a course or publishes in it",
+      "only its editor changes a course, publishes in it or invites to it",
       rules.is_by_editor(before, after, member),
     )
     proved require by_editor
