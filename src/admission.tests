@@ -1,8 +1,8 @@
 // An editor decides who takes her course.
 import json
-import server/scenarios { Reply, anonymous, as_user, day, kill, start, wait }
+import server/scenarios { Reply, TestClient, anonymous, as_user, day, kill, start, wait }
 import ./helpers {
-  log_in, new_course, new_draft, new_learner, publish, refusal, ride, section, sign_up,
+  confirm, log_in, new_course, new_draft, new_learner, publish, refusal, ride, section, sign_up,
 }
 import ./main
 
@@ -116,6 +116,67 @@ test "the list of learners has each once, whatever changes between its pages" {
     expect lines(second) == "cy:invited+taking di:invited"
     third = eve.get("{course}/learners?limit=2&from={second.text_at("next")}")
     expect lines(third) == "ed:taking" and third.json_at("next") == "null"
+  })
+}
+
+fn set_admission(editor: TestClient, course: Str, by_invitation: Bool) {
+  body = json.object().put("by_invitation", by_invitation).finish()
+  expect editor.put("{course}/admission", body).status() == 204
+}
+
+test "a stranger who has been removed can't stop a publication, and may be invited back" {
+  with_server(() => {
+    eve = sign_up("eve")
+    course = new_course(eve)
+    publish(eve, course, section("moon", [10, 10]))
+    sam = new_learner("sam", course, `{"minutes":10}`)
+    first = sam.post("{course}/installments", "")
+    set_admission(eve, course, true)
+    expect eve.delete("{course}/learners/sam").status() == 204
+
+    draft = new_draft(eve, course, section("sun", [10]))
+    preview = eve.get("{draft}/preview")
+    expect preview.json_at("needs_catch_up") == "[]"
+    expect preview.json_at("finishing_date_moves") == "[]"
+    attempt = sam.put("{course}/enrollment", `{"minutes":10,"start_date":"2027-04-01"}`)
+    expect confirm(eve, draft, preview).status() == 200
+    expect refusal(attempt) == "403 not_invited" and ride(sam, course) == "404 not_enrolled"
+    expect sam.get("{course}/installments/2027-03-01").body == first.body
+
+    expect eve.put("{course}/learners/sam", "").status() == 204
+    expect lines(eve.get("{course}/learners")) == "sam:invited"
+    wait(day)
+    expect sam.put("{course}/enrollment", `{"minutes":10}`).status() == 200
+    expect lines(eve.get("{course}/learners")) == "sam:invited+taking"
+    expect ride(sam, course) == "moon2"
+
+    kill()
+    start([])
+    expect sam.get(course).json_at("by_invitation") == "true"
+    expect lines(eve.get("{course}/learners")) == "sam:invited+taking"
+  })
+}
+
+test "those who were taking a course carry on, but need an invitation to come back" {
+  with_server(() => {
+    (eve, bob) = (sign_up("eve"), sign_up("bob"))
+    course = new_course(eve)
+    enrollment = "{course}/enrollment"
+    expect bob.get(course).json_at("by_invitation") == "false"
+    ann = new_learner("ann", course, `{"minutes":10}`)
+    set_admission(eve, course, true)
+    expect lines(eve.get("{course}/learners")) == "ann:taking"
+    expect ann.put(enrollment, `{"minutes":20}`).status() == 200
+
+    _ = ann.delete(enrollment)
+    expect lines(eve.get("{course}/learners")) == ""
+    for outsider in [ann, bob, eve] {
+      expect refusal(outsider.put(enrollment, `{"minutes":10}`)) == "403 not_invited"
+    }
+
+    set_admission(eve, course, false)
+    expect ann.put(enrollment, `{"minutes":10}`).status() == 200
+    expect bob.put(enrollment, `{"minutes":10}`).status() == 201
   })
 }
 
