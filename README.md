@@ -52,13 +52,14 @@ All but `/join`, `/login` and `/healthz` need a bearer token. `C` stands for `/c
 |-|-|-|
 | `POST /join`, `/login`, `/logout` | anyone | The first two take `name` and `password`, and return a `token` |
 | `POST /courses` | member | Creates a course from a `title`, with the caller as its editor |
-| `GET /courses`, `GET C` | member | The courses, and one course's outline |
+| `GET /courses`, `GET C` | member | The courses, and one course's outline and `by_invitation` |
 | `PUT`, `DELETE C/authors/:name` | editor | Adds or removes an author |
 | `GET C/authors`, `GET C/sections/:key` | editor, author | The authors, and a section's current text |
 | `POST`, `GET C/drafts` | editor, author | Adds a draft, or lists them |
 | `GET`, `PUT`, `DELETE C/drafts/:draft` | editor, author | Shows, replaces or discards one |
 | `GET C/drafts/:draft/preview` | editor | `needs_catch_up`, `finishing_date_moves` and a `confirmation` |
 | `POST C/drafts/:draft/publish` | editor | Takes the `confirmation`. It gets 409 `preview_outdated` if the draft, the course or what the preview showed has changed |
+| `PUT C/admission` | editor | Takes `by_invitation`, which is false at first |
 | `PUT`, `DELETE C/learners/:name` | editor | Invites a member, or withdraws any invitation and removes them from the course, as if they had left |
 | `GET C/learners` | editor | The `name` of each member who is `invited` or `taking` the course |
 | `PUT C/enrollment` | member | Joins, or changes the commute: `minutes`, and optionally `days` (as in `["mon", "thu"]`), `time_zone` and `start_date` |

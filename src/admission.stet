@@ -6,15 +6,34 @@ import server/members { Member, Members }
 import server/store
 import server/verbs { Verbs }
 import ./access
+import ./impact
 import ./paging { Listing, Wanted }
+import ./rules
 import ./state { Invitation, State, database }
 
 const max_invitations = 1000
 
 pub fn add_routes(edit router: http.Router<Text>) {
+  router.write("PUT /courses/:course/admission", set_admission)
   router.read("GET /courses/:course/learners", list)
   router.write("PUT /courses/:course/learners/:name", invite)
   router.write("DELETE /courses/:course/learners/:name", remove)
+}
+
+data Admission is Json { by_invitation: Bool }
+
+fn set_admission(
+  caller: SignedIn<Text>,
+  request: Request,
+  course: Str,
+  new: Admission,
+) -> Response {
+  database.write(request, caller, (state, tx) => {
+    var found = access.as_editor(state, tx.user_id, course)
+    found.by_invitation = new.by_invitation
+    state.courses.put(course, found)
+    http.empty(204)
+  })
 }
 
 // `by_name` doesn't find a name that looks like an email address, since this service confirms none.
@@ -82,4 +101,30 @@ fn members_of(state: State, course: Str) -> store.Table<Text, Text> {
   }
 
   ids
+}
+
+// Whether the course is by invitation, and that member doesn't write for it, take it or have one.
+spec fn is_shut_out(state: State, member: Text, course: Text) -> Bool {
+  state.courses.row(course) is some(found)
+    and found.by_invitation
+    and not access.is_writer(state, member, course)
+    and state.invitations.row((course, member)) is none
+    and impact.taking(state, member, course) is none
+}
+
+// No change of theirs that passes the store's rules touches what a preview is worked out from.
+pub proof fn outsiders_outdate_no_preview(before: State, after: State, member: Text, course: Text) {
+  require after.comes_from(before), is_shut_out(before, member, course)
+  require rules.is_by_editor(before, after, member), rules.is_by_writer(before, after, member)
+  require rules.is_by_learner(before, after, member), rules.admits_only_the_invited(before, after)
+
+  claim after.courses.row(course) == before.courses.row(course)
+  claim after.outlines.row(course) == before.outlines.row(course)
+  claim every id: Text {
+    after.drafts.row((course, id)) == before.drafts.row((course, id))
+  }
+
+  claim every learner: Text {
+    impact.taking(after, learner, course) == impact.taking(before, learner, course)
+  }
 }

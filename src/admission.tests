@@ -1,5 +1,6 @@
 // An editor decides who takes her course.
 import json
+import tasks
 import server/scenarios { Reply, TestClient, anonymous, as_user, day, kill, start, wait }
 import ./helpers {
   confirm, log_in, new_course, new_draft, new_learner, publish, refusal, ride, section, sign_up,
@@ -55,7 +56,10 @@ test "only the editor decides who takes a course" {
     course = new_course(eve)
     _ = eve.put("{course}/authors/amy", "")
     ann = new_learner("ann", course, `{"minutes":10}`)
+    expect eve.put("{course}/admission", `{}`).status() == 400
     for other in [amy, ann] {
+      expect refusal(other.put("{course}/admission", `{"by_invitation":true}`))
+        == "403 not_the_editor"
       expect refusal(other.get("{course}/learners")) == "403 not_the_editor"
       for name in ["ann", "nobody"] {
         expect refusal(other.put("{course}/learners/{name}", "")) == "403 not_the_editor"
@@ -119,7 +123,7 @@ test "the list of learners has each once, whatever changes between its pages" {
   })
 }
 
-fn set_admission(editor: TestClient, course: Str, by_invitation: Bool) {
+fn require_invitations(editor: TestClient, course: Str, by_invitation: Bool) {
   body = json.object().put("by_invitation", by_invitation).finish()
   expect editor.put("{course}/admission", body).status() == 204
 }
@@ -131,7 +135,7 @@ test "a stranger who has been removed can't stop a publication, and may be invit
     publish(eve, course, section("moon", [10, 10]))
     sam = new_learner("sam", course, `{"minutes":10}`)
     first = sam.post("{course}/installments", "")
-    set_admission(eve, course, true)
+    require_invitations(eve, course, true)
     expect eve.delete("{course}/learners/sam").status() == 204
 
     draft = new_draft(eve, course, section("sun", [10]))
@@ -164,7 +168,7 @@ test "those who were taking a course carry on, but need an invitation to come ba
     enrollment = "{course}/enrollment"
     expect bob.get(course).json_at("by_invitation") == "false"
     ann = new_learner("ann", course, `{"minutes":10}`)
-    set_admission(eve, course, true)
+    require_invitations(eve, course, true)
     expect lines(eve.get("{course}/learners")) == "ann:taking"
     expect ann.put(enrollment, `{"minutes":20}`).status() == 200
 
@@ -174,9 +178,104 @@ test "those who were taking a course carry on, but need an invitation to come ba
       expect refusal(outsider.put(enrollment, `{"minutes":10}`)) == "403 not_invited"
     }
 
-    set_admission(eve, course, false)
+    require_invitations(eve, course, false)
     expect ann.put(enrollment, `{"minutes":10}`).status() == 200
     expect bob.put(enrollment, `{"minutes":10}`).status() == 201
+  })
+}
+
+test "a learner who changes his commute as he's removed doesn't stay in" {
+  with_server(() => {
+    eve = sign_up("eve")
+    course = new_course(eve)
+    sam = new_learner("sam", course, `{"minutes":10}`)
+    require_invitations(eve, course, true)
+    _ = eve.put("{course}/learners/sam", "")
+    replies = simulate(only: [], () => tasks.map_index(3, i => {
+      if i == 0 {
+        eve.delete("{course}/learners/sam")
+      } else {
+        sam.put("{course}/enrollment", `{"minutes":20}`)
+      }
+    }))
+
+    expect replies[0].status() == 204
+    expect replies[1..].all(reply => reply.status() == 200 or refusal(reply) == "403 not_invited")
+    expect lines(eve.get("{course}/learners")) == ""
+  })
+}
+
+type Who = ann | bob
+type Deed = invite | remove | join(day_of_april: Digit) | leave | collect
+type Digit = Int where 1 <= it <= 9
+data Step { who: Who, deed: Deed, toggles_admission: Bool }
+type Steps = List<Step> where it.size <= 20
+
+data Standing { invited: Bool = false, taking: Bool = false, has_joined: Bool = false }
+
+// Does the deed to the model, and returns the status that the server should give.
+fn Standing.act(edit self, deed: Deed, by_invitation: Bool) -> Int {
+  was = copy self
+  match deed {
+    :invite => {
+      @invited = true
+      204
+    }
+    :remove => {
+      self = Standing { has_joined: was.has_joined }
+      if was.invited or was.taking { 204 } else { 404 }
+    }
+    :join(_) => {
+      if by_invitation and not was.invited and not was.taking { return 403 }
+      self = Standing { ..was, taking: true, has_joined: true }
+      if was.has_joined { 200 } else { 201 }
+    }
+    :leave => {
+      @taking = false
+      if was.taking { 204 } else { 404 }
+    }
+    :collect => if was.taking { 409 } else { 404 }  // Everyone starts in April.
+  }
+}
+
+test "only those who are let in take a course, or outdate its previews" (steps: Steps) {
+  set_time_limit(5m)
+  with_server(() => {
+    eve = sign_up("eve")
+    course = new_course(eve)
+    preview = "{new_draft(eve, course, section("moon", [10]))}/preview"
+    members = Who.all.map(who => sign_up(who.name))
+    var model = Who.all.map(_ => Standing {}), by_invitation = false
+    for step in steps {
+      if step.toggles_admission {
+        by_invitation = not by_invitation
+        require_invitations(eve, course, by_invitation)
+      }
+
+      (member, path) = (members[Int(step.who)], "{course}/learners/{step.who.name}")
+      (was, shown) = (model[Int(step.who)], eve.get(preview))
+      reply = match step.deed {
+        :invite => eve.put(path, "")
+        :remove => eve.delete(path)
+        :join(date) =>
+          member.put("{course}/enrollment", "\{\"minutes\":10,\"start_date\":\"2027-04-0{date}\"}")
+        :leave => member.delete("{course}/enrollment")
+        :collect => member.post("{course}/installments", "")
+      }
+
+      expect reply.status() == model[Int(step.who)].act(step.deed, by_invitation)
+      if by_invitation and not was.invited and not was.taking {
+        expect eve.get(preview).body == shown.body
+      }
+
+      expected = Who.all.filter_map(who => {
+        Standing { invited, taking, .. } = model[Int(who)]
+        line = LearnerLine { name: who.name, invited, taking }
+        if invited or taking { line } else { none }
+      })
+
+      expect eve.get("{course}/learners").json_at("items") == json.encode(expected)
+    }
   })
 }
 

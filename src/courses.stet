@@ -55,6 +55,7 @@ pub data SectionLine is Json {
 pub data OutlineView is Json {
   id: Text,
   title: Text,
+  by_invitation: Bool,
   edition: Edition,
   sections: List<SectionLine>,
 }
@@ -64,7 +65,7 @@ fn show(_: SignedIn<Text>, request: Request, course: Str) -> OutlineView {
 }
 
 pub fn outline_of(state: State, course: Str) -> OutlineView {
-  title = error.found(state.courses.get(course)).title
+  Course { title, by_invitation, .. } = error.found(state.courses.get(course))
   outline = state.outline(course)
   sections = outline.sections.map(section => SectionLine {
     key: section.key,
@@ -73,7 +74,7 @@ pub fn outline_of(state: State, course: Str) -> OutlineView {
     part_minutes: section.parts.map(part => part.minutes),
   })
 
-  OutlineView { id: course, title, edition: outline.edition, sections }
+  OutlineView { id: course, title, by_invitation, edition: outline.edition, sections }
 }
 
 pub data PartView is Json { text: Text, minutes: Int, summary: Text }

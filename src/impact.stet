@@ -39,7 +39,7 @@ spec fn move_of(enrollment: Enrollment, before: Outline, after: Outline, now: Mo
   if from == to { none } else { Move { learner: enrollment.name, from, to } }
 }
 
-spec fn taking(state: State, member: Text, course: Str) -> Enrollment? {
+pub spec fn taking(state: State, member: Text, course: Str) -> Enrollment? {
   if state.enrollments.row((member, course)) is some(found) and not found.has_left {
     found
   } else {

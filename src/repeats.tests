@@ -114,6 +114,9 @@ test "every write can be repeated, and its key takes little room however long it
       _ = tried.twice(eve, "{method} /courses/:course/authors/:name", "{course}/authors/ann")
     }
 
+    open = `{"by_invitation":false}`
+    _ = tried.twice(eve, "PUT /courses/:course/admission", "{course}/admission", open)
+
     (drafts, long) = ("{course}/drafts", long_section("a".repeat(64), 1))
     draft =
       "{drafts}/{tried.twice(eve, "POST /courses/:course/drafts", drafts, long).text_at("id")}"

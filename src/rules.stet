@@ -42,6 +42,15 @@ fn only_ends(was: Enrollment?, now: Enrollment?) -> Bool {
   was is some(earlier) and now == some(Enrollment { ..earlier, has_left: true })
 }
 
+// This goes by the state before, so one change can't both open a course and join it.
+pub fn admits_only_the_invited(before: State, after: State) -> Bool {
+  after.enrollments.all_changes(before.enrollments, ((member, course), was, now) => {
+    joins = now?.has_left == some(false) and was?.has_left != some(false)
+    is_closed = before.courses.get(course)?.by_invitation == some(true)
+    not joins or not is_closed or before.invitations.has((course, member))
+  })
+}
+
 // An installment refers to published texts, so it only keeps its contents if they stay too.
 pub fn keeps_history(before: State, after: State) -> Bool {
   after.installments.all_old_rows(before.installments, _ => false)

@@ -96,6 +96,25 @@ test "the editor may end an enrollment, and do nothing else to it" {
   expect broken_from(ended, "eve", state => state.enrollments.put(key, ann)) == by_learner
 }
 
+test "nobody joins a course that's by invitation without one" {
+  rule = "nobody joins a course that's by invitation without one"
+  ann = underway().enrollments.get(("ann", "c")) else panic("she's enrolled")
+  bo = Enrollment { name: "bo", learner: Learner(commute_of(10)) }
+  var closed = underway()
+  _ = closed.courses.update("c", course => course.by_invitation = true)
+  closed.invitations.put(("another", "bo"), Invitation { name: "bo" })
+  expect broken_from(closed, "ann", state => deliver(edit state, "2027-03-02", 10)) == ""
+  expect broken_from(closed, "ann", state => state.end_enrollment("ann", "c")) == ""
+
+  closed.end_enrollment("ann", "c")
+  for (member, enrollment) in [("ann", ann), ("bo", bo)] {
+    key = (member, "c")
+    expect broken_from(closed, member, state => state.enrollments.put(key, enrollment)) == rule
+    closed.invitations.put(("c", member), Invitation { name: member })
+    expect broken_from(closed, member, state => state.enrollments.put(key, enrollment)) == ""
+  }
+}
+
 test "only its learner collects an installment, and it has to fit" {
   expect broken_by("ann", state => deliver(edit state, "2027-03-02", 10)) == ""
   expect broken_by("eve", state => deliver(edit state, "2027-03-02", 10)) == by_learner

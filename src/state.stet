@@ -9,7 +9,13 @@ import ./packing { Piece }
 import ./rules
 
 // `editor` and `authors` are members' ids.
-pub data Course { title: Title, editor: Text, authors: List<Text> = [], published_bytes: Int = 0 }
+pub data Course {
+  title: Title,
+  editor: Text,
+  authors: List<Text> = [],
+  published_bytes: Int = 0,
+  by_invitation: Bool = false,
+}
 
 pub data CourseIndexes { editor: store.Index<Text> }
 
@@ -82,9 +88,12 @@ pub const database = saved_state.Database<State>.new()
 
 // Whether one change made this state from `before`. The rules can't compare any other two.
 pub spec fn State.comes_from(self, before: State) -> Bool {
-  @outlines.has_same_origin(before.outlines)
+  @courses.has_same_origin(before.courses)
+    and @drafts.has_same_origin(before.drafts)
+    and @outlines.has_same_origin(before.outlines)
     and @passages.has_same_origin(before.passages)
     and @corrections.has_same_origin(before.corrections)
+    and @enrollments.has_same_origin(before.enrollments)
     and @installments.has_same_origin(before.installments)
 }
 
@@ -145,6 +154,12 @@ pub State is saved_state.Stored {
       rules.is_by_learner(before, after, member),
     )
     proved require by_learner
+
+    only_invited = tx.keeps_rule(
+      "nobody joins a course that's by invitation without one",
+      rules.admits_only_the_invited(before, after),
+    )
+    proved require only_invited
 
     history_stays = tx.keeps_rule(
       "what's delivered or published is never changed",
