@@ -35,6 +35,16 @@ pub fn as_writer(state: State, member: Str, course_id: Str) -> Course {
   course
 }
 
+// Fails unless that member may join the course, or is taking it already.
+pub fn check_admitted(state: State, member: Str, course_id: Str) {
+  course = error.found(state.courses.get(course_id))
+  if course.by_invitation
+      and not state.invitations.has((course_id, member))
+      and not state.is_taking(member, course_id) {
+    fail error.forbidden("You need an invitation to join that course.", code: "not_invited")
+  }
+}
+
 // Returns that member's enrollment if they're taking the course now.
 pub fn as_learner(state: State, member: Str, course_id: Str) -> Enrollment {
   if state.enrollments.get((member, course_id)) is some(found) and not found.has_left {

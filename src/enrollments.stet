@@ -48,7 +48,7 @@ fn CommuteForm.applied_to(self, current: Commute?, now: Moment) -> Commute {
 
 fn enroll(caller: SignedIn<Text>, request: Request, course: Str, form: CommuteForm) -> Response {
   receipt = database.write(request, caller, (state, tx) => {
-    if not state.courses.has(course) { fail error.not_found() }
+    access.check_admitted(state, tx.user_id, course)
     current = state.enrollments.get((tx.user_id, course))
     new_commute = form.applied_to(current?.learner.commute, tx.now)
     var learner = current?.learner else Learner(new_commute)
