@@ -108,6 +108,19 @@ pub fn texts(installment: Reply) -> Text {
     .join(" ")
 }
 
+// An installment's corrections, as in "a1 reads y: now x, now y".
+pub fn attached(installment: Reply) -> List<Text> {
+  List.filled_by(installment.int_at("corrections.size"), at => {
+    entry = "corrections.{at}"
+    part = "{installment.text_at("{entry}.section")}{installment.int_at("{entry}.part")}"
+    notes = List.filled_by(installment.int_at("{entry}.notes.size"), note => {
+      installment.text_at("{entry}.notes.{note}.note")
+    })
+
+    "{part} reads {installment.text_at("{entry}.text")}: {notes.join(", ")}"
+  })
+}
+
 // Collects today's installment, and returns its texts or else the refusal.
 pub fn ride(learner: TestClient, course: Str) -> Text {
   reply = learner.post("{course}/installments", "")

@@ -6,8 +6,8 @@ import server/access_test { Customer }
 import server/request_search
 import server/scenarios { Reply, TestClient, anonymous, day, kill, start, wait }
 import ./helpers {
-  log_in, confirm, correction, release, new_course, new_draft, new_learner, publish, refusal, ride,
-  texts, section, try_to_publish, sign_up,
+  attached, log_in, confirm, correction, release, new_course, new_draft, new_learner, publish,
+  refusal, ride, texts, section, try_to_publish, sign_up,
 }
 
 import ./model { Chapter, Reading, Rider, School, Zone }
@@ -281,6 +281,55 @@ test "a correction is attached to a delivered installment, and built into a late
     fresh = bo.post("{course}/installments", "")
     expect texts(fresh) == "fixed" and fresh.text_at("items.0.title") == "Renamed"
     expect fresh.int_at("corrections.size") == 0
+  })
+}
+
+test "a correction is attached to an earlier recap, and to a catch-up that it overturns"
+    with scenarios {
+  with_server(() => {
+    eve = sign_up("eve")
+    course = new_course(eve)
+    publish(eve, course, section("moon", [10, 5, 10]))
+    ann = new_learner("ann", course, `{"minutes":10}`)
+    first = ann.post("{course}/installments", "")
+    wait(day * 14)
+    recap = ann.post("{course}/installments", "")
+    publish(eve, course, correction("moon", 1, "A", 10, catch_up: 1))
+    wait(day)
+    catch_up = ann.post("{course}/installments", "")
+    expect texts(recap) == "recap:moon1 moon2" and texts(catch_up) == "correction:see A"
+    expect attached(catch_up).is_empty()
+
+    publish(eve, course, correction("moon", 1, "B", 10))
+    for (delivered, notes) in [
+      (first, "now A, now B"),
+      (recap, "now A, now B"),
+      (catch_up, "now B"),
+    ] {
+      later = ann.get("{course}/installments/{delivered.text_at("date")}")
+      expect attached(later) == ["moon1 reads B: {notes}"]
+      expect later.json_at("items") == delivered.json_at("items")
+    }
+
+    listed = ann.get("{course}/installments")
+    expect [0, 1, 2].map(at => listed.int_at("items.{at}.corrections")) == [2, 2, 1]
+  })
+}
+
+test "a catch-up that's already overturned comes with the later note" with scenarios {
+  with_server(() => {
+    eve = sign_up("eve")
+    course = new_course(eve)
+    publish(eve, course, section("moon", [10, 5, 10]))
+    ann = new_learner("ann", course, `{"minutes":10}`)
+    _ = ride(ann, course)
+    publish(eve, course, correction("moon", 1, "A", 10, catch_up: 1))
+    publish(eve, course, correction("moon", 1, "B", 10))
+    wait(day * 14)
+    delivered = ann.post("{course}/installments", "")
+    expect texts(delivered) == "recap:B correction:see A moon2" and delivered.int_at("minutes") == 7
+    expect attached(delivered) == ["moon1 reads B: now B"]
+    expect ann.get("{course}/installments").int_at("items.1.corrections") == 1
   })
 }
 
