@@ -747,19 +747,22 @@ fn Class.check_plans(self) {
     )
 
     expect upcoming == rider.plan(@model.course, @hour)
-      .map(it => (date_of(it.day), it.minutes, Int(it.texts.size)))
+      .map(it => (date_of(it.day), it.minutes(), Int(it.readings.size)))
   }
 }
 
 // An attached correction has all the words that a learner who got the part today would read.
-fn Class.check_attached(self, installment: Reply, at: Str) {
-  key = installment.text_at("{at}.section")
-  now = @model.course.first_where(it => it.key == key) else panic("there's no section {key}")
-  expect installment.text_at("{at}.text") == now.parts[installment.int_at("{at}.part") - 1].text
-  expect installment.text_at("{at}.title") == now.title
+fn Class.check_attached(self, installment: Reply, expected: [Reading]) {
+  expect attached(installment)
+    == expected.map(part => "{part.name} reads {part.text}: {part.notes.join(", ")}")
+  for at in 0..expected.size {
+    key = installment.text_at("corrections.{at}.section")
+    now = @model.course.first_where(it => it.key == key) else panic("there's no section {key}")
+    expect installment.text_at("corrections.{at}.title") == now.title
+  }
 }
 
-// Each installment is as it was delivered, and has the notes of just its own parts' corrections.
+// Each installment is as it was delivered, and has just the notes that are newer than its texts.
 fn Class.check_history(self) {
   for (who, path, items) in @delivered { expect @learners[who].get(path).json_at("items") == items }
 
@@ -767,17 +770,9 @@ fn Class.check_history(self) {
     listed = @learners[who].get("{@course}/installments")
     expect listed.int_at("items.size") == rider.trips.size
     for at, trip in rider.trips {
-      expect listed.int_at("items.{at}.corrections") == trip.notes.size
-      shown = @learners[who].get("{@course}/installments/{date_of(trip.day)}")
-      var notes = List<Text>()
-      for part in 0..shown.int_at("corrections.size") {
-        @check_attached(shown, "corrections.{part}")
-        for note in 0..shown.int_at("corrections.{part}.notes.size") {
-          notes.push(shown.text_at("corrections.{part}.notes.{note}.note"))
-        }
-      }
-
-      expect notes.sorted() == trip.notes.sorted()
+      expected = trip.corrections(@model.course)
+      @check_attached(@learners[who].get("{@course}/installments/{date_of(trip.day)}"), expected)
+      expect listed.int_at("items.{at}.corrections") == expected.sum(part => part.notes.size)
     }
   }
 }
@@ -824,4 +819,22 @@ fn compare_with_model(bo: Settings, steps: [Step]) {
 test "the server agrees with a plain model" (bo: Settings, steps: Steps) with scenarios {
   set_time_limit(5m)
   compare_with_model(bo, steps)
+}
+
+// Other histories seldom correct one part twice, so these correct only the last two.
+data Revision { is_last_part: Bool, catch_up: Short?, gap: Gap, rides: Bool }
+type Revisions = List<Revision> where 3 <= it.size <= 12
+
+test "it also agrees when the same parts are corrected again and again" (revisions: Revisions)
+    with scenarios {
+  set_time_limit(5m)
+  rest_of_course = Step { action: :nothing, gap: :overnight, first_rides: true, second_rides: true }
+  steps = revisions.map(it => Step {
+    action: :correct(2, if it.is_last_part { 1 } else { 0 }, 2, it.catch_up, false),
+    gap: it.gap,
+    first_rides: it.rides,
+    second_rides: true,
+  })
+
+  compare_with_model(Settings {}, List.filled(2, rest_of_course) + steps)
 }

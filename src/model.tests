@@ -2,7 +2,8 @@
 // count from 0, which is Monday 2027-03-01.
 
 // Something to read. `name` says which part it is, whatever its text has been corrected to.
-pub data Reading { name: Text, text: Text, minutes: Int }
+// `notes` are those of the corrections that its text takes account of, oldest first.
+pub data Reading { name: Text, text: Text, minutes: Int, notes: List<Text> = [] }
 pub data Chapter { key: Text, title: Text, parts: List<Reading>, prerequisites: List<Text> = [] }
 
 pub table Zone | label: Str           | winter_hours: Int {
@@ -19,13 +20,27 @@ pub fn Zone.day_at(self, hour: Int) -> Int {
   (hour + @winter_hours + if is_summer { 1 } else { 0 }).floor_div(24)
 }
 
-// `texts` are as `helpers.texts` writes them, and `notes` are those of the corrections since.
-pub data Trip {
-  day: Int,
-  texts: List<Text> = [],
-  minutes: Int = 0,
-  new_parts: List<Text> = [],
-  notes: List<Text> = [],
+// Its readings' texts are as `helpers.texts` writes them.
+pub data Trip { day: Int, readings: List<Reading> = [] }
+
+pub fn Trip.texts(self) -> List<Text> { @readings.map(reading => reading.text) }
+pub fn Trip.minutes(self) -> Int { @readings.sum(reading => reading.minutes) }
+
+fn part_named(course: [Chapter], name: Str) -> Reading {
+  course.flat_map(chapter => chapter.parts).first_where(part => part.name == name)
+    else panic("there's no part {name}")
+}
+
+// Each part that the trip has an outdated text of. It's as it reads now, with just the notes that
+// one of the trip's texts of it doesn't take account of.
+pub fn Trip.corrections(self, course: [Chapter]) -> List<Reading> {
+  var names = List<Text>()
+  for reading in @readings { names.push_unique(reading.name) }
+  names.filter_map(name => {
+    now = part_named(course, name)
+    notes = now.notes.filter(note => @readings.any(it => it.name == name and not it.notes.has(note)))
+    if notes.is_empty() { none } else { Reading { ..now, notes } }
+  })
 }
 
 pub data Rider {
@@ -64,7 +79,7 @@ fn Rider.next(self, course: [Chapter]) -> Reading? {
 // Asks for that day's installment, and returns what `helpers.ride` would.
 pub fn Rider.ride(edit self, course: [Chapter], day: Int) -> Text {
   if @has_left { return "404 not_enrolled" }
-  if @trips.first_where(trip => trip.day == day) is some(trip) { return trip.texts.join(" ") }
+  if @trips.first_where(trip => trip.day == day) is some(trip) { return trip.texts().join(" ") }
   if day < @start_day { return "409 not_started" }
   if not @weekdays.has(day.floor_mod(7)) or @trips.any(trip => trip.day > day) {
     return "409 no_ride_today"
@@ -74,34 +89,23 @@ pub fn Rider.ride(edit self, course: [Chapter], day: Int) -> Text {
   var trip = Trip { day }
   if @trips.last() is some(last) and day - last.day >= 14 {
     room = @minutes - first.minutes
-    was_only_recap = last.texts.all(text => text.starts_with("recap:"))
+    was_only_recap = last.texts().all(text => text.starts_with("recap:"))
     allowed = if room > 0 { room } else if was_only_recap { 0 } else { @minutes }
     for name in @had.last_items(min(3, allowed)) {
-      for chapter in course {
-        for part in chapter.parts {
-          if part.name == name { trip.texts.push("recap:{part.text}") }
-        }
-      }
+      part = part_named(course, name)
+      trip.readings.push(Reading { ..part, text: "recap:{part.text}", minutes: 1 })
     }
   }
 
-  trip.minutes = trip.texts.size
   loop {
     next = @next(course) else break
-    if trip.minutes > 0 and trip.minutes + next.minutes > @minutes { break }
-    if @owed.is_empty() {
-      @had.push(next.name)
-      trip.new_parts.push(next.name)
-    } else {
-      _ = @owed.remove(0)
-    }
-
-    trip.texts.push(next.text)
-    trip.minutes += next.minutes
+    if trip.minutes() > 0 and trip.minutes() + next.minutes > @minutes { break }
+    if @owed.is_empty() { @had.push(next.name) } else { _ = @owed.remove(0) }
+    trip.readings.push(next)
   }
 
   @trips.push(trip)
-  trip.texts.join(" ")
+  trip.texts().join(" ")
 }
 
 // Finds what's to come by asking every day until nothing is left.
@@ -142,12 +146,11 @@ pub fn School.correct(
 ) -> List<Text> {
   if title is some(new) { @course[at].title = new }
   name = copy @course[at].parts[index].name
-  @course[at].parts[index] = Reading { name, text, minutes }
+  notes = @course[at].parts[index].notes + ["now {text}"]
+  @course[at].parts[index] = Reading { name, text, minutes, notes }
   for edit rider in @riders {
-    edit trip = rider.trips.first_where(it => it.new_parts.has(name)) else continue
-    trip.notes.push("now {text}")
-    if catch_up is some(reading) {
-      rider.owed.push(Reading { name, text: "see {text}", minutes: reading })
+    if rider.had.has(name) and catch_up is some(reading) {
+      rider.owed.push(Reading { name, text: "see {text}", minutes: reading, notes })
     }
   }
 
