@@ -4,9 +4,6 @@
 - **Does the editor approve a draft's words, or just its impact?** Just its impact. If an author
   rewrites a draft after the editor has read it and before the preview, the new words are published
   unread. The alternative is to show the draft in its preview.
-- **Is a correction attached wherever the mistake was shown?** Only to the installment that first
-  delivered the part. An earlier recap or catch-up of that part gets no note, and nor does another
-  part of a section that's renamed.
 
 ## Rules that must always hold
 1. An installment that I've been given never changes. Corrections are attached beside it.
@@ -73,9 +70,12 @@ Publishing
 - A correction replaces the part's text, minutes and summary. It's refused if the part was published
   or corrected after the draft was last saved. One that renames the section is refused if any of its
   parts was.
-- A correction is attached to the installment that first delivered the part, and not to recaps of it.
-  It shows the part's text and its section's title as they are now. Those who haven't had the part
-  just get the corrected text.
+- A correction is attached to every installment that shows an older text of its part, in an item of
+  any kind. A correction's catch-up is as old as that correction. Those who haven't had the part
+  just get the corrected text, and renaming a section adds nothing to its other parts.
+- An installment has one entry for each such part, in the order that they first appear in its items.
+  It shows the part's text and its section's title as they are now, and the notes that are newer
+  than the oldest text of that part there, oldest first. The list of installments counts those notes.
 - Courses and accounts can't be deleted.
 
 Retries

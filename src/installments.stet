@@ -6,7 +6,7 @@ import server/http { Request, Response, SignedIn }
 import server/verbs { Verbs }
 import ./access
 import ./learner { NothingDue }
-import ./outline { Edition, Outline }
+import ./outline { Edition, Outline, PartId }
 import ./packing { Kind, Piece }
 import ./paging { Listing, Wanted }
 import ./repeats
@@ -85,8 +85,9 @@ pub data InstallmentView is Json {
 fn view(state: State, course: Str, date: Date, installment: Installment) -> InstallmentView {
   outline = state.outline(course)
   items = installment.pieces.map(piece => item_view(state, course, outline, installment, piece))
-  corrections =
-    installment.first_readings().filter_map(piece => correction_view(state, course, outline, piece))
+  corrections = installment.oldest_texts()
+    .filter_map((part, edition) => { correction_view(state, course, outline, part, edition) })
+
   InstallmentView { date, minutes: installment.minutes(), items, corrections }
 }
 
@@ -145,15 +146,21 @@ pub proof fn shows_the_same_items(
   }
 }
 
-fn correction_view(state: State, course: Str, outline: Outline, piece: Piece) -> CorrectionView? {
-  corrections = state.corrections_to(course, piece)
+fn correction_view(
+  state: State,
+  course: Str,
+  outline: Outline,
+  part: PartId,
+  shown: Edition,
+) -> CorrectionView? {
+  corrections = state.corrections_to(course, part, shown).values()
   if corrections.is_empty() { return none }
-  section = outline.section_of(piece.part)
+  section = outline.section_of(part)
   CorrectionView {
     section: section.key,
     title: section.title,
-    part: piece.part.index + 1,
-    text: state.passage(text_key(course, piece.part, outline.part(piece.part).edition)).text,
+    part: part.index + 1,
+    text: state.passage(text_key(course, part, outline.part(part).edition)).text,
     notes: corrections.map(it => NoteView { note: it.note, published_at: it.published_at }),
   }
 }
@@ -212,6 +219,7 @@ pub fn listing_for(
 
 fn line(state: State, member: Str, course: Str, date: Date) -> InstallmentLine {
   installment = state.installments.get((member, course, date)) else panic("it was just listed")
-  corrections = installment.first_readings().sum(piece => state.corrections_to(course, piece).size)
-  InstallmentLine { date, minutes: installment.minutes(), corrections }
+  counts = installment.oldest_texts()
+    .map((part, shown) => state.corrections_to(course, part, shown).count())
+  InstallmentLine { date, minutes: installment.minutes(), corrections: counts.sum() }
 }

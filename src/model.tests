@@ -38,7 +38,8 @@ pub fn Trip.corrections(self, course: [Chapter]) -> List<Reading> {
   for reading in @readings { names.push_unique(reading.name) }
   names.filter_map(name => {
     now = part_named(course, name)
-    notes = now.notes.filter(note => @readings.any(it => it.name == name and not it.notes.has(note)))
+    notes =
+      now.notes.filter(note => @readings.any(it => it.name == name and not it.notes.has(note)))
     if notes.is_empty() { none } else { Reading { ..now, notes } }
   })
 }

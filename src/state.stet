@@ -58,8 +58,15 @@ pub data Invitation { name: Text }
 // on the day, by the section's id.
 pub data Installment { pieces: List<Piece>, titles: Map<Edition, Text> }
 
-pub fn Installment.first_readings(self) -> List<Piece> {
-  @pieces.filter(piece => piece.kind.is_first_reading)
+// Each part that it shows, in the order that they first appear, with the edition of its oldest text
+// here. That isn't always the first, since a recap may be newer than the catch-up that follows it.
+pub fn Installment.oldest_texts(self) -> Map<PartId, Edition> {
+  var oldest = Map<PartId, Edition>()
+  for piece in @pieces {
+    oldest[piece.part] = min(piece.edition, oldest.get(piece.part) else piece.edition)
+  }
+
+  oldest
 }
 
 pub fn Installment.minutes(self) -> Int { @pieces.sum(piece => piece.minutes) }
@@ -113,10 +120,14 @@ pub fn State.passage(self, key: TextKey) -> Passage {
   @passages.get(key) else panic("a published text has gone")
 }
 
-// The corrections to a piece's part that came after its text, oldest first.
-pub fn State.corrections_to(self, course: Str, piece: Piece) -> List<Correction> {
-  all = @corrections.all().under((course, piece.part.section, piece.part.index))
-  all.after(text_key(course, piece.part, piece.edition)).values()
+// The corrections to a part that came after that edition, oldest first.
+pub fn State.corrections_to(
+  self,
+  course: Str,
+  part: PartId,
+  since: Edition,
+) -> store.Iter<TextKey, Correction> {
+  @corrections.all().under((course, part.section, part.index)).after(text_key(course, part, since))
 }
 
 pub State is saved_state.Stored {
