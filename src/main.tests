@@ -452,6 +452,34 @@ test "a preview is outdated if just one of its two lists has changed" with scena
   })
 }
 
+test "a preview shows the words that its confirmation would publish" with scenarios {
+  with_server(() => {
+    (eve, amy) = (sign_up("eve"), sign_up("amy"))
+    course = new_course(eve)
+    _ = eve.put("{course}/authors/amy", "")
+    good = section("a", [5]).replace("a1", "good")
+    draft = new_draft(amy, course, good)
+    preview = eve.get("{draft}/preview")
+    expect preview.json_at("draft") == eve.get(draft).body
+
+    _ = amy.put(draft, good.replace("good", "rude"))
+    expect refusal(confirm(eve, draft, preview)) == "409 preview_outdated"
+    expect eve.get("{draft}/preview").text_at("draft.parts.0.text") == "rude"
+  })
+}
+
+test "a preview's confirmation doesn't publish another draft with the same words" with scenarios {
+  with_server(() => {
+    eve = sign_up("eve")
+    course = new_course(eve)
+    (draft, twin) =
+      (new_draft(eve, course, section("a", [5])), new_draft(eve, course, section("a", [5])))
+    preview = eve.get("{draft}/preview")
+    expect refusal(confirm(eve, twin, preview)) == "409 preview_outdated"
+    expect confirm(eve, draft, preview).status() == 200
+  })
+}
+
 test "a ride that goes to plan doesn't outdate a preview" with scenarios {
   with_server(() => {
     eve = sign_up("eve")
