@@ -1,0 +1,63 @@
+// What the editor publishes is the draft that her preview showed.
+import server/scenarios
+import ./helpers { confirm, correction, new_course, new_draft, publish, refusal, section, sign_up }
+import ./main
+
+with scenarios
+
+fn with_server(scene: fn()) { scenarios.run(main.main, scene) }
+
+// A draft of each kind with every field, and for each field a text to replace and its replacement.
+// One replacement changes nothing.
+fn rewrites() -> List<(Text, Text, Text)> {
+  insertion = section("new", [7], prerequisites: ["a"], before: "b")
+    .replace(`"new1"`, `"new1","summary":"gist"`)
+  amendment = correction("a", 1, "fixed", 7, catch_up: 3, title: "Renamed")
+    .replace(`"fixed"`, `"fixed","summary":"gist"`)
+  in_both = [(`"gist"`, `"rude"`), (":7", ":8"), ("gist", "gist")]
+  in_insertion = [
+    (`"new"`, `"newer"`),
+    ("On new", "Rude"),
+    (`["a"]`, "[]"),
+    (`"b"`, "null"),
+    ("new1", "rude"),
+  ]
+
+  in_amendment = [
+    (`"a"`, `"b"`),
+    (":1", ":2"),
+    ("now fixed", "rude"),
+    ("Renamed", "Rude"),
+    (`"fixed"`, `"rude"`),
+    ("see fixed", "rude"),
+    (":3", ":4"),
+  ]
+
+  (in_both[..] + in_insertion[..]).map(((was, now)) => (insertion, "{was}", "{now}"))
+    + (in_both[..] + in_amendment[..]).map(((was, now)) => (amendment, "{was}", "{now}"))
+}
+
+test "a confirmation publishes a draft just if it's the one that the preview showed" {
+  (written, was, now) = each(rewrites())
+  expect written.count(was) == 1
+  with_server(() => {
+    eve = sign_up("eve")
+    course = new_course(eve)
+    for key in ["a", "b"] { publish(eve, course, section(key, [5, 5])) }
+    (draft, twin) = (new_draft(eve, course, written), new_draft(eve, course, written))
+    preview = eve.get("{draft}/preview")
+    expect preview.json_at("draft") == eve.get(draft).body
+
+    for path in [twin, draft] {
+      expect eve.put(path, written.replace(was, now)).status() == 200
+      is_as_shown = eve.get(path).body == preview.json_at("draft")
+      expect is_as_shown == (path == draft and was == now)
+      outcome = confirm(eve, path, preview)
+      expect if is_as_shown {
+        outcome.status() == 200
+      } else {
+        refusal(outcome) == "409 preview_outdated"
+      }
+    }
+  })
+}
