@@ -1,9 +1,7 @@
 # Notes
 
 ## Open questions about the spec
-- **Does the editor approve a draft's words, or just its impact?** Just its impact. If an author
-  rewrites a draft after the editor has read it and before the preview, the new words are published
-  unread. The alternative is to show the draft in its preview.
+None.
 
 ## Rules that must always hold
 1. An installment that I've been given never changes. Corrections are attached beside it.
@@ -18,6 +16,7 @@
 8. While my course is by invitation, nobody joins it unless I've invited them, and nobody outside it
    can outdate my previews, apart from its authors.
 9. Being removed costs me nothing that I was given, and if I come back I go on where I stopped.
+10. What the editor publishes is the draft that her preview showed.
 
 ## Other rules
 Admission

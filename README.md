@@ -57,7 +57,7 @@ All but `/join`, `/login` and `/healthz` need a bearer token. `C` stands for `/c
 | `GET C/authors`, `GET C/sections/:key` | editor, author | The authors, and a section's current text |
 | `POST`, `GET C/drafts` | editor, author | Adds a draft, or lists them |
 | `GET`, `PUT`, `DELETE C/drafts/:draft` | editor, author | Shows, replaces or discards one |
-| `GET C/drafts/:draft/preview` | editor | `needs_catch_up`, `finishing_date_moves` and a `confirmation` |
+| `GET C/drafts/:draft/preview` | editor | The `draft` itself, `needs_catch_up`, `finishing_date_moves` and a `confirmation` |
 | `POST C/drafts/:draft/publish` | editor | Takes the `confirmation`. It gets 409 `preview_outdated` if the draft, the course or what the preview showed has changed |
 | `PUT C/admission` | editor | Takes `by_invitation`, which is false at first |
 | `PUT`, `DELETE C/learners/:name` | editor | Invites a member, or withdraws any invitation and removes them from the course, as if they had left |
@@ -78,8 +78,8 @@ An installment's `items` each have a `kind`: `new`, `catch_up` (a part inserted 
 previous page's `next`. An error is `{"error": code, "message": text}`. A write may have an
 `idempotency-key` header, which makes it safe to send again.
 
-A `confirmation` is for the draft as it was at the preview, which doesn't show its words. So to be
-sure of what you publish, read the draft after you've asked for the preview.
+A preview's `draft` is just as `GET C/drafts/:draft` shows it, and its `confirmation` is good for
+that draft alone. So read the words there before you publish.
 
 ## What's proved and what's tested
 

@@ -24,6 +24,11 @@ pub fn add_routes(edit router: http.Router<Text>) {
 
 data DraftBody is Json { change: Flat<Change> }
 pub data DraftView is Json { id: Text, change: Flat<Change> }
+
+pub fn DraftView.new(id: Str, draft: Draft) -> DraftView {
+  DraftView { id, change: Flat(draft.change) }
+}
+
 pub data DraftLine is Json { id: Text, kind: Text, section: Text }
 
 fn line(id: Str, change: Change) -> DraftLine {
@@ -66,7 +71,7 @@ pub fn draft_for(state: State, member: Str, course: Str, draft: Str) -> DraftVie
     == (access.is_writer(state, member, course) and state.drafts.row((course, draft)) is not none)
 
   _ = access.as_writer(state, member, course)
-  DraftView { id: draft, change: Flat(error.found(state.drafts.get((course, draft))).change) }
+  DraftView(draft, error.found(state.drafts.get((course, draft))))
 }
 
 fn create(caller: SignedIn<Text>, request: Request, course: Str, body: DraftBody) -> Response {

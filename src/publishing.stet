@@ -8,6 +8,7 @@ import server/http { Request, Response, SignedIn }
 import server/verbs { Verbs }
 import ./access
 import ./content { Change, CorrectionDraft }
+import ./drafts { DraftView }
 import ./impact { Impact }
 import ./outline { Amendment, CatchUp, Edition, Insertion, Misfit, Outline, Part, PartId }
 import ./state { Correction, Draft, State, TextKey, database, text_key }
@@ -150,15 +151,14 @@ fn save_texts(edit state: State, course: Str, outline: Outline, change: Change, 
   }
 }
 
-// `confirmation` is a digest of the draft, the edition that it would make and the impact.
-// Publishing takes it back, so the editor can only publish the draft as it was at the preview, with
-// the effects that they saw. The preview doesn't show the draft's words.
-pub data Preview is Json { impact: Flat<Impact>, confirmation: Text }
+// `confirmation` is a digest of the rest, and of the edition that the draft would make. Publishing
+// takes it back, so the editor can only publish the draft that they saw, with the effects they saw.
+pub data Preview is Json { draft: DraftView, impact: Flat<Impact>, confirmation: Text }
 
-fn preview_of(state: State, course: Str, change: Change, after: Outline, now: Moment) -> Preview {
+fn preview_of(state: State, course: Str, draft: DraftView, after: Outline, now: Moment) -> Preview {
   impact = Impact.of(state, course, after, now)
-  seen = "{course} {after.edition} {json.encode(change)} {json.encode(impact)}"
-  Preview { impact: Flat(impact), confirmation: codec.hex(sha256.sha256(seen)) }
+  seen = "{course} {after.edition} {json.encode(draft)} {json.encode(impact)}"
+  Preview { draft, impact: Flat(impact), confirmation: codec.hex(sha256.sha256(seen)) }
 }
 
 fn preview(caller: SignedIn<Text>, request: Request, course: Str, draft: Str) -> Preview {
@@ -170,12 +170,14 @@ pub fn preview_for(state: State, member: Str, course: Str, draft: Str, now: Mome
   claim if succeeds { access.is_editor(state, member, course) }
   claim if succeeds {
     state.drafts.row((course, draft)) is some(found)
+      and result.draft.id == draft
+      and result.draft.change.value == found.change
       and result.impact.value == Impact.of(state, course, outline_with(state, course, found), now)
   }
 
   _ = access.as_editor(state, member, course)
   found = error.found(state.drafts.get((course, draft)))
-  preview_of(state, course, found.change, outline_with(state, course, found), now)
+  preview_of(state, course, DraftView(draft, found), outline_with(state, course, found), now)
 }
 
 data Confirmed is Json { confirmation: Text }
@@ -224,7 +226,7 @@ fn publish_draft(
   var edited = access.as_editor(state, member, course)
   found = error.found(state.drafts.get((course, draft)))
   outline = outline_with(state, course, found)
-  if preview_of(state, course, found.change, outline, now).confirmation != confirmation {
+  if preview_of(state, course, DraftView(draft, found), outline, now).confirmation != confirmation {
     fail error.conflict("Look at the draft's preview again.", code: "preview_outdated")
   }
 
