@@ -163,6 +163,27 @@ test "each learner's plan follows their own start date, rides and clock" with sc
   })
 }
 
+test "only a first enrollment needs its minutes" with scenarios {
+  with_server(() => {
+    (eve, bob) = (sign_up("eve"), sign_up("bob"))
+    course = new_course(eve)
+    enrollment = "{course}/enrollment"
+    ann = new_learner("ann", course, `{"minutes":10}`)
+    changed = ann.put(enrollment, `{"days":["tue"]}`)
+    expect changed.status() == 200
+    expect changed.int_at("minutes") == 10 and changed.json_at("days") == `["tue"]`
+    expect ann.put(enrollment, `{"minutes":null}`).status() == 400
+    _ = ann.delete(enrollment)
+    expect ann.put(enrollment, `{}`).body == changed.body
+
+    refused = bob.put(enrollment, `{"days":["tue"]}`)
+    expect refused.status() == 400 and refused.text_at("field") == "minutes"
+    expect bob.get("/enrollments").int_at("items.size") == 0
+    _ = eve.put("{course}/admission", `{"by_invitation":true}`)
+    expect refusal(bob.put(enrollment, `{"days":["tue"]}`)) == "403 not_invited"
+  })
+}
+
 test "a commute that makes no sense is refused" with scenarios {
   with_server(() => {
     eve = sign_up("eve")
