@@ -646,7 +646,7 @@ data Settings { days: WeekdaySet? = none, zone: Zone? = none, start: DaysAhead? 
 type Action =
   | insert(place: u8, first: Short, second: Short?, third: Short?, needs: (u8?, u8?))
   | correct(place: u8, part: u8, minutes: Short, catch_up: Short?, renames: Bool)
-  | set_commute(who: Who, minutes: Short, settings: Settings)
+  | set_commute(who: Who, minutes: Short?, settings: Settings)
   | leave(who: Who, by_editor: Bool)
   | nothing
 
@@ -691,11 +691,15 @@ fn Class.ride(edit self, who: Int) {
 }
 
 // Gives the model's learner that commute, and sends it to the server. Returns the status.
-fn Class.set_commute(edit self, who: Int, minutes: Int, settings: Settings) -> Int {
+fn Class.set_commute(edit self, who: Int, minutes: Short?, settings: Settings) -> Int {
   edit rider = @model.riders[who]
-  var form = json.object().put("minutes", minutes)
-  rider.minutes = minutes
+  var form = json.object()
   rider.has_left = false
+  if minutes is some(length) {
+    rider.minutes = length
+    form = form.put("minutes", length)
+  }
+
   if settings.days is some(bits) {
     names = ["mon", "tue", "wed", "thu", "fri", "sat", "sun"]
     rider.weekdays = List.filled_by(7, at => Int(at)).filter(at => ((bits >> at) & 1) == 1)
@@ -715,7 +719,7 @@ fn Class.set_commute(edit self, who: Int, minutes: Int, settings: Settings) -> I
   @learners[who].put("{@course}/enrollment", form.finish()).status()
 }
 
-fn Class.join(edit self, name: Str, minutes: Int, settings: Settings) {
+fn Class.join(edit self, name: Str, minutes: Short, settings: Settings) {
   start_day = (settings.zone else Zone.utc).day_at(@hour)
   @learners.push(sign_up(name))
   @model.riders.push(Rider { name, minutes, zone: :utc, start_day })
