@@ -62,7 +62,7 @@ All but `/join`, `/login` and `/healthz` need a bearer token. `C` stands for `/c
 | `PUT C/admission` | editor | Takes `by_invitation`, which is false at first |
 | `PUT`, `DELETE C/learners/:name` | editor | Invites a member, or withdraws any invitation and removes them from the course, as if they had left |
 | `GET C/learners` | editor | The `name` of each member who is `invited` or `taking` the course |
-| `PUT C/enrollment` | member | Joins, or changes the commute: `minutes`, and optionally `days` (as in `["mon", "thu"]`), `time_zone` and `start_date`. Joining gets 403 `not_invited` if it needs an invitation and has none |
+| `PUT C/enrollment` | member | Joins, or changes the commute: `minutes`, `days` (as in `["mon", "thu"]`), `time_zone` and `start_date`. Only a first enrollment needs `minutes`, and the rest are optional. Joining gets 403 `not_invited` if it needs an invitation and has none |
 | `GET`, `DELETE C/enrollment` | learner | The commute, the `upcoming` rides and the `finishing_date`, or leaves |
 | `GET /enrollments` | member | The courses that the caller has joined |
 | `POST C/installments` | learner | Today's installment, which is the same if it's asked for again. It gets 409 `not_started`, `no_ride_today` or `up_to_date` if there's none |

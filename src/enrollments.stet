@@ -24,22 +24,24 @@ pub fn add_routes(edit router: http.Router<Text>) {
   router.write("DELETE /courses/:course/enrollment", leave)
 }
 
-// A field that's left out stays as it was, or has its default for a new learner.
+// A field that's left out stays as it was, or has its default for a new learner. `minutes` has no
+// default, and can't be null.
 data CommuteForm is Json {
-  minutes: Minutes,
+  minutes: Minutes??,
   days: RideDays?,
   time_zone: Text?,
   start_date: StartDate?,
 }
 
 fn CommuteForm.applied_to(self, current: Commute?, now: Moment) -> Commute {
+  minutes = error.check_field("minutes", @minutes else current?.minutes, "is needed")
   time_zone = @time_zone else current?.time_zone else "UTC"
   if not commute.is_time_zone(time_zone) {
     fail error.with_field(error.bad_request("must be a name such as Europe/Oslo"), "time_zone")
   }
 
   Commute {
-    minutes: @minutes,
+    minutes,
     days: @days else current?.days else copy Weekday.all,
     time_zone,
     start_date: @start_date else current?.start_date else commute.date_in(time_zone, now),
