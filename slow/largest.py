@@ -11,7 +11,7 @@ import subprocess
 import time
 from concurrent.futures import ThreadPoolExecutor
 
-SECTIONS, PARTS, LEARNERS, CATCH_UPS = 500, 4, 1000, 1000
+SECTIONS, PARTS, LEARNERS, INVITATIONS, CATCH_UPS = 500, 4, 1000, 1000, 1000
 TEXT = "x" * 4400  # With the corrections, this brings the course close to its 10 MB.
 slowest = {}
 
@@ -80,6 +80,7 @@ def fill_drafts(editor):
     paths = [draft(editor, course, change) for _ in range(10)]
     assert call(editor, "POST", f"{course}/drafts", change, 409)["error"] == "too_many_drafts"
     assert len(call(editor, "GET", paths[0], label="show draft")["parts"]) == 10
+    assert len(call(editor, "GET", f"{paths[0]}/preview", label="preview")["draft"]["parts"]) == 10
     for path in paths:
         call(editor, "DELETE", path, status=204)
     for number in range(10):
@@ -116,11 +117,33 @@ def fill_course(editor):
     return course, reader, first
 
 
+def fill_invitations(editor, course):
+    """Invites as many as there may be, none of whom is taking the full course."""
+    def invite(number):
+        sign_up(f"guest{number}", f"127.0.0.{6 + number % 4}")
+        call(editor, "PUT", f"{course}/learners/guest{number}", status=204, label="invite")
+
+    call(editor, "PUT", f"{course}/admission", {"by_invitation": True}, 204, "admission")
+    with ThreadPoolExecutor(4) as pool:
+        list(pool.map(invite, range(INVITATIONS)))
+    assert call(editor, "PUT", f"{course}/learners/reader", status=409)["error"] == "too_many_invitations"
+
+
+def list_learners(editor, course):
+    names, cursor = [], ""
+    while cursor is not None:
+        page = call(editor, "GET", f"{course}/learners?limit=200&from={cursor}", label="list learners")
+        names += [line["name"] for line in page["items"]]
+        cursor = page["next"]
+    return names
+
+
 server = start()
 try:
     editor = sign_up("editor")
     fill_drafts(editor)
     course, reader, first = fill_course(editor)
+    fill_invitations(editor, course)
 
     server.kill()
     server.wait()
@@ -134,6 +157,10 @@ try:
     assert listed["items"][0]["corrections"] == CATCH_UPS
     assert len(call(reader, "GET", f"{course}/enrollment", label="plan")["upcoming"]) == 2
     assert len(call(reader, "GET", course, label="outline")["sections"]) == SECTIONS
+    names = list_learners(editor, course)
+    assert names == sorted(set(names)) and len(names) == LEARNERS + INVITATIONS
+    call(editor, "DELETE", f"{course}/learners/reader", status=204, label="remove")
+    assert call(reader, "GET", f"{course}/installments/{first['date']}") == again
     for label, seconds in slowest.items():
         print(f"{label}: {seconds:.3f} s")
 finally:

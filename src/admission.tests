@@ -205,6 +205,29 @@ test "a learner who changes his commute as he's removed doesn't stay in" {
   })
 }
 
+test "removing a member frees one of the course's 1,000 places, and of its 1,000 invitations" {
+  set_time_limit(5m)
+  with_server(() => {
+    (eve, newcomer) = (sign_up("eve"), sign_up("newcomer"))
+    course = new_course(eve)
+    for n in 0..1000 {
+      wait(1m)  // Sign-ups from one address are limited.
+      _ = new_learner("learner{n}", course, `{"minutes":10}`)
+      expect eve.put("{course}/learners/learner{n}", "").status() == 204
+    }
+
+    (enrollment, invitation) = ("{course}/enrollment", "{course}/learners/newcomer")
+    expect refusal(newcomer.put(enrollment, `{"minutes":10}`)) == "409 too_many_learners"
+    expect refusal(eve.put(invitation, "")) == "409 too_many_invitations"
+    expect eve.put("{course}/learners/learner0", "").status() == 204
+    expect eve.put("{new_course(eve, "Stars")}/learners/newcomer", "").status() == 204
+
+    expect eve.delete("{course}/learners/learner0").status() == 204
+    expect newcomer.put(enrollment, `{"minutes":10}`).status() == 201
+    expect eve.put(invitation, "").status() == 204
+  })
+}
+
 type Who = ann | bob
 type Deed = invite | remove | join(day_of_april: Digit) | leave | collect
 type Digit = Int where 1 <= it <= 9
