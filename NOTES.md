@@ -36,7 +36,8 @@ Admission
 Rides
 - A learner collects an installment by asking for it on the day of a ride. Nothing is sent.
 - A new learner rides every day, on UTC, from today, unless they say otherwise. A field that's left
-  out of a later change stays as it was.
+  out of a later change, or of joining again, stays as it was. A null counts as left out, except
+  that it's refused for `minutes`.
 - There's one installment for each ride day, on the learner's clock. Missed rides don't pile up, and
   a start date in the past gives no extra ones. If a change of time zone takes a learner back to a
   day before their last installment's, they get no new one for it.
@@ -80,7 +81,8 @@ Publishing
 Retries
 - A write that's sent again within a day, under the same `idempotency-key`, isn't done again. For an
   installment, the reply is the one that the key collected, even after midnight, with its
-  corrections as they are now. For an enrollment, it's the commute and the plan as they are now.
+  corrections as they are now. For an enrollment, it's the commute and the plan as they are now,
+  and it doesn't bring back someone who has since left or been removed.
 
 Quotas
 - A member edits at most 10 courses, and joins at most 100, counting those that they've left.

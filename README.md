@@ -97,11 +97,17 @@ Proved for every route, including any that's added later (src/rules.stet):
 - Each item has its published reading time, or a minute for a recap. An installment fits the
   learner's minutes, or else is one whole part or one correction's catch-up, by itself. (4)
 - Nothing is counted as read unless it was delivered. (5)
-- Only the editor publishes, only the editor and authors change drafts, and only a learner changes
-  their enrollment or collects for it. (6, 7)
+- Only the editor publishes, invites or changes a course's admission, and only the editor and
+  authors change drafts. Only a learner changes their enrollment or collects for it, except that the
+  editor may end it. That leaves their installments, their commute and the parts that they've had as
+  they were. (6, 7, 9)
+- While a course is by invitation, nobody joins it, or joins again, without one. Someone who doesn't
+  write for it, take it or have an invitation can't change the course, its outline, its drafts or
+  the enrollment of anyone who takes it (src/admission.stet). That a preview depends on nothing else
+  of theirs is only tested. (8)
 
 Most of these are checked at run time too, at every change. Those that are only proved are in
-`may_come_next` and `settles_catch_ups`.
+`may_come_next`, `settles_catch_ups` and `outsiders_outdate_no_preview`.
 
 Proved of the code that packs and plans installments (src/learner.stet and src/packing.stet):
 - A learner who asks on a ride day, from their start date and after their last ride, gets an
@@ -119,19 +125,20 @@ Proved of today's routes for publishing (src/impact.stet and src/publishing.stet
 - A preview lists everyone taking the course who will need a catch-up, and everyone whose finishing
   date will move, with both dates. It lists nobody else. (6)
 - Publishing succeeds just if it's given the `confirmation` that a preview would have at that
-  moment, and the course gets the outline that the preview was worked out for. That the
-  confirmation changes whenever the draft or its impact does is only tested, and so is which drafts
-  get a preview and which are refused.
+  moment. It publishes the draft that this preview would show, and the course gets the outline that
+  it was worked out for. That the confirmation differs for another draft, other words or another
+  impact is only tested, and so is which drafts get a preview and which are refused. (10)
 - A draft's key, prerequisites, stopping points, reading times, texts, note and catch-up are
   published as they were written, and no other part or catch-up comes with it. Its place, title and
   summaries are only tested.
 
 Proved of today's GET routes, trusting each handler to pass on the real caller (src/privacy.stet):
-- Only the editor gets a preview, and only the editor and authors get a draft or look up a section's
-  text. They can read any of their course's drafts, and a learner any of their own installments.
+- Only the editor gets a preview or the list of learners, and only the editor and authors get a
+  draft or look up a section's text. They can read any of their course's drafts, and a learner any of
+  their own installments, even after leaving or being removed. (9)
 - No reply or refusal depends on a draft of a course that the caller doesn't write for, or on
   someone else's installment. None depends on someone else's enrollment, apart from the editor's
-  previews. (7)
+  previews and list of learners, and none but that list on an invitation. (7)
 - That leaves out the caller's own lists of drafts, installments and enrollments. There it's proved
   that each item is one of theirs, and only tested that the list shows nothing else.
 - No reply depends on a part's published text or summary, apart from a section that a writer looks
@@ -142,8 +149,10 @@ Only tested:
 - What a recap has and that it never has two rides running to itself, the `upcoming` rides, which
   day it is in a learner's time zone, what a change of commute keeps, and the corrections that a
   reply attaches. The server is compared with a plain model for these, over drawn insertions,
-  prerequisites, corrections, start dates, time zones, ride days, absences, and leaving and joining
-  again.
+  prerequisites, corrections, start dates, time zones, ride days, absences, and leaving or being
+  removed and joining again.
+- That those who may join are let in, what inviting and removing do, and who is on the editor's
+  list. These are compared with a small model too, over drawn histories (src/admission.tests).
 - That a correction replaces nothing that has changed since its draft was saved.
 - That the route saves and sends the installment that was packed, and refuses with the right code.
 - That the replies to writes give nothing away, and nor does a route that's added later
