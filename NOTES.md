@@ -75,7 +75,7 @@ Publishing
   just get the corrected text, and renaming a section adds nothing to its other parts.
 - An installment has one entry for each such part, in the order that they first appear in its items.
   It shows the part's text and its section's title as they are now, and the notes that are newer
-  than the oldest text of that part there, oldest first. The list of installments counts those notes.
+  than the oldest text of that part there, oldest first. The list of installments counts them.
 - Courses and accounts can't be deleted.
 
 Retries

@@ -134,8 +134,8 @@ Proved of today's routes for publishing (src/impact.stet and src/publishing.stet
 
 Proved of today's GET routes, trusting each handler to pass on the real caller (src/privacy.stet):
 - Only the editor gets a preview or the list of learners, and only the editor and authors get a
-  draft or look up a section's text. They can read any of their course's drafts, and a learner any of
-  their own installments, even after leaving or being removed. (9)
+  draft or look up a section's text. They can read any of their course's drafts, and a learner any
+  of their own installments, even after leaving or being removed. (9)
 - No reply or refusal depends on a draft of a course that the caller doesn't write for, or on
   someone else's installment. None depends on someone else's enrollment, apart from the editor's
   previews and list of learners, and none but that list on an invitation. (7)
