@@ -7,7 +7,7 @@ None.
 1. An installment that I've been given never changes. Corrections are attached beside it.
 2. I never get a section before the whole of each of its prerequisites, and its parts come in order.
 3. I never get the same thing twice as new.
-4. An installment fits my minutes, unless it's one unbreakable stretch that is longer by itself.
+4. An installment fits its ride's minutes, unless it's one unbreakable stretch that is longer by itself.
 5. I miss nothing: whatever is published reaches me, even if it's put behind the place I've reached.
 6. As the editor, I see who will need a catch-up and whose finishing date will move before I
    publish, and nobody else can publish.
@@ -17,6 +17,11 @@ None.
    can outdate my previews, apart from its authors.
 9. Being removed costs me nothing that I was given, and if I come back I go on where I stopped.
 10. What the editor publishes is the draft that her preview showed.
+11. A ride gives me one installment at most, and a day four, whatever I change. Asking again before
+    the next ride opens never moves me on, unless I've changed my commute.
+12. I'm never given more than a ride can hold when a later ride, today or tomorrow, would hold it.
+13. If I take every ride, I finish on the date that I was told, unless the course or my commute
+    changes.
 
 ## Other rules
 Admission
@@ -30,32 +35,48 @@ Admission
 - Removing a member withdraws their invitation, and is otherwise as if they had left. So in an open
   course they can join again at once.
 - The editor's list of learners is in the order of their names.
-- A name that looks like an email address is invited and removed like any other. Nobody has checked
-  that the address is that member's.
+- A name that looks like an email address is added and removed like any other, as a learner or as
+  an author.
 
 Rides
-- A learner collects an installment by asking for it on the day of a ride. Nothing is sent.
+- A learner collects an installment by asking for it while a ride is open. Nothing is sent.
 - A new learner rides every day, on UTC, from today, unless they say otherwise. A field that's left
   out of a later change, or of joining again, stays as it was. A null counts as left out, except
   that it's refused for `minutes`.
-- There's one installment for each ride day, on the learner's clock. Missed rides don't pile up, and
-  a start date in the past gives no extra ones. If a change of time zone takes a learner back to a
-  day before their last installment's, they get no new one for it.
-- A finishing date assumes that the learner collects on every ride from today. For someone who has
-  finished, it's the day of their last installment, and it moves if more is published.
+- A timetable has at most four rides on a day, each at its own time. Sending `minutes` drops it, and
+  means every day unless `days` comes too. Without one, there's a ride at 00:00 on each ride day.
+- A day's rides are numbered from 1, in order of time, by the current timetable. The open ride is
+  today's last whose time has come on the learner's clock, so it closes when the next opens, or at
+  midnight. Missed rides don't pile up, and a start date in the past gives no extra ones.
+- A ride gets an installment only if it's after the last installment's, by date and then by number.
+  So moving a ride to a later time gives no second one, and nor does a change of time zone that takes
+  a learner back a day. Adding an earlier ride renumbers the open one, which may then get another.
+- If the open ride can't get one for that reason, or none is open, or the start date hasn't come,
+  asking shows today's latest installment, if there is one.
+- A ride that got `up_to_date` or `saved_for_later` isn't used up. While it's open, it can still get
+  something that's published later.
+- When the clocks go back, a ride that has opened stays open, and none opens twice. When they go
+  forward, a ride whose time is skipped opens at once. If they skip the whole of it, up to the next
+  ride or midnight, it never opens, so it isn't planned and nothing is saved for it.
+- A plan starts with the open ride if that may still get an installment, and leaves out the rides
+  that would get nothing. The finishing date is the day of its last ride. For someone who has
+  finished, it's the day of their last installment, and it moves if more is published. A finish that
+  only moves within a day isn't a move.
 - Someone who leaves keeps their installments and drops out of previews. If they join again, they go
   on where they stopped.
 
 Packing
-- What's unbreakable is the stretch between two stopping points. One that's longer than the ride is
-  delivered alone, even if its section has others.
+- What's unbreakable is the stretch between two stopping points. If the next one is longer than the
+  open ride, but fits a ride later today or tomorrow, it waits, and only a recap may come. If it fits
+  no such ride, it's delivered now and alone, even if its section has others.
 - An installment has the recap, then corrections' catch-ups from the oldest, then unread parts in the
   course's order. It ends at the first that doesn't fit, and nothing later is pulled forward.
 - An insertion is a catch-up for anyone who has begun a later section. It comes even ahead of the
   rest of a section that they're in the middle of.
 - A correction's catch-up is unbreakable, and goes only to those who had that part before it.
-- A long absence is 14 days or more since the last installment, even for someone who asked every day
-  and was up to date. So a recap may put their next section back by a ride.
+- A long absence is 14 days or more since the last installment's date, even for someone who asked
+  every day and was up to date. So a recap may put their next section back by a ride, and one may
+  fall due while a stretch is waiting.
 - A recap has the current summaries of the last three parts, counted as a minute each. A part with no
   summary shows its first 300 characters.
 - A recap is shortened to share the ride with what comes next. If there's no room at all, it has the
@@ -80,7 +101,7 @@ Publishing
 
 Retries
 - A write that's sent again within a day, under the same `idempotency-key`, isn't done again. For an
-  installment, the reply is the one that the key collected, even after midnight, with its
+  installment, the reply is the one that the key collected, even once that ride has closed, with its
   corrections as they are now. For an enrollment, it's the commute and the plan as they are now,
   and it doesn't bring back someone who has since left or been removed.
 
