@@ -13,6 +13,9 @@ its data (data/ by default).
 Anyone who can reach the server may sign up and create a course. Nothing limits the number of
 accounts, and each may store 200 MB of courses and drafts.
 
+**Nobody checks an email address.** Anyone can sign up as `sam@example.com`, and it's just a name.
+So before you invite such a name or make it an author, ask its owner whether the account is theirs.
+
 ## Try it
 
 ```sh

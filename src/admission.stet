@@ -2,10 +2,10 @@
 import error
 import json { Json }
 import server/http { Request, Response, SignedIn }
-import server/members { Member, Members }
 import server/store
 import server/verbs { Verbs }
 import ./access
+import ./authors { member_named }
 import ./impact
 import ./paging { Listing, Wanted }
 import ./rules
@@ -35,10 +35,6 @@ fn set_admission(
     http.empty(204)
   })
 }
-
-// `by_name` doesn't find a name that looks like an email address, since this service confirms none.
-// Whoever signed up with one could then never be invited or removed.
-fn member_named(known: Members, name: Str) -> Member { error.found(known.any_by_name(name)) }
 
 fn invite(caller: SignedIn<Text>, request: Request, course: Str, name: Str) -> Response {
   database.write(request, caller, (state, tx) => {

@@ -315,10 +315,15 @@ fn check_name(name: Str) {
     path = "{course}/learners/{name.percent_encode()}"
     expect eve.put(path, "").status() == 204 and eve.delete(path).status() == 204
     expect ride(sam, course) == "404 not_enrolled"
+
+    as_author = "{course}/authors/{name.percent_encode()}"
+    expect eve.put(as_author, "").status() == 204 and sam.get("{course}/drafts").status() == 200
+    expect eve.delete(as_author).status() == 204
+    expect refusal(sam.get("{course}/drafts")) == "403 not_an_author"
   })
 }
 
-test "a name that looks like an address or a path doesn't put a learner out of reach" {
+test "a name that looks like an address or a path doesn't put a learner or an author out of reach" {
   check_name(each("sam@example.com", "Sam", "a b", "a%2Fb", "%2e%2e", `..\a`, `\`, "...", "é?#"))
 }
 

@@ -2,7 +2,7 @@
 import error
 import json { Json }
 import server/http { Request, Response, SignedIn }
-import server/members { Members }
+import server/members { Member, Members }
 import server/verbs { Verbs }
 import ./access
 import ./state { database }
@@ -19,6 +19,10 @@ pub fn name_of(known: Members, id: Str) -> Text {
   known.get(id)?.name else panic("no member is ever removed")
 }
 
+// `by_name` doesn't find a name that looks like an email address, since this service confirms none.
+// Whoever signed up with one could then never be added to a course, or removed from it.
+pub fn member_named(known: Members, name: Str) -> Member { error.found(known.any_by_name(name)) }
+
 data Writers is Json { editor: Text, authors: List<Text> }
 
 fn list(caller: SignedIn<Text>, request: Request, course: Str) -> Writers {
@@ -33,7 +37,7 @@ fn list(caller: SignedIn<Text>, request: Request, course: Str) -> Writers {
 fn add(caller: SignedIn<Text>, request: Request, course: Str, name: Str) -> Response {
   database.write(request, caller, (state, tx) => {
     var found = access.as_editor(state, tx.user_id, course)
-    found.authors.push_unique(error.found(tx.members.by_name(name)).id)
+    found.authors.push_unique(member_named(tx.members, name).id)
     if found.authors.size > max_authors {
       fail error.conflict("The course has too many authors.", code: "too_many_authors")
     }
@@ -46,7 +50,7 @@ fn add(caller: SignedIn<Text>, request: Request, course: Str, name: Str) -> Resp
 fn remove(caller: SignedIn<Text>, request: Request, course: Str, name: Str) -> Response {
   database.write(request, caller, (state, tx) => {
     var found = access.as_editor(state, tx.user_id, course)
-    author = error.found(tx.members.by_name(name)).id
+    author = member_named(tx.members, name).id
     if not found.authors.has(author) { fail error.not_found() }
     found.authors.retain(id => id != author)
     state.courses.put(course, found)
