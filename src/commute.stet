@@ -11,6 +11,14 @@ pub type RideDays = List<Weekday> where 1 <= it.size <= 7, "must list 1 to 7 day
 // The calendar ends with the year 9999, and any course has to be able to finish by then.
 pub type StartDate = Date where it.year < 9000, "must be before the year 9000"
 
+pub const max_rides_per_day = 4
+
+// A day's rides are numbered in order of time.
+pub type RideNumber = Int where 1 <= it <= max_rides_per_day
+
+pub data RideId { date: Date, number: RideNumber }
+pub RideId is Ordered
+
 // `time_zone` is a name that `is_time_zone` has accepted.
 pub data Commute { start_date: StartDate, minutes: Minutes, days: RideDays, time_zone: Text }
 

@@ -1,5 +1,7 @@
 pub fn date(text: Str) -> Date { Date.parse(text) else panic("that isn't a date") }
 
+pub fn ride_on(day: Str, number: RideNumber = 1) -> RideId { RideId { date: date(day), number } }
+
 // A commute that starts on Monday 2027-03-01.
 pub fn commute_of(minutes: Minutes, days: RideDays = copy Weekday.all) -> Commute {
   Commute { start_date: date("2027-03-01"), minutes, days, time_zone: "UTC" }

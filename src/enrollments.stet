@@ -122,7 +122,7 @@ fn ride_view(ride: Ride, outline: Outline) -> PlannedRide {
     minutes: piece.minutes,
   })
 
-  PlannedRide { date: ride.date, minutes: items.sum(item => item.minutes), items }
+  PlannedRide { date: ride.id.date, minutes: items.sum(item => item.minutes), items }
 }
 
 fn show(caller: SignedIn<Text>, request: Request, course: Str) -> EnrollmentView {

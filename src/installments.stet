@@ -5,6 +5,7 @@ import time { Date }
 import server/http { Request, Response, SignedIn }
 import server/verbs { Verbs }
 import ./access
+import ./commute { RideId, RideNumber }
 import ./learner { NothingDue }
 import ./outline { Edition, Outline, PartId }
 import ./packing { Kind, Piece }
@@ -16,10 +17,14 @@ import ./state { Installment, State, database, text_key }
 pub fn add_routes(edit router: http.Router<Text>) {
   router.write("POST /courses/:course/installments", collect)
   router.read("GET /courses/:course/installments", list)
-  router.read("GET /courses/:course/installments/:date", show)
+  router.read("GET /courses/:course/installments/:date", show_first)
+  router.read("GET /courses/:course/installments/:date/:ride", show)
 }
 
-data Collected is Json { date: Date }
+// A receipt that was kept before rides had numbers has no `ride`.
+data Collected is Json { date: Date, ride: RideNumber = 1 }
+
+fn Collected.new(ride: RideId) -> Collected { Collected { date: ride.date, ride: ride.number } }
 
 // Asking again on the same day gives the same installment, so a client can always retry. With an
 // idempotency key, so does a retry after midnight.
@@ -27,21 +32,22 @@ fn collect(caller: SignedIn<Text>, request: Request, course: Str) -> Response {
   receipt = database.write(request, caller, (state, tx) => {
     var enrollment = access.as_learner(state, tx.user_id, course)
     today = enrollment.learner.commute.today(tx.now)
-    if state.installments.has((tx.user_id, course, today)) {
-      return http.json_of(200, Collected { date: today })
+    if state.rides_taken(tx.user_id, course, today).last() is some(latest) {
+      return http.json_of(200, Collected(latest))
     }
 
     outline = state.outline(course)
-    pieces = enrollment.learner.collect(outline, today).pieces catch reason { fail explain(reason) }
-    installment = Installment { pieces, titles: titles_of(pieces, outline) }
-    state.installments.insert((tx.user_id, course, today), installment)
+    ride = enrollment.learner.collect(outline, today) catch reason { fail explain(reason) }
+    installment = Installment { pieces: ride.pieces, titles: titles_of(ride.pieces, outline) }
+    state.installments.insert((tx.user_id, course, ride.id), installment)
     state.enrollments.put((tx.user_id, course), enrollment)
-    http.json_of(201, Collected { date: today })
+    http.json_of(201, Collected(ride.id))
   })
 
   body = receipt.bytes()?.utf8() else panic("a receipt has a body")
   collected = json.try_decode<Collected>(body) else panic("a receipt has its date")
-  repeats.in_place_of(receipt, installment_for(database.state(), caller.id, course, collected.date))
+  ride = RideId { date: collected.date, number: collected.ride }
+  repeats.in_place_of(receipt, installment_for(database.state(), caller.id, course, ride))
 }
 
 table explain(reason: NothingDue) -> error.Error {
@@ -77,18 +83,25 @@ pub data CorrectionView is Json {
 // `items` is as it was delivered, and only `corrections` can change.
 pub data InstallmentView is Json {
   date: Date,
+  ride: Int,
   minutes: Int,
   items: List<ItemView>,
   corrections: List<CorrectionView>,
 }
 
-fn view(state: State, course: Str, date: Date, installment: Installment) -> InstallmentView {
+fn view(state: State, course: Str, ride: RideId, installment: Installment) -> InstallmentView {
   outline = state.outline(course)
   items = installment.pieces.map(piece => item_view(state, course, outline, installment, piece))
   corrections = installment.oldest_texts()
     .filter_map((part, edition) => { correction_view(state, course, outline, part, edition) })
 
-  InstallmentView { date, minutes: installment.minutes(), items, corrections }
+  InstallmentView {
+    date: ride.date,
+    ride: ride.number,
+    minutes: installment.minutes(),
+    items,
+    corrections,
+  }
 }
 
 fn item_view(
@@ -114,21 +127,21 @@ pub proof fn shows_the_same_items(
   after: State,
   member: Text,
   course: Text,
-  date: Date,
+  ride: RideId,
 ) {
   require after.comes_from(before)
   require rules.keeps_history(before, after), rules.keeps_outlines(before, after)
 
-  claim if before.installments.row((member, course, date)) is some(delivered)
-      and view(before, course, date, delivered) returns shown {
-    after.installments.row((member, course, date)) is some(kept)
-      and if view(after, course, date, kept) returns later {
+  claim if before.installments.row((member, course, ride)) is some(delivered)
+      and view(before, course, ride, delivered) returns shown {
+    after.installments.row((member, course, ride)) is some(kept)
+      and if view(after, course, ride, kept) returns later {
         later.items == shown.items and later.minutes == shown.minutes
       }
   }
 
-  delivered = before.installments.row((member, course, date)) else return
-  kept = after.installments.row((member, course, date)) else return
+  delivered = before.installments.row((member, course, ride)) else return
+  kept = after.installments.row((member, course, ride)) else return
   prove kept == delivered
   prove every piece in delivered.pieces {
     if item_view(before, course, before.outline(course), delivered, piece) returns item {
@@ -174,19 +187,49 @@ fn text_of(state: State, course: Str, piece: Piece) -> Text {
   }
 }
 
-fn show(caller: SignedIn<Text>, request: Request, course: Str, date: Date) -> InstallmentView {
-  database.read(request, state => installment_for(state, caller.id, course, date))
+fn show_first(
+  caller: SignedIn<Text>,
+  request: Request,
+  course: Str,
+  date: Date,
+) -> InstallmentView {
+  database.read(request, state => first_installment_for(state, caller.id, course, date))
+}
+
+pub fn first_installment_for(
+  state: State,
+  member: Str,
+  course: Str,
+  date: Date,
+) -> InstallmentView {
+  claim succeeds == any number: RideNumber {
+    state.installments.row((member, course, RideId { date, number })) is not none
+  }
+
+  first = error.found(state.rides_taken(member, course, date).first())
+  installment_for(state, member, course, first)
+}
+
+fn show(
+  caller: SignedIn<Text>,
+  request: Request,
+  course: Str,
+  date: Date,
+  ride: RideNumber,
+) -> InstallmentView {
+  id = RideId { date, number: ride }
+  database.read(request, state => installment_for(state, caller.id, course, id))
 }
 
 // Someone who has left a course keeps what they were given.
-pub fn installment_for(state: State, member: Str, course: Str, date: Date) -> InstallmentView {
-  claim succeeds == (state.installments.row((member, course, date)) is not none)
+pub fn installment_for(state: State, member: Str, course: Str, ride: RideId) -> InstallmentView {
+  claim succeeds == (state.installments.row((member, course, ride)) is not none)
 
-  view(state, course, date, error.found(state.installments.get((member, course, date))))
+  view(state, course, ride, error.found(state.installments.get((member, course, ride))))
 }
 
 // `corrections` counts the notes attached, so that a client can tell when there's a new one.
-pub data InstallmentLine is Json { date: Date, minutes: Int, corrections: Int }
+pub data InstallmentLine is Json { date: Date, ride: RideNumber, minutes: Int, corrections: Int }
 
 fn list(
   caller: SignedIn<Text>,
@@ -206,20 +249,26 @@ pub fn listing_for(
   claim succeeds == (state.enrollments.row((member, course)) is not none)
   claim if succeeds {
     every item in result.items {
-      state.installments.row((member, course, item.date)) is some(own)
+      state.installments.row((member, course, RideId { date: item.date, number: item.ride }))
+          is some(own)
         and item.minutes == own.pieces.sum(piece => piece.minutes)
     }
   }
 
   if not state.enrollments.has((member, course)) { fail error.not_found() }
   own = state.installments.all().under((member, course))
-  days = own.page(wanted.from, wanted.limit, ((_, _, date), _) => date)
-  Listing { items: days.items.map(date => line(state, member, course, date)), next: days.next }
+  rides = own.page(wanted.from, wanted.limit, ((_, _, ride), _) => ride)
+  Listing { items: rides.items.map(ride => line(state, member, course, ride)), next: rides.next }
 }
 
-fn line(state: State, member: Str, course: Str, date: Date) -> InstallmentLine {
-  installment = state.installments.get((member, course, date)) else panic("it was just listed")
+fn line(state: State, member: Str, course: Str, ride: RideId) -> InstallmentLine {
+  installment = state.installments.get((member, course, ride)) else panic("it was just listed")
   counts = installment.oldest_texts()
     .map((part, shown) => state.corrections_to(course, part, shown).count())
-  InstallmentLine { date, minutes: installment.minutes(), corrections: counts.sum() }
+  InstallmentLine {
+    date: ride.date,
+    ride: ride.number,
+    minutes: installment.minutes(),
+    corrections: counts.sum(),
+  }
 }

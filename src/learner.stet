@@ -3,7 +3,7 @@ part proofs/learner
 
 import time { Date, epoch_day }
 import server/store
-import ./commute { Commute }
+import ./commute { Commute, RideId }
 import ./outline { Outline }
 import ./packing { Piece, Progress, Recap }
 
@@ -11,23 +11,43 @@ import ./packing { Piece, Progress, Recap }
 const long_absence_days = 14
 
 // What's read on one ride, whether it has been delivered or is only planned.
-pub data Ride { date: Date, pieces: List<Piece> }
+pub data Ride { id: RideId, pieces: List<Piece> }
 
 pub type Learner {
   pub commute: Commute,
   pub readonly progress: Progress = Progress(),
-  pub readonly last_ride: Date? = none,
+  pub readonly last_ride: RideId? = none,
   last_was_only_recap: Bool = false,
 }
 
-pub Learner is store.Row
+pub Learner is store.Row {
+  version = 2
+  fn upgrade(take old: LearnerV1) -> Learner {
+    Learner {
+      commute: old.commute,
+      progress: old.progress,
+      last_ride: old.last_ride.map(date => RideId { date, number: 1 }),
+      last_was_only_recap: old.last_was_only_recap,
+    }
+  }
+}
+
+// As it was saved when a day had one ride.
+data LearnerV1 {
+  commute: Commute,
+  progress: Progress = Progress(),
+  last_ride: Date? = none,
+  last_was_only_recap: Bool = false,
+}
+
+pub LearnerV1 is store.Row
 
 pub fn Learner.new(commute: Commute) -> Learner { Learner { commute } }
 
 // The first day on which the learner may have another installment.
 spec fn Learner.first_open_day(self, today: Date) -> Int {
   if @last_ride is some(last) {
-    max(epoch_day(last) + 1, epoch_day(today))
+    max(epoch_day(last.date) + 1, epoch_day(today))
   } else {
     epoch_day(today)
   }
@@ -37,18 +57,18 @@ spec fn Learner.first_open_day(self, today: Date) -> Int {
 pub fn Learner.next_ride(self, today: Date) -> Date {
   claim commute.is_ride_after(@commute, @first_open_day(today), 0, result)
 
-  if @last_ride is some(last) and last >= today { return @commute.ride_after(last) }
+  if @last_ride is some(last) and last.date >= today { return @commute.ride_after(last.date) }
   @commute.ride_from(today)
 }
 
 // The 14 is from NOTES.md, and not `long_absence_days`, so that a slip there is caught.
 spec fn Learner.has_been_absent(self, today: Date) -> Bool {
-  @last_ride is some(last) and epoch_day(today) - epoch_day(last) >= 14
+  @last_ride is some(last) and epoch_day(today) - epoch_day(last.date) >= 14
 }
 
 fn Learner.recap_on(self, date: Date) -> Recap {
   last = @last_ride else return :not_due
-  if time.days_between(last, date) < long_absence_days { return :not_due }
+  if time.days_between(last.date, date) < long_absence_days { return :not_due }
 
   // Otherwise someone who came once a month might get nothing but recaps.
   if @last_was_only_recap { :if_room } else { :due }
@@ -95,8 +115,8 @@ pub fn Learner.collect(edit self, outline: Outline, today: Date) -> Ride {
     @last_was_only_recap == every piece in result.pieces { piece.kind is :recap }
   }
 
-  claim if succeeds { result.date == today and today >= @commute.start_date }
-  claim if succeeds { @last_ride == some(today) }
+  claim if succeeds { result.id.date == today and today >= @commute.start_date }
+  claim if succeeds { @last_ride == some(result.id) }
   claim (succeeds or fails NothingDue.up_to_date)
     == (commute.has_ride(@commute, epoch_day(today))
       and (old self).first_open_day(today) == epoch_day(today))
@@ -107,9 +127,10 @@ pub fn Learner.collect(edit self, outline: Outline, today: Date) -> Ride {
   pieces = @progress.advance(outline, @commute.minutes, @recap_on(today))
   if pieces.is_empty() { fail NothingDue.up_to_date }
 
-  @last_ride = today
+  id = RideId { date: today, number: 1 }
+  @last_ride = id
   @last_was_only_recap = pieces.all(piece => piece.kind is :recap)
-  Ride { date: today, pieces }
+  Ride { id, pieces }
 }
 
 // All that the learner has yet to read, as of their next ride.
@@ -122,7 +143,7 @@ pub fn Learner.plan(self, queue: [Piece], today: Date) -> List<Ride> {
   var date = @next_ride(today), rides = List<Ride>(), at = 0
   while at < queue.size {
     end = at + packing.installment_size(queue[at..], @commute.minutes)
-    rides.push(Ride { date, pieces: copy queue[at..end] })
+    rides.push(Ride { id: RideId { date, number: 1 }, pieces: copy queue[at..end] })
     date = @commute.ride_after(date)
     at = end
   }
@@ -132,7 +153,7 @@ pub fn Learner.plan(self, queue: [Piece], today: Date) -> List<Ride> {
 
 // Whether that's the day of the learner's last installment, if they take every ride from today.
 pub spec fn Learner.finishes_on(self, queue: [Piece], today: Date, date: Date?) -> Bool {
-  if queue.is_empty() { return date == @last_ride }
+  if queue.is_empty() { return date == @last_ride?.date }
   rides = packing.rides_needed(queue, @commute.minutes, 0)
   date is some(last) and commute.is_ride_after(@commute, @first_open_day(today), rides - 1, last)
 }
@@ -152,5 +173,5 @@ pub fn Learner.finishing_date(self, queue: [Piece], today: Date) -> Date? {
     rides += 1
   }
 
-  if rides == 0 { @last_ride } else { @commute.later_ride(@next_ride(today), rides - 1) }
+  if rides == 0 { @last_ride?.date } else { @commute.later_ride(@next_ride(today), rides - 1) }
 }

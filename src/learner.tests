@@ -12,7 +12,7 @@ fn Learner.read_on(edit self, day: Str) -> Text {
 
 fn Learner.plan_on(self, day: Str) -> Text {
   @plan(@queue(course(), date(day)), date(day))
-    .map(ride => "{ride.date} {spelled(course(), ride.pieces)}")
+    .map(ride => "{ride.id.date} {spelled(course(), ride.pieces)}")
     .join(", ")
 }
 
@@ -77,5 +77,5 @@ test "the finishing date is that of the plan's last ride" (
   ann = Learner(commute_of(10, [day, more[0], more[1], more[2], more[3]]))
   today = date("2027-03-0{Int(weekday) + 1}")
   queue = ann.queue(outline_of([section("a", List.filled_by(parts, _ => 4))]), today)
-  expect ann.finishing_date(queue, today) == ann.plan(queue, today).last()?.date
+  expect ann.finishing_date(queue, today) == ann.plan(queue, today).last()?.id.date
 }

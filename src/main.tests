@@ -240,8 +240,16 @@ test "a learner collects one installment a ride, and keeps them" with scenarios 
     expect ann.get("{course}/installments").int_at("items.2.minutes") == 25
     page = ann.get("{course}/installments?limit=2")
     rest = ann.get("{course}/installments?from={page.text_at("next")}")
-    expect rest.body == `{"items":[{"date":"2027-03-05","minutes":25,"corrections":0}],"next":null}`
+    expect rest.body
+      == `{"items":[{"date":"2027-03-05","ride":1,"minutes":25,"corrections":0}],"next":null}`
+    expect ann.get("{course}/installments/2027-03-02/1").body == first.body
+    expect first.int_at("ride") == 1
+    for other in ["0", "2", "5", "first"] {
+      expect ann.get("{course}/installments/2027-03-02/{other}").status() == 404
+    }
+
     expect eve.get("{course}/installments/2027-03-02").status() == 404
+    expect eve.get("{course}/installments/2027-03-02/1").status() == 404
     expect eve.get("{course}/installments").status() == 404
   })
 }
@@ -584,6 +592,7 @@ fn set_up_customer(name: Str) -> Customer {
   learner = new_learner("{name}-learner", course, `{"minutes":5}`)
   _ = ride(learner, course)
   _ = learner.get("{course}/installments/2027-03-01")
+  _ = learner.get("{course}/installments/2027-03-01/1")
   _ = editor.get("{course}/sections/a")
   publish(editor, course, correction("a", 1, "{name}'s fix", 5, catch_up: 1))
   draft =

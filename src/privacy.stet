@@ -8,6 +8,7 @@ import error
 import time { Date }
 import ./access
 import ./admission
+import ./commute { RideId }
 import ./content { Passage }
 import ./courses
 import ./drafts
@@ -30,7 +31,8 @@ pub type Get =
   | enrollment_list(wanted: Wanted)
   | enrollment(course: Text, now: Moment)
   | installment_list(course: Text, wanted: Wanted)
-  | installment(course: Text, date: Date)
+  | first_installment(course: Text, date: Date)
+  | installment(course: Text, ride: RideId)
 
 type Reply =
   | course_list(Listing<courses.CourseView>)
@@ -67,8 +69,10 @@ fn answer(state: State, member: Str, get: Get) -> Reply {
     :enrollment(course, now) => :enrollment(enrollments.enrollment_for(state, member, course, now))
     :installment_list(course, wanted) =>
       :installment_list(installments.listing_for(state, member, course, wanted))
-    :installment(course, date) =>
-      :installment(installments.installment_for(state, member, course, date))
+    :first_installment(course, date) =>
+      :installment(installments.first_installment_for(state, member, course, date))
+    :installment(course, ride) =>
+      :installment(installments.installment_for(state, member, course, ride))
   }
 }
 
@@ -104,6 +108,7 @@ pub fn drafts_are_hidden(
   prove if get is :draft(..) { identical(before, after) }
   prove if get is :preview(..) { identical(before, after) }
   prove if get is :installment_list(..) { identical(before, after) }
+  prove if get is :first_installment(..) { identical(before, after) }
   prove if get is :installment(..) { identical(before, after) }
   proof_only(identical(before, after))
 }
@@ -113,7 +118,7 @@ pub fn installments_are_hidden(
   edit state: State,
   member: Str,
   get: Get,
-  key: (Text, Text, Date),
+  key: (Text, Text, RideId),
   other: Installment?,
 ) -> ProofOnly<Bool> fails nothing {
   claim result
@@ -180,7 +185,12 @@ pub fn texts_are_hidden(
   claim result
 
   if get is :section(..) { return proof_only(true) }
-  if get is :installment(course, date) and state.installments.has((member, course, date)) {
+  if get is :installment(course, ride) and state.installments.has((member, course, ride)) {
+    return proof_only(true)
+  }
+
+  if get is :first_installment(course, date)
+      and not state.rides_taken(member, course, date).is_empty() {
     return proof_only(true)
   }
 

@@ -1,6 +1,6 @@
 // The rules that every change to the stored data has to pass, whichever route makes it. Each
 // compares the State before a change with the State after it.
-import time { Date }
+import ./commute { RideId }
 import ./outline { Edition, PartId }
 import ./packing { Piece }
 import ./state { Enrollment, State }
@@ -101,23 +101,23 @@ pub fn records_only_deliveries(before: State, after: State) -> Bool {
   })
 }
 
-// What this change delivers in that day's installment, apart from its recap.
+// What this change delivers in that ride's installment, apart from its recap.
 fn just_delivered(
   before: State,
   after: State,
   member: Str,
   course: Str,
-  day: Date?,
+  ride: RideId?,
 ) -> Set<(PartId, Edition)> {
-  claim if day is some(date)
-      and before.installments.row((member, course, date)) is none
-      and after.installments.row((member, course, date)) is some(new) {
+  claim if ride is some(id)
+      and before.installments.row((member, course, id)) is none
+      and after.installments.row((member, course, id)) is some(new) {
     every piece in new.pieces {
       piece.kind is :recap or result.has((piece.part, piece.edition))
     }
   }
 
-  key = (member, course, day else return Set())
+  key = (member, course, ride else return Set())
   if before.installments.has(key) { return Set() }
   installment = after.installments.get(key) else return Set()
   readings = installment.pieces.filter(piece => piece.kind is not :recap)
@@ -139,13 +139,13 @@ pub fn fits_minutes(before: State, after: State) -> Bool {
 // Each installment is judged by the record from before the change, so two in one change could both
 // have the same part. There can't be two if each is for the learner's last ride.
 pub fn delivers_one_at_a_time(before: State, after: State) -> Bool {
-  after.installments.all_changes(before.installments, ((member, course, date), _, new) => {
-    new is none or after.enrollments.get((member, course))?.learner.last_ride == some(date)
+  after.installments.all_changes(before.installments, ((member, course, ride), _, new) => {
+    new is none or after.enrollments.get((member, course))?.learner.last_ride == some(ride)
   })
 }
 
 pub spec fn delivers_what_may_come_next(before: State, after: State) -> Bool {
-  every key: (Text, Text, Date) {
+  every key: (Text, Text, RideId) {
     if after.installments.row(key) is some(new) and before.installments.row(key) is none {
       may_come_next(before, key.0, key.1, new.pieces)
         and settles_catch_ups(before, after, key.0, key.1, new.pieces)

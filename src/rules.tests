@@ -1,7 +1,7 @@
 // These tests break each rule on purpose. The routes never do, so nothing else would notice if one
 // were weakened or left out of `State.rules`.
 import server/saved_state
-import ./commute { commute_of, date }
+import ./commute { commute_of, date, ride_on }
 import ./content { Passage, SectionDraft, PartDraft }
 import ./learner { Learner }
 import ./outline { Edition, Outline, PartId, amend, outline_of, section }
@@ -29,7 +29,7 @@ fn deliver(edit state: State, day: Str, minutes: Int) {
   var enrollment = state.enrollments.get(("ann", "c")) else panic("she's enrolled")
   enrollment.learner.commute = commute_of(minutes)
   pieces = enrollment.learner.collect(state.outline("c"), date(day)).pieces
-  state.installments.put(("ann", "c", date(day)), Installment { pieces, titles: Map() })
+  state.installments.put(("ann", "c", ride_on(day)), Installment { pieces, titles: Map() })
   state.enrollments.put(("ann", "c"), enrollment)
 }
 
@@ -124,7 +124,7 @@ test "only its learner collects an installment, and it has to fit" {
 
 test "what's delivered or published is never changed" {
   rule = "what's delivered or published is never changed"
-  first = ("ann", "c", date("2027-03-01"))
+  first = ("ann", "c", ride_on("2027-03-01"))
   expect broken_by("ann", state => state.installments.remove(first)) == rule
   expect broken_by("ann", state => _ = state.installments.update(first, it => it.pieces.clear()))
     == rule
@@ -136,9 +136,12 @@ test "what's delivered or published is never changed" {
 test "no part is delivered twice as new" {
   rule = "no part is delivered twice as new"
   ann = underway().enrollments.get(("ann", "c")) else panic("she's enrolled")
-  first = underway().installments.get(("ann", "c", date("2027-03-01"))) else panic("she has had it")
-  expect broken_by("ann", state => state.installments.put(("ann", "c", date("2027-03-02")), first))
-    == rule
+  first =
+    underway().installments.get(("ann", "c", ride_on("2027-03-01"))) else panic("she has had it")
+  expect broken_by(
+    "ann",
+    state => state.installments.put(("ann", "c", ride_on("2027-03-02")), first),
+  ) == rule
   expect broken_by("ann", state => state.enrollments.remove(("ann", "c"))) == rule
 
   starting_over = Enrollment { name: "ann", learner: Learner(commute_of(10)) }
@@ -193,7 +196,7 @@ test "a published section keeps its place, key, stopping points and prerequisite
 fn beginning() -> State {
   var state = underway()
   state.outlines.put("c", outline_of([section("a", [5, 5]), section("b", prerequisites: ["a"])]))
-  state.installments.remove(("ann", "c", date("2027-03-01")))
+  state.installments.remove(("ann", "c", ride_on("2027-03-01")))
   state.enrollments.put(("ann", "c"), Enrollment { name: "ann", learner: Learner(commute_of(10)) })
   state
 }
@@ -252,8 +255,10 @@ test "a recap can't bring a part ahead of its turn" {
 test "a recap can't run over, even by itself" {
   pieces = [Piece { ..part(1, 0), kind: :recap, minutes: 11 }]
   long = Installment { pieces: copy pieces[..], titles: Map() }
-  expect broken_by("ann", state => state.installments.put(("ann", "c", date("2027-03-02")), long))
-    == "an installment fits its learner's minutes"
+  expect broken_by(
+    "ann",
+    state => state.installments.put(("ann", "c", ride_on("2027-03-02")), long),
+  ) == "an installment fits its learner's minutes"
 }
 
 test "no part comes twice in one installment" {
@@ -262,7 +267,7 @@ test "no part comes twice in one installment" {
 
 test "nothing counts as read unless it was delivered" {
   rule = "nothing counts as read unless it was delivered"
-  second = ("ann", "c", date("2027-03-02"))
+  second = ("ann", "c", ride_on("2027-03-02"))
   never_saved = broken_by("ann", state => {
     deliver(edit state, "2027-03-02", 10)
     state.installments.remove(second)
@@ -305,7 +310,7 @@ test "a catch-up comes once, in its turn, to someone who had the old text" {
 
   skipped = broken_from(before, "ann", state => {
     deliver(edit state, "2027-03-02", 10)
-    state.installments.remove(("ann", "c", date("2027-03-02")))
+    state.installments.remove(("ann", "c", ride_on("2027-03-02")))
   })
 
   expect skipped == "nothing counts as read unless it was delivered"
@@ -314,8 +319,9 @@ test "a catch-up comes once, in its turn, to someone who had the old text" {
 test "one change can't deliver the same installment for two days" {
   twice = broken_by("ann", state => {
     deliver(edit state, "2027-03-03", 10)
-    new = state.installments.get(("ann", "c", date("2027-03-03"))) else panic("she has just had it")
-    state.installments.put(("ann", "c", date("2027-03-02")), new)
+    new = state.installments.get(("ann", "c", ride_on("2027-03-03")))
+      else panic("she has just had it")
+    state.installments.put(("ann", "c", ride_on("2027-03-02")), new)
   })
 
   expect twice == "a learner gets one installment at a time"

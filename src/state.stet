@@ -2,6 +2,7 @@
 import time { Date }
 import server/saved_state { Tx }
 import server/store
+import ./commute { RideId }
 import ./content { Change, Passage, Title }
 import ./learner { Learner }
 import ./outline { Edition, Outline, PartId }
@@ -85,11 +86,16 @@ pub type State {
   pub enrollments: store.Table<(Text, Text), Enrollment, store.InMemory, EnrollmentIndexes> =
     store.Table(),
 
-  // By member, course and the day on the learner's clock.
-  pub installments: store.Table<(Text, Text, Date), Installment> = store.Table(),
+  // By member, course and ride.
+  pub installments: store.Table<(Text, Text, RideId), Installment> = store.Table(),
 }
 
-pub State is store.Tables
+pub State is store.Tables { installments as store.key_version(2, by: as_first_ride) }
+
+// Installments were saved by their date, when a day had one ride.
+fn as_first_ride(old: (Text, Text, Date)) -> (Text, Text, RideId)? {
+  (old.0, old.1, RideId { date: old.2, number: 1 })
+}
 
 pub const database = saved_state.Database<State>.new()
 
@@ -114,6 +120,13 @@ pub fn State.is_taking(self, member: Str, course: Str) -> Bool {
 // The learner's progress is kept, so that nothing comes twice as new if they join again.
 pub fn State.end_enrollment(edit self, member: Str, course: Str) {
   _ = @enrollments.update((member, course), enrollment => enrollment.has_left = true)
+}
+
+// The rides on that day that gave the member an installment, in order.
+pub fn State.rides_taken(self, member: Str, course: Str, date: Date) -> List<RideId> {
+  List
+    .filled_by(commute.max_rides_per_day, at => RideId { date, number: at + 1 })
+    .filter(ride => @installments.has((member, course, ride)))
 }
 
 pub fn State.passage(self, key: TextKey) -> Passage {

@@ -14,7 +14,7 @@ pub fn keeps_its_finishing_date(edit learner: Learner, outline: Outline, today: 
   again = learner.next_ride(day)
   prove again == day
   ride = learner.collect(outline, day) catch reason {
-    return reason is :up_to_date and forecast == learner.last_ride
+    return reason is :up_to_date and forecast == learner.last_ride?.date
   }
 
   // The next ride is too soon for a recap, so the new queue is just the rest of the old one.
