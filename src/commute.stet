@@ -4,14 +4,10 @@ part proofs/commute
 import time { Date, epoch_day }
 import tzdata
 import ./outline { Minutes }
-
-pub type Weekday = mon | tue | wed | thu | fri | sat | sun
-pub type RideDays = List<Weekday> where 1 <= it.size <= 7, "must list 1 to 7 days"
+import ./timetable { RideDays, Weekday, max_rides_per_day }
 
 // The calendar ends with the year 9999, and any course has to be able to finish by then.
 pub type StartDate = Date where it.year < 9000, "must be before the year 9000"
-
-pub const max_rides_per_day = 4
 
 // A day's rides are numbered in order of time.
 pub type RideNumber = Int where 1 <= it <= max_rides_per_day

@@ -6,13 +6,14 @@ import server/http { Request, Response, SignedIn }
 import server/verbs { Verbs }
 import ./access
 import ./authors
-import ./commute { Commute, RideDays, StartDate, Weekday }
+import ./commute { Commute, StartDate }
 import ./learner { Learner, Ride }
 import ./outline { Minutes, Outline }
 import ./packing { Kind }
 import ./paging { Listing, Wanted }
 import ./repeats
 import ./state { Enrollment, State, database }
+import ./timetable { RideDays, Weekday }
 
 const max_learners_per_course = 1000
 const max_courses_per_learner = 100

@@ -1,6 +1,7 @@
-import ./commute { Weekday, commute_of, date }
+import ./commute { commute_of, date }
 import ./outline { outline_of, section }
 import ./packing { spelled }
+import ./timetable { Weekday }
 
 fn course() -> Outline {
   outline_of([section("a", [5, 5]), section("b", [10]), section("c", [4])])

@@ -8,6 +8,7 @@ import ./learner { Learner }
 import ./outline { Edition, Outline, PartId }
 import ./packing { Piece }
 import ./rules
+import ./timetable
 
 // `editor` and `authors` are members' ids.
 pub data Course {
@@ -125,7 +126,7 @@ pub fn State.end_enrollment(edit self, member: Str, course: Str) {
 // The rides on that day that gave the member an installment, in order.
 pub fn State.rides_taken(self, member: Str, course: Str, date: Date) -> List<RideId> {
   List
-    .filled_by(commute.max_rides_per_day, at => RideId { date, number: at + 1 })
+    .filled_by(timetable.max_rides_per_day, at => RideId { date, number: at + 1 })
     .filter(ride => @installments.has((member, course, ride)))
 }
 
