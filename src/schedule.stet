@@ -1,0 +1,87 @@
+// All of a learner's rides in one line, so that a plan of thousands is quick to walk.
+import time { Date, epoch_day }
+import ./commute { RideId }
+import ./outline { Minutes }
+import ./timetable { Rides, Weekday, max_rides_per_day }
+
+const slots_per_week = 7 * max_rides_per_day
+
+// Days count from Thursday 1970-01-01. Each has four slots, and its rides take the first of them.
+pub type Slot = Int
+
+pub fn day_of(slot: Slot) -> Int { slot.floor_div(max_rides_per_day) }
+pub fn first_slot(date: Date) -> Slot { date.day_number() * max_rides_per_day }
+pub fn slot_of(ride: RideId) -> Slot { first_slot(ride.date) + ride.number - 1 }
+
+pub fn ride_in(slot: Slot) -> RideId {
+  claim slot_of(result) == slot
+
+  RideId { date: Date.from_day_number(day_of(slot)), number: slot.floor_mod(max_rides_per_day) + 1 }
+}
+
+// Both arrays are by a slot's place in its week. `steps` is how far on the next ride is.
+pub type Schedule { start: Slot, week: [Minutes?; slots_per_week], steps: [Int; slots_per_week] }
+  claim every place, step in @steps {
+    1 <= step <= slots_per_week
+      and every passed in 1..step { @week[(place + passed) % slots_per_week] is none }
+  }
+
+// The length of the ride that a week like this has in that slot.
+spec fn listed_minutes(rides: Rides, slot: Int) -> Minutes? {
+  rides.on(Weekday.all[(slot.floor_div(4) + 3).floor_mod(7)]).get(slot.floor_mod(4))?.minutes
+}
+
+pub fn Schedule.new(rides: Rides, start_date: Date) -> Schedule {
+  claim every slot: Int {
+    result.length_of(slot)
+      == if slot < epoch_day(start_date) * 4 { none } else { listed_minutes(rides, slot) }
+  }
+
+  var week: [Minutes?; slots_per_week] = [none; slots_per_week]
+  for day in 0..7 {
+    for index, ride in rides.on(Weekday.all[(day + 3) % 7]) {
+      week[day * max_rides_per_day + index] = ride.minutes
+    }
+  }
+
+  var steps = [1; slots_per_week]
+  for place in 0..slots_per_week { steps[place] = step_from(week, place) }
+  Schedule { start: first_slot(start_date), week, steps }
+}
+
+fn step_from(week: [Minutes?; slots_per_week], place: Size) -> Int {
+  claim 1 <= result <= slots_per_week
+  claim every passed in 1..result { week[(place + passed) % slots_per_week] is none }
+
+  for step in 1..slots_per_week {
+    if week[(place + step) % slots_per_week] is not none { return step }
+  }
+
+  slots_per_week
+}
+
+pub spec fn Schedule.length_of(self, slot: Int) -> Minutes? {
+  if slot < @start { none } else { @week[slot.floor_mod(slots_per_week)] }
+}
+
+// The length of the ride in that slot, if it has one.
+pub fn Schedule.minutes_at(self, slot: Slot) -> Minutes? {
+  claim result == @length_of(slot)
+
+  if slot < @start { none } else { @week[slot.floor_mod(slots_per_week)] }
+}
+
+// The first ride in that slot or a later one, and its length.
+pub fn Schedule.ride_from(self, earliest: Slot) -> (Slot, Minutes) {
+  claim result.0 >= earliest and @length_of(result.0) == some(result.1)
+  claim every slot in earliest..result.0 { @length_of(slot) is none }
+
+  var slot = max(earliest, @start)
+  loop {
+    invariant slot >= max(earliest, @start)
+    invariant every passed in earliest..slot { @length_of(passed) is none }
+
+    if @minutes_at(slot) is some(minutes) { return (slot, minutes) }
+    slot += @steps[slot.floor_mod(slots_per_week)]
+  }
+}
