@@ -1,10 +1,10 @@
 // When a learner rides, and for how long. Every date here is on the learner's own clock.
-part proofs/commute
-
 import time { Date, epoch_day }
 import tzdata
+import zone { Zone }
+import server/store
 import ./outline { Minutes }
-import ./timetable { RideDays, Weekday, max_rides_per_day }
+import ./timetable { ClockTime, Departure, RideDays, Rides, Weekday, max_rides_per_day }
 
 // The calendar ends with the year 9999, and any course has to be able to finish by then.
 pub type StartDate = Date where it.year < 9000, "must be before the year 9000"
@@ -16,89 +16,67 @@ pub data RideId { date: Date, number: RideNumber }
 pub RideId is Ordered
 
 // `time_zone` is a name that `is_time_zone` has accepted.
-pub data Commute { start_date: StartDate, minutes: Minutes, days: RideDays, time_zone: Text }
+pub data Commute { start_date: StartDate, rides: Rides, time_zone: Text }
+
+pub Commute is store.Row {
+  version = 2
+  fn upgrade(take old: CommuteV1) -> Commute {
+    Commute {
+      start_date: old.start_date,
+      rides: :daily(old.minutes, old.days),
+      time_zone: old.time_zone,
+    }
+  }
+}
+
+// As it was saved before there were timetables.
+data CommuteV1 { start_date: StartDate, minutes: Minutes, days: RideDays, time_zone: Text }
+pub CommuteV1 is store.Row
 
 pub fn is_time_zone(name: Str) -> Bool { tzdata.load(name) is not none }
 
-pub fn date_in(time_zone: Str, now: Moment) -> Date {
-  zone = tzdata.load(time_zone) else panic("a time zone has left the database")
-  zone.to_local(now).date
+// What a learner's clock shows.
+pub data WallClock { today: Date, time: ClockTime }
+
+fn zone_named(name: Str) -> Zone {
+  tzdata.load(name) else panic("a time zone has left the database")
 }
 
-pub fn Commute.today(self, now: Moment) -> Date { date_in(@time_zone, now) }
+pub fn date_in(time_zone: Str, now: Moment) -> Date { zone_named(time_zone).to_local(now).date }
 
-// In claims, a day is a count from Thursday 1970-01-01.
-pub spec fn has_ride(commute: Commute, day: Int) -> Bool {
-  day >= epoch_day(commute.start_date) and commute.days.has(Weekday.all[(day + 3).floor_mod(7)])
-}
-
-// The number of rides on `from` or later, and before `to`.
-pub spec fn rides_between(commute: Commute, from: Int, to: Int) -> Int {
-  claim result >= 0
-  claim (result == 0) == every day in from..to { not has_ride(commute, day) }
-
-  decreases to - from
-
-  if to <= from { return 0 }
-  rides_between(commute, from, to - 1) + if has_ride(commute, to - 1) { 1 } else { 0 }
-}
-
-// Whether `date` has a ride, with just `skipped` others before it, counting from that day.
-pub spec fn is_ride_after(commute: Commute, from: Int, skipped: Int, date: Date) -> Bool {
-  from <= epoch_day(date)
-    and has_ride(commute, epoch_day(date))
-    and rides_between(commute, from, epoch_day(date)) == skipped
-}
-
-// The first ride on or after that date.
-pub fn Commute.ride_from(self, earliest: Date) -> Date {
-  claim is_ride_after(self, epoch_day(earliest), 0, result)
-  claim epoch_day(result) < max(epoch_day(earliest), epoch_day(@start_date)) + 7
-
-  var date = if earliest < @start_date { @start_date } else { earliest }
-  while not @rides_on(date) {
-    invariant every day in epoch_day(earliest)..epoch_day(date) { not has_ride(self, day) }
-
-    date = days_after(date, 1)
+pub fn Commute.clock(self, now: Moment) -> WallClock {
+  local = zone_named(@time_zone).to_local(now)
+  WallClock {
+    today: local.date,
+    time: ClockTime { minute: local.time.hour * 60 + local.time.minute },
   }
-
-  proof rides_in_a_week(self, max(epoch_day(earliest), epoch_day(@start_date)))
-  date
 }
 
-pub fn Commute.ride_after(self, date: Date) -> Date {
-  claim is_ride_after(self, epoch_day(date) + 1, 0, result)
+// That day's rides, whether or not the start date has come.
+pub fn Commute.rides_on(self, date: Date) -> List<Departure> {
+  // 1970-01-01 was a Thursday.
+  claim result == @rides.on(Weekday.all[(epoch_day(date) + 3).floor_mod(7)])
 
-  @ride_from(days_after(date, 1))
+  @rides.on(Weekday.all[date.weekday() - 1])
 }
 
-// The ride that comes that many after the one on `first`. Whole weeks are skipped at once.
-pub fn Commute.later_ride(self, first: Date, rides: Size) -> Date {
-  proved require has_ride(self, epoch_day(first))
-  claim is_ride_after(self, epoch_day(first), rides, result)
-
-  per_week = Weekday.all.count(day => @days.has(day))
-  var date = days_after(first, rides / per_week * 7)
-  proof rides_in_weeks(self, epoch_day(first), rides / per_week)
-  for done in 0..rides % per_week {
-    invariant is_ride_after(self, epoch_day(first), rides / per_week * per_week + done, date)
-
-    spec last = epoch_day(date)
-    date = @ride_after(date)
-    proof rides_add_up(self, epoch_day(first), last + 1, epoch_day(date))
-  }
-
-  date
+pub fn Commute.departure(self, ride: RideId) -> Departure? {
+  @rides_on(ride.date).get(ride.number - 1)
 }
 
-fn Commute.rides_on(self, date: Date) -> Bool {
-  claim result == @days.has(Weekday.all[(epoch_day(date) + 3).floor_mod(7)])
-
-  @days.has(Weekday.all[date.weekday() - 1])
+// Whether that's today's last ride whose time has come.
+pub spec fn Commute.is_open(self, ride: RideId, clock: WallClock) -> Bool {
+  ride.date == clock.today
+    and @departure(ride) is some(its)
+    and its.at.minute <= clock.time.minute
+    and every index, later in @rides_on(clock.today) {
+      index < ride.number or later.at.minute > clock.time.minute
+    }
 }
 
-fn days_after(date: Date, days: Int) -> Date {
-  claim epoch_day(result) == epoch_day(date) + days
+pub fn Commute.open_ride(self, clock: WallClock) -> RideId? {
+  claim every ride: RideId { @is_open(ride, clock) == (result == some(ride)) }
 
-  date.plus_days(days) else panic("the calendar has ended")
+  index = try @rides_on(clock.today).find_last_where(ride => ride.at.minute <= clock.time.minute)
+  RideId { date: clock.today, number: index + 1 }
 }

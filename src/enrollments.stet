@@ -13,7 +13,7 @@ import ./packing { Kind }
 import ./paging { Listing, Wanted }
 import ./repeats
 import ./state { Enrollment, State, database }
-import ./timetable { RideDays, Weekday }
+import ./timetable { RideDays, Rides, Weekday }
 
 const max_learners_per_course = 1000
 const max_courses_per_learner = 100
@@ -35,18 +35,25 @@ data CommuteForm is Json {
 }
 
 fn CommuteForm.applied_to(self, current: Commute?, now: Moment) -> Commute {
-  minutes = error.check_field("minutes", @minutes else current?.minutes, "is needed")
+  rides = @rides_in_place_of(current?.rides)
   time_zone = @time_zone else current?.time_zone else "UTC"
   if not commute.is_time_zone(time_zone) {
     fail error.with_field(error.bad_request("must be a name such as Europe/Oslo"), "time_zone")
   }
 
   Commute {
-    minutes,
-    days: @days else current?.days else copy Weekday.all,
+    rides,
     time_zone,
     start_date: @start_date else current?.start_date else commute.date_in(time_zone, now),
   }
+}
+
+fn CommuteForm.rides_in_place_of(self, current: Rides?) -> Rides {
+  if current is some(:daily(minutes, days)) {
+    return :daily(error.check_field("minutes", @minutes else minutes, "is needed"), @days else days)
+  }
+
+  :daily(error.check_field("minutes", @minutes else none, "is needed"), @days else copy Weekday.all)
 }
 
 fn enroll(caller: SignedIn<Text>, request: Request, course: Str, form: CommuteForm) -> Response {
@@ -101,16 +108,16 @@ pub data EnrollmentView {
 pub EnrollmentView is Json { writes_null = true }
 
 fn view(learner: Learner, outline: Outline, now: Moment) -> EnrollmentView {
-  Commute { minutes, days, time_zone, start_date } = learner.commute
-  today = learner.commute.today(now)
-  queue = learner.queue(outline, today)
-  upcoming = learner.plan(queue, today).map(ride => ride_view(ride, outline))
+  Commute { rides, time_zone, start_date } = learner.commute
+  :daily(minutes, days) = rides else panic("no route takes a timetable")
+  clock = learner.commute.clock(now)
+  upcoming = learner.plan(outline, clock).map(ride => ride_view(ride, outline))
   EnrollmentView {
     minutes,
     days,
     time_zone,
     start_date,
-    finishing_date: learner.finishing_date(queue, today),
+    finishing_date: learner.finishing_date(learner.progress.due(outline), clock),
     upcoming,
   }
 }

@@ -28,8 +28,7 @@ pub spec fn needs_catch_up(outline: Outline, progress: Progress) -> Bool {
 
 // The finishing date that the learner would be shown, with that outline.
 pub spec fn finishing_date(learner: Learner, outline: Outline, now: Moment) -> Date? {
-  today = learner.commute.today(now)
-  learner.finishing_date(learner.queue(outline, today), today)
+  learner.finishing_date(learner.progress.due(outline), learner.commute.clock(now))
 }
 
 // How that learner's finishing date differs between the two outlines, if it does.
@@ -126,12 +125,12 @@ fn Impact.add(edit self, enrollment: Enrollment, before: Outline, after: Outline
   }
 
   Enrollment { name, learner, .. } = enrollment
-  today = learner.commute.today(now)
-  queue = learner.queue(after, today)
-  if queue.any(piece => is_catch_up_for(piece, after.edition)) { @needs_catch_up.push(name) }
+  clock = learner.commute.clock(now)
+  due = learner.progress.due(after)
+  if due.any(piece => is_catch_up_for(piece, after.edition)) { @needs_catch_up.push(name) }
 
-  from = learner.finishing_date(learner.queue(before, today), today)
-  to = learner.finishing_date(queue, today)
+  from = learner.finishing_date(learner.progress.due(before), clock)
+  to = learner.finishing_date(due, clock)
   if from != to { @finishing_date_moves.push(Move { learner: name, from, to }) }
 }
 

@@ -31,13 +31,13 @@ fn Collected.new(ride: RideId) -> Collected { Collected { date: ride.date, ride:
 fn collect(caller: SignedIn<Text>, request: Request, course: Str) -> Response {
   receipt = database.write(request, caller, (state, tx) => {
     var enrollment = access.as_learner(state, tx.user_id, course)
-    today = enrollment.learner.commute.today(tx.now)
-    if state.rides_taken(tx.user_id, course, today).last() is some(latest) {
+    clock = enrollment.learner.commute.clock(tx.now)
+    if state.rides_taken(tx.user_id, course, clock.today).last() is some(latest) {
       return http.json_of(200, Collected(latest))
     }
 
     outline = state.outline(course)
-    ride = enrollment.learner.collect(outline, today) catch reason { fail explain(reason) }
+    ride = enrollment.learner.collect(outline, clock) catch reason { fail explain(reason) }
     installment = Installment { pieces: ride.pieces, titles: titles_of(ride.pieces, outline) }
     state.installments.insert((tx.user_id, course, ride.id), installment)
     state.enrollments.put((tx.user_id, course), enrollment)
@@ -53,6 +53,7 @@ fn collect(caller: SignedIn<Text>, request: Request, course: Str) -> Response {
 table explain(reason: NothingDue) -> error.Error {
   :not_started   => error.conflict("Your start date hasn't come yet.", code: "not_started")
   :no_ride_today => error.conflict("You have no ride today.", code: "no_ride_today")
+  :too_early     => error.conflict("Today's first ride hasn't opened yet.", code: "too_early")
   :up_to_date    => error.conflict("You have had all that's published.", code: "up_to_date")
 }
 

@@ -1,4 +1,4 @@
-import ./commute { commute_of, date }
+import ./commute { clock_at, commute_by, commute_of, date }
 import ./outline { outline_of, section }
 import ./packing { spelled }
 import ./timetable { Weekday }
@@ -8,17 +8,17 @@ fn course() -> Outline {
 }
 
 fn Learner.read_on(edit self, day: Str) -> Text {
-  spelled(course(), @collect(course(), date(day)).pieces)
+  spelled(course(), @collect(course(), clock_at(day)).pieces)
 }
 
 fn Learner.plan_on(self, day: Str) -> Text {
-  @plan(@queue(course(), date(day)), date(day))
+  @plan(course(), clock_at(day))
     .map(ride => "{ride.id.date} {spelled(course(), ride.pieces)}")
     .join(", ")
 }
 
 fn Learner.finishing_on(self, outline: Outline, day: Str) -> Date? {
-  @finishing_date(@queue(outline, date(day)), date(day))
+  @finishing_date(@progress.due(outline), clock_at(day))
 }
 
 test "there's one installment for each ride, from the start date" {
@@ -32,6 +32,18 @@ test "there's one installment for each ride, from the start date" {
   expect ann.read_on("2027-03-11") == "c1"
   expect ann.read_on("2027-03-15") fails :up_to_date
   expect ann.finishing_on(course(), "2027-03-15") == date("2027-03-11")
+}
+
+test "each of a day's rides has its own installment, of its own length" {
+  var ann = Learner(commute_by(["mon,tue 07:30 5", "mon,tue 17:00 15"]))
+  expect ann.plan_on("2027-03-01 07:00") == "2027-03-01 a1, 2027-03-01 a2 b1, 2027-03-02 c1"
+  expect ann.plan_on("2027-03-01 17:00") == "2027-03-01 a1 a2, 2027-03-02 b1, 2027-03-02 c1"
+  expect ann.read_on("2027-03-01 07:29") fails :too_early
+  expect ann.read_on("2027-03-01 07:30") == "a1"
+  expect ann.read_on("2027-03-01 16:59") fails :no_ride_today
+  expect ann.read_on("2027-03-01 17:00") == "a2 b1"
+  expect ann.read_on("2027-03-02 17:00") == "c1"
+  expect ann.read_on("2027-03-01 07:00") fails :no_ride_today  // Her clock has gone back.
 }
 
 test "a missed ride moves the plan back" {
@@ -76,7 +88,7 @@ test "the finishing date is that of the plan's last ride" (
   weekday: Weekday,
 ) {
   ann = Learner(commute_of(10, [day, more[0], more[1], more[2], more[3]]))
-  today = date("2027-03-0{Int(weekday) + 1}")
-  queue = ann.queue(outline_of([section("a", List.filled_by(parts, _ => 4))]), today)
-  expect ann.finishing_date(queue, today) == ann.plan(queue, today).last()?.id.date
+  today = "2027-03-0{Int(weekday) + 1}"
+  outline = outline_of([section("a", List.filled_by(parts, _ => 4))])
+  expect ann.finishing_on(outline, today) == ann.plan(outline, clock_at(today)).last()?.id.date
 }

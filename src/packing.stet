@@ -52,15 +52,32 @@ pub fn Progress.queue(self, outline: Outline, minutes: Minutes, recap: Recap) ->
   claim every catch_up in outline.catch_ups { brings(result, catch_up) == is_owed(self, catch_up) }
   claim brings_owed_catch_ups(outline, self, result)
 
-  corrections = @corrections(outline)
-  unread = @unread(outline)
-  proof keeps_order_behind(outline, self, corrections, unread)
-  due = corrections + unread
+  due = @due(outline)
   next = due.first() else return []
   opening = @recap(outline, recap_size(recap, minutes, next.minutes))
   proof keeps_order_behind(outline, self, opening, due)
   proof misses_nothing_due(outline, self, opening + due)
   opening + due
+}
+
+// The same, without a recap.
+pub fn Progress.due(self, outline: Outline) -> List<Piece> {
+  claim every section in outline.sections { completes(self, result, section) }
+  claim follows_prerequisites(outline, self, result)
+  claim keeps_parts_in_order(self, result)
+  claim repeats_nothing(self, result)
+  claim is_as_published(outline, result)
+  claim marks_catch_ups(outline, self, result)
+  claim revisits_only_the_past(self, result)
+  claim is_all_thats_due(outline, self, result)
+  claim every catch_up in outline.catch_ups { brings(result, catch_up) == is_owed(self, catch_up) }
+  claim brings_owed_catch_ups(outline, self, result)
+
+  corrections = @corrections(outline)
+  unread = @unread(outline)
+  proof keeps_order_behind(outline, self, corrections, unread)
+  proof misses_nothing_due(outline, self, corrections + unread)
+  corrections + unread
 }
 
 // Whether the learner has that part from before that edition.
@@ -81,7 +98,7 @@ fn Progress.corrections(self, outline: Outline) -> List<Piece> {
 }
 
 // A recap is cut short if that lets it share the ride with what comes next.
-fn recap_size(recap: Recap, minutes: Minutes, next_minutes: Minutes) -> Size {
+pub fn recap_size(recap: Recap, minutes: Minutes, next_minutes: Minutes) -> Size {
   claim result <= minutes
   claim if recap is :due { result >= 1 }
 
@@ -94,7 +111,7 @@ fn recap_size(recap: Recap, minutes: Minutes, next_minutes: Minutes) -> Size {
 }
 
 // The summaries of the parts that the learner got last, as they read now.
-fn Progress.recap(self, outline: Outline, size: Size) -> List<Piece> {
+pub fn Progress.recap(self, outline: Outline, size: Size) -> List<Piece> {
   claim result.size == min(size, @received.size)
   claim every piece in result { piece.kind is :recap and @received.has(piece.part) }
   claim is_as_published(outline, result)
@@ -154,25 +171,22 @@ fn Progress.has_begun(self, section: Section) -> Bool {
   @received.has(PartId { section: section.id, index: 0 })
 }
 
-// How many pieces from the front of the queue make one installment.
-pub fn installment_size(queue: [Piece], minutes: Minutes) -> Size {
-  claim result <= queue.size and (result == 0) == queue.is_empty()
-  claim result == 1 or queue[..result].sum(piece => piece.minutes) <= minutes
+// How many pieces from the front of the queue go in an installment that has `used` minutes so far.
+pub fn installment_size(queue: [Piece], minutes: Minutes, used: Size = 0) -> Size {
+  claim result <= queue.size and if used == 0 { (result == 0) == queue.is_empty() }
+  claim (result == 1 and used == 0)
+    or result == 0
+    or used + queue[..result].sum(piece => piece.minutes) <= minutes
 
   // Nothing is held back that would have fitted.
-  claim result == queue.size or queue[..result + 1].sum(piece => piece.minutes) > minutes
-  claim if not queue.is_empty() {
-    rides_needed(queue, minutes, 0) == 1 + rides_needed(queue[result..], minutes, 0)
-  }
+  claim result == queue.size or used + queue[..result + 1].sum(piece => piece.minutes) > minutes
 
-  var total = 0
+  var total = used
   for at, piece in queue {
-    invariant total == queue[..at].sum(each => each.minutes)
-    invariant at == 0
-      or rides_needed(queue, minutes, 0) == 1 + rides_needed(queue[at..], minutes, minutes - total)
+    invariant total == used + queue[..at].sum(each => each.minutes)
 
+    if total > 0 and total + piece.minutes > minutes { return at }
     total += piece.minutes
-    if total > minutes and at > 0 { return at }
   }
 
   queue.size
@@ -205,10 +219,13 @@ pub fn Progress.advance(
   proof misses_nothing_due(outline, self, pieces)
   spec queue = pieces
   pieces.truncate(installment_size(pieces, minutes))
+  @record(pieces)
+  proof rest_stays_due(outline, old self, self, queue, pieces.size)
+  pieces
+}
+
+pub fn Progress.record(edit self, pieces: [Piece]) {
   for piece in pieces {
     if piece.kind is not :recap { @received[piece.part] = piece.edition }
   }
-
-  proof rest_stays_due(outline, old self, self, queue, pieces.size)
-  pieces
 }

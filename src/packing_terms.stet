@@ -196,15 +196,3 @@ pub spec fn is_all_thats_due(outline: Outline, progress: Progress, pieces: [Piec
       if is_due(outline, progress, due) { lists(pieces, due) }
     }
 }
-
-// How many more rides these pieces take, if the ride that's under way has `room` minutes left.
-pub spec fn rides_needed(pieces: [Piece], minutes: Int, room: Int) -> Int {
-  claim result >= 0
-
-  first = pieces.first() else return 0
-  if first.minutes <= room {
-    return rides_needed(pieces[1..], minutes, room - first.minutes)
-  }
-
-  1 + rides_needed(pieces[1..], minutes, minutes - first.minutes)
-}

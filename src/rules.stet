@@ -127,12 +127,12 @@ fn just_delivered(
 // Only one unbreakable thing may run over: a part, or a correction's catch-up. `may_come_next` ties
 // the minutes that a piece records to those that were published.
 pub fn fits_minutes(before: State, after: State) -> Bool {
-  after.installments.all_changes(before.installments, ((member, course, _), _, new) => {
+  after.installments.all_changes(before.installments, ((member, course, id), _, new) => {
     installment = new else return true
     enrollment = before.enrollments.get((member, course)) else return false
+    ride = enrollment.learner.commute.departure(id) else return false
     is_unbreakable = installment.pieces is [only] and only.kind is not :recap
-    is_unbreakable
-      or installment.pieces.sum(piece => piece.minutes) <= enrollment.learner.commute.minutes
+    is_unbreakable or installment.pieces.sum(piece => piece.minutes) <= ride.minutes
   })
 }
 

@@ -1,7 +1,7 @@
 // These tests break each rule on purpose. The routes never do, so nothing else would notice if one
 // were weakened or left out of `State.rules`.
 import server/saved_state
-import ./commute { commute_of, date, ride_on }
+import ./commute { clock_at, commute_by, commute_of, ride_on }
 import ./content { Passage, SectionDraft, PartDraft }
 import ./learner { Learner }
 import ./outline { Edition, Outline, PartId, amend, outline_of, section }
@@ -28,7 +28,7 @@ fn underway() -> State {
 fn deliver(edit state: State, day: Str, minutes: Int) {
   var enrollment = state.enrollments.get(("ann", "c")) else panic("she's enrolled")
   enrollment.learner.commute = commute_of(minutes)
-  pieces = enrollment.learner.collect(state.outline("c"), date(day)).pieces
+  pieces = enrollment.learner.collect(state.outline("c"), clock_at(day)).pieces
   state.installments.put(("ann", "c", ride_on(day)), Installment { pieces, titles: Map() })
   state.enrollments.put(("ann", "c"), enrollment)
 }
@@ -119,7 +119,21 @@ test "only its learner collects an installment, and it has to fit" {
   expect broken_by("ann", state => deliver(edit state, "2027-03-02", 10)) == ""
   expect broken_by("eve", state => deliver(edit state, "2027-03-02", 10)) == by_learner
   expect broken_by("ann", state => deliver(edit state, "2027-03-02", 15))
-    == "an installment fits its learner's minutes"
+    == "an installment fits its ride's minutes"
+}
+
+test "an installment has to fit the ride that it's for, and there has to be one" {
+  rule = "an installment fits its ride's minutes"
+  (timetable, expected) = each(
+    ("tue 07:30 10; tue 17:00 5", ""),
+    ("tue 17:00 10; tue 07:30 5", rule),
+    ("wed 07:30 10", rule),
+  )
+
+  var before = underway()
+  commute = commute_by(timetable.split(';').list())
+  _ = before.enrollments.update(("ann", "c"), it => it.learner.commute = commute)
+  expect broken_from(before, "ann", state => deliver(edit state, "2027-03-02", 10)) == expected
 }
 
 test "what's delivered or published is never changed" {
@@ -258,7 +272,7 @@ test "a recap can't run over, even by itself" {
   expect broken_by(
     "ann",
     state => state.installments.put(("ann", "c", ride_on("2027-03-02")), long),
-  ) == "an installment fits its learner's minutes"
+  ) == "an installment fits its ride's minutes"
 }
 
 test "no part comes twice in one installment" {

@@ -209,7 +209,7 @@ pub State is saved_state.Stored {
     proved require none_skipped
 
     in_time =
-      tx.keeps_rule("an installment fits its learner's minutes", rules.fits_minutes(before, after))
+      tx.keeps_rule("an installment fits its ride's minutes", rules.fits_minutes(before, after))
     proved require in_time
 
     one_at_a_time = tx.keeps_rule(

@@ -20,30 +20,13 @@ proof fn keeps_order_behind(outline: Outline, progress: Progress, ahead: [Piece]
 }
 
 // There's only one list of what's due, apart from which of its parts are marked as catch-ups.
-pub proof fn what_is_due_takes_as_long(
-  outline: Outline,
-  progress: Progress,
-  one: [Piece],
-  other: [Piece],
-  minutes: Int,
-) {
+pub proof fn one_list_is_due(outline: Outline, progress: Progress, one: [Piece], other: [Piece]) {
   require is_all_thats_due(outline, progress, one), is_all_thats_due(outline, progress, other)
-  claim one.size == other.size and rides_needed(one, minutes, 0) == rides_needed(other, minutes, 0)
+  claim one.map(unmarked) == other.map(unmarked)
 
   same_members_sorted(one.map(unmarked), other.map(unmarked), (a, b) => {
     is_due(outline, progress, a) and is_due(outline, progress, b) and goes_before(outline, a, b)
   })
-
-  marks_take_no_time(one, other, minutes, 0)
-}
-
-proof fn marks_take_no_time(one: [Piece], other: [Piece], minutes: Int, room: Int) {
-  require one.size == other.size, every at, piece in one { piece.minutes == other[at].minutes }
-  claim rides_needed(one, minutes, room) == rides_needed(other, minutes, room)
-
-  first = one.first() else return
-  marks_take_no_time(one[1..], other[1..], minutes, room - first.minutes)
-  marks_take_no_time(one[1..], other[1..], minutes, minutes - first.minutes)
 }
 
 proof fn misses_nothing_due(outline: Outline, progress: Progress, queue: [Piece]) {

@@ -1,0 +1,61 @@
+// What a learner will get, and when they'll finish, if they take every ride from now on.
+part of learner
+
+fn Learner.schedule(self) -> Schedule { Schedule(@commute.rides, @commute.start_date) }
+
+// Closed rides aren't made up, and a ride gets one installment at most.
+fn Learner.first_free_slot(self, clock: WallClock) -> Slot {
+  unclosed = @commute.open_ride(clock).map(ride => slot_of(ride)) else first_slot(clock.today)
+  if @last_ride is some(last) { max(unclosed, slot_of(last) + 1) } else { unclosed }
+}
+
+// A planned installment: a recap of so many parts, and then so many pieces of what's due.
+data Portion { slot: Slot, recapped: Size, read: Size }
+
+// The first installment in that slot or a later one.
+fn next_portion(schedule: Schedule, past: Past, due: [Piece], from: Slot) -> Portion {
+  (slot, minutes) = schedule.ride_from(from)
+  recap = past.recap_on(day_of(slot))
+  recapped = min(packing.recap_size(recap, minutes, due[0].minutes), past.parts_had)
+  Portion { slot, recapped, read: packing.installment_size(due, minutes, recapped) }
+}
+
+// Publishing works these out for every learner while other writes wait, so they copy no pieces.
+fn Learner.portions(self, due: [Piece], clock: WallClock) -> List<Portion> {
+  schedule = @schedule()
+  var portions = List<Portion>(), past = @past(), from = @first_free_slot(clock), at = 0
+  while at < due.size {
+    portion = next_portion(schedule, past, due[at..], from)
+    new_parts = due[at..at + portion.read].count(piece => piece.kind.is_first_reading)
+    past = Past {
+      last_day: day_of(portion.slot),
+      was_only_recap: portion.read == 0,
+      parts_had: past.parts_had + new_parts,
+    }
+
+    from = portion.slot + 1
+    at += portion.read
+    portions.push(portion)
+  }
+
+  portions
+}
+
+pub fn Learner.plan(self, outline: Outline, clock: WallClock) -> List<Ride> {
+  due = @progress.due(outline)
+  var progress = copy @progress, rides = List<Ride>(), at = 0
+  for portion in @portions(due, clock) {
+    pieces = progress.recap(outline, portion.recapped) + due[at..at + portion.read]
+    progress.record(pieces)
+    rides.push(Ride { id: ride_in(portion.slot), pieces })
+    at += portion.read
+  }
+
+  rides
+}
+
+// The day of the last installment, planned or delivered. It's none while the course is empty.
+pub fn Learner.finishing_date(self, due: [Piece], clock: WallClock) -> Date? {
+  last = @portions(due, clock).last() else return @last_ride?.date
+  ride_in(last.slot).date
+}
