@@ -13,7 +13,7 @@ import ./packing { Kind }
 import ./paging { Listing, Wanted }
 import ./repeats
 import ./state { Enrollment, State, database }
-import ./timetable { RideDays, Rides, Weekday }
+import ./timetable { ClockTime, Entry, RideDays, Rides, Timetable, Weekday }
 
 const max_learners_per_course = 1000
 const max_courses_per_learner = 100
@@ -26,10 +26,11 @@ pub fn add_routes(edit router: http.Router<Text>) {
 }
 
 // A field that's left out stays as it was, or has its default for a new learner. `minutes` has no
-// default, and can't be null.
+// default, and can't be null. `rides` takes the place of both it and `days`.
 data CommuteForm is Json {
   minutes: Minutes??,
   days: RideDays?,
+  rides: Timetable?,
   time_zone: Text?,
   start_date: StartDate?,
 }
@@ -49,6 +50,13 @@ fn CommuteForm.applied_to(self, current: Commute?, now: Moment) -> Commute {
 }
 
 fn CommuteForm.rides_in_place_of(self, current: Rides?) -> Rides {
+  has_daily_field = @minutes is not none or @days is not none
+  if @rides is some(entries) {
+    if not has_daily_field { return :timetable(entries) }
+    fail error.with_field(error.bad_request("can't be sent with minutes or days"), "rides")
+  }
+
+  if current is some(unchanged) and not has_daily_field { return unchanged }
   if current is some(:daily(minutes, days)) {
     return :daily(error.check_field("minutes", @minutes else minutes, "is needed"), @days else days)
   }
@@ -94,11 +102,20 @@ fn leave(caller: SignedIn<Text>, request: Request, course: Str) -> Response {
 }
 
 pub data PlannedItem is Json { kind: Kind, section: Text, part: Int, minutes: Int }
-pub data PlannedRide is Json { date: Date, minutes: Int, items: List<PlannedItem> }
 
-pub data EnrollmentView {
+pub data PlannedRide is Json {
+  date: Date,
+  ride: Int,
+  at: ClockTime,
   minutes: Int,
-  days: List<Weekday>,
+  items: List<PlannedItem>,
+}
+
+// It has either `minutes` and `days`, or `rides`. The others are left out, and never null.
+pub data EnrollmentView {
+  minutes: Int?? = none,
+  days: List<Weekday>?? = none,
+  rides: List<Entry>?? = none,
   time_zone: Text,
   start_date: Date,
   finishing_date: Date?,
@@ -109,20 +126,25 @@ pub EnrollmentView is Json { writes_null = true }
 
 fn view(learner: Learner, outline: Outline, now: Moment) -> EnrollmentView {
   Commute { rides, time_zone, start_date } = learner.commute
-  :daily(minutes, days) = rides else panic("no route takes a timetable")
   clock = learner.commute.clock(now)
-  upcoming = learner.plan(outline, clock).map(ride => ride_view(ride, outline))
-  EnrollmentView {
-    minutes,
-    days,
+  shown = EnrollmentView {
     time_zone,
     start_date,
     finishing_date: learner.finishing_date(learner.progress.due(outline), clock),
-    upcoming,
+    upcoming: learner.plan(outline, clock).map(ride => ride_view(ride, learner.commute, outline)),
+  }
+
+  match rides {
+    :daily(minutes, days) => EnrollmentView {
+      ..shown,
+      minutes: some(some(minutes)),
+      days: some(some(days)),
+    }
+    :timetable(entries) => EnrollmentView { ..shown, rides: some(some(entries)) }
   }
 }
 
-fn ride_view(ride: Ride, outline: Outline) -> PlannedRide {
+fn ride_view(ride: Ride, commute: Commute, outline: Outline) -> PlannedRide {
   items = ride.pieces.map(piece => PlannedItem {
     kind: piece.kind,
     section: outline.section_of(piece.part).key,
@@ -130,7 +152,14 @@ fn ride_view(ride: Ride, outline: Outline) -> PlannedRide {
     minutes: piece.minutes,
   })
 
-  PlannedRide { date: ride.id.date, minutes: items.sum(item => item.minutes), items }
+  at = commute.departure(ride.id)?.at else panic("a planned ride is in the timetable")
+  PlannedRide {
+    date: ride.id.date,
+    ride: ride.id.number,
+    at,
+    minutes: items.sum(item => item.minutes),
+    items,
+  }
 }
 
 fn show(caller: SignedIn<Text>, request: Request, course: Str) -> EnrollmentView {

@@ -1,4 +1,4 @@
-// The routes by which a learner collects today's installment, and reads earlier ones again.
+// The routes by which a learner collects the open ride's installment, and reads earlier ones again.
 import error
 import json { Json }
 import time { Date }
@@ -26,13 +26,14 @@ data Collected is Json { date: Date, ride: RideNumber = 1 }
 
 fn Collected.new(ride: RideId) -> Collected { Collected { date: ride.date, ride: ride.number } }
 
-// Asking again on the same day gives the same installment, so a client can always retry. With an
-// idempotency key, so does a retry after midnight.
+// Asking again during a ride gives the same installment, so a client can always retry. With an
+// idempotency key, so does a retry after the ride has closed.
 fn collect(caller: SignedIn<Text>, request: Request, course: Str) -> Response {
   receipt = database.write(request, caller, (state, tx) => {
     var enrollment = access.as_learner(state, tx.user_id, course)
     clock = enrollment.learner.commute.clock(tx.now)
-    if state.rides_taken(tx.user_id, course, clock.today).last() is some(latest) {
+    _ = enrollment.learner.ride_due(clock) catch reason {
+      latest = state.rides_taken(tx.user_id, course, clock.today).last() else fail explain(reason)
       return http.json_of(200, Collected(latest))
     }
 

@@ -150,7 +150,7 @@ test "each learner's plan follows their own start date, rides and clock" with sc
     )
     expect ann.get(enrollment).text_at("upcoming.0.date") == "2027-03-05"
     expect ann.get(enrollment).json_at("upcoming.1")
-      == `{"date":"2027-03-09","minutes":10,"items":[{"kind":"new","section":"a","part":3,"minutes":10}]}`
+      == `{"date":"2027-03-09","ride":1,"at":"00:00","minutes":10,"items":[{"kind":"new","section":"a","part":3,"minutes":10}]}`
     expect ann.put(enrollment, `{"minutes":10}`).text_at("finishing_date") == "2027-03-12"
 
     bo = new_learner("bo", course, `{"minutes":30,"time_zone":"Pacific/Honolulu"}`)
