@@ -52,10 +52,11 @@ fn collect(caller: SignedIn<Text>, request: Request, course: Str) -> Response {
 }
 
 table explain(reason: NothingDue) -> error.Error {
-  :not_started   => error.conflict("Your start date hasn't come yet.", code: "not_started")
-  :no_ride_today => error.conflict("You have no ride today.", code: "no_ride_today")
-  :too_early     => error.conflict("Today's first ride hasn't opened yet.", code: "too_early")
-  :up_to_date    => error.conflict("You have had all that's published.", code: "up_to_date")
+  :not_started     => error.conflict("Your start date hasn't come yet.", code: "not_started")
+  :no_ride_today   => error.conflict("You have no ride today.", code: "no_ride_today")
+  :too_early       => error.conflict("Today's first ride hasn't opened yet.", code: "too_early")
+  :saved_for_later => error.conflict("What's next is saved for a longer ride.", code: "saved_for_later")
+  :up_to_date      => error.conflict("You have had all that's published.", code: "up_to_date")
 }
 
 fn titles_of(pieces: [Piece], outline: Outline) -> Map<Edition, Text> {

@@ -4,7 +4,7 @@ part planning, proofs/learner
 import time { Date, epoch_day }
 import server/store
 import ./commute { Commute, RideId, WallClock }
-import ./outline { Outline }
+import ./outline { Minutes, Outline }
 import ./packing { Piece, Progress, Recap }
 import ./schedule { Schedule, Slot, day_of, first_slot, ride_in, slot_of }
 
@@ -78,7 +78,7 @@ fn Past.recap_on(self, day: Int) -> Recap {
   if @was_only_recap { :if_room } else { :due }
 }
 
-pub type NothingDue = not_started | no_ride_today | too_early | up_to_date
+pub type NothingDue = not_started | no_ride_today | too_early | up_to_date | saved_for_later
 
 // The ride that may get an installment now. One that has had its own counts as no ride.
 pub fn Learner.ride_due(self, clock: WallClock) -> RideId {
@@ -92,11 +92,22 @@ pub fn Learner.ride_due(self, clock: WallClock) -> RideId {
   open
 }
 
+// Whether a piece waits for a longer ride than this one. A recap never does, as it always fits.
+fn is_saved(schedule: Schedule, slot: Slot, minutes: Minutes, piece: Piece) -> Bool {
+  piece.minutes > minutes and schedule.holds_later(slot, piece.minutes)
+}
+
 // Returns the open ride's installment, and counts it as delivered.
 pub fn Learner.collect(edit self, outline: Outline, clock: WallClock) -> Ride {
   claim if succeeds {
     @commute.departure(result.id) is some(ride)
       and (result.pieces.size == 1 or result.pieces.sum(piece => piece.minutes) <= ride.minutes)
+  }
+
+  // It runs over only if no later ride, today or tomorrow, would hold it.
+  claim if succeeds and @commute.departure(result.id) is some(ride) {
+    total = result.pieces.sum(piece => piece.minutes)
+    total <= ride.minutes or not @schedule().has_room_later(slot_of(result.id), total)
   }
 
   claim if succeeds {
@@ -134,15 +145,25 @@ pub fn Learner.collect(edit self, outline: Outline, clock: WallClock) -> Ride {
 
   claim if succeeds { (old self).may_collect(result.id, clock) }
   claim if succeeds { @last_ride == some(result.id) }
-  claim (succeeds or fails NothingDue.up_to_date)
+  claim (succeeds or fails NothingDue.up_to_date or fails NothingDue.saved_for_later)
     == any ride: RideId { (old self).may_collect(ride, clock) }
   claim if fails NothingDue.up_to_date { packing.is_finished(outline, @progress) }
+  claim if fails NothingDue.saved_for_later {
+    identical(self, old self)
+      and @commute.open_ride(clock) is some(open)
+      and @commute.departure(open) is some(ride)
+      and @progress.due(outline).first() is some(next)
+      and next.minutes > ride.minutes
+      and @schedule().has_room_later(slot_of(open), next.minutes)
+  }
 
   id = @ride_due(clock)
   minutes = @commute.departure(id)?.minutes else panic("an open ride is in the timetable")
-  pieces = @progress.advance(outline, minutes, @past().recap_on(id.date.day_number()))
-  if pieces.is_empty() { fail NothingDue.up_to_date }
+  recap = @past().recap_on(id.date.day_number())
+  first = @progress.queue(outline, minutes, recap).first() else fail NothingDue.up_to_date
+  if is_saved(@schedule(), slot_of(id), minutes, first) { fail NothingDue.saved_for_later }
 
+  pieces = @progress.advance(outline, minutes, recap)
   @last_ride = id
   @last_was_only_recap = pieces.all(piece => piece.kind is :recap)
   Ride { id, pieces }

@@ -37,7 +37,7 @@ test "there's one installment for each ride, from the start date" {
 test "each of a day's rides has its own installment, of its own length" {
   var ann = Learner(commute_by(["mon,tue 07:30 5", "mon,tue 17:00 15"]))
   expect ann.plan_on("2027-03-01 07:00") == "2027-03-01 a1, 2027-03-01 a2 b1, 2027-03-02 c1"
-  expect ann.plan_on("2027-03-01 17:00") == "2027-03-01 a1 a2, 2027-03-02 b1, 2027-03-02 c1"
+  expect ann.plan_on("2027-03-01 17:00") == "2027-03-01 a1 a2, 2027-03-02 b1 c1"
   expect ann.read_on("2027-03-01 07:29") fails :too_early
   expect ann.read_on("2027-03-01 07:30") == "a1"
   expect ann.read_on("2027-03-01 16:59") fails :no_ride_today

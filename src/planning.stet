@@ -1,7 +1,7 @@
 // What a learner will get, and when they'll finish, if they take every ride from now on.
 part of learner
 
-fn Learner.schedule(self) -> Schedule { Schedule(@commute.rides, @commute.start_date) }
+pub fn Learner.schedule(self) -> Schedule { Schedule(@commute.rides, @commute.start_date) }
 
 // Closed rides aren't made up, and a ride gets one installment at most.
 fn Learner.first_free_slot(self, clock: WallClock) -> Slot {
@@ -12,12 +12,19 @@ fn Learner.first_free_slot(self, clock: WallClock) -> Slot {
 // A planned installment: a recap of so many parts, and then so many pieces of what's due.
 data Portion { slot: Slot, recapped: Size, read: Size }
 
-// The first installment in that slot or a later one.
+// The first installment in that slot or a later one. A recap may fall due while a stretch waits.
 fn next_portion(schedule: Schedule, past: Past, due: [Piece], from: Slot) -> Portion {
-  (slot, minutes) = schedule.ride_from(from)
-  recap = past.recap_on(day_of(slot))
-  recapped = min(packing.recap_size(recap, minutes, due[0].minutes), past.parts_had)
-  Portion { slot, recapped, read: packing.installment_size(due, minutes, recapped) }
+  var earliest = from
+  loop {
+    (slot, minutes) = schedule.ride_from(earliest)
+    recap = past.recap_on(day_of(slot))
+    recapped = min(packing.recap_size(recap, minutes, due[0].minutes), past.parts_had)
+    if recapped > 0 or not is_saved(schedule, slot, minutes, due[0]) {
+      return Portion { slot, recapped, read: packing.installment_size(due, minutes, recapped) }
+    }
+
+    earliest = slot + 1
+  }
 }
 
 // Publishing works these out for every learner while other writes wait, so they copy no pieces.

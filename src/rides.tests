@@ -121,6 +121,58 @@ test "each ride has its own installment, and a missed one isn't made up" {
   })
 }
 
+test "a long stretch waits for a ride that holds it, and one that fits none comes at once" {
+  with_moon([20, 30, 5], riding(usual), cast => {
+    expect cast.upcoming() == ["03-01/2 17:00 moon1", "03-02/1 07:30 moon2", "03-02/2 17:00 moon3"]
+    expect cast.asks("03-01 08:00") == "409 saved_for_later"
+    expect cast.ann.get("{cast.course}/installments").int_at("items.size") == 0
+    expect cast.asks("03-01 17:00") == "201 03-01/2 moon1"
+    expect cast.asks("03-02 07:30") == "201 03-02/1 moon2"
+    expect cast.asks("03-02 17:00") == "201 03-02/2 moon3"
+  })
+}
+
+test "a stretch waits for tomorrow, but no longer" {
+  commute = riding(["mon,tue,wed,thu,fri 07:30 25", "mon,tue,wed,thu,fri 17:00 10"])
+  with_moon([20, 20], commute, ann => {
+    bob = Cast { ..ann, ann: new_learner("bob", ann.course, commute) }
+    expect ann.asks("03-04 07:30") == "201 03-04/1 moon1"
+    expect ann.asks("03-04 17:00") == "409 saved_for_later"
+    expect ann.asks("03-05 07:30") == "201 03-05/1 moon2"
+    expect bob.asks("03-05 07:30") == "201 03-05/1 moon1"
+    expect bob.asks("03-05 17:00") == "201 03-05/2 moon2"
+  })
+}
+
+test "a recap still comes while a stretch waits" {
+  with_moon([10, 10, 10, 20], riding(usual), cast => {
+    for when in ["03-01 07:30", "03-01 17:00"] { _ = cast.asks(when) }
+    expect cast.asks("03-15 08:00") == "201 03-15/1 recap:moon1 recap:moon2 recap:moon3"
+    expect cast.asks("03-15 17:00") == "201 03-15/2 moon4"
+  })
+}
+
+test "a recap that falls due while a stretch waits is in the plan" {
+  with_moon([10, 25], riding(["mon 07:30 25", "sun 07:30 10"]), cast => {
+    expect cast.asks("03-01 07:30") == "201 03-01/1 moon1"
+    expect cast.asks("03-14 07:30") == "409 saved_for_later"
+    expect cast.upcoming() == ["03-15/1 07:30 recap:moon1", "03-22/1 07:30 moon2"]
+    expect cast.finishes() == "03-22"
+    expect cast.asks("03-15 07:30") == "201 03-15/1 recap:moon1"
+    expect cast.asks("03-21 07:30") == "409 saved_for_later"
+    expect cast.asks("03-22 07:30") == "201 03-22/1 moon2"
+  })
+}
+
+test "a long catch-up waits too, and nothing is pulled ahead of it" {
+  with_moon([25, 5], riding(usual), cast => {
+    expect cast.asks("03-01 17:00") == "201 03-01/2 moon1"
+    publish(cast.eve, cast.course, correction("moon", 1, "fixed", 25, catch_up: 20))
+    expect cast.asks("03-02 07:30") == "409 saved_for_later"
+    expect cast.asks("03-02 17:00") == "201 03-02/2 correction:see fixed moon2"
+  })
+}
+
 test "a finish that moves within a day isn't a move, and each ride has its own corrections" {
   with_moon([10; 4], riding(usual), cast => {
     Cast { eve, ann, course } = cast

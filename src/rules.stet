@@ -3,6 +3,7 @@
 import ./commute { RideId }
 import ./outline { Edition, PartId }
 import ./packing { Piece }
+import ./schedule { slot_of }
 import ./state { Enrollment, State }
 
 pub fn is_by_editor(before: State, after: State, member: Str) -> Bool {
@@ -133,6 +134,16 @@ pub fn fits_minutes(before: State, after: State) -> Bool {
     ride = enrollment.learner.commute.departure(id) else return false
     is_unbreakable = installment.pieces is [only] and only.kind is not :recap
     is_unbreakable or installment.pieces.sum(piece => piece.minutes) <= ride.minutes
+  })
+}
+
+pub fn saves_long_stretches(before: State, after: State) -> Bool {
+  after.installments.all_changes(before.installments, ((member, course, id), _, new) => {
+    installment = new else return true
+    learner = before.enrollments.get((member, course))?.learner else return false
+    ride = learner.commute.departure(id) else return false
+    minutes = installment.pieces.sum(piece => piece.minutes)
+    minutes <= ride.minutes or not learner.schedule().holds_later(slot_of(id), minutes)
   })
 }
 

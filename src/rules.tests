@@ -136,6 +136,16 @@ test "an installment has to fit the ride that it's for, and there has to be one"
   expect broken_from(before, "ann", state => deliver(edit state, "2027-03-02", 10)) == expected
 }
 
+test "nothing runs over that a later ride, today or tomorrow, would hold" {
+  rule = "nothing runs over that a later ride, today or tomorrow, would hold"
+  (later, expected) =
+    each(("tue 17:00 5", rule), ("wed 23:59 5", rule), ("wed 23:59 4", ""), ("thu 00:00 5", ""))
+  var before = underway()
+  commute = commute_by(["tue 07:30 3", later])
+  _ = before.enrollments.update(("ann", "c"), it => it.learner.commute = commute)
+  expect broken_from(before, "ann", state => deliver(edit state, "2027-03-02", 3)) == expected
+}
+
 test "what's delivered or published is never changed" {
   rule = "what's delivered or published is never changed"
   first = ("ann", "c", ride_on("2027-03-01"))

@@ -85,3 +85,20 @@ pub fn Schedule.ride_from(self, earliest: Slot) -> (Slot, Minutes) {
     slot += @steps[slot.floor_mod(slots_per_week)]
   }
 }
+
+// Whether a ride after that slot, on the same day or the next, is at least so long.
+pub spec fn Schedule.has_room_later(self, slot: Int, minutes: Int) -> Bool {
+  any later in slot + 1..(slot.floor_div(4) + 2) * 4 {
+    @length_of(later) is some(length) and length >= minutes
+  }
+}
+
+pub fn Schedule.holds_later(self, slot: Slot, minutes: Int) -> Bool {
+  claim result == @has_room_later(slot, minutes)
+
+  for later in slot + 1..(day_of(slot) + 2) * max_rides_per_day {
+    if @minutes_at(later) is some(length) and length >= minutes { return true }
+  }
+
+  false
+}

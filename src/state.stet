@@ -212,6 +212,12 @@ pub State is saved_state.Stored {
       tx.keeps_rule("an installment fits its ride's minutes", rules.fits_minutes(before, after))
     proved require in_time
 
+    none_too_soon = tx.keeps_rule(
+      "nothing runs over that a later ride, today or tomorrow, would hold",
+      rules.saves_long_stretches(before, after),
+    )
+    proved require none_too_soon
+
     one_at_a_time = tx.keeps_rule(
       "a learner gets one installment at a time",
       rules.delivers_one_at_a_time(before, after),
