@@ -4,7 +4,8 @@ import tzdata
 import zone { Zone }
 import server/store
 import ./outline { Minutes }
-import ./timetable { ClockTime, Departure, RideDays, Rides, Weekday, max_rides_per_day }
+import ./timetable { Departure, RideDays, Rides, Weekday, max_rides_per_day }
+import ./wall_clock { WallClock }
 
 // The calendar ends with the year 9999, and any course has to be able to finish by then.
 pub type StartDate = Date where it.year < 9000, "must be before the year 9000"
@@ -35,22 +36,13 @@ pub CommuteV1 is store.Row
 
 pub fn is_time_zone(name: Str) -> Bool { tzdata.load(name) is not none }
 
-// What a learner's clock shows.
-pub data WallClock { today: Date, time: ClockTime }
-
 fn zone_named(name: Str) -> Zone {
   tzdata.load(name) else panic("a time zone has left the database")
 }
 
 pub fn date_in(time_zone: Str, now: Moment) -> Date { zone_named(time_zone).to_local(now).date }
 
-pub fn Commute.clock(self, now: Moment) -> WallClock {
-  local = zone_named(@time_zone).to_local(now)
-  WallClock {
-    today: local.date,
-    time: ClockTime { minute: local.time.hour * 60 + local.time.minute },
-  }
-}
+pub fn Commute.zone(self) -> Zone { zone_named(@time_zone) }
 
 // That day's rides, whether or not the start date has come.
 pub fn Commute.rides_on(self, date: Date) -> List<Departure> {

@@ -7,7 +7,7 @@ pub fn ride_on(day: Str, number: RideNumber = 1) -> RideId { RideId { date: date
 // The clock at a time such as "2027-03-01 07:30". A date alone means noon.
 pub fn clock_at(text: Str) -> WallClock {
   (day, time) = text.cut(' ')
-  WallClock { today: date(day), time: time_at(time else "12:00") }
+  WallClock { today: date(day), time: time_at(time else "12:00"), skipped: Set() }
 }
 
 // These commutes start on Monday 2027-03-01.

@@ -14,6 +14,7 @@ import ./paging { Listing, Wanted }
 import ./repeats
 import ./state { Enrollment, State, database }
 import ./timetable { ClockTime, Entry, RideDays, Rides, Timetable, Weekday }
+import ./wall_clock { WallClock }
 
 const max_learners_per_course = 1000
 const max_courses_per_learner = 100
@@ -126,7 +127,7 @@ pub EnrollmentView is Json { writes_null = true }
 
 fn view(learner: Learner, outline: Outline, now: Moment) -> EnrollmentView {
   Commute { rides, time_zone, start_date } = learner.commute
-  clock = learner.commute.clock(now)
+  clock = WallClock.of(learner.commute, now)
   shown = EnrollmentView {
     time_zone,
     start_date,

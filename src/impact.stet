@@ -5,6 +5,7 @@ import ./learner { Learner }
 import ./outline { Edition, Outline }
 import ./packing { Piece, Progress }
 import ./state { Enrollment, State }
+import ./wall_clock { WallClock }
 
 // `from` is none if the course was empty.
 pub data Move { learner: Text, from: Date?, to: Date? }
@@ -28,7 +29,7 @@ pub spec fn needs_catch_up(outline: Outline, progress: Progress) -> Bool {
 
 // The finishing date that the learner would be shown, with that outline.
 pub spec fn finishing_date(learner: Learner, outline: Outline, now: Moment) -> Date? {
-  learner.finishing_date(learner.progress.due(outline), learner.commute.clock(now))
+  learner.finishing_date(learner.progress.due(outline), WallClock.of(learner.commute, now))
 }
 
 // How that learner's finishing date differs between the two outlines, if it does.
@@ -125,7 +126,7 @@ fn Impact.add(edit self, enrollment: Enrollment, before: Outline, after: Outline
   }
 
   Enrollment { name, learner, .. } = enrollment
-  clock = learner.commute.clock(now)
+  clock = WallClock.of(learner.commute, now)
   due = learner.progress.due(after)
   if due.any(piece => is_catch_up_for(piece, after.edition)) { @needs_catch_up.push(name) }
 

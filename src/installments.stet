@@ -13,6 +13,7 @@ import ./paging { Listing, Wanted }
 import ./repeats
 import ./rules
 import ./state { Installment, State, database, text_key }
+import ./wall_clock { WallClock }
 
 pub fn add_routes(edit router: http.Router<Text>) {
   router.write("POST /courses/:course/installments", collect)
@@ -31,7 +32,7 @@ fn Collected.new(ride: RideId) -> Collected { Collected { date: ride.date, ride:
 fn collect(caller: SignedIn<Text>, request: Request, course: Str) -> Response {
   receipt = database.write(request, caller, (state, tx) => {
     var enrollment = access.as_learner(state, tx.user_id, course)
-    clock = enrollment.learner.commute.clock(tx.now)
+    clock = WallClock.of(enrollment.learner.commute, tx.now)
     _ = enrollment.learner.ride_due(clock) catch reason {
       latest = state.rides_taken(tx.user_id, course, clock.today).last() else fail explain(reason)
       return http.json_of(200, Collected(latest))

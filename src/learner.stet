@@ -3,10 +3,11 @@ part planning, proofs/learner
 
 import time { Date, epoch_day }
 import server/store
-import ./commute { Commute, RideId, WallClock }
+import ./commute { Commute, RideId }
 import ./outline { Minutes, Outline }
 import ./packing { Piece, Progress, Recap }
 import ./schedule { Schedule, Slot, day_of, first_slot, ride_in, slot_of }
+import ./wall_clock { WallClock }
 
 // A weekly rider's gap is 7 days, so this is at least one missed ride for anyone.
 const long_absence_days = 14
@@ -107,7 +108,7 @@ pub fn Learner.collect(edit self, outline: Outline, clock: WallClock) -> Ride {
   // It runs over only if no later ride, today or tomorrow, would hold it.
   claim if succeeds and @commute.departure(result.id) is some(ride) {
     total = result.pieces.sum(piece => piece.minutes)
-    total <= ride.minutes or not @schedule().has_room_later(slot_of(result.id), total)
+    total <= ride.minutes or not @schedule(clock).has_room_later(slot_of(result.id), total)
   }
 
   claim if succeeds {
@@ -154,14 +155,14 @@ pub fn Learner.collect(edit self, outline: Outline, clock: WallClock) -> Ride {
       and @commute.departure(open) is some(ride)
       and @progress.due(outline).first() is some(next)
       and next.minutes > ride.minutes
-      and @schedule().has_room_later(slot_of(open), next.minutes)
+      and @schedule(clock).has_room_later(slot_of(open), next.minutes)
   }
 
   id = @ride_due(clock)
   minutes = @commute.departure(id)?.minutes else panic("an open ride is in the timetable")
   recap = @past().recap_on(id.date.day_number())
   first = @progress.queue(outline, minutes, recap).first() else fail NothingDue.up_to_date
-  if is_saved(@schedule(), slot_of(id), minutes, first) { fail NothingDue.saved_for_later }
+  if is_saved(@schedule(clock), slot_of(id), minutes, first) { fail NothingDue.saved_for_later }
 
   pieces = @progress.advance(outline, minutes, recap)
   @last_ride = id

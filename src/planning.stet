@@ -1,7 +1,9 @@
 // What a learner will get, and when they'll finish, if they take every ride from now on.
 part of learner
 
-pub fn Learner.schedule(self) -> Schedule { Schedule(@commute.rides, @commute.start_date) }
+pub fn Learner.schedule(self, clock: WallClock) -> Schedule {
+  Schedule(@commute.rides, @commute.start_date, clock.skipped)
+}
 
 // Closed rides aren't made up, and a ride gets one installment at most.
 fn Learner.first_free_slot(self, clock: WallClock) -> Slot {
@@ -29,7 +31,7 @@ fn next_portion(schedule: Schedule, past: Past, due: [Piece], from: Slot) -> Por
 
 // Publishing works these out for every learner while other writes wait, so they copy no pieces.
 fn Learner.portions(self, due: [Piece], clock: WallClock) -> List<Portion> {
-  schedule = @schedule()
+  schedule = @schedule(clock)
   var portions = List<Portion>(), past = @past(), from = @first_free_slot(clock), at = 0
   while at < due.size {
     portion = next_portion(schedule, past, due[at..], from)

@@ -264,6 +264,47 @@ test "a ride opens by my own clock, also when summer time begins" {
   })
 }
 
+test "a ride that summer time skips isn't planned, and nothing is saved for it" {
+  entries = ["sat 07:30 10", "sun 02:30 25", "sun 03:00 10"]
+  with_moon([20, 10, 10], riding(entries, "Europe/Oslo"), cast => {
+    at("03-27 06:30")
+    expect cast.upcoming() == ["03-27/1 07:30 moon1", "03-28/2 03:00 moon2", "04-03/1 07:30 moon3"]
+    expect cast.asks("03-27 06:30") == "201 03-27/1 moon1"
+    expect cast.asks("03-28 00:59") == "409 too_early"
+    expect cast.asks("03-28 01:00") == "201 03-28/2 moon2"
+    expect cast.finishes() == "04-03"
+  })
+}
+
+test "a weekly ride that's skipped makes a long absence, whose recap is in the plan" {
+  with_moon([10, 10], riding(["sat 23:30 10"], "America/Nuuk"), cast => {
+    at("03-20 12:00")
+    expect cast.upcoming()
+      == ["03-20/1 23:30 moon1", "04-03/1 23:30 recap:moon1", "04-10/1 23:30 moon2"]
+    expect cast.asks("03-21 01:30") == "201 03-20/1 moon1"
+    expect cast.asks("03-28 00:59") == "409 too_early"
+    expect cast.asks("03-28 01:00") == "409 no_ride_today"
+    at("04-04 00:30")
+    expect Cast { ..cast, ann: log_in("ann") }.asks("04-04 00:30") == "201 04-03/1 recap:moon1"
+  })
+}
+
+test "no ride opens twice when summer time ends" {
+  with_moon(
+    [10, 20],
+    riding(["sun 01:00 10", "sun 02:30 5", "sun 09:00 20"], "Europe/Oslo"),
+    old_cast => {
+      at("10-31 00:30")
+      cast = Cast { ..old_cast, ann: log_in("ann") }
+      for when in ["10-31 00:30", "10-31 01:10", "10-31 01:30"] {
+        expect cast.asks(when) == "409 saved_for_later"
+      }
+
+      expect cast.asks("10-31 08:00") == "201 10-31/3 moon1"
+    },
+  )
+}
+
 test "devices that race with changes of timetable get four installments a day at most" {
   with_moon([1; 20], riding(["mon 06:00 1"]), cast => {
     entries = ["mon 06:00 1", "mon 05:00 1", "mon 04:00 1", "mon 03:00 1"]

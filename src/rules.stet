@@ -5,6 +5,7 @@ import ./outline { Edition, PartId }
 import ./packing { Piece }
 import ./schedule { slot_of }
 import ./state { Enrollment, State }
+import ./wall_clock { WallClock }
 
 pub fn is_by_editor(before: State, after: State, member: Str) -> Bool {
   after.courses.all_old_rows(before.courses, course => course.editor == member)
@@ -137,13 +138,14 @@ pub fn fits_minutes(before: State, after: State) -> Bool {
   })
 }
 
-pub fn saves_long_stretches(before: State, after: State) -> Bool {
+pub fn saves_long_stretches(before: State, after: State, now: Moment) -> Bool {
   after.installments.all_changes(before.installments, ((member, course, id), _, new) => {
     installment = new else return true
     learner = before.enrollments.get((member, course))?.learner else return false
     ride = learner.commute.departure(id) else return false
     minutes = installment.pieces.sum(piece => piece.minutes)
-    minutes <= ride.minutes or not learner.schedule().holds_later(slot_of(id), minutes)
+    minutes <= ride.minutes
+      or not learner.schedule(WallClock.of(learner.commute, now)).holds_later(slot_of(id), minutes)
   })
 }
 

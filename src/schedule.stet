@@ -19,8 +19,14 @@ pub fn ride_in(slot: Slot) -> RideId {
   RideId { date: Date.from_day_number(day_of(slot)), number: slot.floor_mod(max_rides_per_day) + 1 }
 }
 
-// Both arrays are by a slot's place in its week. `steps` is how far on the next ride is.
-pub type Schedule { start: Slot, week: [Minutes?; slots_per_week], steps: [Int; slots_per_week] }
+// Both arrays are by a slot's place in its week. `steps` is how far on the next ride is, and
+// `skipped` has the rides that never open.
+pub type Schedule {
+  start: Slot,
+  week: [Minutes?; slots_per_week],
+  steps: [Int; slots_per_week],
+  skipped: Set<Slot>,
+}
   claim every place, step in @steps {
     1 <= step <= slots_per_week
       and every passed in 1..step { @week[(place + passed) % slots_per_week] is none }
@@ -31,10 +37,14 @@ spec fn listed_minutes(rides: Rides, slot: Int) -> Minutes? {
   rides.on(Weekday.all[(slot.floor_div(4) + 3).floor_mod(7)]).get(slot.floor_mod(4))?.minutes
 }
 
-pub fn Schedule.new(rides: Rides, start_date: Date) -> Schedule {
+pub fn Schedule.new(rides: Rides, start_date: Date, take skipped: Set<Slot> = Set()) -> Schedule {
   claim every slot: Int {
     result.length_of(slot)
-      == if slot < epoch_day(start_date) * 4 { none } else { listed_minutes(rides, slot) }
+      == if slot < epoch_day(start_date) * 4 or (old skipped).has(slot) {
+        none
+      } else {
+        listed_minutes(rides, slot)
+      }
   }
 
   var week: [Minutes?; slots_per_week] = [none; slots_per_week]
@@ -46,7 +56,7 @@ pub fn Schedule.new(rides: Rides, start_date: Date) -> Schedule {
 
   var steps = [1; slots_per_week]
   for place in 0..slots_per_week { steps[place] = step_from(week, place) }
-  Schedule { start: first_slot(start_date), week, steps }
+  Schedule { start: first_slot(start_date), week, steps, skipped }
 }
 
 fn step_from(week: [Minutes?; slots_per_week], place: Size) -> Int {
@@ -61,14 +71,14 @@ fn step_from(week: [Minutes?; slots_per_week], place: Size) -> Int {
 }
 
 pub spec fn Schedule.length_of(self, slot: Int) -> Minutes? {
-  if slot < @start { none } else { @week[slot.floor_mod(slots_per_week)] }
+  if slot < @start or @skipped.has(slot) { none } else { @week[slot.floor_mod(slots_per_week)] }
 }
 
 // The length of the ride in that slot, if it has one.
 pub fn Schedule.minutes_at(self, slot: Slot) -> Minutes? {
   claim result == @length_of(slot)
 
-  if slot < @start { none } else { @week[slot.floor_mod(slots_per_week)] }
+  if slot < @start or @skipped.has(slot) { none } else { @week[slot.floor_mod(slots_per_week)] }
 }
 
 // The first ride in that slot or a later one, and its length.

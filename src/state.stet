@@ -214,7 +214,7 @@ pub State is saved_state.Stored {
 
     none_too_soon = tx.keeps_rule(
       "nothing runs over that a later ride, today or tomorrow, would hold",
-      rules.saves_long_stretches(before, after),
+      rules.saves_long_stretches(before, after, tx.now),
     )
     proved require none_too_soon
 

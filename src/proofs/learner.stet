@@ -7,7 +7,7 @@ spec fn misses_no_ride(learner: Learner, now: WallClock, later: WallClock) -> Bo
   unopened = if open is some(ride) { slot_of(ride) + 1 } else { first_slot(now.today) }
   learner.first_free_slot(later) >= learner.first_free_slot(now)
     and every slot in unopened..learner.first_free_slot(later) {
-      slot < learner.first_free_slot(now) or learner.schedule().length_of(slot) is none
+      slot < learner.first_free_slot(now) or learner.schedule(now).length_of(slot) is none
     }
 }
 
@@ -20,7 +20,11 @@ pub fn keeps_its_finishing_date(
   now: WallClock,
   later: WallClock,
 ) -> Bool fails nothing {
-  proved require misses_no_ride(learner, now, later)
+  proved require misses_no_ride(learner, now, later) and identical(now.skipped, later.skipped)
+  proved require if learner.commute.open_ride(now) is some(open) {
+    not now.skipped.has(slot_of(open))
+  }
+
   claim result
 
   forecast = learner.finishing_date(learner.progress.due(outline), now)
