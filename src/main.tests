@@ -10,7 +10,7 @@ import ./helpers {
   refusal, ride, texts, section, try_to_publish, sign_up,
 }
 
-import ./model { Chapter, Reading, Rider, School, Zone }
+import ./model { Chapter, Reading, Rider, School, Train, Zone }
 
 fn with_server(scene: fn()) { scenarios.run(main, scene) }
 
@@ -639,6 +639,7 @@ type Who = first | second
 
 table Gap       | hours: Int {
   no_time       | 0
+  one_hour      | 1
   seven_hours   | 7
   overnight     | 24
   few_days      | 3 * 24 + 11
@@ -648,6 +649,20 @@ table Gap       | hours: Int {
 
 // What a learner sends besides their minutes. A set of weekdays has a bit for each.
 type WeekdaySet = Int where 1 <= it <= 127
+type Hour = Int where 0 <= it <= 23
+type HoursApart = Int where 1 <= it <= 7
+type LineCount = Int where 1 <= it <= 4
+
+// A timetable of the first `count` lines, which leave so many hours apart and go round past
+// midnight.
+data Trains {
+  first: Hour,
+  apart: HoursApart,
+  count: LineCount,
+  days: [WeekdaySet; 4],
+  minutes: [Short; 4],
+}
+
 data Settings { days: WeekdaySet? = none, zone: Zone? = none, start: DaysAhead? = none }
 
 // `needs` picks prerequisites from the whole course, so some insertions have to be refused.
@@ -656,6 +671,7 @@ type Action =
   | insert(place: u8, first: Short, second: Short?, third: Short?, needs: (u8?, u8?))
   | correct(place: u8, part: u8, minutes: Short, catch_up: Short?, renames: Bool)
   | set_commute(who: Who, minutes: Short?, settings: Settings)
+  | set_timetable(who: Who, trains: Trains, settings: Settings)
   | leave(who: Who, by_editor: Bool)
   | nothing
 
@@ -692,27 +708,62 @@ fn Class.ride(edit self, who: Int) {
   edit rider = @model.riders[who]
   (today, earlier_trips) = (rider.zone.day_at(@hour), rider.trips.size)
   expect (if reply.status() < 400 { texts(reply) } else { refusal(reply) })
-    == rider.ride(@model.course, today)
+    == rider.ride(@model.course, @hour)
   expect (reply.status() == 201) == (rider.trips.size > earlier_trips)
   if reply.status() < 400 {
-    @delivered.push((who, "{@course}/installments/{date_of(today)}", reply.json_at("items")))
+    number = rider.trips.last_where(trip => trip.day == today)?.number else panic("it was shown")
+    @delivered.push(
+      (who, "{@course}/installments/{date_of(today)}/{number}", reply.json_at("items"))
+    )
   }
 }
 
+fn weekdays_in(bits: WeekdaySet) -> List<Int> {
+  List.filled_by(7, at => Int(at)).filter(at => ((bits >> at) & 1) == 1)
+}
+
+fn day_names(weekdays: [Int]) -> List<Text> {
+  names = ["mon", "tue", "wed", "thu", "fri", "sat", "sun"]
+  weekdays.map(at => "{names[at]}")
+}
+
+data SentRide is json.Json { days: List<Text>, at: Text, minutes: Int }
+
 // Gives the model's learner that commute, and sends it to the server. Returns the status.
-fn Class.set_commute(edit self, who: Int, minutes: Short?, settings: Settings) -> Int {
+fn Class.set_commute(
+  edit self,
+  who: Int,
+  minutes: Short?,
+  settings: Settings,
+  trains: Trains? = none,
+) -> Int {
   edit rider = @model.riders[who]
   var form = json.object()
   rider.has_left = false
   if minutes is some(length) {
+    if not rider.timetable.is_empty() { rider.weekdays = weekdays_in(127) }
+    rider.timetable = []
     rider.minutes = length
     form = form.put("minutes", length)
   }
 
   if settings.days is some(bits) {
-    names = ["mon", "tue", "wed", "thu", "fri", "sat", "sun"]
-    rider.weekdays = List.filled_by(7, at => Int(at)).filter(at => ((bits >> at) & 1) == 1)
-    form = form.put("days", rider.weekdays.map(at => "{names[at]}"))
+    rider.weekdays = weekdays_in(bits)
+    form = form.put("days", day_names(rider.weekdays))
+  }
+
+  if trains is some(drawn) {
+    rider.timetable = List.filled_by(drawn.count, at => Train {
+      weekdays: weekdays_in(drawn.days[at]),
+      hour: (drawn.first + drawn.apart * at) % 24,
+      minutes: drawn.minutes[at],
+    })
+
+    form = form.put("rides", rider.timetable.map(train => SentRide {
+      days: day_names(train.weekdays),
+      at: "{train.hour.zero_pad(2)}:00",
+      minutes: train.minutes,
+    }))
   }
 
   if settings.zone is some(zone) {
@@ -767,7 +818,16 @@ fn Class.act(edit self, action: Action) {
         catching_up,
       )
     }
-    :set_commute(who, minutes, settings) => expect @set_commute(Int(who), minutes, settings) == 200
+    :set_commute(who, minutes, settings) => {
+      has_timetable = not before.riders[Int(who)].timetable.is_empty()
+      if has_timetable and minutes is none and settings.days is not none {
+        expect @learners[Int(who)].put("{@course}/enrollment", `{"days":["mon"]}`).status() == 400
+      } else {
+        expect @set_commute(Int(who), minutes, settings) == 200
+      }
+    }
+    :set_timetable(who, trains, settings) =>
+      expect @set_commute(Int(who), none, Settings { ..settings, days: none }, trains) == 200
     :leave(who, by_editor) => {
       reply = if by_editor {
         @editor.delete("{@course}/learners/{before.riders[Int(who)].name}")
@@ -803,13 +863,22 @@ fn Class.check_plans(self) {
       shown.int_at("upcoming.size"),
       at => (
         shown.text_at("upcoming.{at}.date"),
+        shown.int_at("upcoming.{at}.ride"),
+        shown.text_at("upcoming.{at}.at"),
         shown.int_at("upcoming.{at}.minutes"),
         shown.int_at("upcoming.{at}.items.size"),
       ),
     )
 
-    expect upcoming == rider.plan(@model.course, @hour)
-      .map(it => (date_of(it.day), it.minutes(), Int(it.readings.size)))
+    expect upcoming == rider.plan(@model.course, @hour).map(
+      it => (
+        date_of(it.day),
+        it.number,
+        "{it.hour.zero_pad(2)}:00",
+        it.minutes(),
+        Int(it.readings.size),
+      )
+    )
   }
 }
 
@@ -833,7 +902,11 @@ fn Class.check_history(self) {
     expect listed.int_at("items.size") == rider.trips.size
     for at, trip in rider.trips {
       expected = trip.corrections(@model.course)
-      @check_attached(@learners[who].get("{@course}/installments/{date_of(trip.day)}"), expected)
+      path = "{@course}/installments/{date_of(trip.day)}"
+      @check_attached(@learners[who].get("{path}/{trip.number}"), expected)
+      expect rider.trips.first_where(it => it.day == trip.day)?.number
+        == @learners[who].get(path).int_at("ride")
+      expect listed.int_at("items.{at}.ride") == trip.number
       expect listed.int_at("items.{at}.corrections") == expected.sum(part => part.notes.size)
     }
   }
@@ -899,4 +972,33 @@ test "it also agrees when the same parts are corrected again and again" (revisio
   })
 
   compare_with_model(Settings {}, List.filled(2, rest_of_course) + steps)
+}
+
+// Other histories seldom keep a timetable for long. Here Bo rides every day, so that stretches
+// often wait, and both are in New York, whose summer time begins two weeks in.
+test "it also agrees when both learners have timetables" (
+  anns: Trains,
+  bos: Trains,
+  lengths: [Short; 6],
+  steps: Steps,
+) with scenarios {
+  set_time_limit(5m)
+  every_day = Trains { ..bos, days: [127; 4] }
+  in_new_york = Settings { zone: :new_york }
+  opening: List<Action> = [
+    :set_timetable(:first, anns, in_new_york),
+    :set_timetable(:second, every_day, in_new_york),
+    :insert(3, lengths[0], lengths[1], lengths[2], (none, none)),
+    :insert(1, lengths[3], lengths[4], lengths[5], (none, none)),
+  ]
+
+  first_steps =
+    opening.map(action => Step { action, gap: :seven_hours, first_rides: true, second_rides: true })
+  rest = steps.map(step => if step.action is :set_commute(..) {
+    Step { ..step, action: :nothing }
+  } else {
+    step
+  })
+
+  compare_with_model(Settings {}, first_steps + rest)
 }

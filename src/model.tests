@@ -13,15 +13,20 @@ pub table Zone | label: Str           | winter_hours: Int {
   kiritimati   | "Pacific/Kiritimati" | 14
 }
 
-// The day there, so many hours after day 0 began in UTC. Only New York has a summer time, which in
-// 2027 is from March 14 to November 7.
-pub fn Zone.day_at(self, hour: Int) -> Int {
-  is_summer = self is :new_york and 13 * 24 + 7 <= hour < 251 * 24 + 6
-  (hour + @winter_hours + if is_summer { 1 } else { 0 }).floor_div(24)
+// The hour there, so many hours after day 0 began in UTC. Only New York has a summer time, which in
+// 2027 is from March 14 to November 7, and until 2031 comes every 52 weeks.
+fn Zone.local_hour(self, hour: Int) -> Int {
+  is_summer = self is :new_york and 13 * 24 + 7 <= hour % (52 * 7 * 24) < 251 * 24 + 6
+  hour + @winter_hours + if is_summer { 1 } else { 0 }
 }
 
+pub fn Zone.day_at(self, hour: Int) -> Int { @local_hour(hour).floor_div(24) }
+
+// A line of a timetable. Trains leave on the hour.
+pub data Train { weekdays: List<Int>, hour: Int, minutes: Int }
+
 // Its readings' texts are as `helpers.texts` writes them.
-pub data Trip { day: Int, readings: List<Reading> = [] }
+pub data Trip { day: Int, number: Int, hour: Int, readings: List<Reading> = [] }
 
 pub fn Trip.texts(self) -> List<Text> { @readings.map(reading => reading.text) }
 pub fn Trip.minutes(self) -> Int { @readings.sum(reading => reading.minutes) }
@@ -48,6 +53,7 @@ pub data Rider {
   name: Text,
   minutes: Int,
   weekdays: List<Int> = [0, 1, 2, 3, 4, 5, 6],
+  timetable: List<Train> = [],  // If there is one, it takes the place of those two.
   zone: Zone,
   start_day: Int,
   has_left: Bool = false,
@@ -77,30 +83,72 @@ fn Rider.next(self, course: [Chapter]) -> Reading? {
   none
 }
 
-// Asks for that day's installment, and returns what `helpers.ride` would.
-pub fn Rider.ride(edit self, course: [Chapter], day: Int) -> Text {
+fn Rider.trains_on(self, day: Int) -> List<Train> {
+  trains = if @timetable.is_empty() {
+    [Train { weekdays: @weekdays, hour: 0, minutes: @minutes }] + @timetable
+  } else {
+    @timetable
+  }
+
+  trains.filter(train => train.weekdays.has(day.floor_mod(7))).sorted_by(train => train.hour)
+}
+
+// The day at that hour, and the number and train of the ride that's open then.
+fn Rider.open_at(self, hour: Int) -> (Int, Int, Train)? {
+  day = @zone.day_at(hour)
+  gone = @trains_on(day).filter(train => day * 24 + train.hour <= @zone.local_hour(hour))
+  (day, gone.size, try gone.last())
+}
+
+// Whether a ride that long will be open at some time today or tomorrow.
+fn Rider.will_hold(self, hour: Int, minutes: Int) -> Bool {
+  for later in hour..hour + 50 {
+    (day, _, train) = @open_at(later) else continue
+    if day <= @zone.day_at(hour) + 1 and train.minutes >= minutes { return true }
+  }
+
+  false
+}
+
+// Asks for an installment at that hour, and returns what `helpers.ride` would.
+pub fn Rider.ride(edit self, course: [Chapter], hour: Int) -> Text {
   if @has_left { return "404 not_enrolled" }
-  if @trips.first_where(trip => trip.day == day) is some(trip) { return trip.texts().join(" ") }
-  if day < @start_day { return "409 not_started" }
-  if not @weekdays.has(day.floor_mod(7)) or @trips.any(trip => trip.day > day) {
+  today = @zone.day_at(hour)
+  if today >= @start_day
+      and @open_at(hour) is some((_, number, train))
+      and @trips.all(trip => (trip.day, trip.number) < (today, number)) {
+    return @pack(course, hour, Trip { day: today, number, hour: train.hour }, train.minutes)
+  }
+
+  if @trips.last_where(trip => trip.day == today) is some(trip) { return trip.texts().join(" ") }
+  if today < @start_day { return "409 not_started" }
+  if @trains_on(today).is_empty() or @trips.any(trip => trip.day > today) {
     return "409 no_ride_today"
   }
 
+  "409 too_early"
+}
+
+fn Rider.pack(edit self, course: [Chapter], hour: Int, empty: Trip, minutes: Int) -> Text {
   first = @next(course) else return "409 up_to_date"
-  var trip = Trip { day }
-  if @trips.last() is some(last) and day - last.day >= 14 {
-    room = @minutes - first.minutes
+  var trip = copy empty
+  if @trips.last() is some(last) and trip.day - last.day >= 14 {
+    room = minutes - first.minutes
     was_only_recap = last.texts().all(text => text.starts_with("recap:"))
-    allowed = if room > 0 { room } else if was_only_recap { 0 } else { @minutes }
+    allowed = if room > 0 { room } else if was_only_recap { 0 } else { minutes }
     for name in @had.last_items(min(3, allowed)) {
       part = part_named(course, name)
       trip.readings.push(Reading { ..part, text: "recap:{part.text}", minutes: 1 })
     }
   }
 
+  if trip.readings.is_empty() and first.minutes > minutes and @will_hold(hour, first.minutes) {
+    return "409 saved_for_later"
+  }
+
   loop {
     next = @next(course) else break
-    if trip.minutes() > 0 and trip.minutes() + next.minutes > @minutes { break }
+    if trip.minutes() > 0 and trip.minutes() + next.minutes > minutes { break }
     if @owed.is_empty() { @had.push(next.name) } else { _ = @owed.remove(0) }
     trip.readings.push(next)
   }
@@ -109,12 +157,15 @@ pub fn Rider.ride(edit self, course: [Chapter], day: Int) -> Text {
   trip.texts().join(" ")
 }
 
-// Finds what's to come by asking every day until nothing is left.
+// Finds what's to come by asking every hour until nothing is left.
 pub fn Rider.plan(self, course: [Chapter], hour: Int) -> List<Trip> {
-  var rider = Rider { ..self, has_left: false }, day = @zone.day_at(hour)
+  var rider = Rider { ..self, has_left: false }, later = hour
   while rider.next(course) is not none {
-    _ = rider.ride(course, day)
-    day += 1
+    trips = rider.trips.size
+    while rider.trips.size == trips {
+      _ = rider.ride(course, later)
+      later += 1
+    }
   }
 
   copy rider.trips[@trips.size..]
