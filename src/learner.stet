@@ -93,9 +93,9 @@ pub fn Learner.ride_due(self, clock: WallClock) -> RideId {
   open
 }
 
-// Whether a piece waits for a longer ride than this one. A recap never does, as it always fits.
-fn is_saved(schedule: Schedule, slot: Slot, minutes: Minutes, piece: Piece) -> Bool {
-  piece.minutes > minutes and schedule.holds_later(slot, piece.minutes)
+// The longer ride that a piece waits for, if it doesn't come on this one. A recap always fits.
+fn saved_for(schedule: Schedule, slot: Slot, minutes: Minutes, piece: Piece) -> Slot? {
+  if piece.minutes > minutes { schedule.room_later(slot, piece.minutes) } else { none }
 }
 
 // Returns the open ride's installment, and counts it as delivered.
@@ -162,7 +162,9 @@ pub fn Learner.collect(edit self, outline: Outline, clock: WallClock) -> Ride {
   minutes = @commute.departure(id)?.minutes else panic("an open ride is in the timetable")
   recap = @past().recap_on(id.date.day_number())
   first = @progress.queue(outline, minutes, recap).first() else fail NothingDue.up_to_date
-  if is_saved(@schedule(clock), slot_of(id), minutes, first) { fail NothingDue.saved_for_later }
+  if saved_for(@schedule(clock), slot_of(id), minutes, first) is not none {
+    fail NothingDue.saved_for_later
+  }
 
   pieces = @progress.advance(outline, minutes, recap)
   @last_ride = id

@@ -21,11 +21,12 @@ fn next_portion(schedule: Schedule, past: Past, due: [Piece], from: Slot) -> Por
     (slot, minutes) = schedule.ride_from(earliest)
     recap = past.recap_on(day_of(slot))
     recapped = min(packing.recap_size(recap, minutes, due[0].minutes), past.parts_had)
-    if recapped > 0 or not is_saved(schedule, slot, minutes, due[0]) {
-      return Portion { slot, recapped, read: packing.installment_size(due, minutes, recapped) }
-    }
+    awaited = if recapped > 0 { none } else { saved_for(schedule, slot, minutes, due[0]) }
+    longer = awaited
+      else return Portion { slot, recapped, read: packing.installment_size(due, minutes, recapped) }
 
-    earliest = slot + 1
+    // The rides until then get nothing either, unless it's a recap.
+    earliest = if past.recap_on(day_of(longer)) is :not_due { longer } else { slot + 1 }
   }
 }
 

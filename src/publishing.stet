@@ -17,7 +17,11 @@ const max_published_bytes = 10_000_000
 
 pub fn add_routes(edit router: http.Router<Text>) {
   router.read("GET /courses/:course/drafts/:draft/preview", preview)
-  router.write("POST /courses/:course/drafts/:draft/publish", publish)
+
+  // With the slowest timetables, planning for a full course takes about the usual limit of 250 ms.
+  router.with(http.Options { cpu: 1s }, group => {
+    group.write("POST /courses/:course/drafts/:draft/publish", publish)
+  })
 }
 
 table explain(misfit: Misfit) -> error.Error {

@@ -145,7 +145,8 @@ pub fn saves_long_stretches(before: State, after: State, now: Moment) -> Bool {
     ride = learner.commute.departure(id) else return false
     minutes = installment.pieces.sum(piece => piece.minutes)
     minutes <= ride.minutes
-      or not learner.schedule(WallClock.of(learner.commute, now)).holds_later(slot_of(id), minutes)
+      or learner.schedule(WallClock.of(learner.commute, now)).room_later(slot_of(id), minutes)
+        is none
   })
 }
 

@@ -103,12 +103,22 @@ pub spec fn Schedule.has_room_later(self, slot: Int, minutes: Int) -> Bool {
   }
 }
 
-pub fn Schedule.holds_later(self, slot: Slot, minutes: Int) -> Bool {
-  claim result == @has_room_later(slot, minutes)
-
-  for later in slot + 1..(day_of(slot) + 2) * max_rides_per_day {
-    if @minutes_at(later) is some(length) and length >= minutes { return true }
+// The first such ride.
+pub fn Schedule.room_later(self, slot: Slot, minutes: Int) -> Slot? {
+  claim (result is not none) == @has_room_later(slot, minutes)
+  claim if result is some(first) {
+    slot < first < (day_of(slot) + 2) * 4
+      and @length_of(first) is some(length)
+      and length >= minutes
+      and every passed in slot + 1..first {
+        if @length_of(passed) is some(other) { other < minutes }
+      }
   }
 
-  false
+  for later in max(slot + 1, @start)..(day_of(slot) + 2) * max_rides_per_day {
+    is_long_enough = @week[later.floor_mod(slots_per_week)] is some(length) and length >= minutes
+    if is_long_enough and not @skipped.has(later) { return later }
+  }
+
+  none
 }
