@@ -13,6 +13,7 @@ from concurrent.futures import ThreadPoolExecutor
 
 SECTIONS, PARTS, LEARNERS, INVITATIONS, CATCH_UPS = 500, 4, 1000, 1000, 1000
 TEXT = "x" * 4400  # With the corrections, this brings the course close to its 10 MB.
+WEEK = ["mon", "tue", "wed", "thu", "fri", "sat", "sun"]
 slowest = {}
 
 
@@ -60,10 +61,11 @@ def draft(editor, course, change):
     return f"{course}/drafts/{created['id']}"
 
 
-def publish(editor, course, change):
+def publish(editor, course, change, case=""):
     path = draft(editor, course, change)
-    preview = call(editor, "GET", f"{path}/preview", label="preview")
-    call(editor, "POST", f"{path}/publish", {"confirmation": preview["confirmation"]}, label="publish")
+    preview = call(editor, "GET", f"{path}/preview", label=f"preview{case}")
+    call(editor, "POST", f"{path}/publish", {"confirmation": preview["confirmation"]},
+         label=f"publish{case}")
     return preview
 
 
@@ -89,7 +91,7 @@ def fill_drafts(editor):
 
 
 def fill_course(editor):
-    """Returns the course, and a learner with the longest installment that there can be."""
+    """Returns the course, a learner with the longest installment that there can be, and the others."""
     course = "/courses/" + call(editor, "POST", "/courses", {"title": "Tides"}, 201)["id"]
     for number in range(SECTIONS):
         needs = [f"s{earlier}" for earlier in range(max(0, number - 50), number)]
@@ -107,14 +109,42 @@ def fill_course(editor):
         return enroll(course, f"learner{number}", 1, {"days": ["mon"]}, f"127.0.0.{2 + number % 4}")
 
     with ThreadPoolExecutor(4) as pool:
-        list(pool.map(join, range(LEARNERS - 1)))
+        others = list(pool.map(join, range(LEARNERS - 1)))
     full = call(editor, "PUT", f"{course}/enrollment", {"minutes": 1}, 409)
     assert full["error"] == "too_many_learners"
 
     last = correction(CATCH_UPS - 1)
     last["replacement"]["minutes"] = 2
     assert publish(editor, course, last)["needs_catch_up"] == ["reader"]
-    return course, reader, first
+    return course, reader, first, others
+
+
+def fill_timetables(editor, learners):
+    """Gives each learner the longest queue, and the timetables that take longest to plan."""
+    course = "/courses/" + call(editor, "POST", "/courses", {"title": "Timetables"}, 201)["id"]
+    enrollment = f"{course}/enrollment"
+    for number in range(SECTIONS):
+        publish(editor, course, section(f"s{number}", [{"text": "x", "minutes": 2}] * PARTS))
+    for token in learners:
+        call(token, "PUT", enrollment, {"minutes": 2, "time_zone": "America/New_York"}, 201)
+        date = call(token, "POST", f"{course}/installments", status=201)["date"]
+        call(token, "DELETE", enrollment, status=204)
+    for _ in range(CATCH_UPS):
+        publish(editor, course, {**correction(0), "catch_up": {"text": "x", "minutes": 2}})
+
+    # In the first, each stretch waits for up to seven rides. The second takes 57 years, and summer
+    # time skips a ride of each every year.
+    waiting = [{"days": [day], "at": at, "minutes": 2 if at == "23:00" and index % 2 == 0 else 1}
+               for index, day in enumerate(WEEK) for at in ["02:00", "02:30", "03:00", "23:00"]]
+    weekly = [{"days": ["sun"], "at": at, "minutes": 2 if at == "03:00" else 1}
+              for at in ["02:00", "02:20", "02:40", "03:00"]]
+    for name, rides in [("waiting", waiting), ("weekly", weekly)]:
+        for token in learners:
+            plan = call(token, "PUT", enrollment, {"rides": rides}, label=f"enroll, {name}")
+        assert plan["rides"] == rides and plan["finishing_date"] == plan["upcoming"][-1]["date"]
+        assert len(plan["upcoming"]) == SECTIONS * PARTS - 1 + CATCH_UPS
+        publish(editor, course, {**correction(0), "catch_up": None}, f", {name}")
+    assert call(token, "GET", f"{course}/installments/{date}/1", label="show ride")["ride"] == 1
 
 
 def fill_invitations(editor, course):
@@ -142,7 +172,8 @@ server = start()
 try:
     editor = sign_up("editor")
     fill_drafts(editor)
-    course, reader, first = fill_course(editor)
+    course, reader, first, others = fill_course(editor)
+    fill_timetables(editor, [reader] + others)
     fill_invitations(editor, course)
 
     server.kill()
