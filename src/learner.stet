@@ -1,5 +1,5 @@
 // One learner's way through a course: which installment is due when, and when they'll finish.
-part planning, proofs/learner
+part planning, planning_terms, proofs/learner
 
 import time { Date, epoch_day }
 import server/store
@@ -158,6 +158,29 @@ pub fn Learner.collect(edit self, outline: Outline, clock: WallClock) -> Ride {
       and @schedule(clock).has_room_later(slot_of(open), next.minutes)
   }
 
+  // It does just what a plan expects of that ride.
+  spec due = (old @progress).due(outline)
+  spec standing = (old self).past().standing()
+  spec schedule = (old self).schedule(clock)
+  claim if fails { identical(self, old self) }
+  claim if fails NothingDue.up_to_date { due.is_empty() }
+  claim if succeeds and not clock.skipped.has(slot_of(result.id)) {
+    slot = slot_of(result.id)
+    read = standing.reads(schedule, slot, due)
+    due.first() is some(next)
+      and standing.gets_some(schedule, slot, next.minutes)
+      and packing.is_all_thats_due(outline, @progress, due[read..])
+      and @past().standing() == standing.after(day_of(slot), due[..read])
+  }
+
+  spec unclosed = first_unclosed(old @commute, clock)
+  claim if fails
+      and latest_opened(@commute, clock) is not none
+      and @plan_starts(clock) == unclosed
+      and due.first() is some(next) {
+    not standing.gets_some(schedule, unclosed, next.minutes)
+  }
+
   id = @ride_due(clock)
   minutes = @commute.departure(id)?.minutes else panic("an open ride is in the timetable")
   recap = @past().recap_on(id.date.day_number())
@@ -166,7 +189,17 @@ pub fn Learner.collect(edit self, outline: Outline, clock: WallClock) -> Ride {
     fail NothingDue.saved_for_later
   }
 
+  spec queue = @progress.queue(outline, minutes, recap)
+  spec recapped = standing.recapped(epoch_day(id.date), minutes, due[0].minutes)
+  prove queue[recapped..] == due
+  proof packing.fits_behind_recap(queue, recapped, minutes)
   pieces = @progress.advance(outline, minutes, recap)
+  spec read = packing.taken(due, minutes, recapped)
+  prove pieces.size == recapped + read
+  prove pieces == queue[..recapped] + due[..read]
+  prove packing.new_parts(pieces) == packing.new_parts(due[..read])
+  prove queue[pieces.size..] == due[read..]
+  prove if not clock.skipped.has(slot_of(id)) { schedule.length_of(slot_of(id)) == some(minutes) }
   @last_ride = id
   @last_was_only_recap = pieces.all(piece => piece.kind is :recap)
   Ride { id, pieces }

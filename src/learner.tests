@@ -92,3 +92,12 @@ test "the finishing date is that of the plan's last ride" (
   outline = outline_of([section("a", List.filled_by(parts, _ => 4))])
   expect ann.finishing_on(outline, today) == ann.plan(outline, clock_at(today)).last()?.id.date
 }
+
+test "the proof of finishing dates covers a learner who takes every ride, and not one who misses one" {
+  ann = Learner(commute_by(["mon,thu 07:30 5", "mon,thu 17:00 15"]))
+  (early, morning) = (clock_at("2027-03-01 07:00"), clock_at("2027-03-01 08:00"))
+  (evening, thursday) = (clock_at("2027-03-01 17:00"), clock_at("2027-03-04 07:30"))
+  claim misses_no_ride(ann, early, morning) and misses_no_ride(ann, morning, morning)
+  claim misses_no_ride(ann, morning, evening) and misses_no_ride(ann, evening, thursday)
+  claim not misses_no_ride(ann, early, evening) and not misses_no_ride(ann, morning, thursday)
+}

@@ -52,6 +52,17 @@ pub fn Progress.queue(self, outline: Outline, minutes: Minutes, recap: Recap) ->
   claim every catch_up in outline.catch_ups { brings(result, catch_up) == is_owed(self, catch_up) }
   claim brings_owed_catch_ups(outline, self, result)
 
+  // It's all that's due, behind a recap.
+  spec rest = @due(outline)
+  claim if rest.first() is some(next) {
+    recapped = min(recap_size(recap, minutes, next.minutes), @received.size)
+    result.size == recapped + rest.size
+      and result[recapped..] == rest
+      and every piece in result[..recapped] { piece.kind is :recap and piece.minutes == 1 }
+  } else {
+    result.is_empty()
+  }
+
   due = @due(outline)
   next = due.first() else return []
   opening = @recap(outline, recap_size(recap, minutes, next.minutes))
@@ -180,10 +191,16 @@ pub fn installment_size(queue: [Piece], minutes: Minutes, used: Size = 0) -> Siz
 
   // Nothing is held back that would have fitted.
   claim result == queue.size or used + queue[..result + 1].sum(piece => piece.minutes) > minutes
+  claim result == taken(queue, minutes, used)
 
   var total = used
   for at, piece in queue {
     invariant total == used + queue[..at].sum(each => each.minutes)
+    invariant if total <= minutes {
+      fitting(queue, minutes - used) == at + fitting(queue[at..], minutes - total)
+    } else {
+      fitting(queue, minutes - used) == 0 and at == if used == 0 { 1 } else { 0 }
+    }
 
     if total > 0 and total + piece.minutes > minutes { return at }
     total += piece.minutes
@@ -214,6 +231,7 @@ pub fn Progress.advance(
   spec waiting = (old self).queue(outline, minutes, recap)
   claim result == waiting[..installment_size(waiting, minutes)]
   claim is_all_thats_due(outline, self, waiting[result.size..])
+  claim @received.size == old @received.size + new_parts(result)
 
   var pieces = @queue(outline, minutes, recap)
   proof misses_nothing_due(outline, self, pieces)
@@ -225,7 +243,16 @@ pub fn Progress.advance(
 }
 
 pub fn Progress.record(edit self, pieces: [Piece]) {
-  for piece in pieces {
+  spec is_in_turn = repeats_nothing(old self, pieces) and revisits_only_the_past(old self, pieces)
+  claim if is_in_turn { records(old self, pieces, self) }
+  claim if is_in_turn { @received.size == old @received.size + new_parts(pieces) }
+
+  for at, piece in pieces {
+    invariant if is_in_turn { records(old self, pieces[..at], self) }
+    invariant if is_in_turn {
+      @received.size == old @received.size + new_parts(pieces[..at])
+    }
+
     if piece.kind is not :recap { @received[piece.part] = piece.edition }
   }
 }

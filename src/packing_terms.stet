@@ -196,3 +196,25 @@ pub spec fn is_all_thats_due(outline: Outline, progress: Progress, pieces: [Piec
       if is_due(outline, progress, due) { lists(pieces, due) }
     }
 }
+
+// How many of these pieces, from the first on, fit in that many minutes.
+spec fn fitting(pieces: [Piece], room: Int) -> Int {
+  claim 0 <= result <= pieces.size
+
+  first = pieces.first() else return 0
+  if first.minutes > room { 0 } else { 1 + fitting(pieces[1..], room - first.minutes) }
+}
+
+// How many of them a ride takes after a recap of `used` minutes. Without one, it takes at least
+// one.
+pub spec fn taken(pieces: [Piece], minutes: Int, used: Int) -> Int {
+  count = fitting(pieces, minutes - used)
+  if used == 0 and not pieces.is_empty() { max(count, 1) } else { count }
+}
+
+pub spec fn new_parts(pieces: [Piece]) -> Int { pieces.count(piece => piece.kind.is_first_reading) }
+
+// Whether two lists have the same pieces, apart from which are marked as catch-ups.
+pub spec fn are_alike(one: [Piece], other: [Piece]) -> Bool {
+  one.size == other.size and every at, piece in one { unmarked(piece) == unmarked(other[at]) }
+}

@@ -49,9 +49,18 @@ pub fn Schedule.new(rides: Rides, start_date: Date, take skipped: Set<Slot> = Se
 
   var week: [Minutes?; slots_per_week] = [none; slots_per_week]
   for day in 0..7 {
-    for index, ride in rides.on(Weekday.all[(day + 3) % 7]) {
-      week[day * max_rides_per_day + index] = ride.minutes
+    invariant every place in 0..day * 4 { week[place] == listed_minutes(rides, place) }
+
+    departures = rides.on(Weekday.all[(day + 3) % 7])
+    for index in 0..max_rides_per_day {
+      invariant every place in 0..day * 4 + index { week[place] == listed_minutes(rides, place) }
+
+      week[day * max_rides_per_day + index] = departures.get(index)?.minutes
     }
+  }
+
+  prove every slot: Int {
+    listed_minutes(rides, slot) == listed_minutes(rides, slot.floor_mod(28))
   }
 
   var steps = [1; slots_per_week]

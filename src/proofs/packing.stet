@@ -22,11 +22,36 @@ proof fn keeps_order_behind(outline: Outline, progress: Progress, ahead: [Piece]
 // There's only one list of what's due, apart from which of its parts are marked as catch-ups.
 pub proof fn one_list_is_due(outline: Outline, progress: Progress, one: [Piece], other: [Piece]) {
   require is_all_thats_due(outline, progress, one), is_all_thats_due(outline, progress, other)
-  claim one.map(unmarked) == other.map(unmarked)
+  claim are_alike(one, other)
 
   same_members_sorted(one.map(unmarked), other.map(unmarked), (a, b) => {
     is_due(outline, progress, a) and is_due(outline, progress, b) and goes_before(outline, a, b)
   })
+}
+
+pub proof fn marks_take_no_time(one: [Piece], other: [Piece], room: Int) {
+  require are_alike(one, other)
+  claim fitting(one, room) == fitting(other, room)
+
+  first = one.first() else return
+  marks_take_no_time(one[1..], other[1..], room - first.minutes)
+}
+
+pub proof fn marks_add_no_parts(one: [Piece], other: [Piece]) {
+  require are_alike(one, other)
+  claim new_parts(one) == new_parts(other)
+
+  if one.is_empty() { return }
+  marks_add_no_parts(one[..one.size - 1], other[..one.size - 1])
+}
+
+// A recap that fits takes a minute of the ride for each of its parts.
+pub proof fn fits_behind_recap(queue: [Piece], recapped: Int, minutes: Int) {
+  require 0 <= recapped <= min(queue.size, minutes)
+  require every piece in queue[..recapped] { piece.minutes == 1 }
+  claim fitting(queue, minutes) == recapped + fitting(queue[recapped..], minutes - recapped)
+
+  if recapped > 0 { fits_behind_recap(queue[1..], recapped - 1, minutes - 1) }
 }
 
 proof fn misses_nothing_due(outline: Outline, progress: Progress, queue: [Piece]) {
