@@ -238,6 +238,7 @@ pub fn Progress.advance(
   spec queue = pieces
   pieces.truncate(installment_size(pieces, minutes))
   @record(pieces)
+  prove settles(outline, old self, pieces, self)
   proof rest_stays_due(outline, old self, self, queue, pieces.size)
   pieces
 }
@@ -246,6 +247,15 @@ pub fn Progress.record(edit self, pieces: [Piece]) {
   spec is_in_turn = repeats_nothing(old self, pieces) and revisits_only_the_past(old self, pieces)
   claim if is_in_turn { records(old self, pieces, self) }
   claim if is_in_turn { @received.size == old @received.size + new_parts(pieces) }
+
+  // A part is level with the last piece that brought it.
+  claim every at, piece in pieces {
+    piece.kind is :recap or any later in at..pieces.size {
+      pieces[later].kind is not :recap
+        and pieces[later].part == piece.part
+        and @received.get(piece.part) == some(pieces[later].edition)
+    }
+  }
 
   for at, piece in pieces {
     invariant if is_in_turn { records(old self, pieces[..at], self) }

@@ -2,7 +2,7 @@
 // compares the State before a change with the State after it.
 import ./commute { RideId }
 import ./outline { Edition, PartId }
-import ./packing { Piece }
+import ./packing { Piece, Progress }
 import ./schedule { slot_of }
 import ./state { Enrollment, State }
 import ./wall_clock { WallClock }
@@ -96,34 +96,36 @@ pub fn records_only_deliveries(before: State, after: State) -> Bool {
   after.enrollments.all_changes(before.enrollments, ((member, course), was, now) => {
     later = now else return true
     delivered = just_delivered(before, after, member, course, later.learner.last_ride)
-    later.learner.progress.received.all((part, edition) => {
-      delivered.has((part, edition))
-        or (was is some(earlier) and earlier.learner.progress.received.get(part) == some(edition))
-    })
+    adds_only(was?.learner.progress else Progress(), delivered, later.learner.progress)
   })
 }
 
-// What this change delivers in that ride's installment, apart from its recap.
+// What this change delivers in that ride's installment.
 fn just_delivered(
   before: State,
   after: State,
   member: Str,
   course: Str,
   ride: RideId?,
-) -> Set<(PartId, Edition)> {
-  claim if ride is some(id)
-      and before.installments.row((member, course, id)) is none
-      and after.installments.row((member, course, id)) is some(new) {
-    every piece in new.pieces {
-      piece.kind is :recap or result.has((piece.part, piece.edition))
-    }
+) -> List<Piece> {
+  key = (member, course, ride else return [])
+  if before.installments.has(key) { return [] }
+  after.installments.get(key)?.pieces else []
+}
+
+// Whether all that's new on a record is among these pieces, apart from their recap.
+fn adds_only(was: Progress, pieces: [Piece], now: Progress) -> Bool {
+  claim if packing.records(was, pieces, now) or now == was { result }
+
+  readings = pieces.filter(piece => piece.kind is not :recap)
+  delivered = Set.of(readings.map(piece => (piece.part, piece.edition)))
+  prove every piece in pieces {
+    piece.kind is :recap or delivered.has((piece.part, piece.edition))
   }
 
-  key = (member, course, ride else return Set())
-  if before.installments.has(key) { return Set() }
-  installment = after.installments.get(key) else return Set()
-  readings = installment.pieces.filter(piece => piece.kind is not :recap)
-  Set.of(readings.map(piece => (piece.part, piece.edition)))
+  now.received.all((part, edition) => {
+    delivered.has((part, edition)) or was.received.get(part) == some(edition)
+  })
 }
 
 // Only one unbreakable thing may run over: a part, or a correction's catch-up. `may_come_next` ties
