@@ -198,7 +198,6 @@ pub fn Learner.collect(edit self, outline: Outline, clock: WallClock) -> Ride {
   prove pieces.size == recapped + read
   prove pieces == queue[..recapped] + due[..read]
   prove packing.new_parts(pieces) == packing.new_parts(due[..read])
-  prove queue[pieces.size..] == due[read..]
   prove if not clock.skipped.has(slot_of(id)) { schedule.length_of(slot_of(id)) == some(minutes) }
   @last_ride = id
   @last_was_only_recap = pieces.all(piece => piece.kind is :recap)

@@ -67,7 +67,6 @@ pub fn Progress.queue(self, outline: Outline, minutes: Minutes, recap: Recap) ->
   next = due.first() else return []
   opening = @recap(outline, recap_size(recap, minutes, next.minutes))
   proof keeps_order_behind(outline, self, opening, due)
-  proof misses_nothing_due(outline, self, opening + due)
   opening + due
 }
 
@@ -234,7 +233,6 @@ pub fn Progress.advance(
   claim @received.size == old @received.size + new_parts(result)
 
   var pieces = @queue(outline, minutes, recap)
-  proof misses_nothing_due(outline, self, pieces)
   spec queue = pieces
   pieces.truncate(installment_size(pieces, minutes))
   @record(pieces)

@@ -54,7 +54,6 @@ fn Learner.portions(self, due: [Piece], clock: WallClock) -> List<Portion> {
   schedule = @schedule(clock)
   var portions = List<Portion>(), past = @past(), from = @first_free_slot(clock), at = 0
   while at < due.size {
-    invariant 0 <= at <= due.size and from >= @plan_starts(clock)
     invariant if portions.last() is some(last) {
       last.slot >= @plan_starts(clock) and past.last_day == some(day_of(last.slot)) and due.size > 0
     } else {

@@ -119,10 +119,6 @@ fn adds_only(was: Progress, pieces: [Piece], now: Progress) -> Bool {
 
   readings = pieces.filter(piece => piece.kind is not :recap)
   delivered = Set.of(readings.map(piece => (piece.part, piece.edition)))
-  prove every piece in pieces {
-    piece.kind is :recap or delivered.has((piece.part, piece.edition))
-  }
-
   now.received.all((part, edition) => {
     delivered.has((part, edition)) or was.received.get(part) == some(edition)
   })

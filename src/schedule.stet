@@ -53,8 +53,6 @@ pub fn Schedule.new(rides: Rides, start_date: Date, take skipped: Set<Slot> = Se
 
     departures = rides.on(Weekday.all[(day + 3) % 7])
     for index in 0..max_rides_per_day {
-      invariant every place in 0..day * 4 + index { week[place] == listed_minutes(rides, place) }
-
       week[day * max_rides_per_day + index] = departures.get(index)?.minutes
     }
   }

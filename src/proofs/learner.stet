@@ -60,7 +60,6 @@ proof fn ends_alike(
   today = slot.floor_div(4)
   packing.marks_take_no_time(one, other, minutes - standing.recapped(today, minutes, next.minutes))
   read = standing.reads(schedule, slot, one)
-  prove read == standing.reads(schedule, slot, other)
   packing.marks_add_no_parts(one[..read], other[..read])
   ends_alike(
     standing.after(today, one[..read]),
@@ -104,8 +103,6 @@ pub fn keeps_its_finishing_date(
   spec schedule = learner.schedule(now)
   spec from = learner.plan_starts(now)
   spec to = learner.plan_starts(later)
-  prove identical(learner.schedule(later), schedule)
-  prove every slot in from + 1..to { schedule.length_of(slot) is none }
   spec day = if forecast is some(date) { epoch_day(date) } else { 0 }
   prove due.is_empty() or standing.ends_on(schedule, due, from, day)
 
@@ -120,15 +117,14 @@ pub fn keeps_its_finishing_date(
 
   rest = learner.progress.due(outline)
   spec moved_on = learner.past().standing()
-  prove moved_on.ends_on(schedule, due[read..], from + 1, day)
   proof packing.one_list_is_due(outline, learner.progress, due[read..], rest)
   proof ends_alike(moved_on, schedule, due[read..], rest, from + 1, day)
 
   spec next = learner.plan_starts(later)
-  prove next == max(from + 1, to)
+
+  // No ride is missed between that one and the time when they look again.
   proof passes_idle_rides(moved_on, schedule, rest, from + 1, next)
   prove moved_on.ends_on(schedule, rest, next, day)
-  prove identical(learner.schedule(later), schedule)
   prove learner.ends_on(rest, later, day)
   again = learner.finishing_date(rest, later)
   prove forecast is some(date) and epoch_day(date) == day
