@@ -2,7 +2,7 @@
 
 An HTTP service that releases a course in installments that fit each learner's train ride. Authors
 draft sections and corrections. The editor sees what each would do to those who are underway, and
-publishes it. Learners collect one installment on each day that they ride.
+publishes it. Learners collect one installment on each ride, of which a day may have four.
 
     stet build
     tmp/main    # serves http://127.0.0.1:8080
@@ -65,11 +65,17 @@ All but `/join`, `/login` and `/healthz` need a bearer token. `C` stands for `/c
 | `PUT C/admission` | editor | Takes `by_invitation`, which is false at first |
 | `PUT`, `DELETE C/learners/:name` | editor | Invites a member, or withdraws any invitation and removes them from the course, as if they had left |
 | `GET C/learners` | editor | The `name` of each member who is `invited` or `taking` the course |
-| `PUT C/enrollment` | member | Joins, or changes the commute: `minutes`, `days` (as in `["mon", "thu"]`), `time_zone` and `start_date`. Only a first enrollment needs `minutes`, and the rest are optional. Joining gets 403 `not_invited` if it needs an invitation and has none |
-| `GET`, `DELETE C/enrollment` | learner | The commute, the `upcoming` rides and the `finishing_date`, or leaves |
+| `PUT C/enrollment` | member | Joins, or changes the commute: `minutes` and `days` (as in `["mon", "thu"]`) or else `rides`, and `time_zone` and `start_date`. Only a first enrollment needs `minutes` or `rides`, and the rest are optional. Joining gets 403 `not_invited` if it needs an invitation and has none |
+| `GET`, `DELETE C/enrollment` | learner | The commute, the `upcoming` rides, each with its `date`, `ride` and `at`, and the `finishing_date`, or leaves |
 | `GET /enrollments` | member | The courses that the caller has joined |
-| `POST C/installments` | learner | Today's installment, which is the same if it's asked for again. It gets 409 `not_started`, `no_ride_today` or `up_to_date` if there's none |
-| `GET C/installments`, `GET C/installments/:date` | learner | Those delivered, with their `corrections` |
+| `POST C/installments` | learner | The open ride's installment. If that ride can't have a new one, or none is open, it's today's latest, or else 409 `not_started`, `no_ride_today` or `too_early`. A ride with nothing to bring gets 409 `up_to_date` or `saved_for_later` |
+| `GET C/installments`, `GET C/installments/:date/:ride` | learner | Those delivered, by `date` and `ride`, with their `corrections`. Without `/:ride`, the day's first |
+
+`rides` is a timetable of 1 to 28 entries, such as `{"days": ["mon", "tue"], "at": "07:30",
+"minutes": 10}`. A day's rides are numbered from 1, and each is open from its `at` until the next one
+or midnight, on the learner's clock. Without a timetable, each ride day has one ride at 00:00. A part
+or a catch-up that's too long for the open ride waits, if a later ride today or tomorrow would hold
+it.
 
 A section is a list of *parts*, with a permitted stopping point after each, so a section of one part
 is unbreakable. It may have `prerequisites`, which are other sections' keys, and goes `before` a
@@ -97,8 +103,11 @@ Proved for every route, including any that's added later (src/rules.stet):
   parts of its own section. A recap or a correction's catch-up is only of a part already had. (2)
 - No part is delivered twice as new, in one installment or in two. A correction's catch-up comes at
   most once, from the oldest, and only to someone who had the part before it. (3)
-- Each item has its published reading time, or a minute for a recap. An installment fits the
-  learner's minutes, or else is one whole part or one correction's catch-up, by itself. (4)
+- Each item has its published reading time, or a minute for a recap. An installment is for a ride
+  in the learner's timetable, and fits its minutes, or else is one whole part or one correction's
+  catch-up, by itself. (4)
+- It runs over only if no later ride, today or tomorrow, would hold it. (12)
+- Each date and ride number has one installment at most, and the numbers go up to four. (11)
 - Nothing is counted as read unless it was delivered. (5)
 - Only the editor publishes, invites or changes a course's admission, and only the editor and
   authors change drafts. Only a learner changes their enrollment or collects for it, except that the
@@ -112,17 +121,23 @@ Proved for every route, including any that's added later (src/rules.stet):
 Most of these are checked at run time too, at every change. Those that are only proved are in
 `may_come_next`, `settles_catch_ups` and `outsiders_outdate_no_preview`.
 
-Proved of the code that packs and plans installments (src/learner.stet and src/packing.stet):
-- A learner who asks on a ride day, from their start date and after their last ride, gets an
-  installment unless they've had every part and every catch-up that they're owed. On any other day
-  they get no new one. (5)
+Proved of the code that packs and plans installments (src/learner.stet, src/planning.stet and
+src/packing.stet), with or without a timetable:
+- A day's rides are those that the commute lists, in order of time, and the open one is the last
+  whose time has come.
+- A learner who asks during a ride, from their start date and after their last installment's ride,
+  gets an installment for it. The two exceptions are that they've had every part and every catch-up
+  that they're owed, and that what's next is too long for it but fits a later ride, today or
+  tomorrow. At any other time they get no new one, and a refusal records nothing. (5, 11, 12)
 - An installment is the front of the learner's queue, up to the first thing that doesn't fit. The
   queue has any recap, then the catch-ups that they're owed, then every part that they lack in the
   course's order. A part is marked `catch_up` just if they've begun a later section.
 - An installment has a recap only if the learner's last was 14 days ago or more. Then it opens with
   one, if they've had any part and their last wasn't just a recap.
 - A finishing date comes true: a learner who takes every ride ends on that day, if neither the
-  course nor their commute changes.
+  course nor their commute changes. (13)
+- These take as given what the learner's clock shows, and one list of the rides that summer time
+  skips. Working those out is only tested.
 
 Proved of today's routes for publishing (src/impact.stet and src/publishing.stet):
 - A preview lists everyone taking the course who will need a catch-up, and everyone whose finishing
@@ -150,10 +165,12 @@ Proved of today's GET routes, trusting each handler to pass on the real caller (
 
 Only tested:
 - What a recap has and that it never has two rides running to itself, the `upcoming` rides, which
-  day it is in a learner's time zone, what a change of commute keeps, and the corrections that a
-  reply attaches. The server is compared with a plain model for these, over drawn insertions,
-  prerequisites, corrections, start dates, time zones, ride days, absences, and leaving or being
-  removed and joining again.
+  day and time it is in a learner's time zone, what a change of commute keeps, which installment is
+  shown when there's no new one, and the corrections that a reply attaches. The server is compared
+  with a plain model for these, over drawn insertions, prerequisites, corrections, start dates, time
+  zones, ride days, timetables, absences, and leaving or being removed and joining again.
+- Which timetables are refused, and what happens to rides when summer time begins or ends
+  (src/rides.tests and src/wall_clock.tests).
 - That those who may join are let in, what inviting and removing do, and who is on the editor's
   list. These are compared with a small model too, over drawn histories (src/admission.tests).
 - That a correction replaces nothing that has changed since its draft was saved.
@@ -163,4 +180,4 @@ Only tested:
 - Quotas, repeated writes, races, crashes and disk faults.
 
 slow/largest.py fills a course to its quotas on the built program. With 1,000 learners and 2,000
-parts, a preview or a publication took about 0.1 s.
+parts, a preview or a publication took about 0.1 s, and 0.3 s with the slowest timetables.
