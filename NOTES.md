@@ -7,7 +7,8 @@ None.
 1. An installment that I've been given never changes. Corrections are attached beside it.
 2. I never get a section before the whole of each of its prerequisites, and its parts come in order.
 3. I never get the same thing twice as new.
-4. An installment fits its ride's minutes, unless it's one unbreakable stretch that is longer by itself.
+4. An installment fits its ride's minutes, unless it's one unbreakable stretch that is longer by
+   itself.
 5. I miss nothing: whatever is published reaches me, even if it's put behind the place I've reached.
 6. As the editor, I see who will need a catch-up and whose finishing date will move before I
    publish, and nobody else can publish.
@@ -101,8 +102,8 @@ Publishing
 
 Retries
 - A write that's sent again within a day, under the same `idempotency-key`, isn't done again. For an
-  installment, the reply is the one that the key collected, even once that ride has closed, with its
-  corrections as they are now. For an enrollment, it's the commute and the plan as they are now,
+  installment, the reply is the one that the key collected, even once that ride has closed, with
+  its corrections as they are now. For an enrollment, it's the commute and the plan as they are now,
   and it doesn't bring back someone who has since left or been removed.
 
 Quotas
