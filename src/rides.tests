@@ -305,6 +305,19 @@ test "no ride opens twice when summer time ends" {
   )
 }
 
+test "devices that ask at once on the way home all get that ride's installment" {
+  with_moon([10; 6], riding(usual), cast => {
+    _ = cast.asks("03-01 07:30")
+    at("03-01 17:00")
+    replies = simulate(only: [], () => tasks.map_index(3, _ => {
+      outcome(cast.ann.post("{cast.course}/installments", ""))
+    }))
+
+    expect replies.sorted()
+      == ["200 03-01/2 moon2 moon3", "200 03-01/2 moon2 moon3", "201 03-01/2 moon2 moon3"]
+  })
+}
+
 test "devices that race with changes of timetable get four installments a day at most" {
   with_moon([1; 20], riding(["mon 06:00 1"]), cast => {
     entries = ["mon 06:00 1", "mon 05:00 1", "mon 04:00 1", "mon 03:00 1"]
