@@ -1,15 +1,19 @@
 # Notes
 
 ## Open questions about the spec
-None.
+- Should a move be able to put a section ahead of one of its prerequisites? The ticket "Move a
+  section" doesn't list that among its refusals, but learners read in the new order, so it would
+  break rule 2. For now it gets 409 `prerequisite_comes_later`, as an insertion does.
 
 ## Rules that must always hold
-1. An installment that I've been given never changes. Corrections are attached beside it.
+1. An installment that I've been given never changes, even if its sections are moved. Corrections
+   are attached beside it.
 2. I never get a section before the whole of each of its prerequisites, and its parts come in order.
 3. I never get the same thing twice as new.
 4. An installment fits its ride's minutes, unless it's one unbreakable stretch that is longer by
    itself.
-5. I miss nothing: whatever is published reaches me, even if it's put behind the place I've reached.
+5. I miss nothing: whatever is published reaches me, even if it's put or moved behind the place
+   I've reached.
 6. As the editor, I see who will need a catch-up and whose finishing date will move before I
    publish, and nobody else can publish.
 7. Nobody else reads or moves my installments, and learners don't see drafts. The editor may list
@@ -72,8 +76,9 @@ Packing
   no such ride, it's delivered now and alone, even if its section has others.
 - An installment has the recap, then corrections' catch-ups from the oldest, then unread parts in the
   course's order. It ends at the first that doesn't fit, and nothing later is pulled forward.
-- An insertion is a catch-up for anyone who has begun a later section. It comes even ahead of the
-  rest of a section that they're in the middle of.
+- A part is a catch-up for anyone who has begun a section that's later in the course's current
+  order, so a move can make it one, or make it `new` again. It comes even ahead of the rest of a
+  section that they're in the middle of.
 - A correction's catch-up is unbreakable, and goes only to those who had that part before it.
 - A long absence is 14 days or more since the last installment's date, even for someone who asked
   every day and was up to date. So a recap may put their next section back by a ride, and one may
@@ -87,8 +92,15 @@ Publishing
 - A course's editor and authors can all change any of its drafts.
 - A draft may name sections that aren't published yet, but can't be published until they are, and it
   has to go after its prerequisites.
-- A published section can't be moved or removed, and its stopping points and prerequisites are fixed.
-  To give it new groundwork, insert a section before it.
+- A published section can't be removed, and its stopping points and prerequisites are fixed. To give
+  it new groundwork, insert a section before it.
+- A move puts a section just ahead of another, or at the end, and the others keep their order. It
+  makes a new edition, but attaches nothing to an installment and makes no correction's draft stale.
+- A move is refused with the first of these that applies: `unknown_section` if either name isn't
+  published, `already_there` if the order would stay as it is or `before` names the section itself,
+  and `prerequisite_comes_later` if it would pass one of its prerequisites or a section that needs it.
+- A move's preview lists as needing a catch-up those for whom a part that would have come as `new`
+  would come as `catch_up`. A catch-up that they were already waiting for doesn't count.
 - A correction replaces the part's text, minutes and summary. It's refused if the part was published
   or corrected after the draft was last saved. One that renames the section is refused if any of its
   parts was.
@@ -110,7 +122,7 @@ Quotas
 - A member edits at most 10 courses, and joins at most 100, counting those that they've left.
 - A course has at most 1,000 learners, 1,000 invitations, 100 authors, 500 sections, 2,000 parts,
   1,000 corrections with a catch-up, and 10 MB published in all. It has at most 500 drafts, of 10 MB
-  together.
+  together. A move publishes no text, so it adds nothing to the 10 MB, and a full course can have one.
 - A draft has at most 1 MB, 100 parts and 50 prerequisites. A text has at most 100,000 bytes, a summary
   or a note 1,000 characters, and a title 200.
 - A reading time or a ride is 1 to 1,440 whole minutes, and a start date is before the year 9000.
