@@ -9,4 +9,4 @@ limits src/main.stet
   // A change that skipped its proof could break the rules that are only proved.
   nobody may use saved_state.Tx.skip_proof
   // So that nothing is published without a preview.
-  only src/publishing may use src/outline.Outline.insert, src/outline.Outline.correct
+  only src/publishing may use src/outline.Outline.insert, src/outline.Outline.correct, src/outline.Outline.move

@@ -90,6 +90,14 @@ pub fn Outline.only_adds_to(self, earlier: Outline) -> Bool {
     and @catch_ups.first_items(earlier.catch_ups.size) == earlier.catch_ups
 }
 
+// Whether this is a later edition with just the same sections and catch-ups, in whatever order.
+pub fn Outline.only_reorders(self, earlier: Outline) -> Bool {
+  earlier.edition < @edition
+    and @sections.size == earlier.sections.size
+    and earlier.sections.all(section => @sections.has(section))
+    and @catch_ups == earlier.catch_ups
+}
+
 // Only a section's title may change, and its parts, each by an edition after the one given.
 fn keeps_shape(was: Section, now: Section, edition: Edition) -> Bool {
   now.id == was.id
@@ -105,6 +113,8 @@ pub type Misfit =
   | unknown_section
   | unknown_prerequisite
   | prerequisite_comes_later
+  | needed_earlier
+  | already_there
   | unknown_part
   | corrected_since
   | course_full
@@ -129,16 +139,20 @@ pub fn Outline.section_of(self, id: PartId) -> read Section {
 
 pub fn Outline.part(self, id: PartId) -> Part { @section_of(id).parts[id.index] }
 
+// The place just ahead of the section that `before` names, or else the end.
+fn Outline.place_ahead_of(self, before: SectionKey?) -> Size {
+  match before {
+    some(key) => @position(key) else fail Misfit.unknown_section
+    none => @sections.size
+  }
+}
+
 pub fn Outline.insert(edit self, new: Insertion) {
   claim if fails { self == old self }
   claim if succeeds { @only_adds_to(old self) }
 
   if @position(new.key) is not none { fail Misfit.key_taken }
-  at = match new.before {
-    some(key) => @position(key) else fail Misfit.unknown_section
-    none => @sections.size
-  }
-
+  at = @place_ahead_of(new.before)
   for key in new.prerequisites {
     needed_at = @position(key) else fail Misfit.unknown_prerequisite
     if needed_at >= at { fail Misfit.prerequisite_comes_later }
@@ -161,6 +175,28 @@ pub fn Outline.insert(edit self, new: Insertion) {
   @edition = edition
   proof filter_all(old @sections, it => it.id <= old @edition)
   prove @sections.filter(it => it.id <= old @edition) == old @sections
+}
+
+// Learners read in the outline's order, so a section can't pass one that it needs or that needs it.
+pub fn Outline.move(edit self, key: SectionKey, before: SectionKey?) {
+  claim if fails { self == old self }
+  claim if succeeds { @only_reorders(old self) }
+
+  from = @position(key) else fail Misfit.unknown_section
+  place = @place_ahead_of(before)
+  to = if place > from { place - 1 } else { place }
+  if to == from { fail Misfit.already_there }
+
+  if to < from {
+    needs = @sections[from].prerequisites
+    if @sections[to..from].any(it => needs.has(it.key)) { fail Misfit.prerequisite_comes_later }
+  } else if @sections[from + 1..place].any(it => it.prerequisites.has(key)) {
+    fail Misfit.needed_earlier
+  }
+
+  section = @sections.remove(from)
+  @sections.insert(to, section)
+  @edition += 1
 }
 
 // A correction to one part. `drafted_at` is the course's edition when its draft was saved.

@@ -56,6 +56,33 @@ test "a section that doesn't fit is refused" {
   ) fails :prerequisite_comes_later
 }
 
+// The order after a move, or why it's refused, in a course of a to e in which d needs b.
+fn moved(key: SectionKey, before: SectionKey?) -> Text {
+  needs_b = section("d", prerequisites: ["b"])
+  var outline = outline_of([section("a"), section("b"), section("c"), needs_b, section("e")])
+  outline.move(key, before) catch misfit { return misfit.name }
+  expect outline.edition == 6
+  outline.sections.map(it => it.key).join(" ")
+}
+
+test moved {
+  "e", "a"  => "e a b c d"
+  "a", "c"  => "b a c d e"
+  "a", none => "b c d e a"
+  "d", "c"  => "a b d c e"
+  "b", "d"  => "a c b d e"
+  "d", "b"  => "prerequisite_comes_later"
+  "d", "a"  => "prerequisite_comes_later"
+  "b", "e"  => "needed_earlier"
+  "b", none => "needed_earlier"
+  "a", "a"  => "already_there"
+  "a", "b"  => "already_there"
+  "e", none => "already_there"
+  "x", "a"  => "unknown_section"
+  "a", "x"  => "unknown_section"
+  "x", "x"  => "unknown_section"
+}
+
 test "a course has at most 500 sections and 2,000 parts" {
   var many = Outline {}
   for n in 0..500 { many.insert(section("s{n}")) }

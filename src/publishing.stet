@@ -29,6 +29,8 @@ table explain(misfit: Misfit) -> error.Error {
   :unknown_section          => error.conflict("The section that it names isn't published.", code: "unknown_section")
   :unknown_prerequisite     => error.conflict("Publish its prerequisites first.", code: "unknown_prerequisite")
   :prerequisite_comes_later => error.conflict("It would come before a prerequisite.", code: "prerequisite_comes_later")
+  :needed_earlier           => error.conflict("It would come after a section that needs it.", code: "prerequisite_comes_later")
+  :already_there            => error.conflict("The section is already there.", code: "already_there")
   :unknown_part             => error.conflict("The section has no such part.", code: "unknown_part")
   :corrected_since          => error.conflict("That part, or the section that it renames, has changed since this draft was saved. Check it, and save the draft again.", code: "corrected_since")
   :course_full              => error.conflict("The course has reached its size limit.", code: "course_full")

@@ -61,11 +61,12 @@ pub fn keeps_history(before: State, after: State) -> Bool {
 }
 
 // An installment is shown with its sections' keys from the outline, and a learner's record counts
-// parts by their place in a section. So what's published has to keep its shape.
+// parts by their place in a section. So what's published has to keep its shape. A change of order
+// has to make a new edition, so that it outdates previews, and may bring nothing else.
 pub fn keeps_outlines(before: State, after: State) -> Bool {
   after.outlines.all_changes(before.outlines, (_, was, now) => {
     earlier = was else return true
-    now is some(later) and later.only_adds_to(earlier)
+    now is some(later) and (later.only_adds_to(earlier) or later.only_reorders(earlier))
   })
 }
 

@@ -188,8 +188,8 @@ fn broken_by_outline(was: Outline, now: Outline?) -> Text {
   })
 }
 
-test "a published section keeps its place, key, stopping points and prerequisites" {
-  rule = "a published section keeps its place, key, stopping points and prerequisites"
+test "a published section keeps its shape, and only a move changes its place" {
+  rule = "a published section keeps its shape, and only a move changes its place"
   (a, b) = (section("a", [5, 5]), section("b"))
   was = outline_of([a, b])
   var grown = copy was
@@ -214,6 +214,29 @@ test "a published section keeps its place, key, stopping points and prerequisite
   var without_catch_up = outline_of([a, b, section("between", before: "b")])
   amend(edit without_catch_up, "a", 2, 9)
   expect broken_by_outline(grown, without_catch_up) == rule
+}
+
+test "a move brings nothing else with it" {
+  rule = "a published section keeps its shape, and only a move changes its place"
+  (a, b) = (section("a", [5, 5]), section("b"))
+  was = outline_of([a, b])
+  var moved = copy was
+  moved.move("b", "a")
+  expect broken_by_outline(was, moved) == ""
+  expect broken_by_outline(moved, was) == rule
+
+  var grown = copy moved, corrected = copy moved, reshaped = outline_of([section("a", [5]), b])
+  grown.insert(section("c"))
+  amend(edit corrected, "a", 1, 5)
+  reshaped.move("b", "a")
+  for now in [grown, corrected, reshaped] { expect broken_by_outline(was, now) == rule }
+
+  // Nor can it withdraw a catch-up.
+  var with_catch_up = copy was, without = copy was
+  amend(edit with_catch_up, "a", 1, 5, catch_up: 1)
+  amend(edit without, "a", 1, 5)
+  without.move("b", "a")
+  expect broken_by_outline(with_catch_up, without) == rule
 }
 
 // Ann has had nothing yet of a course in which b needs a.

@@ -193,7 +193,7 @@ pub State is saved_state.Stored {
     proved require history_stays
 
     outlines_stay = tx.keeps_rule(
-      "a published section keeps its place, key, stopping points and prerequisites",
+      "a published section keeps its shape, and only a move changes its place",
       rules.keeps_outlines(before, after),
     )
     proved require outlines_stay
