@@ -2,7 +2,7 @@
 import json { Json }
 import time { Date }
 import ./learner { Learner }
-import ./outline { Edition, Outline }
+import ./outline { Edition, Outline, PartId }
 import ./packing { Piece, Progress }
 import ./state { Enrollment, State }
 import ./wall_clock { WallClock }
@@ -14,17 +14,31 @@ pub Move is Json { writes_null = true }
 // Learners are given by name.
 pub data Impact is Json { needs_catch_up: List<Text> = [], finishing_date_moves: List<Move> = [] }
 
-// Whether an outline's latest edition gives this learner a catch-up: it put a section that they
-// lack behind their place, or it corrected a part that they've had and came with one.
-pub spec fn needs_catch_up(outline: Outline, progress: Progress) -> Bool {
-  (any at, section in outline.sections {
-    section.id == outline.edition
-      and packing.has_passed(outline, progress, at)
+// Whether the change of outline gives this learner a catch-up: it put a section that they lack
+// behind their place, or it corrected a part that they've had and came with one, or a part that
+// would have come as new would now come as one.
+pub spec fn needs_catch_up(before: Outline, after: Outline, progress: Progress) -> Bool {
+  (any at, section in after.sections {
+    section.id == after.edition
+      and packing.has_passed(after, progress, at)
       and not packing.completes(progress, [], section)
   })
-    or any catch_up in outline.catch_ups {
-      catch_up.edition == outline.edition and packing.is_owed(progress, catch_up)
+    or (any catch_up in after.catch_ups {
+      catch_up.edition == after.edition and packing.is_owed(progress, catch_up)
+    })
+    or any part: PartId {
+      lacks(before, progress, part, is_behind: false)
+        and lacks(after, progress, part, is_behind: true)
     }
+}
+
+// Whether the learner has yet to get that part, and it's behind their place or else ahead of it.
+spec fn lacks(outline: Outline, progress: Progress, part: PartId, is_behind: Bool) -> Bool {
+  not progress.received.has(part) and any at, section in outline.sections {
+    section.id == part.section
+      and 0 <= part.index < section.parts.size
+      and packing.has_passed(outline, progress, at) == is_behind
+  }
 }
 
 // The finishing date that the learner would be shown, with that outline.
@@ -49,7 +63,7 @@ pub spec fn taking(state: State, member: Text, course: Str) -> Enrollment? {
 
 // Whether this lists whatever the change of outline does to that learner.
 spec fn Impact.covers(self, it: Enrollment, before: Outline, after: Outline, now: Moment) -> Bool {
-  (if needs_catch_up(after, it.learner.progress) { @needs_catch_up.has(it.name) })
+  (if needs_catch_up(before, after, it.learner.progress) { @needs_catch_up.has(it.name) })
     and (if move_of(it, before, after, now) is some(move) { @finishing_date_moves.has(move) })
 }
 
@@ -65,7 +79,7 @@ spec fn Impact.invents_nothing(
     any member: Text {
       taking(state, member, course) is some(it)
         and it.name == name
-        and needs_catch_up(after, it.learner.progress)
+        and needs_catch_up(state.outline(course), after, it.learner.progress)
     }
   }
 
@@ -114,7 +128,7 @@ pub fn Impact.of(state: State, course: Str, after: Outline, now: Moment) -> Impa
 // Adds one learner, by comparing what they have left to read in the two outlines.
 fn Impact.add(edit self, enrollment: Enrollment, before: Outline, after: Outline, now: Moment) {
   claim @needs_catch_up
-    == if needs_catch_up(after, enrollment.learner.progress) {
+    == if needs_catch_up(before, after, enrollment.learner.progress) {
       old @needs_catch_up + [enrollment.name]
     } else {
       old @needs_catch_up
@@ -127,10 +141,13 @@ fn Impact.add(edit self, enrollment: Enrollment, before: Outline, after: Outline
 
   Enrollment { name, learner, .. } = enrollment
   clock = WallClock.of(learner.commute, now)
+  was_due = learner.progress.due(before)
   due = learner.progress.due(after)
-  if due.any(piece => is_catch_up_for(piece, after.edition)) { @needs_catch_up.push(name) }
+  if due.any(piece => is_catch_up_for(piece, after.edition)) or falls_behind(was_due, due) {
+    @needs_catch_up.push(name)
+  }
 
-  from = learner.finishing_date(learner.progress.due(before), clock)
+  from = learner.finishing_date(was_due, clock)
   to = learner.finishing_date(due, clock)
   if from != to { @finishing_date_moves.push(Move { learner: name, from, to }) }
 }
@@ -142,4 +159,10 @@ fn is_catch_up_for(piece: Piece, edition: Edition) -> Bool {
     :correction => piece.edition == edition
     :new | :recap => false
   }
+}
+
+// Whether a part that was due as new is now due as a catch-up.
+fn falls_behind(was_due: [Piece], due: [Piece]) -> Bool {
+  behind = Set.of(due.filter(piece => piece.kind is :catch_up).map(piece => piece.part))
+  was_due.any(piece => piece.kind is :new and behind.has(piece.part))
 }
