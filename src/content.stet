@@ -63,13 +63,17 @@ pub data CorrectionDraft {
   catch_up: CatchUpDraft?,
 }
 
-pub type Change = section(SectionDraft) | correction(CorrectionDraft)
+// The section goes just ahead of the one that `before` names, or else to the end.
+pub data MoveDraft { section: SectionKey, before: SectionKey? }
+
+pub type Change = section(SectionDraft) | correction(CorrectionDraft) | move(MoveDraft)
 pub Change is Json { tag = :member("kind") }
 
 pub fn Change.section_key(self) -> Str {
   match self {
     :section(section) => section.key
     :correction(correction) => correction.section
+    :move(move) => move.section
   }
 }
 

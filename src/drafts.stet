@@ -35,6 +35,7 @@ fn line(id: Str, change: Change) -> DraftLine {
   kind = match change {
     :section(_) => "section"
     :correction(_) => "correction"
+    :move(_) => "move"
   }
 
   DraftLine { id, kind, section: change.section_key() }

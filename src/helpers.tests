@@ -64,6 +64,11 @@ pub fn correction(
   draft.finish()
 }
 
+// A move's draft.
+pub fn move(key: Str, before: Str? = none) -> Text {
+  json.object().put("kind", "move").put("section", key).put("before", before).finish()
+}
+
 // Returns the new draft's path.
 pub fn new_draft(author: TestClient, course: Str, draft: Str) -> Text {
   "{course}/drafts/{author.post("{course}/drafts", draft).text_at("id")}"

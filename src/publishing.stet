@@ -39,7 +39,7 @@ table explain(misfit: Misfit) -> error.Error {
 // The outline that the course would have with this draft published.
 fn outline_with(state: State, course: Str, draft: Draft) -> Outline {
   published_bytes = error.found(state.courses.get(course)).published_bytes
-  if published_bytes + draft.size > max_published_bytes { fail explain(:course_full) }
+  if published_bytes + draft.published_size() > max_published_bytes { fail explain(:course_full) }
 
   var outline = state.outline(course)
   apply(edit outline, draft) catch misfit { fail explain(misfit) }
@@ -47,7 +47,7 @@ fn outline_with(state: State, course: Str, draft: Draft) -> Outline {
 }
 
 // Whether the outline's latest edition has the prerequisites, stopping points and reading times
-// that the change gives.
+// that the change gives, or for a move, the place.
 spec fn has_shape_of(outline: Outline, change: Change) -> Bool {
   edition = outline.edition
   match change {
@@ -66,6 +66,9 @@ spec fn has_shape_of(outline: Outline, change: Change) -> Bool {
           outline.catch_ups.has(CatchUp { part, edition, minutes: catch_up.minutes })
         }
     }
+    :move(written) => any at, section in outline.sections {
+      section.key == written.section and outline.sections.get(at + 1)?.key == written.before
+    }
   }
 }
 
@@ -75,7 +78,8 @@ spec fn has_nothing_but(outline: Outline, change: Change, since: Edition) -> Boo
   parts_are_its_own = every section in outline.sections {
     every index, part in section.parts {
       part.edition <= since
-        or (section.key == change.section_key()
+        or (change is not :move(_)
+          and section.key == change.section_key()
           and if change is :correction(written) { index == written.part - 1 })
     }
   }
@@ -108,6 +112,7 @@ fn apply(edit outline: Outline, draft: Draft) {
       catch_up_minutes: correction.catch_up?.minutes,
       drafted_at: draft.drafted_at,
     })
+    :move(move) => outline.move(move.section, move.before)
   }
 }
 
@@ -133,6 +138,7 @@ spec fn has_texts_of(state: State, course: Str, outline: Outline, change: Change
           and attached.catch_up == written.catch_up?.text
       }
     }
+    :move(_) => true
   }
 }
 
@@ -154,6 +160,7 @@ fn save_texts(edit state: State, course: Str, outline: Outline, change: Change, 
         published_at: now,
       })
     }
+    :move(_) => {}
   }
 }
 
@@ -239,7 +246,7 @@ fn publish_draft(
   save_texts(edit state, course, outline, found.change, now)
   state.outlines.put(course, outline)
   state.drafts.remove((course, draft))
-  edited.published_bytes += found.size
+  edited.published_bytes += found.published_size()
   state.courses.put(course, edited)
   outline.edition
 }

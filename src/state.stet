@@ -29,6 +29,12 @@ pub CourseIndexes is store.Indexes<Text, Course> {
 // `drafted_at` is the course's edition when the draft was last saved.
 pub data Draft { change: Change, size: Size, drafted_at: Edition }
 
+// What publishing it adds to its course's bytes. A move stores no text, so a full course can have
+// one.
+pub fn Draft.published_size(self) -> Size {
+  if @change is :move(_) { 0 } else { @size }
+}
+
 // What was published along with a part's corrected text.
 pub data Correction { note: Text, catch_up: Text?, published_at: Moment }
 
