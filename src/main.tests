@@ -6,7 +6,7 @@ import server/access_test { Customer }
 import server/request_search
 import server/scenarios { Reply, TestClient, anonymous, day, kill, start, wait }
 import ./helpers {
-  attached, log_in, confirm, correction, release, new_course, new_draft, new_learner, publish,
+  attached, log_in, confirm, correction, move, release, new_course, new_draft, new_learner, publish,
   refusal, ride, texts, section, try_to_publish, sign_up,
 }
 
@@ -665,11 +665,12 @@ data Trains {
 
 data Settings { days: WeekdaySet? = none, zone: Zone? = none, start: DaysAhead? = none }
 
-// `needs` picks prerequisites from the whole course, so some insertions have to be refused.
+// `needs` picks prerequisites from the whole course, so some insertions and moves are refused.
 // Someone who has left joins again by `set_commute`.
 type Action =
   | insert(place: u8, first: Short, second: Short?, third: Short?, needs: (u8?, u8?))
   | correct(place: u8, part: u8, minutes: Short, catch_up: Short?, renames: Bool)
+  | move(place: u8, ahead_of: u8)
   | set_commute(who: Who, minutes: Short?, settings: Settings)
   | set_timetable(who: Who, trains: Trains, settings: Settings)
   | leave(who: Who, by_editor: Bool)
@@ -701,6 +702,10 @@ fn Class.publish(edit self, draft: Str, before: School, catching_up: List<Text>)
   expect preview.json_at("finishing_date_moves") == "[{moves.join(",")}]"
   expect confirm(@editor, path, preview).status() == 200
   @publications += 1
+
+  shown = @editor.get(@course)
+  expect List.filled_by(shown.int_at("sections.size"), at => shown.text_at("sections.{at}.key"))
+    == @model.course.map(chapter => chapter.key)
 }
 
 fn Class.ride(edit self, who: Int) {
@@ -817,6 +822,16 @@ fn Class.act(edit self, action: Action) {
         before,
         catching_up,
       )
+    }
+    :move(place, ahead_of) => {
+      moved = before.course[Int(place) % before.course.size].key
+      next = before.course.get(Int(ahead_of) % (before.course.size + 1))?.key
+      if before.refusal_of_move(moved, next) is some(code) {
+        expect refusal(try_to_publish(@editor, @course, move(moved, next))) == "409 {code}"
+      } else {
+        catching_up = @model.move(moved, next, @hour)
+        @publish(move(moved, next), before, catching_up)
+      }
     }
     :set_commute(who, minutes, settings) => {
       has_timetable = not before.riders[Int(who)].timetable.is_empty()
@@ -972,6 +987,34 @@ test "it also agrees when the same parts are corrected again and again" (revisio
   })
 
   compare_with_model(Settings {}, List.filled(2, rest_of_course) + steps)
+}
+
+// Other histories have few moves, and their learners soon finish. Here the course is longer, its
+// last three sections have prerequisites, and every step moves one.
+data Shuffle { place: u8, ahead_of: u8, gap: Gap, rides: Bool }
+type Shuffles = List<Shuffle> where 3 <= it.size <= 12
+
+test "it also agrees when sections are moved again and again" (
+  needs: [u8; 3],
+  lengths: [Short; 3],
+  shuffles: Shuffles,
+) with scenarios {
+  set_time_limit(5m)
+  insertions = List.filled_by(3, at => Step {
+    action: :insert(u8(3 + at), lengths[at], 4, 5, (needs[at], none)),
+    gap: :no_time,
+    first_rides: false,
+    second_rides: false,
+  })
+
+  moves = shuffles.map(it => Step {
+    action: :move(it.place, it.ahead_of),
+    gap: it.gap,
+    first_rides: it.rides,
+    second_rides: true,
+  })
+
+  compare_with_model(Settings {}, insertions + moves)
 }
 
 // Other histories seldom keep a timetable for long. Here Bo rides every day, so that stretches

@@ -171,6 +171,14 @@ pub fn Rider.plan(self, course: [Chapter], hour: Int) -> List<Trip> {
   copy rider.trips[@trips.size..]
 }
 
+// The names of the parts that are still to come, and whose texts will begin with that label.
+fn Rider.to_come(self, course: [Chapter], hour: Int, label: Str) -> List<Text> {
+  @plan(course, hour)
+    .flat_map(trip => trip.readings)
+    .filter(it => it.text == "{label}{part_named(course, it.name).text}")
+    .map(reading => reading.name)
+}
+
 pub fn Rider.finishing_day(self, course: [Chapter], hour: Int) -> Int {
   (@trips + @plan(course, hour)).last()?.day else panic("the course isn't empty")
 }
@@ -181,10 +189,36 @@ pub fn School.can_insert(self, at: Int, chapter: Chapter) -> Bool {
   chapter.prerequisites.all(key => @course[..at].any(earlier => earlier.key == key))
 }
 
+fn School.order_after(self, key: Str, before: Str?) -> List<Chapter> {
+  (moved, others) = (@course.filter(it => it.key == key), @course.filter(it => it.key != key))
+  at = others.find_where(it => some(it.key[..]) == before) else others.size
+  others[..at] + moved + others[at..]
+}
+
+// The code that a move of a published section is refused with, if it is.
+pub fn School.refusal_of_move(self, key: Str, before: Str?) -> Text? {
+  after = School { course: @order_after(key, before), riders: [] }
+  if before == some(key) or after.course == @course { return "already_there" }
+  for at, chapter in after.course {
+    if not after.can_insert(at, chapter) { return "prerequisite_comes_later" }
+  }
+
+  none
+}
+
 // Each of these returns the names of those who will need a catch-up, and haven't left.
 pub fn School.insert(edit self, at: Int, chapter: Chapter) -> List<Text> {
   @course.insert(at, chapter)
   @names_of(rider => rider.has_passed(@course[at + 1..]))
+}
+
+pub fn School.move(edit self, key: Str, before: Str?, hour: Int) -> List<Text> {
+  was = copy @course
+  @course = @order_after(key, before)
+  @names_of(rider => {
+    catch_ups = rider.to_come(@course, hour, "catch_up:")
+    rider.to_come(was, hour, "").any(name => catch_ups.has(name))
+  })
 }
 
 pub fn School.correct(
