@@ -1,8 +1,9 @@
 // A published section is moved. Every scene begins on Monday 2027-03-01.
+import tasks
 import server/scenarios { Reply, TestClient, day, kill, start, wait }
 import ./helpers {
   confirm, correction, move, new_course, new_draft, new_learner, publish, refusal, release, ride,
-  section, sign_up, try_to_publish,
+  section, sign_up, texts,
 }
 import ./main
 
@@ -195,5 +196,41 @@ test "no move puts a section ahead of its prerequisite" {
     expect it.order() == "3: moon sun tides"
     _ = it.moves("moon", "tides")
     expect it.order() == "4: sun moon tides"
+  })
+}
+
+test "a move that races with a first ride has the impact that was previewed, or is refused" {
+  with_sections([section("moon", [10]), section("sun", [10])], it => {
+    draft = new_draft(it.eve, it.course, move("sun", "moon"))
+    preview = it.eve.get("{draft}/preview")
+    expect impact(preview) == "[] []"
+    replies = simulate(only: [], () => tasks.map_index(2, i => {
+      if i == 0 {
+        it.ann.post("{it.course}/installments", "")
+      } else {
+        confirm(it.eve, draft, preview)
+      }
+    }))
+
+    // Had she got moon first, the move would give her a catch-up that the editor hadn't seen.
+    if replies[1].status() == 200 {
+      expect texts(replies[0]) == "sun1" and it.upcoming() == ["03-02 new moon1"]
+    } else {
+      expect refusal(replies[1]) == "409 preview_outdated"
+      expect texts(replies[0]) == "moon1" and it.upcoming() == ["03-02 new sun1"]
+    }
+  })
+}
+
+test "a move's confirmation doesn't publish it once it has been rewritten" {
+  underway(it => {
+    draft = new_draft(it.eve, it.course, move("tides", "sun"))
+    preview = it.eve.get("{draft}/preview")
+
+    // This gives the same order, and so the same impact.
+    expect it.eve.put(draft, move("sun")).status() == 200
+    expect refusal(confirm(it.eve, draft, preview)) == "409 preview_outdated"
+    expect release(it.eve, draft).status() == 200
+    expect it.order() == "4: moon tides sun"
   })
 }
