@@ -56,6 +56,10 @@ def correction(number):
             "catch_up": {"text": "what changed", "minutes": 1}}
 
 
+def move(key, before=None):
+    return {"kind": "move", "section": key, "before": before}
+
+
 def draft(editor, course, change):
     created = call(editor, "POST", f"{course}/drafts", change, 201, "draft")
     return f"{course}/drafts/{created['id']}"
@@ -116,6 +120,9 @@ def fill_course(editor):
     last = correction(CATCH_UPS - 1)
     last["replacement"]["minutes"] = 2
     assert publish(editor, course, last)["needs_catch_up"] == ["reader"]
+    for change in [move("s0"), move(f"s{SECTIONS - 1}", "s0")]:
+        refused = call(editor, "GET", draft(editor, course, change) + "/preview", status=409)
+        assert refused["error"] == "prerequisite_comes_later"
     return course, reader, first, others
 
 
@@ -144,6 +151,11 @@ def fill_timetables(editor, learners):
         assert plan["rides"] == rides and plan["finishing_date"] == plan["upcoming"][-1]["date"]
         assert len(plan["upcoming"]) == SECTIONS * PARTS - 1 + CATCH_UPS
         publish(editor, course, {**correction(0), "catch_up": None}, f", {name}")
+
+        # Everyone has begun s0, so at the end it makes a catch-up of every other section.
+        assert len(publish(editor, course, move("s0"), f" move, {name}")["needs_catch_up"]) == LEARNERS
+        publish(editor, course, {**correction(0), "catch_up": None}, f" when all are behind, {name}")
+        assert publish(editor, course, move("s0", "s1"), f" move, {name}")["needs_catch_up"] == []
     assert call(token, "GET", f"{course}/installments/{date}/1", label="show ride")["ride"] == 1
 
 
