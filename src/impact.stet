@@ -3,7 +3,7 @@ import json { Json }
 import time { Date }
 import ./learner { Learner }
 import ./outline { Edition, Outline, PartId }
-import ./packing { Piece, Progress }
+import ./packing { Kind, Piece, Progress }
 import ./state { Enrollment, State }
 import ./wall_clock { WallClock }
 
@@ -143,6 +143,8 @@ fn Impact.add(edit self, enrollment: Enrollment, before: Outline, after: Outline
   clock = WallClock.of(learner.commute, now)
   was_due = learner.progress.due(before)
   due = learner.progress.due(after)
+  proof lists_what_it_lacks(before, learner.progress, was_due)
+  proof lists_what_it_lacks(after, learner.progress, due)
   if due.any(piece => is_catch_up_for(piece, after.edition)) or falls_behind(was_due, due) {
     @needs_catch_up.push(name)
   }
@@ -163,6 +165,26 @@ fn is_catch_up_for(piece: Piece, edition: Edition) -> Bool {
 
 // Whether a part that was due as new is now due as a catch-up.
 fn falls_behind(was_due: [Piece], due: [Piece]) -> Bool {
+  claim result == any part: PartId { has_as(was_due, part, :new) and has_as(due, part, :catch_up) }
+
   behind = Set.of(due.filter(piece => piece.kind is :catch_up).map(piece => piece.part))
   was_due.any(piece => piece.kind is :new and behind.has(piece.part))
+}
+
+spec fn has_as(pieces: [Piece], part: PartId, kind: Kind) -> Bool {
+  any piece in pieces { piece.part == part and piece.kind == kind }
+}
+
+// What's due has each part that the learner lacks, as a catch-up just if it's behind their place.
+proof fn lists_what_it_lacks(outline: Outline, progress: Progress, due: [Piece]) {
+  require every section in outline.sections { packing.completes(progress, due, section) }
+  require packing.is_as_published(outline, due), packing.repeats_nothing(progress, due)
+  require packing.marks_catch_ups(outline, progress, due)
+  claim every part: PartId {
+    has_as(due, part, :new) == lacks(outline, progress, part, is_behind: false)
+  }
+
+  claim every part: PartId {
+    has_as(due, part, :catch_up) == lacks(outline, progress, part, is_behind: true)
+  }
 }

@@ -177,10 +177,29 @@ pub fn Outline.insert(edit self, new: Insertion) {
   prove @sections.filter(it => it.id <= old @edition) == old @sections
 }
 
+// Whether the section is just ahead of the one that `before` names, or else last.
+pub spec fn Outline.has_just_ahead(self, key: SectionKey, before: SectionKey?) -> Bool {
+  any at, section in @sections { section.key == key and @sections.get(at + 1)?.key == before }
+}
+
+// Whether the other sections are just those of `earlier`, in the same order.
+pub spec fn Outline.keeps_order_apart_from(self, key: SectionKey, earlier: Outline) -> Bool {
+  any from, was in earlier.sections {
+    was.key == key and any to, now in @sections {
+      now == was
+        and @sections[..to] + @sections[to + 1..]
+          == earlier.sections[..from] + earlier.sections[from + 1..]
+    }
+  }
+}
+
 // Learners read in the outline's order, so a section can't pass one that it needs or that needs it.
 pub fn Outline.move(edit self, key: SectionKey, before: SectionKey?) {
   claim if fails { self == old self }
   claim if succeeds { @only_reorders(old self) }
+  claim if succeeds {
+    @has_just_ahead(key, before) and @keeps_order_apart_from(key, old self)
+  }
 
   from = @position(key) else fail Misfit.unknown_section
   place = @place_ahead_of(before)

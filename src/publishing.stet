@@ -66,9 +66,7 @@ spec fn has_shape_of(outline: Outline, change: Change) -> Bool {
           outline.catch_ups.has(CatchUp { part, edition, minutes: catch_up.minutes })
         }
     }
-    :move(written) => any at, section in outline.sections {
-      section.key == written.section and outline.sections.get(at + 1)?.key == written.before
-    }
+    :move(written) => outline.has_just_ahead(written.section, written.before)
   }
 }
 
@@ -92,9 +90,19 @@ spec fn has_nothing_but(outline: Outline, change: Change, since: Edition) -> Boo
   }
 }
 
+// Whether the sections that the change doesn't move are in the order that they were.
+spec fn moves_nothing_else(outline: Outline, change: Change, earlier: Outline) -> Bool {
+  if change is :move(written) {
+    outline.only_reorders(earlier) and outline.keeps_order_apart_from(written.section, earlier)
+  } else {
+    outline.only_adds_to(earlier)
+  }
+}
+
 fn apply(edit outline: Outline, draft: Draft) {
   claim if succeeds { has_shape_of(outline, draft.change) }
   claim if succeeds { has_nothing_but(outline, draft.change, old outline.edition) }
+  claim if succeeds { moves_nothing_else(outline, draft.change, old outline) }
 
   match draft.change {
     :section(section) => outline.insert(Insertion {
@@ -233,6 +241,7 @@ fn publish_draft(
     state.outlines.row(course) is some(outline)
       and has_shape_of(outline, found.change)
       and has_nothing_but(outline, found.change, (old state).outline(course).edition)
+      and moves_nothing_else(outline, found.change, (old state).outline(course))
       and has_texts_of(state, course, outline, found.change)
   }
 
