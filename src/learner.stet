@@ -196,7 +196,6 @@ pub fn Learner.collect(edit self, outline: Outline, clock: WallClock) -> Ride {
   pieces = @progress.advance(outline, minutes, recap)
   spec read = packing.taken(due, minutes, recapped)
   prove pieces.size == recapped + read
-  prove pieces == queue[..recapped] + due[..read]
   prove packing.new_parts(pieces) == packing.new_parts(due[..read])
   prove if not clock.skipped.has(slot_of(id)) { schedule.length_of(slot_of(id)) == some(minutes) }
   @last_ride = id

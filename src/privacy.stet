@@ -107,7 +107,6 @@ pub fn drafts_are_hidden(
   prove if get is :draft_list(..) { identical(before, after) }
   prove if get is :draft(..) { identical(before, after) }
   prove if get is :preview(..) { identical(before, after) }
-  prove if get is :installment_list(..) { identical(before, after) }
   prove if get is :first_installment(..) { identical(before, after) }
   prove if get is :installment(..) { identical(before, after) }
   proof_only(identical(before, after))

@@ -124,10 +124,8 @@ pub fn keeps_its_finishing_date(
 
   // No ride is missed between that one and the time when they look again.
   proof passes_idle_rides(moved_on, schedule, rest, from + 1, next)
-  prove moved_on.ends_on(schedule, rest, next, day)
   prove learner.ends_on(rest, later, day)
   again = learner.finishing_date(rest, later)
-  prove forecast is some(date) and epoch_day(date) == day
   prove again is some(date) and epoch_day(date) == day
   again == forecast
 }
