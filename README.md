@@ -1,8 +1,8 @@
 # Lessons on Each Reader's Clock
 
 An HTTP service that releases a course in installments that fit each learner's train ride. Authors
-draft sections and corrections. The editor sees what each would do to those who are underway, and
-publishes it. Learners collect one installment on each ride, of which a day may have four.
+draft sections, corrections and moves. The editor sees what each would do to those who are underway,
+and publishes it. Learners collect one installment on each ride, of which a day may have four.
 
     stet build
     tmp/main    # serves http://127.0.0.1:8080
@@ -82,10 +82,16 @@ is unbreakable. It may have `prerequisites`, which are other sections' keys, and
 section or else at the end. A part may have a `summary`, for recaps. A correction replaces one part,
 and may have a `catch_up` and a new `title` for the section.
 
-An installment's `items` each have a `kind`: `new`, `catch_up` (a part inserted behind the learner),
-`correction` (a correction's catch-up) or `recap`. A list takes `limit`, and `from`, which is the
-previous page's `next`. An error is `{"error": code, "message": text}`. A write may have an
-`idempotency-key` header, which makes it safe to send again.
+A move, such as `{"kind": "move", "section": "tides", "before": "moon"}`, puts a published section
+just ahead of another, or at the end if `before` is left out. Learners get what they lack in the new
+order. Its preview and its publication get 409 `unknown_section` if either name isn't published,
+`already_there` if the order wouldn't change, and `prerequisite_comes_later` if any section would
+end up ahead of one of its prerequisites.
+
+An installment's `items` each have a `kind`: `new`, `catch_up` (a part that an insertion or a move
+left behind the learner), `correction` (a correction's catch-up) or `recap`. A list takes `limit`,
+and `from`, which is the previous page's `next`. An error is `{"error": code, "message": text}`. A
+write may have an `idempotency-key` header, which makes it safe to send again.
 
 A preview's `draft` is just as `GET C/drafts/:draft` shows it, and its `confirmation` is good for
 that draft alone. So read the words there before you publish.
@@ -97,8 +103,9 @@ none panics is only tested. The numbers are those of the rules in NOTES.md.
 
 Proved for every route, including any that's added later (src/rules.stet):
 - A stored installment, and the published texts that it refers to, are never changed or removed. A
-  published section keeps its key, prerequisites, stopping points and order among the others. So no
-  change alters the items or the minutes that a delivered installment shows. (1)
+  published section keeps its key, prerequisites and stopping points. The sections' order changes
+  only with a new edition in which the outline is otherwise the same. So no change alters the items
+  or the minutes that a delivered installment shows. (1)
 - No part is delivered as new until all of its section's prerequisites have been, and the earlier
   parts of its own section. A recap or a correction's catch-up is only of a part already had. (2)
 - No part is delivered twice as new, in one installment or in two. A correction's catch-up comes at
@@ -141,14 +148,18 @@ src/packing.stet), with or without a timetable:
 
 Proved of today's routes for publishing (src/impact.stet and src/publishing.stet):
 - A preview lists everyone taking the course who will need a catch-up, and everyone whose finishing
-  date will move, with both dates. It lists nobody else. (6)
+  date will move, with both dates. It lists nobody else. For a move, a learner needs a catch-up if a
+  part that would have come as `new` would now come as `catch_up`. (6)
 - Publishing succeeds just if it's given the `confirmation` that a preview would have at that
   moment. It publishes the draft that this preview would show, and the course gets the outline that
   it was worked out for. That the confirmation differs for another draft, other words or another
   impact is only tested, and so is which drafts get a preview and which are refused. (10)
 - A draft's key, prerequisites, stopping points, reading times, texts, note and catch-up are
-  published as they were written, and no other part or catch-up comes with it. Its place, title and
-  summaries are only tested.
+  published as they were written, and no other part or catch-up comes with it. A new section's
+  place, a title and summaries are only tested.
+- A move puts its section just ahead of the one that it names, or else last. The others keep their
+  order, and no section or catch-up is changed, added or lost. No section ends up ahead of one of
+  its prerequisites. (2, 5)
 
 Proved of today's GET routes, trusting each handler to pass on the real caller (src/privacy.stet):
 - Only the editor gets a preview or the list of learners, and only the editor and authors get a
@@ -167,13 +178,15 @@ Only tested:
 - What a recap has and that it never has two rides running to itself, the `upcoming` rides, which
   day and time it is in a learner's time zone, what a change of commute keeps, which installment is
   shown when there's no new one, and the corrections that a reply attaches. The server is compared
-  with a plain model for these, over drawn insertions, prerequisites, corrections, start dates, time
-  zones, ride days, timetables, absences, and leaving or being removed and joining again.
+  with a plain model for these, over drawn insertions, prerequisites, corrections, moves, start
+  dates, time zones, ride days, timetables, absences, and leaving or being removed and joining again.
 - Which timetables are refused, and what happens to rides when summer time begins or ends
   (src/rides.tests and src/wall_clock.tests).
 - That those who may join are let in, what inviting and removing do, and who is on the editor's
   list. These are compared with a small model too, over drawn histories (src/admission.tests).
 - That a correction replaces nothing that has changed since its draft was saved.
+- Which moves are refused, and that a move attaches nothing to an installment and leaves a
+  correction's draft publishable (src/moves.tests).
 - That the route saves and sends the installment that was packed, and refuses with the right code.
 - That the replies to writes give nothing away, and nor does a route that's added later
   (src/privacy.tests). How long a reply takes isn't checked.

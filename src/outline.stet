@@ -113,7 +113,7 @@ pub type Misfit =
   | unknown_section
   | unknown_prerequisite
   | prerequisite_comes_later
-  | needed_earlier
+  | needed_earlier  // by a section that a move would take it past
   | already_there
   | unknown_part
   | corrected_since

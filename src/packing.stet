@@ -6,9 +6,9 @@ import ./outline { CatchUp, Edition, Minutes, Outline, PartId, Section }
 
 const max_recapped_parts = 3
 
-// A `catch_up` is a part that was inserted behind the place that the learner had reached. A
-// `correction` is the catch-up reading for a part that was corrected after they had it. A `recap`
-// is the one-minute summary of a part that they've had.
+// A `catch_up` is a part that an insertion or a move left behind the place that the learner had
+// reached. A `correction` is the catch-up reading for a part that was corrected after they had it.
+// A `recap` is the one-minute summary of a part that they've had.
 pub table Kind | is_first_reading: Bool {
   new          | true
   catch_up     | true
