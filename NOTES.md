@@ -98,7 +98,7 @@ Publishing
   makes a new edition, but attaches nothing to an installment and makes no correction's draft stale.
 - A move is refused with the first of these that applies: `unknown_section` if either name isn't
   published, `already_there` if the order would stay as it is or `before` names the section itself,
-  and `prerequisite_comes_later` if it would pass one of its prerequisites or a section that needs it.
+  and `prerequisite_comes_later` if it would pass a prerequisite or a section that needs it.
 - A move's preview lists as needing a catch-up those for whom a part that would have come as `new`
   would come as `catch_up`. A catch-up that they were already waiting for doesn't count.
 - A correction replaces the part's text, minutes and summary. It's refused if the part was published
@@ -122,7 +122,7 @@ Quotas
 - A member edits at most 10 courses, and joins at most 100, counting those that they've left.
 - A course has at most 1,000 learners, 1,000 invitations, 100 authors, 500 sections, 2,000 parts,
   1,000 corrections with a catch-up, and 10 MB published in all. It has at most 500 drafts, of 10 MB
-  together. A move publishes no text, so it adds nothing to the 10 MB, and a full course can have one.
+  together. A move publishes no text, so even a full course can have one.
 - A draft has at most 1 MB, 100 parts and 50 prerequisites. A text has at most 100,000 bytes, a summary
   or a note 1,000 characters, and a title 200.
 - A reading time or a ride is 1 to 1,440 whole minutes, and a start date is before the year 9000.
