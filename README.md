@@ -98,14 +98,18 @@ that draft alone. So read the words there before you publish.
 
 ## What's proved and what's tested
 
-The proofs trust the library's store and sign-in. They're about requests that get an answer, so that
-none panics is only tested. The numbers are those of the rules in NOTES.md.
+The numbers are those of the rules in NOTES.md. "As new" means for the first time, whether the item
+is marked `new` or `catch_up`. All of the proofs share three limits:
+- They trust the library's store and sign-in.
+- They're about requests that get an answer. That no request panics is only tested.
+- They take as given the day and time on a learner's clock, and which rides summer time skips.
+  Working those out is only tested.
 
 Proved for every route, including any that's added later (src/rules.stet):
-- A stored installment, and the published texts that it refers to, are never changed or removed. A
-  published section keeps its key, prerequisites and stopping points. The sections' order changes
-  only with a new edition in which the outline is otherwise the same. So no change alters the items
-  or the minutes that a delivered installment shows. (1)
+- A delivered installment always shows the same items and minutes. It's never removed, and the texts
+  that it shows are kept even once they've been corrected. (1)
+- A published section keeps its key, prerequisites and stopping points. A change of order makes a
+  new edition, and changes nothing else in the outline.
 - No part is delivered as new until all of its section's prerequisites have been, and the earlier
   parts of its own section. A recap or a correction's catch-up is only of a part already had. (2)
 - No part is delivered twice as new, in one installment or in two. A correction's catch-up comes at
@@ -113,7 +117,7 @@ Proved for every route, including any that's added later (src/rules.stet):
 - Each item has its published reading time, or a minute for a recap. An installment is for a ride
   in the learner's timetable, and fits its minutes, or else is one whole part or one correction's
   catch-up, by itself. (4)
-- It runs over only if no later ride, today or tomorrow, would hold it. (12)
+- An installment runs over only if no later ride, today or tomorrow, would hold it. (12)
 - Each date and ride number has one installment at most, and the numbers go up to four. (11)
 - Nothing is counted as read unless it was delivered. (5)
 - Only the editor publishes, invites or changes a course's admission, and only the editor and
@@ -122,8 +126,8 @@ Proved for every route, including any that's added later (src/rules.stet):
   they were. (6, 7, 9)
 - While a course is by invitation, nobody joins it, or joins again, without one. Someone who doesn't
   write for it, take it or have an invitation can't change the course, its outline, its drafts or
-  the enrollment of anyone who takes it (src/admission.stet). That a preview depends on nothing else
-  of theirs is only tested. (8)
+  the enrollment of anyone who takes it (src/admission.stet). That they have no other way to outdate
+  a preview is only tested. (8)
 
 Most of these are checked at run time too, at every change. Those that are only proved are in
 `may_come_next`, `settles_catch_ups` and `outsiders_outdate_no_preview`.
@@ -131,29 +135,27 @@ Most of these are checked at run time too, at every change. Those that are only 
 Proved of the code that packs and plans installments (src/learner.stet, src/planning.stet and
 src/packing.stet), with or without a timetable:
 - A day's rides are those that the commute lists, in order of time, and the open one is the last
-  whose time has come.
-- A learner who asks during a ride, from their start date and after their last installment's ride,
-  gets an installment for it. The two exceptions are that they've had every part and every catch-up
-  that they're owed, and that what's next is too long for it but fits a later ride, today or
-  tomorrow. At any other time they get no new one, and a refusal records nothing. (5, 11, 12)
+  whose time has come. That no ride is counted twice is only tested.
+- A learner gets a new installment only for the open ride, only from their start date, and only if
+  that ride is later than their last installment's. A refusal records nothing. (11)
+- If they ask then, they do get one, with two exceptions: they've had every part and catch-up, or
+  what's next is too long for this ride but fits a later one, today or tomorrow. (5, 12)
 - An installment is the front of the learner's queue, up to the first thing that doesn't fit. The
   queue has any recap, then the catch-ups that they're owed, then every part that they lack in the
   course's order. A part is marked `catch_up` just if they've begun a later section.
 - An installment has a recap only if the learner's last was 14 days ago or more. Then it opens with
   one, if they've had any part and their last wasn't just a recap.
-- A finishing date comes true: a learner who takes every ride ends on that day, if neither the
-  course nor their commute changes. (13)
-- These take as given what the learner's clock shows, and one list of the rides that summer time
-  skips. Working those out is only tested.
+- The finishing date that's worked out comes true: a learner who takes every ride ends on that day,
+  if neither the course nor their commute changes. That their enrollment shows them this date is
+  only tested. (13)
 
 Proved of today's routes for publishing (src/impact.stet and src/publishing.stet):
-- A preview lists everyone taking the course who will need a catch-up, and everyone whose finishing
-  date will move, with both dates. It lists nobody else. For a move, a learner needs a catch-up if a
-  part that would have come as `new` would now come as `catch_up`. (6)
-- Publishing succeeds just if it's given the `confirmation` that a preview would have at that
-  moment. It publishes the draft that this preview would show, and the course gets the outline that
-  it was worked out for. That the confirmation differs for another draft, other words or another
-  impact is only tested, and so is which drafts get a preview and which are refused. (10)
+- A preview lists everyone taking the course to whom the draft would give a catch-up, and everyone
+  whose finishing date it would move, with both dates. It lists nobody else. A move gives a catch-up
+  if a part that would have come as `new` would now come as `catch_up`. (6)
+- The editor publishes what her preview showed. It's proved that publishing succeeds just with the
+  `confirmation` that a preview would have at that moment, and does what that preview would show.
+  It's only tested that the confirmation changes when the draft or the preview's lists do. (10)
 - A draft's key, prerequisites, stopping points, reading times, texts, note and catch-up are
   published as they were written, and no other part or catch-up comes with it. A new section's
   place, a title and summaries are only tested.
@@ -166,27 +168,28 @@ Proved of today's GET routes, trusting each handler to pass on the real caller (
   draft or look up a section's text. They can read any of their course's drafts, and a learner any
   of their own installments, even after leaving or being removed. (9)
 - No reply or refusal depends on a draft of a course that the caller doesn't write for, or on
-  someone else's installment. None depends on someone else's enrollment, apart from the editor's
-  previews and list of learners, and none but that list on an invitation. (7)
-- That leaves out the caller's own lists of drafts, installments and enrollments. There it's proved
-  that each item is one of theirs, and only tested that the list shows nothing else.
-- No reply depends on a part's published text or summary, apart from a section that a writer looks
-  up and an installment that the caller was given. (2) That those two show the right texts is only
-  tested.
+  someone else's installment. Someone else's enrollment affects only an editor's previews and list
+  of learners, and an invitation affects only that list. (7)
+- The caller's own lists of drafts, installments and enrollments are an exception. There it's proved
+  that each item is one of theirs, and only tested that the list gives nothing else away.
+- A part's published text or summary shows only in a section that the editor or an author looks up,
+  and in an installment that the caller was given. That those two show the right texts is only
+  tested. The proof doesn't cover who can read a correction's note or catch-up. (2)
 
 Only tested:
-- What a recap has and that it never has two rides running to itself, the `upcoming` rides, which
-  day and time it is in a learner's time zone, what a change of commute keeps, which installment is
-  shown when there's no new one, and the corrections that a reply attaches. The server is compared
-  with a plain model for these, over drawn insertions, prerequisites, corrections, moves, start
-  dates, time zones, ride days, timetables, absences, and leaving or being removed and joining again.
+- What's in a recap, and that two installments running are never just recaps. Also the `upcoming`
+  rides, what a change of commute keeps, which installment is shown when there's no new one, and the
+  corrections that a reply attaches. The server is compared with a plain model for these, over drawn
+  insertions, prerequisites, corrections, moves, start dates, time zones, ride days, timetables,
+  absences, and leaving or being removed and joining again.
 - Which timetables are refused, and what happens to rides when summer time begins or ends
   (src/rides.tests and src/wall_clock.tests).
 - That those who may join are let in, what inviting and removing do, and who is on the editor's
   list. These are compared with a small model too, over drawn histories (src/admission.tests).
 - That a correction replaces nothing that has changed since its draft was saved.
-- Which moves are refused, and that a move attaches nothing to an installment and leaves a
-  correction's draft publishable (src/moves.tests).
+- Which drafts, including moves, can be previewed and published, and which are refused.
+- That a move attaches nothing to an installment, and leaves a correction's draft publishable
+  (src/moves.tests).
 - That the route saves and sends the installment that was packed, and refuses with the right code.
 - That the replies to writes give nothing away, and nor does a route that's added later
   (src/privacy.tests). How long a reply takes isn't checked.
