@@ -1,5 +1,57 @@
 # Reviews
 
+## 2027-01-09, second review, at e4f52ce
+No new bug. The bug in retries that the review below found is still there.
+
+### For the owner to decide
+These are besides the six below. I saw each happen, and I count none as a bug, since README.md or
+NOTES.md allows it or is silent.
+- **One stranger can stop everyone's rides.** README.md says that nothing limits accounts. With
+  `STET_MEMORY=1G`, seven accounts filled the server with drafts in 9 seconds. A learner in another
+  course then got 507 when she asked for her installment. That came back each time he sent more, and
+  cleared when he paused. No route lets anyone else remove him or his drafts. Should sign-up be
+  closed, or storage limited for the whole server?
+- **A correction can silently undo another.** Wes reads a part to mend a typo. Eve publishes a fix
+  to a fact in it. Wes then saves his draft, with the old fact, and it's published. `corrected_since`
+  goes by when he saved, and not by when he read, and the preview doesn't show the text that would be
+  replaced. Should a draft name the edition that it was written from?
+- **A wrong catch-up can't be withdrawn.** Eve publishes a correction with a 10-minute catch-up, sees
+  that it's wrong, and restores the text before Bob's next ride. He still gets the wrong catch-up,
+  and it takes his whole ride. The later note is attached, but only under `corrections`.
+- **Dropping the morning ride costs that evening's.** Ann rides at 07:30 and 17:00. She collects in
+  the morning, and then changes her timetable to just 17:00. That evening she gets the morning's
+  installment again, since the evening ride is now number 1. Nothing is lost, but she waits a day.
+- **A stranger can take all of an open course's places.** Joining 1,000 accounts took 4 seconds, from
+  two addresses. Ann, who had left, then got `too_many_learners`, even with an invitation. The editor
+  can only remove them one at a time.
+- **A wrong clock on the server shuts learners out.** It read March 25 when Ann collected, and was
+  then set right, to March 2. She got `no_ride_today` then and on March 10, and her plan resumed only
+  after March 25. No route can reset her last ride.
+- **Some things can never be undone.** Someone who has joined and left 100 courses can't join a new
+  one. There's also no route to change a password or to hand a course on, so an editor who loses hers
+  leaves a course that nobody can publish in.
+- **The editor can mistake one learner for another.** `аnn`, with a Cyrillic first letter, can sign up
+  and join beside `ann`. The list's order goes by bytes too, as in `Zoe`, `ann`, `Émile`.
+
+### What I tried
+- Upgrades, from data written by the builds at 41a8c48 and 4f0675f, with a learner who had left,
+  corrections, drafts and idempotency keys. All was kept. The old builds then refuse to start, and
+  do no harm.
+- Plans of 2,000 rides in 598 time zones, with four timetables each, against Python's zoneinfo. They
+  differed only where the program's zone data (2026f) is newer than Python's (2025b), as in Havana
+  and Vancouver. That data is built in, so it takes a new build to follow a change of law.
+- On a simulated clock, asking every 15 minutes through the end of summer time, in eight zones. Each
+  learner got just what was planned.
+- A full course under load, with the longest keys and titles and the slowest timetables. A preview
+  took 0.5 s, or 0.6 s while 16 learners kept asking. So did working out a publication, against its
+  limit of 1 s. While its editor sent 200 at once, another course's learner waited under 0.5 s.
+- One part corrected 20,000 times. Its installment showed every note, in 14 ms.
+- Races: 30 new courses against the quota of ten, one draft published 20 times, and one key sent 20
+  times. Also a draft and a cursor used through another course's path.
+- Accounts: names that differ in case or accents, and keyed retries after logging out and in again.
+- A data file that can't grow, which gave 507 and lost nothing. A second server on the same data
+  refuses to start.
+
 ## 2027-01-09, at 47cebf5
 One small bug. Nothing that I tried lost an installment, repeated a part or showed anyone what isn't
 theirs.
