@@ -27,11 +27,14 @@
 12. I'm never given more than a ride can hold when a later ride, today or tomorrow, would hold it.
 13. If I take every ride, I finish on the date that I was told, unless the course or my commute
     changes.
+14. While the server has a join code, nobody gets an account without it.
 
 ## Other rules
 Admission
-- Anyone may sign up and create a course. A course is open to every member until its editor makes it
-  by invitation. Then even its editor and authors need an invitation to join it.
+- A join code has to match exactly, and is checked before the name and password. One that isn't a
+  text, or is in a body that can't be read, counts as missing. An empty `JOIN_CODE` is too short.
+- Any member may create a course. A course is open to every member until its editor makes it by
+  invitation. Then even its editor and authors need an invitation to join it.
 - Those who are already taking it carry on, and may change their commute. If they leave, they need
   an invitation to come back.
 - An invitation lasts until the editor withdraws it, even if the member leaves or the course is

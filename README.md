@@ -10,8 +10,13 @@ and publishes it. Learners collect one installment on each ride, of which a day 
 `HOST` and `PORT` say where it listens, `HOSTS` lists its public names, and `DATA` is the folder for
 its data (data/ by default).
 
-Anyone who can reach the server may sign up and create a course. Nothing limits the number of
-accounts, and each may store 200 MB of courses and drafts.
+Anyone who can reach the server may sign up, unless you set `JOIN_CODE`. Then signing up needs that
+code, while members carry on and log in without it. The server won't start with a code of under 16
+characters. Choose one that's hard to guess, since wrong guesses aren't limited.
+
+**Whoever can sign up can still fill the server, or an open course's places.** Nothing limits the
+number of accounts, and each may store 200 MB of courses and drafts. Once memory is full, everyone's
+writes get 507, even a learner's request for an installment.
 
 **Nobody checks an email address.** Anyone can sign up as `sam@example.com`, and it's just a name.
 So before you invite such a name or make it an author, ask its owner whether the account is theirs.
@@ -53,7 +58,7 @@ All but `/join`, `/login` and `/healthz` need a bearer token. `C` stands for `/c
 
 | Route | Who | What |
 |-|-|-|
-| `POST /join`, `/login`, `/logout` | anyone | The first two take `name` and `password`, and return a `token` |
+| `POST /join`, `/login`, `/logout` | anyone | The first two take `name` and `password`, and return a `token`. If there's a `JOIN_CODE`, `/join` takes it as `code`, or else gets 403 `wrong_code` |
 | `POST /courses` | member | Creates a course from a `title`, with the caller as its editor |
 | `GET /courses`, `GET C` | member | The courses, and one course's outline and `by_invitation` |
 | `PUT`, `DELETE C/authors/:name` | editor | Adds or removes an author |
@@ -182,6 +187,7 @@ Only tested:
   corrections that a reply attaches. The server is compared with a plain model for these, over drawn
   insertions, prerequisites, corrections, moves, start dates, time zones, ride days, timetables,
   absences, and leaving or being removed and joining again.
+- That no route makes an account without the join code, over drawn guesses (src/joining.tests). (14)
 - Which timetables are refused, and what happens to rides when summer time begins or ends
   (src/rides.tests and src/wall_clock.tests).
 - That those who may join are let in, what inviting and removing do, and who is on the editor's

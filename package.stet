@@ -8,5 +8,8 @@ limits src/main.stet
   may edit ($DATA or data) including $MORE_DATA
   // A change that skipped its proof could break the rules that are only proved.
   nobody may use saved_state.Tx.skip_proof
+  // So that the one way to an account is the route that asks for the join code.
+  only src/accounts may use members.sign_up_by_name
+  nobody may use members.sign_up, members.sign_up_and_log_in, members.add_account
   // So that nothing is published without a preview.
   only src/publishing may use src/outline.Outline.insert, src/outline.Outline.correct, src/outline.Outline.move

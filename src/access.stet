@@ -1,6 +1,30 @@
 // Who may do what. Any member may see a course's title and outline, so a refusal is a 403.
 import error
+import settings
+import sha256
 import ./state { Course, Enrollment, State }
+
+const min_join_code_characters = 16
+
+// Who may sign up. Codes are compared by their digests, so that timing doesn't give away a length.
+pub type SignUp = open | by_code(digest: [u8; 32])
+
+// `settings.secret` would take an empty JOIN_CODE as unset, and so open sign-up by mistake.
+pub fn SignUp.from_settings() -> SignUp {
+  code = Env.get("JOIN_CODE") else return :open
+  if code.char_count() < min_join_code_characters {
+    fail settings.invalid("JOIN_CODE", "must have at least {min_join_code_characters} characters")
+  }
+
+  :by_code(sha256.sha256(code))
+}
+
+// Fails unless someone who sends that code may sign up.
+pub fn SignUp.check_code(self, sent: Str?) {
+  :by_code(digest) = self else return
+  if sent is some(code) and sha256.constant_time_eq(sha256.sha256(code), digest) { return }
+  fail error.forbidden("You need the right code to sign up.", code: "wrong_code")
+}
 
 pub spec fn is_editor(state: State, member: Str, course_id: Str) -> Bool {
   state.courses.row(course_id) is some(course) and course.editor == member

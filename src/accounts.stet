@@ -1,7 +1,10 @@
 // Signing up, logging in and logging out.
+import settings
+import server/account
 import server/http { Anyone, NoLimit, Request, Response, SignedIn }
 import server/members
 import server/verbs { Verbs }
+import ./access { SignUp }
 import ./state { database }
 
 pub fn add_routes(edit router: http.Router<Text>) {
@@ -16,6 +19,10 @@ pub fn add_routes(edit router: http.Router<Text>) {
 
 // server/members limits the rate of these two itself.
 fn join(_: Anyone<NoLimit>, request: Request) -> Response {
+  // The code comes first, so that a stranger can't tell which names are taken. One that can't be
+  // read counts as missing.
+  code = account.text_if_sent(request, "code") catch _ { none }
+  settings.Given<SignUp>.get().check_code(code)
   members.sign_up_by_name(request, database)
 }
 

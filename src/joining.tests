@@ -43,6 +43,13 @@ test "a join code of under 16 characters stops the server from starting" {
   })
 }
 
+test "a join code may have 16 characters of any kind" {
+  scenarios.run(main.main, settings: ["JOIN_CODE= é+&%\"=0123456é "], () => {
+    body = `{"name":"bob","password":"bob password","code":" é+&%\"=0123456é "}`
+    expect anonymous().post("/join", body).status() == 200
+  })
+}
+
 test "without a join code, anyone may sign up, whatever code they send" {
   scenarios.run(main.main, () => {
     expect sign_up("mal").get("/courses").status() == 200
