@@ -48,6 +48,7 @@ pub fn correction(
   minutes: Int,
   catch_up: Int? = none,
   title: Str? = none,
+  written_from: Int? = none,
 ) -> Text {
   var draft = json.object()
     .put("kind", "correction")
@@ -61,6 +62,7 @@ pub fn correction(
       draft.object("catch_up", json.object().put("text", "see {text}").put("minutes", reading))
   }
 
+  if written_from is some(edition) { draft = draft.put("written_from", edition) }
   draft.finish()
 }
 

@@ -1,0 +1,84 @@
+// A correction may name the edition that it was written from. Every scene begins on 2027-03-01.
+import server/scenarios { TestClient, kill, start }
+import ./helpers {
+  correction, move, new_course, new_draft, publish, refusal, release, section, sign_up,
+  try_to_publish,
+}
+import ./main
+
+with scenarios
+
+data Cast { eve: TestClient, wes: TestClient, course: Text }
+
+// Eve edits the course and Wes writes for it. It has moon, in two parts of 10 minutes.
+fn with_moon(scene: fn(Cast)) {
+  scenarios.run(main.main, () => {
+    (eve, wes) = (sign_up("eve"), sign_up("wes"))
+    course = new_course(eve)
+    _ = eve.put("{course}/authors/wes", "")
+    publish(eve, course, section("moon", [10, 10]))
+    scene(Cast { eve, wes, course })
+  })
+}
+
+test "a correction doesn't undo one that came after the edition that it was written from" {
+  with_moon((Cast { eve, wes, course }) => {
+    moon = "{course}/sections/moon"
+    expect wes.get(moon).int_at("edition") == 1
+    publish(eve, course, correction("moon", 1, "fact", 10))
+    stale = correction("moon", 1, "typo", 10, written_from: 1)
+    saved = wes.post("{course}/drafts", stale)
+    draft = "{course}/drafts/{saved.text_at("id")}"
+    expect saved.status() == 201 and wes.get(draft).int_at("written_from") == 1
+
+    for first in ["nothing", "save again", "restart"] {
+      if first == "save again" { expect wes.put(draft, stale).status() == 200 }
+      if first == "restart" {
+        kill()
+        start([])
+      }
+
+      expect refusal(eve.get("{draft}/preview")) == "409 corrected_since"
+      expect refusal(eve.post("{draft}/publish", `{"confirmation":"x"}`)) == "409 corrected_since"
+    }
+
+    expect wes.get(moon).text_at("parts.0.text") == "fact" and wes.get(moon).int_at("edition") == 2
+    _ = wes.put(draft, correction("moon", 1, "both", 10, written_from: 2))
+    expect release(eve, draft).int_at("edition") == 3
+  })
+}
+
+test "only a renaming minds what's happened to other parts since the edition it was written from" {
+  with_moon((Cast { eve, course, .. }) => {
+    for draft in [correction("moon", 1, "x", 10), section("sun", [10]), move("sun", "moon")] {
+      publish(eve, course, draft)
+    }
+
+    expect eve.get("{course}/sections/moon").int_at("edition") == 4
+    renaming = new_draft(eve, course, correction("moon", 2, "y", 10, title: "New", written_from: 1))
+    expect refusal(eve.get("{renaming}/preview")) == "409 corrected_since"
+    expect try_to_publish(eve, course, correction("moon", 2, "y", 10, written_from: 1))
+        .int_at("edition")
+      == 5
+
+    plain = new_draft(eve, course, correction("moon", 1, "z", 10))
+    expect not eve.get(plain).contains("written_from")
+    expect release(eve, plain).int_at("edition") == 6
+  })
+}
+
+test "a correction is written from a whole number, from 0 to the course's edition" {
+  with_moon((Cast { eve, course, .. }) => {
+    first = correction("moon", 1, "x", 10, written_from: 0)
+    draft = new_draft(eve, course, first)
+    shown = eve.get(draft).body
+    for edition in ["2", "-1", "0.5", "1.5", `"1"`, "true", "null", "9".repeat(30)] {
+      wrong = first.replace(`"written_from":0`, `"written_from":` + edition)
+      expect eve.post("{course}/drafts", wrong).status() == 400
+      expect eve.put(draft, wrong).status() == 400
+    }
+
+    expect eve.get("{course}/drafts").int_at("items.size") == 1 and eve.get(draft).body == shown
+    expect refusal(release(eve, draft)) == "409 corrected_since"
+  })
+}
