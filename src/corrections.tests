@@ -1,5 +1,5 @@
 // A correction may name the edition that it was written from. Every scene begins on 2027-03-01.
-import server/scenarios { TestClient, kill, start }
+import server/scenarios { Reply, TestClient, kill, start }
 import ./helpers {
   correction, move, new_course, new_draft, publish, refusal, release, section, sign_up,
   try_to_publish,
@@ -80,5 +80,62 @@ test "a correction is written from a whole number, from 0 to the course's editio
 
     expect eve.get("{course}/drafts").int_at("items.size") == 1 and eve.get(draft).body == shown
     expect refusal(release(eve, draft)) == "409 corrected_since"
+  })
+}
+
+type Pick = Int where 0 <= it <= 1
+
+// A writer may read moon afresh, and then saves a correction from whatever they last read. It may
+// be published at once, or after the next turn, and may first be saved again.
+data Turn {
+  writer: Pick,
+  reads: Bool,
+  part: Pick,
+  title: Pick?,
+  waits: Bool,
+  saves_again: Bool,
+  adds_a_section: Bool,
+}
+
+type Turns = List<Turn> where 2 <= it.size <= 10
+
+// A draft, and the section as its author had read it.
+data Written { path: Text, body: Text, turn: Turn, seen: Reply }
+
+// Each text is published once at most, so a part that reads the same hasn't been corrected.
+fn Cast.publish_if_unchanged(self, written: Written) {
+  Written { path, body, turn, seen } = written
+  if turn.saves_again { expect @wes.put(path, body).status() == 200 }
+  was = @eve.get("{@course}/sections/moon")
+  renames = turn.title is some(number) and "Title {number}" != was.text_at("title")
+  replaced = if renames { "parts" } else { "parts.{turn.part}" }
+  outcome = release(@eve, path)
+  if was.json_at(replaced) == seen.json_at(replaced) {
+    expect outcome.status() == 200
+    expect not renames or was.text_at("title") == seen.text_at("title")
+  } else {
+    expect refusal(outcome) == "409 corrected_since"
+    expect @eve.get("{@course}/sections/moon").body == was.body
+  }
+}
+
+test "a correction is published just if its author had read all that it replaces" (turns: Turns) {
+  set_time_limit(5m)
+  with_moon(cast => {
+    (writers, moon) = ([cast.eve, cast.wes], "{cast.course}/sections/moon")
+    var seen = writers.map(writer => writer.get(moon)), waiting = List<Written>()
+    for at, turn in turns {
+      if turn.reads { seen[turn.writer] = writers[turn.writer].get(moon) }
+      if turn.adds_a_section {
+        publish(cast.eve, cast.course, section("s{at}", [5], before: "moon"))
+      }
+
+      title = turn.title.map(number => "Title {number}")
+      edition = seen[turn.writer].int_at("edition")
+      body = correction("moon", turn.part + 1, "text {at}", 10, title: title, written_from: edition)
+      path = new_draft(writers[turn.writer], cast.course, body)
+      waiting.push(Written { path, body, turn, seen: seen[turn.writer] })
+      while not turn.waits and waiting.pop() is some(written) { cast.publish_if_unchanged(written) }
+    }
   })
 }
