@@ -28,6 +28,7 @@
 13. If I take every ride, I finish on the date that I was told, unless the course or my commute
     changes.
 14. While the server has a join code, nobody gets an account without it.
+15. A correction never replaces anything newer than the edition that it names.
 
 ## Other rules
 Admission
@@ -105,8 +106,8 @@ Publishing
 - A move's preview lists as needing a catch-up those for whom a part that would have come as `new`
   would come as `catch_up`. A catch-up that they were already waiting for doesn't count.
 - A correction replaces the part's text, minutes and summary. It's refused if the part was published
-  or corrected after the draft was last saved. One that renames the section is refused if any of its
-  parts was.
+  or corrected after the edition in `written_from`, or without that, after the draft was last saved.
+  One that renames the section is refused if any of its parts was. A null `written_from` gets 400.
 - A correction is attached to every installment that shows an older text of its part, in an item of
   any kind. A correction's catch-up is as old as that correction. Those who haven't had the part
   just get the corrected text, and renaming a section adds nothing to its other parts.

@@ -62,7 +62,7 @@ All but `/join`, `/login` and `/healthz` need a bearer token. `C` stands for `/c
 | `POST /courses` | member | Creates a course from a `title`, with the caller as its editor |
 | `GET /courses`, `GET C` | member | The courses, and one course's outline and `by_invitation` |
 | `PUT`, `DELETE C/authors/:name` | editor | Adds or removes an author |
-| `GET C/authors`, `GET C/sections/:key` | editor, author | The authors, and a section's current text |
+| `GET C/authors`, `GET C/sections/:key` | editor, author | The authors, and a section's current text, with the course's `edition` |
 | `POST`, `GET C/drafts` | editor, author | Adds a draft, or lists them |
 | `GET`, `PUT`, `DELETE C/drafts/:draft` | editor, author | Shows, replaces or discards one |
 | `GET C/drafts/:draft/preview` | editor | The `draft` itself, `needs_catch_up`, `finishing_date_moves` and a `confirmation` |
@@ -86,6 +86,12 @@ A section is a list of *parts*, with a permitted stopping point after each, so a
 is unbreakable. It may have `prerequisites`, which are other sections' keys, and goes `before` a
 section or else at the end. A part may have a `summary`, for recaps. A correction replaces one part,
 and may have a `catch_up` and a new `title` for the section.
+
+A correction should have `written_from`, which is the `edition` that its author read, from 0 to the
+course's. Its preview and its publication then get 409 `corrected_since` if its part has changed
+since that edition, or if it renames the section and any part has. Saving it again unchanged doesn't
+clear that. **Without `written_from`, the check only goes back to when the draft was last saved,** so
+it can undo a correction that was published after its author read the text and before they saved.
 
 A move, such as `{"kind": "move", "section": "tides", "before": "moon"}`, puts a published section
 just ahead of another, or at the end if `before` is left out. Learners get what they lack in the new

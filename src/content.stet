@@ -1,6 +1,6 @@
 // What authors write. A draft is read from a request, stored and sent back in the same form.
 import json { Json }
-import ./outline { Minutes, SectionKey }
+import ./outline { Edition, Minutes, SectionKey }
 
 const opening_characters = 300
 
@@ -54,6 +54,7 @@ pub data CatchUpDraft { text: Body, minutes: Minutes }
 pub type PartNumber = Int where 1 <= it <= 100
 
 // `note` tells those who had the old text what changed. `title` renames the section.
+// `written_from` is the edition that its author read. It may be left out, but a null is refused.
 pub data CorrectionDraft {
   section: SectionKey,
   part: PartNumber,
@@ -61,6 +62,7 @@ pub data CorrectionDraft {
   replacement: PartDraft,
   title: Title?,
   catch_up: CatchUpDraft?,
+  written_from: Edition?? = none,
 }
 
 // The section goes just ahead of the one that `before` names, or else to the end.

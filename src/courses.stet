@@ -78,7 +78,9 @@ pub fn outline_of(state: State, course: Str) -> OutlineView {
 }
 
 pub data PartView is Json { text: Text, minutes: Int, summary: Text }
-pub data SectionView is Json { key: Text, title: Text, parts: List<PartView> }
+
+// `edition` is the course's, for a correction's `written_from`.
+pub data SectionView is Json { key: Text, title: Text, edition: Edition, parts: List<PartView> }
 
 fn show_section(caller: SignedIn<Text>, request: Request, course: Str, key: Str) -> SectionView {
   database.read(request, state => section_for(state, caller.id, course, key))
@@ -97,5 +99,5 @@ pub fn section_for(state: State, member: Str, course: Str, key: Str) -> SectionV
     parts.push(PartView { text: passage.text, minutes: part.minutes, summary: passage.summary })
   }
 
-  SectionView { key, title: section.title, parts }
+  SectionView { key, title: section.title, edition: outline.edition, parts }
 }

@@ -101,12 +101,14 @@ fn rewrite(
 
 // The sections that a draft names aren't looked up yet, since they may be drafts too.
 fn save(edit state: State, course: Str, id: Str, change: Change) {
-  state.drafts.put((course, id), Draft {
-    change,
-    size: change.size(),
-    drafted_at: state.outline(course).edition,
-  })
+  edition = state.outline(course).edition
+  if change is :correction(correction) and correction.written_from is some(sent) {
+    if not (sent is some(named) and 0 <= named <= edition) {
+      fail error.with_field(error.bad_request("must be 0 to the course's edition"), "written_from")
+    }
+  }
 
+  state.drafts.put((course, id), Draft { change, size: change.size(), drafted_at: edition })
   sizes = state.drafts.all().under(course).map(row => row.value().size)
   if sizes.size > max_drafts or sizes.sum() > max_draft_bytes {
     fail error.conflict("Publish or delete some drafts first.", code: "too_many_drafts")

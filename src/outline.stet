@@ -218,7 +218,8 @@ pub fn Outline.move(edit self, key: SectionKey, before: SectionKey?) {
   @edition += 1
 }
 
-// A correction to one part. `drafted_at` is the course's edition when its draft was saved.
+// A correction to one part. `drafted_at` is the latest edition that its author is taken to have
+// seen.
 pub data Amendment {
   section: SectionKey,
   index: Size,

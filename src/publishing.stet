@@ -32,7 +32,7 @@ table explain(misfit: Misfit) -> error.Error {
   :needed_earlier           => error.conflict("It would come after a section that needs it.", code: "prerequisite_comes_later")
   :already_there            => error.conflict("The section is already there.", code: "already_there")
   :unknown_part             => error.conflict("The section has no such part.", code: "unknown_part")
-  :corrected_since          => error.conflict("That part, or the section that it renames, has changed since this draft was saved. Check it, and save the draft again.", code: "corrected_since")
+  :corrected_since          => error.conflict("That part, or the section that it renames, has changed since this draft was written. Read it again, and save the draft, with the new edition if it names one.", code: "corrected_since")
   :course_full              => error.conflict("The course has reached its size limit.", code: "course_full")
 }
 
@@ -118,7 +118,7 @@ fn apply(edit outline: Outline, draft: Draft) {
       minutes: correction.replacement.minutes,
       title: correction.title.map(title => title),
       catch_up_minutes: correction.catch_up?.minutes,
-      drafted_at: draft.drafted_at,
+      drafted_at: (correction.written_from else none) else draft.drafted_at,
     })
     :move(move) => outline.move(move.section, move.before)
   }
