@@ -1,8 +1,10 @@
-// A correction may name the edition that it was written from. Every scene begins on 2027-03-01.
-import server/scenarios { Reply, TestClient, kill, start }
+// A correction may name the edition that it was written from, and withdraw its part's earlier
+// catch-ups. Every scene begins on 2027-03-01.
+import tasks
+import server/scenarios { Reply, TestClient, day, kill, start, wait }
 import ./helpers {
-  correction, move, new_course, new_draft, publish, refusal, release, section, sign_up,
-  try_to_publish,
+  attached, confirm, correction, impact, move, new_course, new_draft, new_learner, publish, refusal,
+  release, ride, section, sign_up, texts, try_to_publish,
 }
 import ./main
 
@@ -62,7 +64,7 @@ test "only a renaming minds what's happened to other parts since the edition it 
       == 5
 
     plain = new_draft(eve, course, correction("moon", 1, "z", 10))
-    expect not eve.get(plain).contains("written_from")
+    expect not eve.get(plain).contains("written_from") and not eve.get(plain).contains("withdraws")
     expect release(eve, plain).int_at("edition") == 6
   })
 }
@@ -136,6 +138,115 @@ test "a correction is published just if its author had read all that it replaces
       path = new_draft(writers[turn.writer], cast.course, body)
       waiting.push(Written { path, body, turn, seen: seen[turn.writer] })
       while not turn.waits and waiting.pop() is some(written) { cast.publish_if_unchanged(written) }
+    }
+  })
+}
+
+// Publishes a draft, and returns its preview's two lists.
+fn Cast.publishes(self, change: Str) -> Text {
+  draft = new_draft(@eve, @course, change)
+  preview = @eve.get("{draft}/preview")
+  expect confirm(@eve, draft, preview).status() == 200
+  impact(preview)
+}
+
+data Riders { ann: TestClient, bob: TestClient, cyd: TestClient }
+
+// All three collect part 1, and Cyd leaves. Correction A has a catch-up of 10 minutes. Now it's
+// March 2, and only Ann has collected that.
+fn Cast.after_a(self) -> Riders {
+  [ann, bob, cyd] = ["ann", "bob", "cyd"].map(name => new_learner(name, @course, `{"minutes":10}`))
+    else panic("there are three")
+  for learner in [ann, bob, cyd] { expect ride(learner, @course) == "moon1" }
+  _ = cyd.delete("{@course}/enrollment")
+  publish(@eve, @course, correction("moon", 1, "A", 10, catch_up: 10))
+  wait(day)
+  expect ride(ann, @course) == "correction:see A"
+  Riders { ann, bob, cyd }
+}
+
+test "a withdrawn catch-up reaches nobody else, even if they had left, and its note stays" {
+  with_moon(cast => {
+    course = cast.course
+    Riders { ann, bob, cyd } = cast.after_a()
+    expect cast.publishes(correction("moon", 1, "B", 10, withdraws: true))
+      == `[] [{"learner":"bob","from":"2027-03-03","to":"2027-03-02"}]`
+    kill()
+    start([])
+
+    expect cyd.put("{course}/enrollment", `{"minutes":10}`).status() == 200
+    expect ride(bob, course) == "moon2" and ride(cyd, course) == "moon2"
+    expect attached(bob.get("{course}/installments/2027-03-01")) == ["moon1 reads B: now A, now B"]
+    delivered = ann.get("{course}/installments/2027-03-02")
+    expect texts(delivered) == "correction:see A"
+    expect attached(delivered) == ["moon1 reads B: now B"]
+  })
+}
+
+test "a correction that withdraws catch-ups sends its own, and no other withdraws any" {
+  withdraws: Bool? = each(some(true), some(false), none)
+  with_moon(cast => {
+    Riders { bob, .. } = cast.after_a()
+    b = correction("moon", 1, "B", 10, catch_up: 2, withdraws: withdraws)
+    shown = cast.eve.get(new_draft(cast.eve, cast.course, b))
+    expect shown.contains("withdraws_catch_ups") == (withdraws is not none)
+    if withdraws is some(sent) { expect shown.json_at("withdraws_catch_ups") == "{sent}" }
+
+    moves = `{"learner":"ann","from":"2027-03-03","to":"2027-03-04"}`
+    var rides: List<Text> = ["correction:see B", "moon2", "409 up_to_date"]
+    if withdraws == true {
+      expect cast.publishes(b) == `["ann","bob"] ` + "[{moves}]"
+    } else {
+      expect cast.publishes(b) == `["ann","bob"] ` + "[{moves},{moves.replace("ann", "bob")}]"
+      rides.insert(0, "correction:see A")
+    }
+
+    for expected in rides {
+      expect ride(bob, cast.course) == expected
+      wait(day)
+    }
+  })
+}
+
+test "withdrawing one part's catch-ups leaves another's, and the last brings the finish back" {
+  with_moon(cast => {
+    course = cast.course
+    ann = new_learner("ann", course, `{"minutes":20}`)
+    expect ride(ann, course) == "moon1 moon2"
+    for part in [1, 2] {
+      publish(cast.eve, course, correction("moon", part, "A", 10, catch_up: 5))
+    }
+
+    expect cast.publishes(correction("moon", 1, "B", 10, withdraws: true)) == "[] []"
+    expect ann.get("{course}/enrollment").json_at("upcoming")
+      == `[{"date":"2027-03-02","ride":1,"at":"00:00","minutes":5,"items":[{"kind":"correction","section":"moon","part":2,"minutes":5}]}]`
+    expect cast.publishes(correction("moon", 2, "B", 10, withdraws: true))
+      == `[] [{"learner":"ann","from":"2027-03-02","to":"2027-03-01"}]`
+
+    wait(day)
+    expect ride(ann, course) == "409 up_to_date"
+    expect ann.get("{course}/installments").int_at("items.0.corrections") == 4
+  })
+}
+
+test "a withdrawal that races with a ride stops the catch-up, or else its preview is outdated" {
+  with_moon(cast => {
+    Riders { bob, .. } = cast.after_a()
+    draft = new_draft(cast.eve, cast.course, correction("moon", 1, "B", 10, withdraws: true))
+    preview = cast.eve.get("{draft}/preview")
+    replies = simulate(only: [], () => tasks.map_index(2, i => {
+      if i == 0 {
+        bob.post("{cast.course}/installments", "")
+      } else {
+        confirm(cast.eve, draft, preview)
+      }
+    }))
+
+    if replies[1].status() == 200 {
+      expect texts(replies[0]) == "moon2"
+    } else {
+      expect texts(replies[0]) == "correction:see A"
+      expect refusal(replies[1]) == "409 preview_outdated"
     }
   })
 }

@@ -49,6 +49,7 @@ pub fn correction(
   catch_up: Int? = none,
   title: Str? = none,
   written_from: Int? = none,
+  withdraws: Bool? = none,
 ) -> Text {
   var draft = json.object()
     .put("kind", "correction")
@@ -63,6 +64,7 @@ pub fn correction(
   }
 
   if written_from is some(edition) { draft = draft.put("written_from", edition) }
+  if withdraws is some(sent) { draft = draft.put("withdraws_catch_ups", sent) }
   draft.finish()
 }
 
@@ -74,6 +76,11 @@ pub fn move(key: Str, before: Str? = none) -> Text {
 // Returns the new draft's path.
 pub fn new_draft(author: TestClient, course: Str, draft: Str) -> Text {
   "{course}/drafts/{author.post("{course}/drafts", draft).text_at("id")}"
+}
+
+// A preview's two lists.
+pub fn impact(preview: Reply) -> Text {
+  "{preview.json_at("needs_catch_up")} {preview.json_at("finishing_date_moves")}"
 }
 
 // Asks to publish a draft, with that preview's confirmation.

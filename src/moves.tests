@@ -2,8 +2,8 @@
 import tasks
 import server/scenarios { Reply, TestClient, day, kill, start, wait }
 import ./helpers {
-  confirm, correction, move, new_course, new_draft, new_learner, publish, refusal, release, ride,
-  section, sign_up, texts,
+  confirm, correction, impact, move, new_course, new_draft, new_learner, publish, refusal, release,
+  ride, section, sign_up, texts,
 }
 import ./main
 
@@ -45,11 +45,6 @@ fn Cast.upcoming(self) -> List<Text> {
     part = "{shown.text_at("{item}.section")}{shown.int_at("{item}.part")}"
     "{shown.text_at("upcoming.{at}.date")[5..]} {shown.text_at("{item}.kind")} {part}"
   })
-}
-
-// A preview's two lists.
-fn impact(preview: Reply) -> Text {
-  "{preview.json_at("needs_catch_up")} {preview.json_at("finishing_date_moves")}"
 }
 
 // Publishes a move, and returns its preview's two lists.
