@@ -669,7 +669,7 @@ data Settings { days: WeekdaySet? = none, zone: Zone? = none, start: DaysAhead? 
 // Someone who has left joins again by `set_commute`.
 type Action =
   | insert(place: u8, first: Short, second: Short?, third: Short?, needs: (u8?, u8?))
-  | correct(place: u8, part: u8, minutes: Short, catch_up: Short?, renames: Bool)
+  | correct(place: u8, part: u8, minutes: Short, catch_up: Short?, renames: Bool, withdraws: Bool?)
   | move(place: u8, ahead_of: u8)
   | set_commute(who: Who, minutes: Short?, settings: Settings)
   | set_timetable(who: Who, trains: Trains, settings: Settings)
@@ -811,14 +811,14 @@ fn Class.act(edit self, action: Action) {
         expect refusal(try_to_publish(@editor, @course, draft)) == "409 prerequisite_comes_later"
       }
     }
-    :correct(place, part, minutes, catch_up, renames) => {
+    :correct(place, part, minutes, catch_up, renames, withdraws) => {
       at = Int(place) % before.course.size
       index = Int(part) % before.course[at].parts.size
       reading = catch_up.map(length => Int(length))
       title: Text? = if renames { "Title {key}" } else { none }
-      catching_up = @model.correct(at, index, key, minutes, reading, title)
+      catching_up = @model.correct(at, index, key, minutes, reading, title, withdraws == true)
       @publish(
-        correction(before.course[at].key, index + 1, key, minutes, reading, title),
+        correction(before.course[at].key, index + 1, key, minutes, reading, title, none, withdraws),
         before,
         catching_up,
       )
@@ -972,7 +972,7 @@ test "the server agrees with a plain model" (bo: Settings, steps: Steps) with sc
 }
 
 // Other histories seldom correct one part twice, so these correct only the last two.
-data Revision { is_last_part: Bool, catch_up: Short?, gap: Gap, rides: Bool }
+data Revision { is_last_part: Bool, catch_up: Short?, withdraws: Bool?, gap: Gap, rides: Bool }
 type Revisions = List<Revision> where 3 <= it.size <= 12
 
 test "it also agrees when the same parts are corrected again and again" (revisions: Revisions)
@@ -980,7 +980,7 @@ test "it also agrees when the same parts are corrected again and again" (revisio
   set_time_limit(5m)
   rest_of_course = Step { action: :nothing, gap: :overnight, first_rides: true, second_rides: true }
   steps = revisions.map(it => Step {
-    action: :correct(2, if it.is_last_part { 1 } else { 0 }, 2, it.catch_up, false),
+    action: :correct(2, if it.is_last_part { 1 } else { 0 }, 2, it.catch_up, false, it.withdraws),
     gap: it.gap,
     first_rides: it.rides,
     second_rides: true,

@@ -229,12 +229,14 @@ pub fn School.correct(
   minutes: Int,
   catch_up: Int?,
   title: Str?,
+  withdraws: Bool,
 ) -> List<Text> {
   if title is some(new) { @course[at].title = new }
   name = copy @course[at].parts[index].name
   notes = @course[at].parts[index].notes + ["now {text}"]
   @course[at].parts[index] = Reading { name, text, minutes, notes }
   for edit rider in @riders {
+    if withdraws { rider.owed.retain(owed => owed.name != name) }
     if rider.had.has(name) and catch_up is some(reading) {
       rider.owed.push(Reading { name, text: "see {text}", minutes: reading, notes })
     }
