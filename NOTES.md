@@ -13,7 +13,7 @@
 4. An installment fits its ride's minutes, unless it's one unbreakable stretch that is longer by
    itself.
 5. I miss nothing: whatever is published reaches me, even if it's put or moved behind the place
-   I've reached.
+   I've reached. The one exception is a catch-up that's withdrawn before I've had it.
 6. As the editor, I see who will need a catch-up and whose finishing date will move before I
    publish, and nobody else can publish.
 7. Nobody else reads or moves my installments, and learners don't see drafts. The editor may list
@@ -29,6 +29,7 @@
     changes.
 14. While the server has a join code, nobody gets an account without it.
 15. A correction never replaces anything newer than the edition that it names.
+16. A catch-up never arrives once it's withdrawn.
 
 ## Other rules
 Admission
@@ -111,6 +112,8 @@ Publishing
 - A correction is attached to every installment that shows an older text of its part, in an item of
   any kind. A correction's catch-up is as old as that correction. Those who haven't had the part
   just get the corrected text, and renaming a section adds nothing to its other parts.
+- A null `withdraws_catch_ups` counts as left out. A withdrawn catch-up still counts against the
+  course's 10 MB.
 - An installment has one entry for each such part, in the order that they first appear in its items.
   It shows the part's text and its section's title as they are now, and the notes that are newer
   than the oldest text of that part there, oldest first. The list of installments counts them.
@@ -125,8 +128,8 @@ Retries
 Quotas
 - A member edits at most 10 courses, and joins at most 100, counting those that they've left.
 - A course has at most 1,000 learners, 1,000 invitations, 100 authors, 500 sections, 2,000 parts,
-  1,000 corrections with a catch-up, and 10 MB published in all. It has at most 500 drafts, of 10 MB
-  together. A move publishes no text, so even a full course can have one.
+  1,000 corrections' catch-ups that aren't withdrawn, and 10 MB published in all. It has at most 500
+  drafts, of 10 MB together. A move publishes no text, so even a full course can have one.
 - A draft has at most 1 MB, 100 parts and 50 prerequisites. A text has at most 100,000 bytes, a summary
   or a note 1,000 characters, and a title 200.
 - A reading time or a ride is 1 to 1,440 whole minutes, and a start date is before the year 9000.

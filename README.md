@@ -93,6 +93,10 @@ since that edition, or if it renames the section and any part has. Saving it aga
 clear that. **Without `written_from`, the check only goes back to when the draft was last saved,** so
 it can undo a correction that was published after its author read the text and before they saved.
 
+If a correction has `withdraws_catch_ups` true, publishing it withdraws that part's earlier catch-ups
+from everyone who hasn't had them, including those who have left. Its own goes out as usual, and
+delivered installments and notes stay. A draft shows these two fields only if they were sent.
+
 A move, such as `{"kind": "move", "section": "tides", "before": "moon"}`, puts a published section
 just ahead of another, or at the end if `before` is left out. Learners get what they lack in the new
 order. Its preview and its publication get 409 `unknown_section` if either name isn't published,

@@ -63,6 +63,7 @@ pub data CorrectionDraft {
   title: Title?,
   catch_up: CatchUpDraft?,
   written_from: Edition?? = none,
+  withdraws_catch_ups: Bool? = none,
 }
 
 // The section goes just ahead of the one that `before` names, or else to the end.

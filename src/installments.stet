@@ -156,7 +156,7 @@ pub proof fn shows_the_same_items(
     prove if text_of(before, course, piece) returns text { text_of(after, course, piece) == text }
     prove before.outlines.row(course) is some(earlier)
       and after.outlines.row(course) is some(later)
-      and (later.only_adds_to(earlier) or later.only_reorders(earlier))
+      and (later.builds_on(earlier) or later.only_reorders(earlier))
     prove if before.outline(course).section_of(piece.part) returns section {
       after.outline(course).section_of(piece.part).key == section.key
     }

@@ -42,7 +42,7 @@ pub data CatchUp { part: PartId, edition: Edition, minutes: Minutes }
 pub type Outline {
   pub readonly edition: Edition = 0,
   pub readonly sections: List<Section> = [],
-  pub readonly catch_ups: List<CatchUp> = [],  // oldest first
+  pub readonly catch_ups: List<CatchUp> = [],  // oldest first, without those that are withdrawn
 }
   claim every section in @sections { section.id <= @edition }
   // allow(slow-guard): an outline has at most `max_sections` sections.
@@ -81,13 +81,24 @@ pub Outline is store.Row
 
 pub fn Outline.new() -> Outline { Outline {} }
 
-// Whether all that was published in `earlier` is still here, in the same order and shape.
-pub fn Outline.only_adds_to(self, earlier: Outline) -> Bool {
+// Whether all that was published in `earlier` is still here, in the same order and shape, apart
+// from any catch-ups of a part that has been corrected since. One that has gone never comes back.
+pub fn Outline.builds_on(self, earlier: Outline) -> Bool {
   kept = @sections.filter(section => section.id <= earlier.edition)
   earlier.edition <= @edition
     and kept.size == earlier.sections.size
     and (every at, section in earlier.sections { keeps_shape(section, kept[at], earlier.edition) })
-    and @catch_ups.first_items(earlier.catch_ups.size) == earlier.catch_ups
+    and earlier.catch_ups.all(it => @catch_ups.has(it) or @has_newer(it.part, earlier.edition))
+    and @catch_ups.all(it => it.edition > earlier.edition or earlier.catch_ups.has(it))
+}
+
+// Whether that part's text is from after that edition.
+fn Outline.has_newer(self, id: PartId, edition: Edition) -> Bool {
+  @sections.any(section => {
+    section.id == id.section
+      and section.parts.get(id.index) is some(part)
+      and part.edition > edition
+  })
 }
 
 // Whether this is a later edition with just the same sections and catch-ups, in whatever order.
@@ -149,7 +160,7 @@ fn Outline.place_ahead_of(self, before: SectionKey?) -> Size {
 
 pub fn Outline.insert(edit self, new: Insertion) {
   claim if fails { self == old self }
-  claim if succeeds { @only_adds_to(old self) }
+  claim if succeeds { @builds_on(old self) }
 
   if @position(new.key) is not none { fail Misfit.key_taken }
   at = @place_ahead_of(new.before)
@@ -226,6 +237,7 @@ pub data Amendment {
   minutes: Minutes,
   title: Text? = none,
   catch_up_minutes: Minutes? = none,
+  withdraws_catch_ups: Bool = false,
   drafted_at: Edition,
 }
 
@@ -248,16 +260,18 @@ pub fn Outline.find_part(self, key: Str, index: Size) -> PartId {
 // A correction can't move a stopping point, since learners may be waiting at it.
 pub fn Outline.correct(edit self, amendment: Amendment) {
   claim if fails { self == old self }
-  claim if succeeds { @only_adds_to(old self) }
+  claim if succeeds { @builds_on(old self) }
 
   id = @find_part(amendment.section, amendment.index)
   if amendment.is_stale_for(@section_of(id)) { fail Misfit.corrected_since }
   edition = @edition + 1
+  var catch_ups = @catch_ups.filter(it => not (amendment.withdraws_catch_ups and it.part == id))
   if amendment.catch_up_minutes is some(minutes) {
-    if @catch_ups.size >= max_catch_ups { fail Misfit.course_full }
-    @catch_ups.push(CatchUp { part: id, edition, minutes })
+    if catch_ups.size >= max_catch_ups { fail Misfit.course_full }
+    catch_ups.push(CatchUp { part: id, edition, minutes })
   }
 
+  @catch_ups = catch_ups
   edit section = @sections.first_where(it => it.id == id.section) else panic("it was just found")
   section.parts[id.index] = Part { minutes: amendment.minutes, edition }
   if amendment.title is some(title) { section.title = title }

@@ -21,12 +21,14 @@ pub fn amend(
   part: Int,
   minutes: Minutes,
   catch_up: Minutes? = none,
+  withdraws: Bool = false,
 ) {
   outline.correct(Amendment {
     section: key,
     index: part - 1,
     minutes,
     catch_up_minutes: catch_up,
+    withdraws_catch_ups: withdraws,
     drafted_at: outline.edition,
   })
 }
@@ -119,6 +121,18 @@ test "a course has at most 1,000 corrections with a catch-up" {
   for _ in 0..1000 { amend(edit outline, "a", 1, 5, catch_up: 1) }
   expect amend(edit outline, "a", 1, 5, catch_up: 1) fails :course_full
   expect amend(edit outline, "a", 1, 5) succeeds
+}
+
+test "withdrawn catch-ups don't count against the 1,000" {
+  var outline = outline_of([section("a", [5, 5, 5])])
+  for n in 0..1000 {
+    amend(edit outline, "a", if n < 2 { 1 } else { 2 }, 5, catch_up: 1)
+  }
+
+  expect amend(edit outline, "a", 3, 5, catch_up: 1, withdraws: true) fails :course_full
+  expect amend(edit outline, "a", 1, 5, catch_up: 1, withdraws: true) succeeds
+  expect amend(edit outline, "a", 3, 5, catch_up: 1) succeeds
+  expect amend(edit outline, "a", 3, 5, catch_up: 1) fails :course_full
 }
 
 type Choice = Int where 0 <= it <= 2

@@ -12,8 +12,16 @@ fn with_server(scene: fn()) { scenarios.run(main.main, scene) }
 fn rewrites() -> List<(Text, Text, Text)> {
   insertion = section("new", [7], prerequisites: ["a"], before: "b")
     .replace(`"new1"`, `"new1","summary":"gist"`)
-  amendment = correction("a", 1, "fixed", 7, catch_up: 3, title: "Renamed", written_from: 2)
-    .replace(`"fixed"`, `"fixed","summary":"gist"`)
+  amendment = correction(
+    "a",
+    1,
+    "fixed",
+    7,
+    catch_up: 3,
+    title: "Renamed",
+    written_from: 2,
+    withdraws: true,
+  ).replace(`"fixed"`, `"fixed","summary":"gist"`)
   in_both = [(`"gist"`, `"rude"`), (":7", ":8"), ("gist", "gist")]
   in_insertion = [
     (`"new"`, `"newer"`),
@@ -27,6 +35,7 @@ fn rewrites() -> List<(Text, Text, Text)> {
     (`"a"`, `"b"`),
     (":1", ":2"),
     (":2", ":1"),
+    ("true", "false"),
     ("now fixed", "rude"),
     ("Renamed", "Rude"),
     (`"fixed"`, `"rude"`),

@@ -95,7 +95,7 @@ spec fn moves_nothing_else(outline: Outline, change: Change, earlier: Outline) -
   if change is :move(written) {
     outline.only_reorders(earlier) and outline.keeps_order_apart_from(written.section, earlier)
   } else {
-    outline.only_adds_to(earlier)
+    outline.builds_on(earlier)
   }
 }
 
@@ -118,6 +118,7 @@ fn apply(edit outline: Outline, draft: Draft) {
       minutes: correction.replacement.minutes,
       title: correction.title.map(title => title),
       catch_up_minutes: correction.catch_up?.minutes,
+      withdraws_catch_ups: correction.withdraws_catch_ups else false,
       drafted_at: (correction.written_from else none) else draft.drafted_at,
     })
     :move(move) => outline.move(move.section, move.before)

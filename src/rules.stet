@@ -66,7 +66,7 @@ pub fn keeps_history(before: State, after: State) -> Bool {
 pub fn keeps_outlines(before: State, after: State) -> Bool {
   after.outlines.all_changes(before.outlines, (_, was, now) => {
     earlier = was else return true
-    now is some(later) and (later.only_adds_to(earlier) or later.only_reorders(earlier))
+    now is some(later) and (later.builds_on(earlier) or later.only_reorders(earlier))
   })
 }
 

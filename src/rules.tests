@@ -210,10 +210,25 @@ test "a published section keeps its shape, and only a move changes its place" {
     expect broken_by_outline(was, now) == rule
   }
 
-  // A catch-up that learners may be waiting for can't be withdrawn.
+  // A catch-up that learners may be waiting for can't just vanish.
   var without_catch_up = outline_of([a, b, section("between", before: "b")])
   amend(edit without_catch_up, "a", 2, 9)
   expect broken_by_outline(grown, without_catch_up) == rule
+}
+
+test "only a correction to its part withdraws a catch-up, and it never comes back" {
+  rule = "a published section keeps its shape, and only a move changes its place"
+  var was = outline_of([section("a", [5, 5])]), never_had_one = copy was
+  amend(edit was, "a", 1, 5, catch_up: 1)
+  var withdrawn = copy was, kept = copy was
+  amend(edit withdrawn, "a", 1, 5, withdraws: true)
+  expect broken_by_outline(was, withdrawn) == ""
+
+  for part in [1, 2] { amend(edit never_had_one, "a", part, 5) }
+  expect broken_by_outline(was, never_had_one) == rule
+
+  for _ in 0..2 { amend(edit kept, "a", 1, 5) }
+  expect broken_by_outline(withdrawn, kept) == rule
 }
 
 test "a move brings nothing else with it" {
