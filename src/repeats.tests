@@ -1,6 +1,8 @@
 // A client that gets no reply sends its write again, under the same idempotency key.
 import tasks
-import server/scenarios { Reply, TestClient, served_routes, set_disk_fault, stored_rows, wait }
+import server/scenarios {
+  Reply, TestClient, kill, served_routes, set_disk_fault, start, stored_rows, wait,
+}
 import ./helpers { new_course, new_draft, new_learner, publish, refusal, section, sign_up, texts }
 import ./main
 
@@ -84,6 +86,67 @@ test "a request that arrives while the first is being saved gets the installment
     })
 
     expect replies.all(reply => texts(reply) == "a1")
+  })
+}
+
+test "being added to a stranger's course as an author, and removed, spoils no retry" {
+  with_server(() => {
+    (eve, ann, mal) = (sign_up("eve"), sign_up("ann"), sign_up("mal"))
+    course = new_course(eve)
+    publish(eve, course, section("moon", [10, 10]))
+    writes = [
+      keyed(ann, "join").new_request("PUT", "{course}/enrollment", `{"minutes":10}`),
+      keyed(ann, "collect").new_request("POST", "{course}/installments", ""),
+      keyed(eve, "draft").new_request("POST", "{course}/drafts", section("sun", [10])),
+      keyed(eve, "course").new_request("POST", "/courses", `{"title":"Stars"}`),
+    ]
+
+    firsts = writes.map(write => write.send())
+    enrollment = ann.get("{course}/enrollment")
+    mals = new_course(mal)
+    for name in ["ann", "eve"] {
+      for method in ["PUT", "DELETE"] {
+        expect mal.call(method, "{mals}/authors/{name}", "").status() == 204
+      }
+    }
+
+    for _ in 0..2 {
+      retries = writes.map(write => write.send())
+      expect retries.all(retry => retry.status() == 201) and retries[0].body == enrollment.body
+      for at in 1..4 { expect retries[at].body == firsts[at].body }
+      kill()
+      start([])
+    }
+
+    for (member, list, size) in [
+      (ann, "{course}/installments", 1),
+      (eve, "{course}/drafts", 1),
+      (eve, "/courses", 3),
+    ] {
+      expect member.get(list).int_at("items.size") == size
+    }
+  })
+}
+
+test "a removed author's retry shows nothing newer, and isn't done again" {
+  with_server(() => {
+    (eve, wes) = (sign_up("eve"), sign_up("wes"))
+    course = new_course(eve)
+    _ = eve.put("{course}/authors/wes", "")
+    create = keyed(wes, "create").new_request("POST", "{course}/drafts", section("a", [5]))
+    created = create.send()
+    draft = "{course}/drafts/{created.text_at("id")}"
+    rewrite = keyed(wes, "rewrite").new_request("PUT", draft, section("b", [5]))
+    rewritten = rewrite.send()
+
+    _ = eve.delete("{course}/authors/wes")
+    _ = eve.put(draft, section("newer", [5]))
+    for (retry, first) in [(create.send(), created), (rewrite.send(), rewritten)] {
+      expect retry.status() == first.status() and retry.body == first.body
+    }
+
+    expect eve.get(draft).text_at("key") == "newer"
+    expect eve.get("{course}/drafts").int_at("items.size") == 1
   })
 }
 
