@@ -11,5 +11,7 @@ limits src/main.stet
   // So that the one way to an account is the route that asks for the join code.
   only src/accounts may use members.sign_up_by_name
   nobody may use members.sign_up, members.sign_up_and_log_in, members.add_account
+  // These reach a member's retries in every course, and any editor can name any member.
+  nobody may use saved_state.Tx.withhold_stored_responses, saved_state.Tx.remove_idempotency_keys
   // So that nothing is published without a preview.
   only src/publishing may use src/outline.Outline.insert, src/outline.Outline.correct, src/outline.Outline.move

@@ -1,7 +1,7 @@
 // A client that gets no reply sends its write again, under the same idempotency key.
 import tasks
 import server/scenarios {
-  Reply, TestClient, kill, served_routes, set_disk_fault, start, stored_rows, wait,
+  Call, Reply, TestClient, kill, served_routes, set_disk_fault, start, stored_rows, wait,
 }
 import ./helpers { new_course, new_draft, new_learner, publish, refusal, section, sign_up, texts }
 import ./main
@@ -150,62 +150,83 @@ test "a removed author's retry shows nothing newer, and isn't done again" {
   })
 }
 
-// The routes that a scene has tried, as in "POST /courses".
-type Tried { routes: Set<Text> = Set() }
+// The routes that a scene has tried, as in "POST /courses", and each write with its reply. Its keys
+// begin with `prefix`.
+type Tried { prefix: Text, routes: Set<Text> = Set(), writes: List<(Call, Reply)> = [] }
 
 // Sends a write twice under one key, and returns the reply, which has to be the same both times.
 fn Tried.twice(edit self, client: TestClient, route: Str, path: Str, body: Str = "") -> Reply {
   (method, _) = route.cut(' ')
-  sender = keyed(client, "key-{@routes.size}")
-  (first, again) = (sender.call(method, path, body), sender.call(method, path, body))
+  write = keyed(client, "{@prefix}-{@routes.size}").new_request(method, path, body)
+  (first, again) = (write.send(), write.send())
   expect first.status() < 300 and again.status() == first.status() and again.body == first.body
   expect again.header("x-already-done") == "1"
   expect stored_rows("kit_keys_used").all(row => row.value.size < 2500)
   @routes.add(route)
+  @writes.push((write, first))
   first
 }
 
-// Each reply here is as long as a title, a text or a plan can make it. A new route fails this test
-// until it's added.
+// Tries every write in a new course, with the member of that name as its author and its learner.
+// Each reply here is as long as a title, a text or a plan can make it. A new route fails this until
+// it's added.
+fn try_every_write(prefix: Str, editor: TestClient, member: TestClient, name: Str) -> Tried {
+  var tried = Tried { prefix }
+  title = json.object().put("title", "\u{1}".repeat(200)).finish()
+  course = "/courses/{tried.twice(editor, "POST /courses", "/courses", title).text_at("id")}"
+  for method in ["PUT", "DELETE"] {
+    _ = tried.twice(editor, "{method} /courses/:course/authors/:name", "{course}/authors/{name}")
+  }
+
+  open = `{"by_invitation":false}`
+  _ = tried.twice(editor, "PUT /courses/:course/admission", "{course}/admission", open)
+
+  (drafts, long) = ("{course}/drafts", long_section("a".repeat(64), 1))
+  draft =
+    "{drafts}/{tried.twice(editor, "POST /courses/:course/drafts", drafts, long).text_at("id")}"
+  _ = tried.twice(editor, "PUT /courses/:course/drafts/:draft", draft, long)
+  confirmation = editor.get("{draft}/preview").text_at("confirmation")
+  confirmed = json.object().put("confirmation", confirmation).finish()
+  _ = tried.twice(
+    editor,
+    "POST /courses/:course/drafts/:draft/publish",
+    "{draft}/publish",
+    confirmed,
+  )
+  _ = tried.twice(editor, "DELETE /courses/:course/drafts/:draft", new_draft(editor, course, long))
+
+  publish(editor, course, section("b", List.filled_by(100, _ => 1)))
+  enrollment = "{course}/enrollment"
+  _ = tried.twice(member, "PUT /courses/:course/enrollment", enrollment, `{"minutes":1}`)
+  _ = tried.twice(member, "POST /courses/:course/installments", "{course}/installments")
+  _ = tried.twice(member, "DELETE /courses/:course/enrollment", enrollment)
+  for method in ["PUT", "DELETE"] {
+    _ = tried.twice(editor, "{method} /courses/:course/learners/:name", "{course}/learners/{name}")
+  }
+
+  for (method, path) in served_routes() {
+    is_sign_in = path is "/join" | "/login" | "/logout"
+    expect method == "GET" or is_sign_in or tried.routes.has("{method} {path}")
+  }
+
+  tried
+}
+
 test "every write can be repeated, and its key takes little room however long its reply is" {
+  with_server(() => _ = try_every_write("key", sign_up("eve"), sign_up("ann"), "ann"))
+}
+
+test "no write in another course changes what any retry gets" {
+  name = each("eve", "ann")
   with_server(() => {
-    (eve, ann) = (sign_up("eve"), sign_up("ann"))
-    var tried = Tried {}
-    title = json.object().put("title", "\u{1}".repeat(200)).finish()
-    course = "/courses/{tried.twice(eve, "POST /courses", "/courses", title).text_at("id")}"
-    for method in ["PUT", "DELETE"] {
-      _ = tried.twice(eve, "{method} /courses/:course/authors/:name", "{course}/authors/ann")
-    }
-
-    open = `{"by_invitation":false}`
-    _ = tried.twice(eve, "PUT /courses/:course/admission", "{course}/admission", open)
-
-    (drafts, long) = ("{course}/drafts", long_section("a".repeat(64), 1))
-    draft =
-      "{drafts}/{tried.twice(eve, "POST /courses/:course/drafts", drafts, long).text_at("id")}"
-    _ = tried.twice(eve, "PUT /courses/:course/drafts/:draft", draft, long)
-    confirmation = eve.get("{draft}/preview").text_at("confirmation")
-    confirmed = json.object().put("confirmation", confirmation).finish()
-    _ = tried.twice(
-      eve,
-      "POST /courses/:course/drafts/:draft/publish",
-      "{draft}/publish",
-      confirmed,
-    )
-    _ = tried.twice(eve, "DELETE /courses/:course/drafts/:draft", new_draft(eve, course, long))
-
-    publish(eve, course, section("b", List.filled_by(100, _ => 1)))
-    enrollment = "{course}/enrollment"
-    _ = tried.twice(ann, "PUT /courses/:course/enrollment", enrollment, `{"minutes":1}`)
-    _ = tried.twice(ann, "POST /courses/:course/installments", "{course}/installments")
-    _ = tried.twice(ann, "DELETE /courses/:course/enrollment", enrollment)
-    for method in ["PUT", "DELETE"] {
-      _ = tried.twice(eve, "{method} /courses/:course/learners/:name", "{course}/learners/ann")
-    }
-
-    for (method, path) in served_routes() {
-      is_sign_in = path is "/join" | "/login" | "/logout"
-      expect method == "GET" or is_sign_in or tried.routes.has("{method} {path}")
+    (eve, ann, mal) = (sign_up("eve"), sign_up("ann"), sign_up("mal"))
+    own = try_every_write("own", eve, ann, "ann").writes
+    before = own.map(((write, _)) => write.send())
+    _ = try_every_write("other", mal, if name == "eve" { eve } else { ann }, name)
+    for at, (write, first) in own {
+      retry = write.send()
+      expect retry.status() == first.status() and retry.body == before[at].body
+      expect retry.header("x-already-done") == "1"
     }
   })
 }
