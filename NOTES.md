@@ -30,6 +30,7 @@
 14. While the server has a join code, nobody gets an account without it.
 15. A correction never replaces anything newer than the edition that it names.
 16. A catch-up never arrives once it's withdrawn.
+17. What others do in another course never spoils my retry.
 
 ## Other rules
 Admission
@@ -124,6 +125,8 @@ Retries
   installment, the reply is the one that the key collected, even once that ride has closed, with
   its corrections as they are now. For an enrollment, it's the commute and the plan as they are now,
   and it doesn't bring back someone who has since left or been removed.
+- A removed author's retry of a write to a draft gets its first reply. Their retries as a learner are
+  like anyone's.
 
 Quotas
 - A member edits at most 10 courses, and joins at most 100, counting those that they've left.

@@ -209,6 +209,7 @@ Only tested:
 - That the route saves and sends the installment that was packed, and refuses with the right code.
 - That the replies to writes give nothing away, and nor does a route that's added later
   (src/privacy.tests). How long a reply takes isn't checked.
+- That no write in another course changes what a retry gets (src/repeats.tests). (17)
 - Quotas, repeated writes, races, crashes and disk faults.
 
 slow/largest.py fills a course to its quotas on the built program. With 1,000 learners and 2,000

@@ -54,7 +54,6 @@ fn remove(caller: SignedIn<Text>, request: Request, course: Str, name: Str) -> R
     if not found.authors.has(author) { fail error.not_found() }
     found.authors.retain(id => id != author)
     state.courses.put(course, found)
-    tx.withhold_stored_responses(author)  // so that repeating a request can't show them a draft
     http.empty(204)
   })
 }
