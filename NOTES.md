@@ -31,6 +31,8 @@
 15. A correction never replaces anything newer than the edition that it names.
 16. A catch-up never arrives once it's withdrawn.
 17. What others do in another course never spoils my retry.
+18. A correction's note and catch-up are only for the course's writers, and learners who had that
+    part before it.
 
 ## Other rules
 Admission

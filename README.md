@@ -189,7 +189,11 @@ Proved of today's GET routes, trusting each handler to pass on the real caller (
   that each item is one of theirs, and only tested that the list gives nothing else away.
 - A part's published text or summary shows only in a section that the editor or an author looks up,
   and in an installment that the caller was given. That those two show the right texts is only
-  tested. The proof doesn't cover who can read a correction's note or catch-up. (2)
+  tested. (2)
+- Except for a course's writers, no reply or refusal depends on a stored note or catch-up text, apart
+  from the caller's own installments and their list. An installment only has notes on its own parts.
+  That those are newer than its text of the part, and that nothing else in it or in the list gives
+  one away, is only tested. (18)
 
 Only tested:
 - What's in a recap, and that two installments running are never just recaps. Also the `upcoming`
@@ -209,6 +213,8 @@ Only tested:
 - That the route saves and sends the installment that was packed, and refuses with the right code.
 - That the replies to writes give nothing away, and nor does a route that's added later
   (src/privacy.tests). How long a reply takes isn't checked.
+- That no route, including one that's added later, shows a note or a catch-up to someone who hadn't
+  had its part, over drawn histories (src/leaks.tests and src/privacy.tests). (18)
 - That no write in another course changes what a retry gets (src/repeats.tests). (17)
 - Quotas, repeated writes, races, crashes and disk faults.
 

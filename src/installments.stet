@@ -12,7 +12,7 @@ import ./packing { Kind, Piece }
 import ./paging { Listing, Wanted }
 import ./repeats
 import ./rules
-import ./state { Installment, State, database, text_key }
+import ./state { Installment, State, TextKey, database, text_key }
 import ./wall_clock { WallClock }
 
 pub fn add_routes(edit router: http.Router<Text>) {
@@ -163,6 +163,19 @@ pub proof fn shows_the_same_items(
   }
 }
 
+spec fn is_of(key: TextKey, course: Str, part: PartId) -> Bool {
+  key.0 == course and key.1 == part.section and key.2 == part.index
+}
+
+// Whether each of these is the note of a correction to that part.
+spec fn are_notes_on(state: State, course: Str, part: PartId, notes: [NoteView]) -> Bool {
+  every shown in notes {
+    any key: TextKey {
+      is_of(key, course, part) and state.corrections.row(key) is some(it) and it.note == shown.note
+    }
+  }
+}
+
 fn correction_view(
   state: State,
   course: Str,
@@ -170,7 +183,15 @@ fn correction_view(
   part: PartId,
   shown: Edition,
 ) -> CorrectionView? {
+  claim if result is some(entry) { are_notes_on(state, course, part, entry.notes) }
+
   corrections = state.corrections_to(course, part, shown).values()
+  prove every it in corrections {
+    any key: TextKey {
+      is_of(key, course, part) and state.corrections.row(key) == some(it)
+    }
+  }
+
   if corrections.is_empty() { return none }
   section = outline.section_of(part)
   CorrectionView {
@@ -228,6 +249,11 @@ fn show(
 // Someone who has left a course keeps what they were given.
 pub fn installment_for(state: State, member: Str, course: Str, ride: RideId) -> InstallmentView {
   claim succeeds == (state.installments.row((member, course, ride)) is not none)
+  claim if succeeds and state.installments.row((member, course, ride)) is some(own) {
+    every entry in result.corrections {
+      any piece in own.pieces { are_notes_on(state, course, piece.part, entry.notes) }
+    }
+  }
 
   view(state, course, ride, error.found(state.installments.get((member, course, ride))))
 }

@@ -1,6 +1,6 @@
-// Proves that no read tells a member anything about drafts, texts or installments that aren't
-// theirs to see. Nothing calls this code. Each function makes a reply, changes a secret and makes
-// it again.
+// Proves that no read tells a member anything about drafts, texts, corrections or installments that
+// aren't theirs to see. Nothing calls this code. Each function makes a reply, changes a secret and
+// makes it again.
 //
 // A proof can't compare two walks of a table that has changed, so the member's own lists are left
 // out. Each `listing_for` claims that its items are their own, and privacy.tests tries the rest.
@@ -16,7 +16,7 @@ import ./enrollments
 import ./installments
 import ./paging { Listing, Wanted }
 import ./publishing
-import ./state { Course, Draft, Enrollment, Installment, Invitation, State, TextKey }
+import ./state { Correction, Course, Draft, Enrollment, Installment, Invitation, State, TextKey }
 
 // Every GET route that reads the stored data, with its parameters. Add a case for each new one.
 pub type Get =
@@ -83,6 +83,14 @@ fn edits(state: State, member: Str, course: Str) -> Bool {
 
 fn writes_for(state: State, member: Str, course: Str) -> Bool {
   state.courses.get(course) is some(found) and (found.editor == member or found.authors.has(member))
+}
+
+fn is_own_installment(state: State, member: Str, get: Get) -> Bool {
+  match get {
+    :installment(course, ride) => state.installments.has((member, course, ride))
+    :first_installment(course, date) => not state.rides_taken(member, course, date).is_empty()
+    else => false
+  }
 }
 
 // Adding, changing or discarding a draft makes no difference to anyone but its course's writers.
@@ -183,18 +191,32 @@ pub fn texts_are_hidden(
 ) -> ProofOnly<Bool> fails nothing {
   claim result
 
-  if get is :section(..) { return proof_only(true) }
-  if get is :installment(course, ride) and state.installments.has((member, course, ride)) {
-    return proof_only(true)
-  }
+  if get is :section(..) or is_own_installment(state, member, get) { return proof_only(true) }
 
-  if get is :first_installment(course, date)
-      and not state.rides_taken(member, course, date).is_empty() {
+  before = reply_to(state, member, get)
+  state.passages.put(key, other)
+  after = reply_to(state, member, get)
+  proof_only(identical(before, after))
+}
+
+// Nor does a correction's note or catch-up, to anyone but its course's writers. That leaves out the
+// member's own installments, whose notes `installment_for` has a claim about, and the list of them.
+pub fn corrections_are_hidden(
+  edit state: State,
+  member: Str,
+  get: Get,
+  key: TextKey,
+  other: Correction,
+) -> ProofOnly<Bool> fails nothing {
+  claim result
+
+  if writes_for(state, member, key.0) { return proof_only(true) }
+  if get is :installment_list(..) or is_own_installment(state, member, get) {
     return proof_only(true)
   }
 
   before = reply_to(state, member, get)
-  state.passages.put(key, other)
+  state.corrections.put(key, other)
   after = reply_to(state, member, get)
   proof_only(identical(before, after))
 }

@@ -2,7 +2,9 @@
 // have a course and installments of their own, so that their own lists have something in them.
 import server/scenarios { TestClient, anonymous, day, wait }
 import server/two_worlds
-import ./helpers { new_course, new_draft, new_learner, publish, ride, section, sign_up }
+import ./helpers {
+  correction, new_course, new_draft, new_learner, publish, ride, section, sign_up, try_to_publish,
+}
 import ./main
 
 with scenarios
@@ -66,5 +68,25 @@ test "neither a learner nor an author can tell whom I've invited" {
     Cast { course, eve, al, bo, .. } = cast()
     _ = sign_up("cy")
     _ = worlds.secretly(owner: eve, outsiders: [bo, al], () => eve.put("{course}/learners/cy", ""))
+  })
+}
+
+// Ann has had the part. Bo gets it only after the correction, and Cy never joins.
+test "someone who hadn't had a part can't tell what its correction's note or catch-up says" {
+  set_time_limit(5m)
+  two_worlds.run(with_server, worlds => {
+    Cast { course, eve, ann, bo, .. } = cast()
+    cy = sign_up("cy")
+    expect ride(ann, course) == "a2"
+    draft = correction("a", 2, "fixed", 5, catch_up: 1)
+    other = draft.replace("now fixed", "quite another note").replace("see fixed", "more reading")
+    _ = worlds.secretly_either(
+      owner: ann,
+      outsiders: [bo, cy],
+      () => try_to_publish(eve, course, draft),
+      () => try_to_publish(eve, course, other),
+    )
+
+    expect ride(bo, course) == "fixed"
   })
 }
