@@ -134,6 +134,8 @@ Proved for every route, including any that's added later (src/rules.stet):
   catch-up, by itself. (4)
 - An installment runs over only if no later ride, today or tomorrow, would hold it. (12)
 - Each date and ride number has one installment at most, and the numbers go up to four. (11)
+- A catch-up is only withdrawn along with a correction to its part. After that it's never delivered,
+  and never comes back. (5, 16)
 - Nothing is counted as read unless it was delivered. (5)
 - Only the editor publishes, invites or changes a course's admission, and only the editor and
   authors change drafts. Only a learner changes their enrollment or collects for it, except that the
@@ -174,6 +176,10 @@ Proved of today's routes for publishing (src/impact.stet and src/publishing.stet
 - A draft's key, prerequisites, stopping points, reading times, texts, note and catch-up are
   published as they were written, and no other part or catch-up comes with it. A new section's
   place, a title and summaries are only tested.
+- A correction with `written_from` leaves alone every part and catch-up that's newer than that
+  edition, and the title of a section that has such a part. (15)
+- A publication withdraws all of the corrected part's earlier catch-ups if its draft says to, and no
+  others. (5, 16)
 - A move puts its section just ahead of the one that it names, or else last. The others keep their
   order, and no section or catch-up is changed, added or lost. No section ends up ahead of one of
   its prerequisites. (2, 5)
@@ -199,14 +205,15 @@ Only tested:
 - What's in a recap, and that two installments running are never just recaps. Also the `upcoming`
   rides, what a change of commute keeps, which installment is shown when there's no new one, and the
   corrections that a reply attaches. The server is compared with a plain model for these, over drawn
-  insertions, prerequisites, corrections, moves, start dates, time zones, ride days, timetables,
-  absences, and leaving or being removed and joining again.
+  insertions, prerequisites, corrections, withdrawals, moves, start dates, time zones, ride days,
+  timetables, absences, and leaving or being removed and joining again.
 - That no route makes an account without the join code, over drawn guesses (src/joining.tests). (14)
 - Which timetables are refused, and what happens to rides when summer time begins or ends
   (src/rides.tests and src/wall_clock.tests).
 - That those who may join are let in, what inviting and removing do, and who is on the editor's
   list. These are compared with a small model too, over drawn histories (src/admission.tests).
-- That a correction replaces nothing that has changed since its draft was saved.
+- That a correction without `written_from` replaces nothing that has changed since its draft was
+  saved, and that a section shows the edition that its texts are from.
 - Which drafts, including moves, can be previewed and published, and which are refused.
 - That a move attaches nothing to an installment, and leaves a correction's draft publishable
   (src/moves.tests).

@@ -99,10 +99,42 @@ spec fn moves_nothing_else(outline: Outline, change: Change, earlier: Outline) -
   }
 }
 
+// Whether all that `earlier` got after the edition that a correction names is still there. A title
+// is taken to be as new as its section's newest part.
+spec fn keeps_whats_newer(outline: Outline, change: Change, earlier: Outline) -> Bool {
+  :correction(written) = change else return true
+  some(some(named)) = written.written_from else return true
+  sections_stay = every at, was in earlier.sections {
+    outline.sections.get(at) is some(now) and every index, part in was.parts {
+      part.edition <= named or (now.parts.get(index) == some(part) and now.title == was.title)
+    }
+  }
+
+  sections_stay and every catch_up in earlier.catch_ups {
+    catch_up.edition <= named or outline.catch_ups.has(catch_up)
+  }
+}
+
+// Whether the catch-ups that have gone are just those that the change withdraws.
+spec fn withdraws_as_written(outline: Outline, change: Change, earlier: Outline) -> Bool {
+  every catch_up in earlier.catch_ups {
+    is_withdrawn = change is :correction(written)
+      and written.withdraws_catch_ups == some(true)
+      and catch_up.part.index == written.part - 1
+      and any section in earlier.sections {
+        section.key == written.section and section.id == catch_up.part.section
+      }
+
+    outline.catch_ups.has(catch_up) != is_withdrawn
+  }
+}
+
 fn apply(edit outline: Outline, draft: Draft) {
   claim if succeeds { has_shape_of(outline, draft.change) }
   claim if succeeds { has_nothing_but(outline, draft.change, old outline.edition) }
   claim if succeeds { moves_nothing_else(outline, draft.change, old outline) }
+  claim if succeeds { keeps_whats_newer(outline, draft.change, old outline) }
+  claim if succeeds { withdraws_as_written(outline, draft.change, old outline) }
 
   match draft.change {
     :section(section) => outline.insert(Insertion {
@@ -243,6 +275,8 @@ fn publish_draft(
       and has_shape_of(outline, found.change)
       and has_nothing_but(outline, found.change, (old state).outline(course).edition)
       and moves_nothing_else(outline, found.change, (old state).outline(course))
+      and keeps_whats_newer(outline, found.change, (old state).outline(course))
+      and withdraws_as_written(outline, found.change, (old state).outline(course))
       and has_texts_of(state, course, outline, found.change)
   }
 
