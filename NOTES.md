@@ -1,9 +1,7 @@
 # Notes
 
 ## Open questions about the spec
-- Should a move be able to put a section ahead of one of its prerequisites? The ticket "Move a
-  section" doesn't list that among its refusals, but learners read in the new order, so it would
-  break rule 2. For now it gets 409 `prerequisite_comes_later`, as an insertion does.
+None.
 
 ## Rules that must always hold
 1. An installment that I've been given never changes, even if its sections are moved. Corrections
