@@ -226,4 +226,4 @@ Only tested:
 - Quotas, repeated writes, races, crashes and disk faults.
 
 slow/largest.py fills a course to its quotas on the built program. With 1,000 learners and 2,000
-parts, a preview or a publication took about 0.1 s, and 0.3 s with the slowest timetables.
+parts, a preview or a publication took about 0.15 s, and up to 0.5 s with the slowest timetables.

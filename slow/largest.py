@@ -158,6 +158,14 @@ def fill_timetables(editor, learners):
         assert publish(editor, course, move("s0", "s1"), f" move, {name}")["needs_catch_up"] == []
     assert call(token, "GET", f"{course}/installments/{date}/1", label="show ride")["ride"] == 1
 
+    # This withdraws all 1,000 catch-ups from everyone, which makes room for its own.
+    edition = call(editor, "GET", f"{course}/sections/s0", label="show section")["edition"]
+    change = {**correction(0), "written_from": edition, "withdraws_catch_ups": True}
+    preview = publish(editor, course, change, " withdrawal")
+    assert len(preview["needs_catch_up"]) == len(preview["finishing_date_moves"]) == LEARNERS
+    items = [item for ride in call(token, "GET", enrollment)["upcoming"] for item in ride["items"]]
+    assert sum(item["kind"] == "correction" for item in items) == 1
+
 
 def fill_invitations(editor, course):
     """Invites as many as there may be, none of whom is taking the full course."""
