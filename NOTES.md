@@ -125,8 +125,8 @@ Retries
   installment, the reply is the one that the key collected, even once that ride has closed, with
   its corrections as they are now. For an enrollment, it's the commute and the plan as they are now,
   and it doesn't bring back someone who has since left or been removed.
-- A removed author's retry of a write to a draft gets its first reply. Their retries as a learner are
-  like anyone's.
+- A removed author's retry of a write to a draft gets its first reply. Their retries as a learner
+  are like anyone's.
 
 Quotas
 - A member edits at most 10 courses, and joins at most 100, counting those that they've left.

@@ -90,12 +90,13 @@ and may have a `catch_up` and a new `title` for the section.
 A correction should have `written_from`, which is the `edition` that its author read, from 0 to the
 course's. Its preview and its publication then get 409 `corrected_since` if its part has changed
 since that edition, or if it renames the section and any part has. Saving it again unchanged doesn't
-clear that. **Without `written_from`, the check only goes back to when the draft was last saved,** so
-it can undo a correction that was published after its author read the text and before they saved.
+clear that. **Without `written_from`, the check only goes back to when the draft was last saved,**
+so it can undo a correction that was published after its author read the text and before they saved.
 
-If a correction has `withdraws_catch_ups` true, publishing it withdraws that part's earlier catch-ups
-from everyone who hasn't had them, including those who have left. Its own goes out as usual, and
-delivered installments and notes stay. A draft shows these two fields only if they were sent.
+If a correction has `withdraws_catch_ups` true, publishing it withdraws that part's earlier
+catch-ups from everyone who hasn't had them, including those who have left. Its own goes out as
+usual, and delivered installments and notes stay. A draft shows these two fields only if they were
+sent.
 
 A move, such as `{"kind": "move", "section": "tides", "before": "moon"}`, puts a published section
 just ahead of another, or at the end if `before` is left out. Learners get what they lack in the new
@@ -196,10 +197,10 @@ Proved of today's GET routes, trusting each handler to pass on the real caller (
 - A part's published text or summary shows only in a section that the editor or an author looks up,
   and in an installment that the caller was given. That those two show the right texts is only
   tested. (2)
-- Except for a course's writers, no reply or refusal depends on a stored note or catch-up text, apart
-  from the caller's own installments and their list. An installment only has notes on its own parts.
-  That those are newer than its text of the part, and that nothing else in it or in the list gives
-  one away, is only tested. (18)
+- Except for a course's writers, no reply or refusal depends on a stored note or catch-up text,
+  apart from the caller's own installments and their list. An installment only has notes on its own
+  parts. That those are newer than its text of the part, and that nothing else in it or in the list
+  gives one away, is only tested. (18)
 
 Only tested:
 - What's in a recap, and that two installments running are never just recaps. Also the `upcoming`

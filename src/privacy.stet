@@ -116,7 +116,7 @@ pub fn drafts_are_hidden(
   prove if get is :draft(..) { identical(before, after) }
   prove if get is :preview(..) { identical(before, after) }
   prove if get is :first_installment(..) { identical(before, after) }
-  prove if get is :installment(..) { identical(before, after) }
+  prove if get is :installment(..) { identical(before, after) }  // It shares that one's view.
   proof_only(identical(before, after))
 }
 

@@ -126,6 +126,8 @@ pub fn keeps_its_finishing_date(
   proof passes_idle_rides(moved_on, schedule, rest, from + 1, next)
   prove learner.ends_on(rest, later, day)
   again = learner.finishing_date(rest, later)
+
+  // So the date that they're shown then is the same day.
   prove again is some(date) and epoch_day(date) == day
   again == forecast
 }
