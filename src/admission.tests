@@ -4,12 +4,10 @@ import tasks
 import server/scenarios { Reply, TestClient, anonymous, as_user, day, kill, start, wait }
 import ./helpers {
   confirm, log_in, new_course, new_draft, new_learner, publish, refusal, ride, section, sign_up,
+  with_server,
 }
-import ./main
 
 with scenarios
-
-fn with_server(scene: fn()) { scenarios.run(main.main, scene) }
 
 // A page of learners, as in "ann:invited+taking bob:invited".
 fn lines(page: Reply) -> Text {

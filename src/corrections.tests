@@ -4,9 +4,8 @@ import tasks
 import server/scenarios { Reply, TestClient, day, kill, start, wait }
 import ./helpers {
   attached, confirm, correction, impact, move, new_course, new_draft, new_learner, publish, refusal,
-  release, ride, section, sign_up, texts, try_to_publish,
+  release, ride, section, sign_up, texts, try_to_publish, with_server,
 }
-import ./main
 
 with scenarios
 
@@ -14,7 +13,7 @@ data Cast { eve: TestClient, wes: TestClient, course: Text }
 
 // Eve edits the course and Wes writes for it. It has moon, in two parts of 10 minutes.
 fn with_moon(scene: fn(Cast)) {
-  scenarios.run(main.main, () => {
+  with_server(() => {
     (eve, wes) = (sign_up("eve"), sign_up("wes"))
     course = new_course(eve)
     _ = eve.put("{course}/authors/wes", "")

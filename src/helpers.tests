@@ -1,6 +1,11 @@
 // Steps that the scenes share.
-import json
+import json { Json }
 import server/scenarios { Reply, TestClient, anonymous, as_user }
+import ./main
+
+// Runs a scene on a new server, with a simulated network, disk and clock. Every scene begins on
+// Monday 2027-03-01, at 09:00 UTC.
+pub fn with_server(scene: fn()) { scenarios.run(main.main, scene) }
 
 pub fn sign_up(name: Str) -> TestClient {
   as_user(name).with_login(anonymous().post("/join", "name={name}&password={name}+password", :form))
@@ -19,34 +24,50 @@ pub fn new_course(editor: TestClient, title: Str = "Tides") -> Text {
   "/courses/{editor.post("/courses", json.object().put("title", title).finish()).text_at("id")}"
 }
 
-// A section's draft, whose parts read "a1", "a2" and so on if its key is "a".
+// A part, as a draft has it.
+pub data Part is Json { text: Text, minutes: Int, summary: Text? = none }
+
+// A section's draft. Its title is "On KEY" unless another is given.
+pub fn section_with(
+  key: Str,
+  parts: List<Part>,
+  prerequisites: List<Text> = [],
+  before: Str? = none,
+  title: Str? = none,
+) -> Text {
+  json.object()
+    .put("kind", "section")
+    .put("key", key)
+    .put("title", title else "On {key}")
+    .put("prerequisites", prerequisites)
+    .put("before", before)
+    .put("parts", parts)
+    .finish()
+}
+
+// The same, with parts that read "a1", "a2" and so on if its key is "a".
 pub fn section(
   key: Str,
   minutes: [Int],
   prerequisites: List<Text> = [],
   before: Str? = none,
+  title: Str? = none,
 ) -> Text {
-  parts = List.filled_by(minutes.size, at => {
-    json.object().put("text", "{key}{at + 1}").put("minutes", minutes[at]).finish()
-  })
-
-  fields = json.object()
-    .put("kind", "section")
-    .put("key", key)
-    .put("title", "On {key}")
-    .put("prerequisites", prerequisites)
-    .put("before", before)
-    .finish()
-  "{fields.trim_suffix("}")},\"parts\":[{parts.join(",")}]}"
+  parts = List.filled_by(minutes.size, at => Part { text: "{key}{at + 1}", minutes: minutes[at] })
+  section_with(key, parts, prerequisites, before, title)
 }
 
-// A correction's draft. Its note is "now TEXT", and its catch-up, if it has one, reads "see TEXT".
+// A correction's draft. `catch_up` is the minutes of its catch-up, if it has one. Its note is
+// "now TEXT" and its catch-up reads "see TEXT", unless others are given.
 pub fn correction(
   key: Str,
   part: Int,
   text: Str,
   minutes: Int,
+  summary: Text? = none,
+  note: Str? = none,
   catch_up: Int? = none,
+  catch_up_text: Str? = none,
   title: Str? = none,
   written_from: Int? = none,
   withdraws: Bool? = none,
@@ -55,12 +76,11 @@ pub fn correction(
     .put("kind", "correction")
     .put("section", key)
     .put("part", part)
-    .put("note", "now {text}")
+    .put("note", note else "now {text}")
     .put("title", title)
-    .object("replacement", json.object().put("text", text).put("minutes", minutes))
+    .put("replacement", Part { text, minutes, summary })
   if catch_up is some(reading) {
-    draft =
-      draft.object("catch_up", json.object().put("text", "see {text}").put("minutes", reading))
+    draft = draft.put("catch_up", Part { text: catch_up_text else "see {text}", minutes: reading })
   }
 
   if written_from is some(edition) { draft = draft.put("written_from", edition) }

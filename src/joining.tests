@@ -3,7 +3,7 @@ import json
 import server/scenarios {
   anonymous, as_user, fill_in_path, run_command, served_routes, start, stored_rows,
 }
-import ./helpers { log_in, refusal, sign_up }
+import ./helpers { log_in, refusal, sign_up, with_server }
 import ./main
 
 with scenarios
@@ -11,7 +11,7 @@ with scenarios
 const code = "tides-evening-course"
 
 test "while the server has a join code, signing up needs it and logging in doesn't" {
-  scenarios.run(main.main, () => {
+  with_server(() => {
     ann = sign_up("ann")
     start(["JOIN_CODE={code}"])
 
@@ -51,7 +51,7 @@ test "a join code may have 16 characters of any kind" {
 }
 
 test "without a join code, anyone may sign up, whatever code they send" {
-  scenarios.run(main.main, () => {
+  with_server(() => {
     expect sign_up("mal").get("/courses").status() == 200
     with_code = `{"name":"bob","password":"bob password","code":7}`
     expect anonymous().post("/join", with_code).status() == 200
@@ -92,7 +92,7 @@ fn account_count() -> Int { stored_rows("kit_people").size }
 
 test "no route makes an account without the join code" (guess: Guess, is_a_member: Bool) {
   set_time_limit(5m)
-  scenarios.run(main.main, () => {
+  with_server(() => {
     ann = sign_up("ann")
     start(["JOIN_CODE={code}"])
     sender = if is_a_member { ann } else { anonymous() }

@@ -4,12 +4,10 @@ import json
 import server/scenarios { Reply, TestClient, anonymous, day, fill_in_path, served_routes, wait }
 import ./helpers {
   attached, correction, log_in, new_course, new_learner, publish, ride, section, sign_up, texts,
+  with_server,
 }
-import ./main
 
 with scenarios
-
-fn with_server(scene: fn()) { scenarios.run(main.main, scene) }
 
 // Calls each route that has one of those methods, with each value in each of its other parameters.
 // A PUT sends a commute, and privacy.tests makes up the bodies of other writes.
@@ -37,12 +35,16 @@ test "neither a stranger nor a later reader is shown a note or a catch-up" {
     (ann, bob) =
       (new_learner("ann", course, `{"minutes":10}`), new_learner("bob", course, `{"minutes":10}`))
     expect ride(ann, course) == "moon1"
-    draft = correction("moon", 1, "fixed", 10, catch_up: 10)
-    publish(
-      eve,
-      course,
-      draft.replace("now fixed", "secret note").replace("see fixed", "secret catch-up"),
+    draft = correction(
+      "moon",
+      1,
+      "fixed",
+      10,
+      note: "secret note",
+      catch_up: 10,
+      catch_up_text: "secret catch-up",
     )
+    publish(eve, course, draft)
 
     values: List<Text> = ["moon", "1", "2", "ann", "2027-03-01", "2027-03-02"]
     var replies = call_all(bob, ["GET"], course, values)
@@ -135,11 +137,16 @@ fn check_for_leaks(steps: [Step]) {
           (key, number) = [("moon", 1), ("moon", 2), ("sun", 1)][part]
           catch_up: Int? = if has_catch_up { 2 } else { none }
           title: Text? = if renames { "Title {at}" } else { none }
-          publish(
-            eve,
-            course,
-            correction(key, number, "t{at}", 5, catch_up, title, none, withdraws),
+          draft = correction(
+            key,
+            number,
+            "t{at}",
+            5,
+            catch_up: catch_up,
+            title: title,
+            withdraws: withdraws,
           )
+          publish(eve, course, draft)
           for edit person in people {
             if not person.had.has("{key}{number}") {
               person.hidden.append(["now t{at}", "see t{at}"])

@@ -6,13 +6,11 @@ import server/access_test { Customer }
 import server/request_search
 import server/scenarios { Reply, TestClient, anonymous, day, kill, start, wait }
 import ./helpers {
-  attached, log_in, confirm, correction, move, release, new_course, new_draft, new_learner, publish,
-  refusal, ride, texts, section, try_to_publish, sign_up,
+  Part, attached, confirm, correction, log_in, move, new_course, new_draft, new_learner, publish,
+  refusal, release, ride, section, section_with, sign_up, texts, try_to_publish, with_server,
 }
 
 import ./model { Chapter, Reading, Rider, School, Train, Zone }
-
-fn with_server(scene: fn()) { scenarios.run(main, scene) }
 
 test "a member can create ten courses, which outlast a crash" with scenarios {
   with_server(() => {
@@ -135,7 +133,6 @@ test "a section that doesn't fit the outline isn't published" with scenarios {
   })
 }
 
-// Every scene begins on Monday 2027-03-01, at 09:00 UTC.
 test "each learner's plan follows their own start date, rides and clock" with scenarios {
   with_server(() => {
     eve = sign_up("eve")
@@ -275,7 +272,11 @@ test "after a long absence come a recap, then a catch-up, then the rest" with sc
   with_server(() => {
     eve = sign_up("eve")
     course = new_course(eve)
-    publish(eve, course, section("b", [5, 5, 4]).replace(`"b2"`, `"b2","summary":"gist"`))
+    publish(eve, course, section_with("b", [
+      Part { text: "b1", minutes: 5 },
+      Part { text: "b2", minutes: 5, summary: "gist" },
+      Part { text: "b3", minutes: 4 },
+    ]))
     ann = new_learner("ann", course, `{"minutes":11}`)
     expect ride(ann, course) == "b1 b2"
     publish(eve, course, section("a", [5], before: "b"))
@@ -486,12 +487,11 @@ test "a preview shows the words that its confirmation would publish" with scenar
     (eve, amy) = (sign_up("eve"), sign_up("amy"))
     course = new_course(eve)
     _ = eve.put("{course}/authors/amy", "")
-    good = section("a", [5]).replace("a1", "good")
-    draft = new_draft(amy, course, good)
+    draft = new_draft(amy, course, section_with("a", [Part { text: "good", minutes: 5 }]))
     preview = eve.get("{draft}/preview")
     expect preview.json_at("draft") == eve.get(draft).body
 
-    _ = amy.put(draft, good.replace("good", "rude"))
+    _ = amy.put(draft, section_with("a", [Part { text: "rude", minutes: 5 }]))
     expect refusal(confirm(eve, draft, preview)) == "409 preview_outdated"
     expect eve.get("{draft}/preview").text_at("draft.parts.0.text") == "rude"
   })
@@ -588,15 +588,15 @@ fn set_up_customer(name: Str) -> Customer {
   (editor, author, spare) = (sign_up(name), sign_up("{name}-author"), log_in(name))
   course = new_course(editor, "{name}'s course")
   _ = editor.put("{course}/authors/{name}-author", "")
-  publish(editor, course, section("a", [5, 5]).replace(`"a1"`, `"` + name + `'s text"`))
+  own_text = Part { text: "{name}'s text", minutes: 5 }
+  publish(editor, course, section_with("a", [own_text, Part { text: "a2", minutes: 5 }]))
   learner = new_learner("{name}-learner", course, `{"minutes":5}`)
   _ = ride(learner, course)
   _ = learner.get("{course}/installments/2027-03-01")
   _ = learner.get("{course}/installments/2027-03-01/1")
   _ = editor.get("{course}/sections/a")
   publish(editor, course, correction("a", 1, "{name}'s fix", 5, catch_up: 1))
-  draft =
-    new_draft(author, course, section("b", [5], before: "a").replace("On b", "{name}'s draft"))
+  draft = new_draft(author, course, section("b", [5], before: "a", title: "{name}'s draft"))
   _ = editor.get("{draft}/preview")
   Customer {
     people: [editor, author, learner],
@@ -817,11 +817,16 @@ fn Class.act(edit self, action: Action) {
       reading = catch_up.map(length => Int(length))
       title: Text? = if renames { "Title {key}" } else { none }
       catching_up = @model.correct(at, index, key, minutes, reading, title, withdraws == true)
-      @publish(
-        correction(before.course[at].key, index + 1, key, minutes, reading, title, none, withdraws),
-        before,
-        catching_up,
+      draft = correction(
+        before.course[at].key,
+        part: index + 1,
+        text: key,
+        minutes: minutes,
+        catch_up: reading,
+        title: title,
+        withdraws: withdraws,
       )
+      @publish(draft, before, catching_up)
     }
     :move(place, ahead_of) => {
       moved = before.course[Int(place) % before.course.size].key

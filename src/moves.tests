@@ -3,9 +3,8 @@ import tasks
 import server/scenarios { Reply, TestClient, day, kill, start, wait }
 import ./helpers {
   confirm, correction, impact, move, new_course, new_draft, new_learner, publish, refusal, release,
-  ride, section, sign_up, texts,
+  ride, section, sign_up, texts, with_server,
 }
-import ./main
 
 with scenarios
 
@@ -13,7 +12,7 @@ data Cast { eve: TestClient, ann: TestClient, course: Text }
 
 // Eve publishes those sections, and Ann joins with 10 minutes a day.
 fn with_sections(drafts: [Text], scene: fn(Cast)) {
-  scenarios.run(main.main, () => {
+  with_server(() => {
     eve = sign_up("eve")
     course = new_course(eve)
     for draft in drafts { publish(eve, course, draft) }

@@ -1,27 +1,28 @@
 // What the editor publishes is the draft that her preview showed.
 import server/scenarios
-import ./helpers { confirm, correction, new_course, new_draft, publish, refusal, section, sign_up }
-import ./main
+import ./helpers {
+  Part, confirm, correction, new_course, new_draft, publish, refusal, section, section_with,
+  sign_up, with_server,
+}
 
 with scenarios
-
-fn with_server(scene: fn()) { scenarios.run(main.main, scene) }
 
 // A draft of each kind with every field, and for each field a text to replace and its replacement.
 // One replacement changes nothing.
 fn rewrites() -> List<(Text, Text, Text)> {
-  insertion = section("new", [7], prerequisites: ["a"], before: "b")
-    .replace(`"new1"`, `"new1","summary":"gist"`)
+  part = Part { text: "new1", minutes: 7, summary: "gist" }
+  insertion = section_with("new", [part], prerequisites: ["a"], before: "b")
   amendment = correction(
     "a",
     1,
     "fixed",
     7,
+    summary: "gist",
     catch_up: 3,
     title: "Renamed",
     written_from: 2,
     withdraws: true,
-  ).replace(`"fixed"`, `"fixed","summary":"gist"`)
+  )
   in_both = [(`"gist"`, `"rude"`), (":7", ":8"), ("gist", "gist")]
   in_insertion = [
     (`"new"`, `"newer"`),

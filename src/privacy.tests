@@ -4,12 +4,10 @@ import server/scenarios { TestClient, anonymous, day, wait }
 import server/two_worlds
 import ./helpers {
   correction, new_course, new_draft, new_learner, publish, ride, section, sign_up, try_to_publish,
+  with_server,
 }
-import ./main
 
 with scenarios
-
-fn with_server(scene: fn()) { scenarios.run(main.main, scene) }
 
 data Cast { course: Text, eve: TestClient, al: TestClient, ann: TestClient, bo: TestClient }
 
@@ -79,7 +77,15 @@ test "someone who hadn't had a part can't tell what its correction's note or cat
     cy = sign_up("cy")
     expect ride(ann, course) == "a2"
     draft = correction("a", 2, "fixed", 5, catch_up: 1)
-    other = draft.replace("now fixed", "quite another note").replace("see fixed", "more reading")
+    other = correction(
+      "a",
+      2,
+      "fixed",
+      5,
+      note: "quite another note",
+      catch_up: 1,
+      catch_up_text: "more reading",
+    )
     _ = worlds.secretly_either(
       owner: ann,
       outsiders: [bo, cy],

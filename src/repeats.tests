@@ -3,18 +3,22 @@ import tasks
 import server/scenarios {
   Call, Reply, TestClient, kill, served_routes, set_disk_fault, start, stored_rows, wait,
 }
-import ./helpers { new_course, new_draft, new_learner, publish, refusal, section, sign_up, texts }
-import ./main
+import ./helpers {
+  Part, new_course, new_draft, new_learner, publish, refusal, section, section_with, sign_up, texts,
+  with_server,
+}
 
 with scenarios
-
-fn with_server(scene: fn()) { scenarios.run(main.main, scene) }
 
 fn keyed(client: TestClient, key: Str) -> TestClient { client.with_header("idempotency-key", key) }
 
 // A section of that many one-minute parts, each of about 90,000 bytes.
 fn long_section(key: Str, parts: Size) -> Text {
-  section(key, List.filled_by(parts, _ => 1)).replace(`"text":"`, `"text":"` + "x".repeat(90_000))
+  padding = "x".repeat(90_000)
+  section_with(key, List.filled_by(parts, at => Part {
+    text: "{padding}{key}{at + 1}",
+    minutes: 1,
+  }))
 }
 
 fn stored_bytes() -> Int { stored_rows().sum(row => row.value.size) }

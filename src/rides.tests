@@ -5,9 +5,8 @@ import time
 import server/scenarios { Reply, TestClient, checkpoint, kill, move_clock, start }
 import ./helpers {
   confirm, correction, log_in, new_course, new_draft, new_learner, publish, refusal, ride, section,
-  sign_up, texts,
+  sign_up, texts, with_server,
 }
-import ./main
 import ./timetable { entries_json }
 
 with scenarios
@@ -28,7 +27,7 @@ data Cast { eve: TestClient, ann: TestClient, course: Text }
 
 // Eve publishes `moon` with parts of those lengths, and Ann joins on Monday, March 1 at 07:00.
 fn with_moon(parts: [Int], commute: Str, scene: fn(Cast)) {
-  scenarios.run(main.main, () => {
+  with_server(() => {
     at("03-01 07:00")
     eve = sign_up("eve")
     course = new_course(eve)
