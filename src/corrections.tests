@@ -1,29 +1,16 @@
 // A correction may name the edition that it was written from, and withdraw its part's earlier
-// catch-ups. Every scene begins on 2027-03-01.
+// catch-ups.
 import tasks
 import server/scenarios { Reply, TestClient, day, kill, start, wait }
 import ./helpers {
-  attached, confirm, correction, impact, move, new_course, new_draft, new_learner, publish, refusal,
-  release, ride, section, sign_up, texts, try_to_publish, with_server,
+  Cast, attached, confirm, correction, move, new_draft, new_learner, publish, publish_for_impact,
+  refusal, release, ride, section, texts, try_to_publish, with_moon, with_server,
 }
 
 with scenarios
 
-data Cast { eve: TestClient, wes: TestClient, course: Text }
-
-// Eve edits the course and Wes writes for it. It has moon, in two parts of 10 minutes.
-fn with_moon(scene: fn(Cast)) {
-  with_server(() => {
-    (eve, wes) = (sign_up("eve"), sign_up("wes"))
-    course = new_course(eve)
-    _ = eve.put("{course}/authors/wes", "")
-    publish(eve, course, section("moon", [10, 10]))
-    scene(Cast { eve, wes, course })
-  })
-}
-
 test "a correction doesn't undo one that came after the edition that it was written from" {
-  with_moon((Cast { eve, wes, course }) => {
+  with_moon((Cast { course, eve, wes, .. }) => {
     moon = "{course}/sections/moon"
     expect wes.get(moon).int_at("edition") == 1
     publish(eve, course, correction("moon", 1, "fact", 10))
@@ -50,7 +37,7 @@ test "a correction doesn't undo one that came after the edition that it was writ
 }
 
 test "only a renaming minds what's happened to other parts since the edition it was written from" {
-  with_moon((Cast { eve, course, .. }) => {
+  with_moon((Cast { course, eve, .. }) => {
     for draft in [correction("moon", 1, "x", 10), section("sun", [10]), move("sun", "moon")] {
       publish(eve, course, draft)
     }
@@ -69,7 +56,7 @@ test "only a renaming minds what's happened to other parts since the edition it 
 }
 
 test "a correction is written from a whole number, from 0 to the course's edition" {
-  with_moon((Cast { eve, course, .. }) => {
+  with_moon((Cast { course, eve, .. }) => {
     first = correction("moon", 1, "x", 10, written_from: 0)
     draft = new_draft(eve, course, first)
     shown = eve.get(draft).body
@@ -141,34 +128,25 @@ test "a correction is published just if its author had read all that it replaces
   })
 }
 
-// Publishes a draft, and returns its preview's two lists.
-fn Cast.publishes(self, change: Str) -> Text {
-  draft = new_draft(@eve, @course, change)
-  preview = @eve.get("{draft}/preview")
-  expect confirm(@eve, draft, preview).status() == 200
-  impact(preview)
-}
-
-data Riders { ann: TestClient, bob: TestClient, cyd: TestClient }
-
-// All three collect part 1, and Cyd leaves. Correction A has a catch-up of 10 minutes. Now it's
-// March 2, and only Ann has collected that.
-fn Cast.after_a(self) -> Riders {
-  [ann, bob, cyd] = ["ann", "bob", "cyd"].map(name => new_learner(name, @course, `{"minutes":10}`))
-    else panic("there are three")
-  for learner in [ann, bob, cyd] { expect ride(learner, @course) == "moon1" }
-  _ = cyd.delete("{@course}/enrollment")
-  publish(@eve, @course, correction("moon", 1, "A", 10, catch_up: 10))
-  wait(day)
-  expect ride(ann, @course) == "correction:see A"
-  Riders { ann, bob, cyd }
+// Ann, Bob and Cyd collect part 1, and Cyd leaves. Correction A has a catch-up of 10 minutes. Now
+// it's March 2, and only Ann has collected that. The scene gets Bob and Cyd after the cast.
+fn after_correction_a(scene: fn(Cast, TestClient, TestClient)) {
+  with_moon(cast => {
+    Cast { course, eve, ann, .. } = cast
+    bob = new_learner("bob", course, `{"minutes":10}`)
+    cyd = new_learner("cyd", course, `{"minutes":10}`)
+    for learner in [ann, bob, cyd] { expect ride(learner, course) == "moon1" }
+    _ = cyd.delete("{course}/enrollment")
+    publish(eve, course, correction("moon", 1, "A", 10, catch_up: 10))
+    wait(day)
+    expect ride(ann, course) == "correction:see A"
+    scene(cast, bob, cyd)
+  })
 }
 
 test "a withdrawn catch-up reaches nobody else, even if they had left, and its note stays" {
-  with_moon(cast => {
-    course = cast.course
-    Riders { ann, bob, cyd } = cast.after_a()
-    expect cast.publishes(correction("moon", 1, "B", 10, withdraws: true))
+  after_correction_a((Cast { course, eve, ann, .. }, bob, cyd) => {
+    expect publish_for_impact(eve, course, correction("moon", 1, "B", 10, withdraws: true))
       == `[] [{"learner":"bob","from":"2027-03-03","to":"2027-03-02"}]`
     kill()
     start([])
@@ -184,42 +162,42 @@ test "a withdrawn catch-up reaches nobody else, even if they had left, and its n
 
 test "a correction that withdraws catch-ups sends its own, and no other withdraws any" {
   withdraws: Bool? = each(some(true), some(false), none)
-  with_moon(cast => {
-    Riders { bob, .. } = cast.after_a()
+  after_correction_a((Cast { course, eve, .. }, bob, _) => {
     b = correction("moon", 1, "B", 10, catch_up: 2, withdraws: withdraws)
-    shown = cast.eve.get(new_draft(cast.eve, cast.course, b))
+    shown = eve.get(new_draft(eve, course, b))
     expect shown.contains("withdraws_catch_ups") == (withdraws is not none)
     if withdraws is some(sent) { expect shown.json_at("withdraws_catch_ups") == "{sent}" }
 
     moves = `{"learner":"ann","from":"2027-03-03","to":"2027-03-04"}`
     var rides: List<Text> = ["correction:see B", "moon2", "409 up_to_date"]
     if withdraws == true {
-      expect cast.publishes(b) == `["ann","bob"] ` + "[{moves}]"
+      expect publish_for_impact(eve, course, b) == `["ann","bob"] ` + "[{moves}]"
     } else {
-      expect cast.publishes(b) == `["ann","bob"] ` + "[{moves},{moves.replace("ann", "bob")}]"
+      expect publish_for_impact(eve, course, b)
+        == `["ann","bob"] ` + "[{moves},{moves.replace("ann", "bob")}]"
       rides.insert(0, "correction:see A")
     }
 
     for expected in rides {
-      expect ride(bob, cast.course) == expected
+      expect ride(bob, course) == expected
       wait(day)
     }
   })
 }
 
 test "withdrawing one part's catch-ups leaves another's, and the last brings the finish back" {
-  with_moon(cast => {
-    course = cast.course
-    ann = new_learner("ann", course, `{"minutes":20}`)
+  with_server(() => {
+    Cast { course, eve, ann, .. } = Cast([section("moon", [10, 10])], `{"minutes":20}`)
     expect ride(ann, course) == "moon1 moon2"
     for part in [1, 2] {
-      publish(cast.eve, course, correction("moon", part, "A", 10, catch_up: 5))
+      publish(eve, course, correction("moon", part, "A", 10, catch_up: 5))
     }
 
-    expect cast.publishes(correction("moon", 1, "B", 10, withdraws: true)) == "[] []"
+    expect publish_for_impact(eve, course, correction("moon", 1, "B", 10, withdraws: true))
+      == "[] []"
     expect ann.get("{course}/enrollment").json_at("upcoming")
       == `[{"date":"2027-03-02","ride":1,"at":"00:00","minutes":5,"items":[{"kind":"correction","section":"moon","part":2,"minutes":5}]}]`
-    expect cast.publishes(correction("moon", 2, "B", 10, withdraws: true))
+    expect publish_for_impact(eve, course, correction("moon", 2, "B", 10, withdraws: true))
       == `[] [{"learner":"ann","from":"2027-03-02","to":"2027-03-01"}]`
 
     wait(day)
@@ -229,16 +207,11 @@ test "withdrawing one part's catch-ups leaves another's, and the last brings the
 }
 
 test "a withdrawal that races with a ride stops the catch-up, or else its preview is outdated" {
-  with_moon(cast => {
-    Riders { bob, .. } = cast.after_a()
-    draft = new_draft(cast.eve, cast.course, correction("moon", 1, "B", 10, withdraws: true))
-    preview = cast.eve.get("{draft}/preview")
+  after_correction_a((Cast { course, eve, .. }, bob, _) => {
+    draft = new_draft(eve, course, correction("moon", 1, "B", 10, withdraws: true))
+    preview = eve.get("{draft}/preview")
     replies = simulate(only: [], () => tasks.map_index(2, i => {
-      if i == 0 {
-        bob.post("{cast.course}/installments", "")
-      } else {
-        confirm(cast.eve, draft, preview)
-      }
+      if i == 0 { bob.post("{course}/installments", "") } else { confirm(eve, draft, preview) }
     }))
 
     if replies[1].status() == 200 {

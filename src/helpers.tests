@@ -1,11 +1,18 @@
 // Steps that the scenes share.
 import json { Json }
-import server/scenarios { Reply, TestClient, anonymous, as_user }
+import time
+import server/scenarios { Reply, TestClient, anonymous, as_user, checkpoint, move_clock }
 import ./main
 
 // Runs a scene on a new server, with a simulated network, disk and clock. Every scene begins on
 // Monday 2027-03-01, at 09:00 UTC.
 pub fn with_server(scene: fn()) { scenarios.run(main.main, scene) }
+
+// Sets the server's clock to a time in 2027, in UTC, as in "03-01 07:30".
+pub fn set_clock(when: Str) {
+  wanted = time.parse("2027-{when.replace(" ", "T")}:00Z") else panic("that isn't a time")
+  move_clock(wanted - Moment.from_ms(checkpoint().at))
+}
 
 pub fn sign_up(name: Str) -> TestClient {
   as_user(name).with_login(anonymous().post("/join", "name={name}&password={name}+password", :form))
@@ -124,12 +131,39 @@ pub fn publish(editor: TestClient, course: Str, draft: Str) {
   expect try_to_publish(editor, course, draft).status() == 200
 }
 
+// Publishes a draft as the next edition, and returns its preview's two lists.
+pub fn publish_for_impact(editor: TestClient, course: Str, change: Str) -> Text {
+  draft = new_draft(editor, course, change)
+  preview = editor.get("{draft}/preview")
+  edition = editor.get(course).int_at("edition")
+  published = confirm(editor, draft, preview)
+  expect published.status() == 200 and published.int_at("edition") == edition + 1
+  impact(preview)
+}
+
 // Signs a member up, and has them join the course with that commute.
 pub fn new_learner(name: Str, course: Str, commute: Str) -> TestClient {
   learner = sign_up(name)
   expect learner.put("{course}/enrollment", commute).status() == 201
   learner
 }
+
+// Eve edits the course, Wes writes for it and Ann takes it.
+pub data Cast { course: Text, eve: TestClient, wes: TestClient, ann: TestClient }
+
+const ten_minutes = `{"minutes":10}`
+
+// Eve publishes those sections, and then Ann joins with that commute.
+pub fn Cast.new(sections: [Text], commute: Str = ten_minutes) -> Cast {
+  (eve, wes) = (sign_up("eve"), sign_up("wes"))
+  course = new_course(eve)
+  expect eve.put("{course}/authors/wes", "").status() == 204
+  for draft in sections { publish(eve, course, draft) }
+  Cast { course, eve, wes, ann: new_learner("ann", course, commute) }
+}
+
+// The usual scene: the course has moon, in two parts of 10 minutes, and Ann rides for 10 a day.
+pub fn with_moon(scene: fn(Cast)) { with_server(() => scene(Cast([section("moon", [10, 10])]))) }
 
 // An installment's texts, as in "recap:a1 a2", with the kind of each that isn't new.
 pub fn texts(installment: Reply) -> Text {
@@ -159,4 +193,38 @@ pub fn attached(installment: Reply) -> List<Text> {
 pub fn ride(learner: TestClient, course: Str) -> Text {
   reply = learner.post("{course}/installments", "")
   if reply.status() < 400 { texts(reply) } else { refusal(reply) }
+}
+
+// A reply that has an installment, as in "201 03-01/2 moon2 moon3" for ride 2, or its refusal.
+pub fn outcome(reply: Reply) -> Text {
+  if reply.status() >= 400 { return refusal(reply) }
+  "{reply.status()} {reply.text_at("date")[5..]}/{reply.int_at("ride")} {texts(reply)}"
+}
+
+// Sets the clock, asks for an installment and returns the outcome.
+pub fn ask_at(learner: TestClient, course: Str, when: Str) -> Text {
+  set_clock(when)
+  outcome(learner.post("{course}/installments", ""))
+}
+
+// A learner's plan, as in "03-01/2 17:00 catch_up:sun1 moon2", with the kind of each item that
+// isn't new.
+pub fn upcoming(learner: TestClient, course: Str) -> List<Text> {
+  shown = learner.get("{course}/enrollment")
+  List.filled_by(shown.int_at("upcoming.size"), index => {
+    line = "upcoming.{index}"
+    items = List.filled_by(shown.int_at("{line}.items.size"), item => {
+      path = "{line}.items.{item}"
+      kind = "{shown.text_at("{path}.kind")}:".replace("new:", "")
+      "{kind}{shown.text_at("{path}.section")}{shown.int_at("{path}.part")}"
+    })
+
+    id = "{shown.text_at("{line}.date")[5..]}/{shown.int_at("{line}.ride")}"
+    "{id} {shown.text_at("{line}.at")} {items.join(" ")}"
+  })
+}
+
+// As in "03-02".
+pub fn finishing_date(learner: TestClient, course: Str) -> Text {
+  learner.get("{course}/enrollment").text_at("finishing_date")[5..]
 }

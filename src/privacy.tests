@@ -3,34 +3,28 @@
 import server/scenarios { TestClient, anonymous, day, wait }
 import server/two_worlds
 import ./helpers {
-  correction, new_course, new_draft, new_learner, publish, ride, section, sign_up, try_to_publish,
+  Cast, correction, new_course, new_draft, new_learner, ride, section, sign_up, try_to_publish,
   with_server,
 }
 
 with scenarios
 
-data Cast { course: Text, eve: TestClient, al: TestClient, ann: TestClient, bo: TestClient }
-
-// Eve edits the course and Al writes for it. Ann and Bo take it, and Bo edits another.
-fn cast() -> Cast {
-  (eve, al) = (sign_up("eve"), sign_up("al"))
-  course = new_course(eve)
-  _ = eve.put("{course}/authors/al", "")
-  publish(eve, course, section("a", [5, 5, 5]))
-  (ann, bo) =
-    (new_learner("ann", course, `{"minutes":5}`), new_learner("bo", course, `{"minutes":5}`))
-  expect ride(ann, course) == "a1" and ride(bo, course) == "a1"
+// Returns the cast and Bo, who takes the course too and edits another. Each learner has had a part.
+fn underway() -> (Cast, TestClient) {
+  cast = Cast([section("a", [5, 5, 5])], `{"minutes":5}`)
+  bo = new_learner("bo", cast.course, `{"minutes":5}`)
+  expect ride(cast.ann, cast.course) == "a1" and ride(bo, cast.course) == "a1"
   _ = new_draft(bo, new_course(bo, "Stars"), section("own", [5]))
   wait(day)
-  Cast { course, eve, al, ann, bo }
+  (cast, bo)
 }
 
 test "a learner can't tell that there's a draft" {
   set_time_limit(5m)
   two_worlds.run(with_server, worlds => {
-    Cast { course, al, bo, .. } = cast()
-    _ = worlds.secretly(owner: al, outsiders: [bo, anonymous()], () => {
-      al.post("{course}/drafts", section("b", [5], before: "a"))
+    (Cast { course, wes, .. }, bo) = underway()
+    _ = worlds.secretly(owner: wes, outsiders: [bo, anonymous()], () => {
+      wes.post("{course}/drafts", section("b", [5], before: "a"))
     })
   })
 }
@@ -38,10 +32,10 @@ test "a learner can't tell that there's a draft" {
 test "neither another learner nor an author can tell that I've collected an installment" {
   set_time_limit(5m)
   two_worlds.run(with_server, worlds => {
-    Cast { course, al, ann, bo, .. } = cast()
+    (Cast { course, wes, ann, .. }, bo) = underway()
     _ = worlds.secretly(
       owner: ann,
-      outsiders: [bo, al],
+      outsiders: [bo, wes],
       () => ann.post("{course}/installments", ""),
     )
   })
@@ -50,11 +44,11 @@ test "neither another learner nor an author can tell that I've collected an inst
 test "neither another learner nor an author can tell that I've joined a course" {
   set_time_limit(5m)
   two_worlds.run(with_server, worlds => {
-    Cast { course, al, bo, .. } = cast()
+    (Cast { course, wes, .. }, bo) = underway()
     cy = sign_up("cy")
     _ = worlds.secretly(
       owner: cy,
-      outsiders: [bo, al],
+      outsiders: [bo, wes],
       () => cy.put("{course}/enrollment", `{"minutes":5}`),
     )
   })
@@ -63,9 +57,9 @@ test "neither another learner nor an author can tell that I've joined a course" 
 test "neither a learner nor an author can tell whom I've invited" {
   set_time_limit(5m)
   two_worlds.run(with_server, worlds => {
-    Cast { course, eve, al, bo, .. } = cast()
+    (Cast { course, eve, wes, .. }, bo) = underway()
     _ = sign_up("cy")
-    _ = worlds.secretly(owner: eve, outsiders: [bo, al], () => eve.put("{course}/learners/cy", ""))
+    _ = worlds.secretly(owner: eve, outsiders: [bo, wes], () => eve.put("{course}/learners/cy", ""))
   })
 }
 
@@ -73,7 +67,7 @@ test "neither a learner nor an author can tell whom I've invited" {
 test "someone who hadn't had a part can't tell what its correction's note or catch-up says" {
   set_time_limit(5m)
   two_worlds.run(with_server, worlds => {
-    Cast { course, eve, ann, bo, .. } = cast()
+    (Cast { course, eve, ann, .. }, bo) = underway()
     cy = sign_up("cy")
     expect ride(ann, course) == "a2"
     draft = correction("a", 2, "fixed", 5, catch_up: 1)
