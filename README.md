@@ -208,7 +208,7 @@ Only tested:
   corrections that a reply attaches. The server is compared with a plain model for these, over drawn
   insertions, prerequisites, corrections, withdrawals, moves, start dates, time zones, ride days,
   timetables, absences, and leaving or being removed and joining again.
-- That no route makes an account without the join code, over drawn guesses (src/joining.tests). (14)
+- That no route makes an account without the join code, over drawn guesses (src/join_code.tests). (14)
 - Which timetables are refused, and what happens to rides when summer time begins or ends
   (src/rides.tests and src/wall_clock.tests).
 - That those who may join are let in, what inviting and removing do, and who is on the editor's

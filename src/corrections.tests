@@ -1,13 +1,132 @@
-// A correction may name the edition that it was written from, and withdraw its part's earlier
-// catch-ups.
-import tasks
-import server/scenarios { Reply, TestClient, day, kill, start, wait }
+// A correction is attached to the installments that have an older text, and never undoes one that
+// its author hadn't seen. Withdrawing its catch-up is in withdrawals.tests.
+import server/scenarios { Reply, day, kill, start, wait }
 import ./helpers {
-  Cast, attached, confirm, correction, move, new_draft, new_learner, publish, publish_for_impact,
-  refusal, release, ride, section, texts, try_to_publish, with_moon, with_server,
+  Cast, attached, correction, move, new_course, new_draft, new_learner, publish, refusal, release,
+  ride, section, sign_up, texts, try_to_publish, with_moon, with_server,
 }
 
 with scenarios
+
+test "a correction is attached to a delivered installment, and built into a later one" {
+  with_server(() => {
+    eve = sign_up("eve")
+    course = new_course(eve)
+    publish(eve, course, section("a", [5, 5, 5]))
+    (ann, bo) =
+      (new_learner("ann", course, `{"minutes":10}`), new_learner("bo", course, `{"minutes":5}`))
+    delivered = ann.post("{course}/installments", "")
+    expect ride(bo, course) == "a1"
+
+    publish(eve, course, correction("a", 2, "typo", 5, title: "Renamed"))
+    publish(eve, course, correction("a", 2, "fixed", 4, catch_up: 2))
+    later = ann.get("{course}/installments/2027-03-01")
+    expect later.json_at("items") == delivered.json_at("items") and later.int_at("minutes") == 10
+    expect later.int_at("corrections.size") == 1 and later.int_at("corrections.0.part") == 2
+    expect later.text_at("corrections.0.text") == "fixed"
+    expect later.text_at("corrections.0.notes.0.note") == "now typo"
+    expect later.text_at("corrections.0.notes.1.note") == "now fixed"
+    expect ann.get("{course}/installments").int_at("items.0.corrections") == 2
+
+    wait(day)
+    expect ride(ann, course) == "correction:see fixed a3"
+    fresh = bo.post("{course}/installments", "")
+    expect texts(fresh) == "fixed" and fresh.text_at("items.0.title") == "Renamed"
+    expect fresh.int_at("corrections.size") == 0
+  })
+}
+
+test "a correction is attached to an earlier recap, and to a catch-up that it overturns" {
+  with_server(() => {
+    eve = sign_up("eve")
+    course = new_course(eve)
+    publish(eve, course, section("moon", [10, 5, 10]))
+    ann = new_learner("ann", course, `{"minutes":10}`)
+    first = ann.post("{course}/installments", "")
+    wait(day * 14)
+    recap = ann.post("{course}/installments", "")
+    publish(eve, course, correction("moon", 1, "A", 10, catch_up: 1))
+    wait(day)
+    catch_up = ann.post("{course}/installments", "")
+    expect texts(recap) == "recap:moon1 moon2" and texts(catch_up) == "correction:see A"
+    expect attached(catch_up).is_empty()
+
+    publish(eve, course, correction("moon", 1, "B", 10))
+    for (delivered, notes) in [
+      (first, "now A, now B"),
+      (recap, "now A, now B"),
+      (catch_up, "now B"),
+    ] {
+      later = ann.get("{course}/installments/{delivered.text_at("date")}")
+      expect attached(later) == ["moon1 reads B: {notes}"]
+      expect later.json_at("items") == delivered.json_at("items")
+    }
+
+    listed = ann.get("{course}/installments")
+    expect [0, 1, 2].map(at => listed.int_at("items.{at}.corrections")) == [2, 2, 1]
+  })
+}
+
+test "a catch-up that's already overturned comes with the later note" {
+  with_server(() => {
+    eve = sign_up("eve")
+    course = new_course(eve)
+    publish(eve, course, section("moon", [10, 5, 10]))
+    ann = new_learner("ann", course, `{"minutes":10}`)
+    _ = ride(ann, course)
+    publish(eve, course, correction("moon", 1, "A", 10, catch_up: 1))
+    publish(eve, course, correction("moon", 1, "B", 10))
+    wait(day * 14)
+    delivered = ann.post("{course}/installments", "")
+    expect texts(delivered) == "recap:B correction:see A moon2" and delivered.int_at("minutes") == 7
+    expect attached(delivered) == ["moon1 reads B: now B"]
+    expect ann.get("{course}/installments").int_at("items.1.corrections") == 1
+  })
+}
+
+test "a corrected title is attached to an installment that has the wrong one" {
+  with_server(() => {
+    eve = sign_up("eve")
+    course = new_course(eve)
+    publish(eve, course, section("a", [5]))
+    ann = new_learner("ann", course, `{"minutes":5}`)
+    _ = ride(ann, course)
+    publish(eve, course, correction("a", 1, "a1", 5, title: "Right"))
+    later = ann.get("{course}/installments/2027-03-01")
+    expect later.text_at("items.0.title") == "On a"
+    expect later.text_at("corrections.0.title") == "Right"
+  })
+}
+
+test "a correction doesn't undo one that its author hadn't seen" {
+  with_server(() => {
+    eve = sign_up("eve")
+    course = new_course(eve)
+    publish(eve, course, section("a", [5]))
+    stale = new_draft(eve, course, correction("a", 1, "mine", 5))
+    publish(eve, course, correction("a", 1, "theirs", 5))
+    expect refusal(release(eve, stale)) == "409 corrected_since"
+    _ = eve.put(stale, correction("a", 1, "both", 5))
+    expect release(eve, stale).status() == 200
+    expect refusal(try_to_publish(eve, course, correction("a", 2, "x", 5))) == "409 unknown_part"
+  })
+}
+
+test "a correction doesn't undo a new title that its author hadn't seen" {
+  with_server(() => {
+    eve = sign_up("eve")
+    course = new_course(eve)
+    publish(eve, course, section("a", [5, 5]))
+    stale = new_draft(eve, course, correction("a", 2, "x", 5, title: "Old idea"))
+    publish(eve, course, correction("a", 1, "y", 5, title: "Right"))
+    outcome = release(eve, stale)
+    expect eve.get(course).text_at("sections.0.title") == "Right"
+    expect refusal(outcome) == "409 corrected_since"
+    _ = eve.put(stale, correction("a", 2, "x", 5, title: "Better"))
+    expect release(eve, stale).status() == 200
+    expect eve.get(course).text_at("sections.0.title") == "Better"
+  })
+}
 
 test "a correction doesn't undo one that came after the edition that it was written from" {
   with_moon((Cast { course, eve, wes, .. }) => {
@@ -124,101 +243,6 @@ test "a correction is published just if its author had read all that it replaces
       path = new_draft(writers[turn.writer], cast.course, body)
       waiting.push(Written { path, body, turn, seen: seen[turn.writer] })
       while not turn.waits and waiting.pop() is some(written) { cast.publish_if_unchanged(written) }
-    }
-  })
-}
-
-// Ann, Bob and Cyd collect part 1, and Cyd leaves. Correction A has a catch-up of 10 minutes. Now
-// it's March 2, and only Ann has collected that. The scene gets Bob and Cyd after the cast.
-fn after_correction_a(scene: fn(Cast, TestClient, TestClient)) {
-  with_moon(cast => {
-    Cast { course, eve, ann, .. } = cast
-    bob = new_learner("bob", course, `{"minutes":10}`)
-    cyd = new_learner("cyd", course, `{"minutes":10}`)
-    for learner in [ann, bob, cyd] { expect ride(learner, course) == "moon1" }
-    _ = cyd.delete("{course}/enrollment")
-    publish(eve, course, correction("moon", 1, "A", 10, catch_up: 10))
-    wait(day)
-    expect ride(ann, course) == "correction:see A"
-    scene(cast, bob, cyd)
-  })
-}
-
-test "a withdrawn catch-up reaches nobody else, even if they had left, and its note stays" {
-  after_correction_a((Cast { course, eve, ann, .. }, bob, cyd) => {
-    expect publish_for_impact(eve, course, correction("moon", 1, "B", 10, withdraws: true))
-      == `[] [{"learner":"bob","from":"2027-03-03","to":"2027-03-02"}]`
-    kill()
-    start([])
-
-    expect cyd.put("{course}/enrollment", `{"minutes":10}`).status() == 200
-    expect ride(bob, course) == "moon2" and ride(cyd, course) == "moon2"
-    expect attached(bob.get("{course}/installments/2027-03-01")) == ["moon1 reads B: now A, now B"]
-    delivered = ann.get("{course}/installments/2027-03-02")
-    expect texts(delivered) == "correction:see A"
-    expect attached(delivered) == ["moon1 reads B: now B"]
-  })
-}
-
-test "a correction that withdraws catch-ups sends its own, and no other withdraws any" {
-  withdraws: Bool? = each(some(true), some(false), none)
-  after_correction_a((Cast { course, eve, .. }, bob, _) => {
-    b = correction("moon", 1, "B", 10, catch_up: 2, withdraws: withdraws)
-    shown = eve.get(new_draft(eve, course, b))
-    expect shown.contains("withdraws_catch_ups") == (withdraws is not none)
-    if withdraws is some(sent) { expect shown.json_at("withdraws_catch_ups") == "{sent}" }
-
-    moves = `{"learner":"ann","from":"2027-03-03","to":"2027-03-04"}`
-    var rides: List<Text> = ["correction:see B", "moon2", "409 up_to_date"]
-    if withdraws == true {
-      expect publish_for_impact(eve, course, b) == `["ann","bob"] ` + "[{moves}]"
-    } else {
-      expect publish_for_impact(eve, course, b)
-        == `["ann","bob"] ` + "[{moves},{moves.replace("ann", "bob")}]"
-      rides.insert(0, "correction:see A")
-    }
-
-    for expected in rides {
-      expect ride(bob, course) == expected
-      wait(day)
-    }
-  })
-}
-
-test "withdrawing one part's catch-ups leaves another's, and the last brings the finish back" {
-  with_server(() => {
-    Cast { course, eve, ann, .. } = Cast([section("moon", [10, 10])], `{"minutes":20}`)
-    expect ride(ann, course) == "moon1 moon2"
-    for part in [1, 2] {
-      publish(eve, course, correction("moon", part, "A", 10, catch_up: 5))
-    }
-
-    expect publish_for_impact(eve, course, correction("moon", 1, "B", 10, withdraws: true))
-      == "[] []"
-    expect ann.get("{course}/enrollment").json_at("upcoming")
-      == `[{"date":"2027-03-02","ride":1,"at":"00:00","minutes":5,"items":[{"kind":"correction","section":"moon","part":2,"minutes":5}]}]`
-    expect publish_for_impact(eve, course, correction("moon", 2, "B", 10, withdraws: true))
-      == `[] [{"learner":"ann","from":"2027-03-02","to":"2027-03-01"}]`
-
-    wait(day)
-    expect ride(ann, course) == "409 up_to_date"
-    expect ann.get("{course}/installments").int_at("items.0.corrections") == 4
-  })
-}
-
-test "a withdrawal that races with a ride stops the catch-up, or else its preview is outdated" {
-  after_correction_a((Cast { course, eve, .. }, bob, _) => {
-    draft = new_draft(eve, course, correction("moon", 1, "B", 10, withdraws: true))
-    preview = eve.get("{draft}/preview")
-    replies = simulate(only: [], () => tasks.map_index(2, i => {
-      if i == 0 { bob.post("{course}/installments", "") } else { confirm(eve, draft, preview) }
-    }))
-
-    if replies[1].status() == 200 {
-      expect texts(replies[0]) == "moon2"
-    } else {
-      expect texts(replies[0]) == "correction:see A"
-      expect refusal(replies[1]) == "409 preview_outdated"
     }
   })
 }
