@@ -114,33 +114,6 @@ test "a publication that races with a ride has the impact that was previewed, or
   })
 }
 
-test "a preview shows the words that its confirmation would publish" {
-  with_server(() => {
-    (eve, amy) = (sign_up("eve"), sign_up("amy"))
-    course = new_course(eve)
-    _ = eve.put("{course}/authors/amy", "")
-    draft = new_draft(amy, course, section_with("a", [Part { text: "good", minutes: 5 }]))
-    preview = eve.get("{draft}/preview")
-    expect preview.json_at("draft") == eve.get(draft).body
-
-    _ = amy.put(draft, section_with("a", [Part { text: "rude", minutes: 5 }]))
-    expect refusal(confirm(eve, draft, preview)) == "409 preview_outdated"
-    expect eve.get("{draft}/preview").text_at("draft.parts.0.text") == "rude"
-  })
-}
-
-test "a preview's confirmation doesn't publish another draft with the same words" {
-  with_server(() => {
-    eve = sign_up("eve")
-    course = new_course(eve)
-    (draft, twin) =
-      (new_draft(eve, course, section("a", [5])), new_draft(eve, course, section("a", [5])))
-    preview = eve.get("{draft}/preview")
-    expect refusal(confirm(eve, twin, preview)) == "409 preview_outdated"
-    expect confirm(eve, draft, preview).status() == 200
-  })
-}
-
 // A draft of each kind with every field, and for each field a text to replace and its replacement.
 // One replacement changes nothing.
 fn rewrites() -> List<(Text, Text, Text)> {
@@ -184,18 +157,24 @@ fn rewrites() -> List<(Text, Text, Text)> {
 
 test "a confirmation publishes a draft just if it's the one that the preview showed" {
   (written, was, now) = each(rewrites())
+  by_an_author = each(false, true)
   expect written.count(was) == 1
   with_server(() => {
-    eve = sign_up("eve")
+    (eve, wes) = (sign_up("eve"), sign_up("wes"))
     course = new_course(eve)
+    _ = eve.put("{course}/authors/wes", "")
     for key in ["a", "b"] { publish(eve, course, section(key, [5, 5])) }
-    (draft, twin) = (new_draft(eve, course, written), new_draft(eve, course, written))
+    writer = if by_an_author { wes } else { eve }
+    (draft, twin) = (new_draft(writer, course, written), new_draft(writer, course, written))
     preview = eve.get("{draft}/preview")
     expect preview.json_at("draft") == eve.get(draft).body
 
     for path in [twin, draft] {
-      expect eve.put(path, written.replace(was, now)).status() == 200
-      is_as_shown = eve.get(path).body == preview.json_at("draft")
+      expect writer.put(path, written.replace(was, now)).status() == 200
+      shown_now = eve.get("{path}/preview").json_at("draft")
+      expect shown_now == eve.get(path).body and shown_now.contains("rude") == now.contains("rude")
+
+      is_as_shown = shown_now == preview.json_at("draft")
       expect is_as_shown == (path == draft and was == now)
       outcome = confirm(eve, path, preview)
       expect if is_as_shown {
