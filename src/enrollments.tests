@@ -1,6 +1,8 @@
 // A member joins a course, and is shown a plan. Timetables are in rides.tests.
 import server/scenarios
-import ./helpers { new_course, new_learner, publish, refusal, section, sign_up, with_server }
+import ./helpers {
+  Cast, new_course, new_learner, publish, refusal, section, sign_up, with_moon, with_server,
+}
 
 with scenarios
 
@@ -68,5 +70,26 @@ test "a commute that makes no sense is refused" {
     }
 
     expect eve.put("/courses/none/enrollment", `{"minutes":10}`).status() == 404
+  })
+}
+
+test "a member joins at most 100 courses, counting those that they've left, and pages through them" {
+  with_moon((Cast { course, eve, ann, .. }) => {
+    for n in 0..11 {
+      editor = sign_up("editor{n}")
+      for _ in 0..9 {
+        expect ann.put("{new_course(editor)}/enrollment", `{"minutes":10}`).status() == 201
+      }
+    }
+
+    expect ann.delete("{course}/enrollment").status() == 204
+    one_more = ann.put("{new_course(eve)}/enrollment", `{"minutes":10}`)
+    expect refusal(one_more) == "409 too_many_enrollments"
+    expect ann.put("{course}/enrollment", `{"minutes":10}`).status() == 200
+
+    (first, all) = (ann.get("/enrollments"), ann.get("/enrollments?limit=200"))
+    expect first.int_at("items.size") == 50 and first.json_at("next") != "null"
+    expect all.int_at("items.size") == 100 and all.json_at("next") == "null"
+    for limit in [0, 201] { expect ann.get("/enrollments?limit={limit}").status() == 400 }
   })
 }

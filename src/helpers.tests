@@ -3,6 +3,7 @@ import json { Json }
 import time
 import server/scenarios { Reply, TestClient, anonymous, as_user, checkpoint, move_clock }
 import ./main
+import ./timetable { entries_json }
 
 // Runs a scene on a new server, with a simulated network, disk and clock. Every scene begins on
 // Monday 2027-03-01, at 09:00 UTC.
@@ -139,6 +140,11 @@ pub fn publish_for_impact(editor: TestClient, course: Str, change: Str) -> Text 
   published = confirm(editor, draft, preview)
   expect published.status() == 200 and published.int_at("edition") == edition + 1
   impact(preview)
+}
+
+// A commute with a timetable, from entries such as "mon,tue 07:30 10".
+pub fn riding(entries: [Str], time_zone: Str = "UTC") -> Text {
+  "\{\"rides\":{entries_json(entries)},\"time_zone\":\"{time_zone}\"}"
 }
 
 // Signs a member up, and has them join the course with that commute.

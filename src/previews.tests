@@ -2,8 +2,8 @@
 import tasks
 import server/scenarios
 import ./helpers {
-  Part, confirm, correction, new_course, new_draft, new_learner, publish, refusal, release, ride,
-  section, section_with, sign_up, texts, with_server,
+  Cast, Part, confirm, correction, impact, new_course, new_draft, new_learner, publish, refusal,
+  release, ride, section, section_with, set_clock, sign_up, texts, with_moon, with_server,
 }
 
 with scenarios
@@ -93,6 +93,21 @@ test "a ride that goes to plan doesn't outdate a preview" {
     preview = eve.get("{draft}/preview")
     expect ride(ann, course) == "a1"
     expect confirm(eve, draft, preview).status() == 200
+  })
+}
+
+test "a ride that's missed outdates a preview, though nobody has sent anything" {
+  with_moon((Cast { course, eve, .. }) => {
+    set_clock("03-01 23:00")
+    draft = new_draft(eve, course, section("sun", [10]))
+    preview = eve.get("{draft}/preview")
+    expect impact(preview) == `[] [{"learner":"ann","from":"2027-03-02","to":"2027-03-03"}]`
+
+    set_clock("03-02 00:01")
+    expect refusal(confirm(eve, draft, preview)) == "409 preview_outdated"
+    later = eve.get("{draft}/preview")
+    expect impact(later) == `[] [{"learner":"ann","from":"2027-03-03","to":"2027-03-04"}]`
+    expect confirm(eve, draft, later).int_at("edition") == 2
   })
 }
 

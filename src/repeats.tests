@@ -4,8 +4,8 @@ import server/scenarios {
   Call, Reply, TestClient, kill, served_routes, set_disk_fault, start, stored_rows, wait,
 }
 import ./helpers {
-  Part, new_course, new_draft, new_learner, publish, refusal, section, section_with, sign_up, texts,
-  with_server,
+  Cast, Part, attached, correction, new_course, new_draft, new_learner, publish, refusal, ride,
+  section, section_with, sign_up, texts, with_moon, with_server,
 }
 
 with scenarios
@@ -61,6 +61,21 @@ test "a retry after midnight gets the installment that was lost, and not the nex
     wait(16h)
     expect texts(keyed(ann, "monday").post("{course}/installments", "")) == "a1"
     expect texts(keyed(ann, "tuesday").post("{course}/installments", "")) == "a2"
+  })
+}
+
+test "a removed learner's retry gets her installment, with the notes that it has now" {
+  with_moon((Cast { course, eve, ann, .. }) => {
+    collect = keyed(ann, "collect").new_request("POST", "{course}/installments", "")
+    first = collect.send()
+    expect texts(first) == "moon1"
+    publish(eve, course, correction("moon", 1, "fixed", 10, note: "A"))
+    expect eve.delete("{course}/learners/ann").status() == 204
+
+    retry = collect.send()
+    expect retry.status() == 201 and retry.json_at("items") == first.json_at("items")
+    expect attached(retry) == ["moon1 reads fixed: A"]
+    expect ride(ann, course) == "404 not_enrolled"
   })
 }
 

@@ -4,17 +4,13 @@ import tasks
 import server/scenarios { Reply, kill, start }
 import ./helpers {
   Cast, ask_at, confirm, correction, finishing_date, log_in, new_draft, new_learner, outcome,
-  publish, section, set_clock, upcoming, with_server,
+  publish, riding, section, set_clock, upcoming, with_server,
 }
 import ./timetable { entries_json }
 
 with scenarios
 
 const usual = ["mon,tue,wed,thu,fri 07:30 10", "mon,tue,wed,thu,fri 17:00 25"]
-
-fn riding(entries: [Str], time_zone: Str = "UTC") -> Text {
-  "\{\"rides\":{entries_json(entries)},\"time_zone\":\"{time_zone}\"}"
-}
 
 // The course has moon, in parts of those lengths, and Ann joins on Monday, March 1 at 07:00.
 fn on_monday_morning(parts: [Int], commute: Str, scene: fn(Cast)) {
@@ -175,6 +171,17 @@ test "changing my timetable doesn't give a ride a second installment" {
     expect not has_field(dropped, "rides")
     expect ask_at(ann, course, "03-01 18:00") == "200 03-01/2 moon2 moon3"
     expect ask_at(ann, course, "03-02 00:00") == "201 03-02/1 moon4"
+  })
+}
+
+test "dropping the morning ride once it's been taken costs that evening's" {
+  every_day = "mon,tue,wed,thu,fri,sat,sun"
+  (morning, evening) = ("{every_day} 07:30 10", "{every_day} 17:00 25")
+  on_monday_morning([10; 4], riding([morning, evening]), (Cast { course, ann, .. }) => {
+    expect ask_at(ann, course, "03-01 09:00") == "201 03-01/1 moon1"
+    expect ann.put("{course}/enrollment", riding([evening])).status() == 200
+    expect ask_at(ann, course, "03-01 18:00") == "200 03-01/1 moon1"
+    expect ask_at(ann, course, "03-02 18:00") == "201 03-02/1 moon2 moon3"
   })
 }
 

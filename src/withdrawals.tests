@@ -2,8 +2,8 @@
 import tasks
 import server/scenarios { TestClient, day, kill, start, wait }
 import ./helpers {
-  Cast, attached, confirm, correction, new_draft, new_learner, publish, publish_for_impact, refusal,
-  ride, section, texts, with_moon, with_server,
+  Cast, attached, confirm, correction, new_draft, new_learner, outcome, publish, publish_for_impact,
+  refusal, release, ride, section, texts, with_moon, with_server,
 }
 
 with scenarios
@@ -62,6 +62,24 @@ test "a correction that withdraws catch-ups sends its own, and no other withdraw
       expect ride(bob, course) == expected
       wait(day)
     }
+  })
+}
+
+test "a null `withdraws_catch_ups` counts as left out" {
+  with_moon((Cast { course, eve, ann, .. }) => {
+    expect ride(ann, course) == "moon1"
+    publish(eve, course, correction("moon", 1, "A", 10, note: "A", catch_up: 10))
+    draft = new_draft(eve, course, """
+      \{"kind":"correction","section":"moon","part":1,"note":"B",
+      "replacement":\{"text":"B","minutes":10},"withdraws_catch_ups":null}
+      """)
+
+    expect eve.get(draft).text_at("note") == "B" and not eve.get(draft).contains("withdraws")
+    expect release(eve, draft).status() == 200
+    wait(day)
+    delivered = ann.post("{course}/installments", "")
+    expect outcome(delivered) == "201 03-02/1 correction:see A"
+    expect attached(delivered) == ["moon1 reads B: B"]
   })
 }
 
