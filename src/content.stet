@@ -1,10 +1,9 @@
 // What authors write. A draft is read from a request, stored and sent back in the same form.
 import json { Json }
-import ./outline { Edition, Minutes, SectionKey }
+import ./outline { Edition, Minutes, SectionKey, Title }
 
 const opening_characters = 300
 
-pub type Title = Text where 1 <= it.char_count() <= 200, "must have 1 to 200 characters"
 pub type Body = Text where 1 <= it.size <= 100_000, "must have 1 to 100,000 bytes"
 
 // About as much as can be read in a minute.
@@ -54,7 +53,8 @@ pub data CatchUpDraft { text: Body, minutes: Minutes }
 pub type PartNumber = Int where 1 <= it <= 100
 
 // `note` tells those who had the old text what changed. `title` renames the section.
-// `written_from` is the edition that its author read. It may be left out, but a null is refused.
+// `written_from` is the edition that its author read, and `some(none)` is a null. Drafts are stored
+// in this shape, so use the two methods below in place of that field.
 pub data CorrectionDraft {
   section: SectionKey,
   part: PartNumber,
@@ -64,6 +64,18 @@ pub data CorrectionDraft {
   catch_up: CatchUpDraft?,
   written_from: Edition?? = none,
   withdraws_catch_ups: Bool? = none,
+}
+
+// Whether `written_from` is left out, or names an edition up to the latest. A null does neither.
+pub fn CorrectionDraft.has_valid_written_from(self, latest: Edition) -> Bool {
+  sent = @written_from else return true
+  sent is some(named) and 0 <= named <= latest
+}
+
+// The latest edition that its author is taken to have seen. That's the one that they named, or else
+// the one at which the draft was last saved.
+pub fn CorrectionDraft.last_seen(self, drafted_at: Edition) -> Edition {
+  if @written_from is some(some(named)) { named } else { drafted_at }
 }
 
 // The section goes just ahead of the one that `before` names, or else to the end.

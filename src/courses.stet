@@ -4,8 +4,7 @@ import json { Json }
 import server/http { Created, Reply, Request, Response, SignedIn }
 import server/verbs { Verbs }
 import ./access
-import ./content { Title }
-import ./outline { Edition, PartId }
+import ./outline { Edition, PartId, SectionKey, Title }
 import ./paging { Listing, Wanted }
 import ./state { Course, State, database, text_key }
 
@@ -48,7 +47,7 @@ pub fn listing(state: State, wanted: Wanted) -> Listing<CourseView> {
 pub data SectionLine is Json {
   key: Text,
   title: Text,
-  prerequisites: List<Text>,
+  prerequisites: List<SectionKey>,
   part_minutes: List<Int>,
 }
 
@@ -70,7 +69,7 @@ pub fn outline_of(state: State, course: Str) -> OutlineView {
   sections = outline.sections.map(section => SectionLine {
     key: section.key,
     title: section.title,
-    prerequisites: section.prerequisites.map(key => key),
+    prerequisites: section.prerequisites,
     part_minutes: section.parts.map(part => part.minutes),
   })
 

@@ -102,10 +102,8 @@ fn rewrite(
 // The sections that a draft names aren't looked up yet, since they may be drafts too.
 fn save(edit state: State, course: Str, id: Str, change: Change) {
   edition = state.outline(course).edition
-  if change is :correction(correction) and correction.written_from is some(sent) {
-    if not (sent is some(named) and 0 <= named <= edition) {
-      fail error.with_field(error.bad_request("must be 0 to the course's edition"), "written_from")
-    }
+  if change is :correction(correction) and not correction.has_valid_written_from(edition) {
+    fail error.with_field(error.bad_request("must be 0 to the course's edition"), "written_from")
   }
 
   state.drafts.put((course, id), Draft { change, size: change.size(), drafted_at: edition })

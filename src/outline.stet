@@ -14,6 +14,8 @@ fn is_section_key(text: Str) -> Bool {
   1 <= text.size <= 64 and text.bytes.all(byte => byte is 'a'..='z' | '0'..='9' | '-')
 }
 
+pub type Title = Text where 1 <= it.char_count() <= 200, "must have 1 to 200 characters"
+
 // A reading time, or the length of a ride.
 pub type Minutes = Int where 1 <= it <= 1440
 
@@ -229,26 +231,26 @@ pub fn Outline.move(edit self, key: SectionKey, before: SectionKey?) {
   @edition += 1
 }
 
-// A correction to one part. `drafted_at` is the latest edition that its author is taken to have
+// A correction to one part. `last_seen` is the latest edition that its author is taken to have
 // seen.
 pub data Amendment {
   section: SectionKey,
   index: Size,
   minutes: Minutes,
-  title: Text? = none,
+  title: Title? = none,
   catch_up_minutes: Minutes? = none,
   withdraws_catch_ups: Bool = false,
-  drafted_at: Edition,
+  last_seen: Edition,
 }
 
 // Whether this could replace something that its author hadn't seen. A title has no edition of its
 // own, but it only changes along with one of its section's parts.
 fn Amendment.is_stale_for(self, section: Section) -> Bool {
   if @title is some(title) and title != section.title {
-    return section.parts.any(part => part.edition > @drafted_at)
+    return section.parts.any(part => part.edition > @last_seen)
   }
 
-  section.parts[@index].edition > @drafted_at
+  section.parts[@index].edition > @last_seen
 }
 
 pub fn Outline.find_part(self, key: Str, index: Size) -> PartId {

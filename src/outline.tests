@@ -29,7 +29,7 @@ pub fn amend(
     minutes,
     catch_up_minutes: catch_up,
     withdraws_catch_ups: withdraws,
-    drafted_at: outline.edition,
+    last_seen: outline.edition,
   })
 }
 
@@ -104,7 +104,7 @@ test is_section_key {
 
 test "a correction changes one part, unless that has been corrected since it was drafted" {
   var outline = outline_of([section("a", [5, 5])])
-  amendment = Amendment { section: "a", index: 1, minutes: 8, title: "A", drafted_at: 1 }
+  amendment = Amendment { section: "a", index: 1, minutes: 8, title: "A", last_seen: 1 }
   outline.correct(amendment)
   expect outline.sections[0].parts
     == [Part { minutes: 5, edition: 1 }, Part { minutes: 8, edition: 2 }]
@@ -153,7 +153,7 @@ test "a correction replaces only what its author had seen" (revisions: List<Revi
       index: revision.index,
       minutes: 5,
       title,
-      drafted_at: drafted_in.edition,
+      last_seen: drafted_in.edition,
     }
 
     outline.correct(amendment) catch _ {

@@ -28,10 +28,10 @@ fn apply(edit outline: Outline, draft: Draft) {
       section: correction.section,
       index: correction.part - 1,
       minutes: correction.replacement.minutes,
-      title: correction.title.map(title => title),
+      title: correction.title,
       catch_up_minutes: correction.catch_up?.minutes,
       withdraws_catch_ups: correction.withdraws_catch_ups else false,
-      drafted_at: (correction.written_from else none) else draft.drafted_at,
+      last_seen: correction.last_seen(draft.drafted_at),
     })
     :move(move) => outline.move(move.section, move.before)
   }

@@ -3,9 +3,9 @@ import time { Date }
 import server/saved_state { Tx }
 import server/store
 import ./commute { RideId }
-import ./content { Change, Passage, Title }
+import ./content { Change, Passage }
 import ./learner { Learner }
-import ./outline { Edition, Outline, PartId }
+import ./outline { Edition, Outline, PartId, Title }
 import ./packing { Piece }
 import ./rules
 import ./timetable
