@@ -64,3 +64,7 @@ test "whatever fails, no part is skipped or repeated, and a correction is whole 
     expect ride(ann, course) == "a3"
   })
 }
+
+test "a receipt from before rides had numbers is for ride 1" {
+  expect json.decode<Receipt>(`{"date":"2027-03-01"}`).ride == 1
+}

@@ -1,4 +1,4 @@
-// The routes by which a learner collects the open ride's installment, and reads earlier ones again.
+// The routes by which a learner reads their installments again.
 import error
 import json { Json }
 import time { Date }
@@ -6,62 +6,16 @@ import server/http { Request, Response, SignedIn }
 import server/verbs { Verbs }
 import ./access
 import ./commute { RideId, RideNumber }
-import ./learner { NothingDue }
 import ./outline { Edition, Outline, PartId }
 import ./packing { Kind, Piece }
 import ./paging { Listing, Wanted }
-import ./repeats
 import ./rules
 import ./state { Installment, State, TextKey, database, text_key }
-import ./wall_clock { WallClock }
 
 pub fn add_routes(edit router: http.Router<Text>) {
-  router.write("POST /courses/:course/installments", collect)
   router.read("GET /courses/:course/installments", list)
   router.read("GET /courses/:course/installments/:date", show_first)
   router.read("GET /courses/:course/installments/:date/:ride", show)
-}
-
-// A receipt that was kept before rides had numbers has no `ride`.
-data Collected is Json { date: Date, ride: RideNumber = 1 }
-
-fn Collected.new(ride: RideId) -> Collected { Collected { date: ride.date, ride: ride.number } }
-
-// Asking again during a ride gives the same installment, so a client can always retry. With an
-// idempotency key, so does a retry after the ride has closed.
-fn collect(caller: SignedIn<Text>, request: Request, course: Str) -> Response {
-  receipt = database.write(request, caller, (state, tx) => {
-    var enrollment = access.as_learner(state, tx.user_id, course)
-    clock = WallClock.of(enrollment.learner.commute, tx.now)
-    _ = enrollment.learner.ride_due(clock) catch reason {
-      latest = state.rides_taken(tx.user_id, course, clock.today).last() else fail explain(reason)
-      return http.json_of(200, Collected(latest))
-    }
-
-    outline = state.outline(course)
-    ride = enrollment.learner.collect(outline, clock) catch reason { fail explain(reason) }
-    installment = Installment { pieces: ride.pieces, titles: titles_of(ride.pieces, outline) }
-    state.installments.insert((tx.user_id, course, ride.id), installment)
-    state.enrollments.put((tx.user_id, course), enrollment)
-    http.json_of(201, Collected(ride.id))
-  })
-
-  body = receipt.bytes()?.utf8() else panic("a receipt has a body")
-  collected = json.try_decode<Collected>(body) else panic("a receipt has its date")
-  ride = RideId { date: collected.date, number: collected.ride }
-  repeats.in_place_of(receipt, installment_for(database.state(), caller.id, course, ride))
-}
-
-table explain(reason: NothingDue) -> error.Error {
-  :not_started     => error.conflict("Your start date hasn't come yet.", code: "not_started")
-  :no_ride_today   => error.conflict("You have no ride today.", code: "no_ride_today")
-  :too_early       => error.conflict("Today's first ride hasn't opened yet.", code: "too_early")
-  :saved_for_later => error.conflict("What's next is saved for a longer ride.", code: "saved_for_later")
-  :up_to_date      => error.conflict("You have had all that's published.", code: "up_to_date")
-}
-
-fn titles_of(pieces: [Piece], outline: Outline) -> Map<Edition, Text> {
-  Map.of(pieces, piece => (piece.part.section, outline.section_of(piece.part).title))
 }
 
 pub data ItemView is Json {

@@ -54,7 +54,3 @@ test "a learner collects one installment a ride, and keeps them" {
     expect eve.get("{course}/installments").status() == 404
   })
 }
-
-test "a receipt from before rides had numbers is for ride 1" {
-  expect json.decode<Collected>(`{"date":"2027-03-01"}`).ride == 1
-}

@@ -79,18 +79,29 @@ fn Past.recap_on(self, day: Int) -> Recap {
   if @was_only_recap { :if_room } else { :due }
 }
 
-pub type NothingDue = not_started | no_ride_today | too_early | up_to_date | saved_for_later
+// Why a learner who asks gets no new installment.
+pub type NothingDue =
+  | not_started
+  | clock_went_back  // to a day before the last installment's
+  | no_ride_today
+  | too_early
+  | ride_is_used  // The last installment was for the open ride, or a later one.
+  | up_to_date
+  | saved_for_later
 
-// The ride that may get an installment now. One that has had its own counts as no ride.
-pub fn Learner.ride_due(self, clock: WallClock) -> RideId {
-  claim every ride: RideId { @may_collect(ride, clock) == (succeeds and result == ride) }
+// Why no ride may get an installment now, whatever the course has. It's none if the open ride may.
+pub fn Learner.why_no_ride(self, clock: WallClock) -> NothingDue? {
+  claim every ride: RideId {
+    @may_collect(ride, clock) == (result is none and @commute.open_ride(clock) == some(ride))
+  }
 
-  if clock.today < @commute.start_date { fail NothingDue.not_started }
-  clock_went_back = @last_ride is some(last) and last.date > clock.today
-  if clock_went_back or @commute.rides_on(clock.today).is_empty() { fail NothingDue.no_ride_today }
-  open = @commute.open_ride(clock) else fail NothingDue.too_early
-  if @last_ride is some(last) and slot_of(last) >= slot_of(open) { fail NothingDue.no_ride_today }
-  open
+  claim if result is none { @commute.open_ride(clock) is not none }
+
+  if clock.today < @commute.start_date { return :not_started }
+  if @last_ride is some(last) and last.date > clock.today { return :clock_went_back }
+  if @commute.rides_on(clock.today).is_empty() { return :no_ride_today }
+  open = @commute.open_ride(clock) else return :too_early
+  if @last_ride is some(last) and slot_of(last) >= slot_of(open) { :ride_is_used } else { none }
 }
 
 // The longer ride that a piece waits for, if it doesn't come on this one. A recap always fits.
@@ -181,7 +192,8 @@ pub fn Learner.collect(edit self, outline: Outline, clock: WallClock) -> Ride {
     not standing.gets_some(schedule, unclosed, next.minutes)
   }
 
-  id = @ride_due(clock)
+  if @why_no_ride(clock) is some(reason) { fail reason }
+  id = @commute.open_ride(clock) else panic("a ride is open")
   minutes = @commute.departure(id)?.minutes else panic("an open ride is in the timetable")
   recap = @past().recap_on(id.date.day_number())
   first = @progress.queue(outline, minutes, recap).first() else fail NothingDue.up_to_date

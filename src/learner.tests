@@ -25,10 +25,10 @@ test "there's one installment for each ride, from the start date" {
   var ann = Learner(commute_of(10, [:mon, :thu]))
   expect ann.read_on("2027-02-25") fails :not_started
   expect ann.read_on("2027-03-01") == "a1 a2"
-  expect ann.read_on("2027-03-01") fails :no_ride_today
+  expect ann.read_on("2027-03-01") fails :ride_is_used
   expect ann.read_on("2027-03-02") fails :no_ride_today
   expect ann.read_on("2027-03-08") == "b1"
-  expect ann.read_on("2027-03-04") fails :no_ride_today  // Her clock has gone back.
+  expect ann.read_on("2027-03-04") fails :clock_went_back
   expect ann.read_on("2027-03-11") == "c1"
   expect ann.read_on("2027-03-15") fails :up_to_date
   expect ann.finishing_on(course(), "2027-03-15") == date("2027-03-11")
@@ -40,10 +40,10 @@ test "each of a day's rides has its own installment, of its own length" {
   expect ann.plan_on("2027-03-01 17:00") == "2027-03-01 a1 a2, 2027-03-02 b1 c1"
   expect ann.read_on("2027-03-01 07:29") fails :too_early
   expect ann.read_on("2027-03-01 07:30") == "a1"
-  expect ann.read_on("2027-03-01 16:59") fails :no_ride_today
+  expect ann.read_on("2027-03-01 16:59") fails :ride_is_used
   expect ann.read_on("2027-03-01 17:00") == "a2 b1"
   expect ann.read_on("2027-03-02 17:00") == "c1"
-  expect ann.read_on("2027-03-01 07:00") fails :no_ride_today  // Her clock has gone back.
+  expect ann.read_on("2027-03-01 07:00") fails :clock_went_back
 }
 
 test "a missed ride moves the plan back" {

@@ -13,6 +13,7 @@ import ./access { SignUp }
 import ./accounts
 import ./admission
 import ./authors
+import ./collecting
 import ./courses
 import ./drafts
 import ./enrollments
@@ -30,6 +31,7 @@ fn add_routes(edit router: http.Router<Text>) {
   publishing.add_routes(edit router)
   admission.add_routes(edit router)
   enrollments.add_routes(edit router)
+  collecting.add_routes(edit router)
   installments.add_routes(edit router)
   router.health("/healthz", () => true)
 }

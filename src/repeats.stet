@@ -7,6 +7,12 @@ import server/http { Response }
 // A longer one isn't kept, and its repeat gets 409.
 pub const max_kept_reply = 2000
 
+// What a write put in its receipt. A repeat doesn't run the write, so this is all that it can know.
+pub fn contents_of<Contents: Json + Owned>(receipt: Response) -> Contents {
+  body = receipt.bytes()?.utf8() else panic("a receipt has a body")
+  json.try_decode<Contents>(body) else panic("a receipt reads back")
+}
+
 // The response that shows `view` in place of a write's receipt.
 pub fn in_place_of<View: Json>(receipt: Response, view: View) -> Response {
   reply = http.json(receipt.status, json.encode(view))
