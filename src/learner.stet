@@ -1,5 +1,5 @@
 // One learner's way through a course: which installment is due when, and when they'll finish.
-part planning, planning_terms, proofs/learner
+part learner_terms, planning, planning_terms, proofs/learner
 
 import time { Date, epoch_day }
 import server/store
@@ -45,20 +45,6 @@ data LearnerV1 {
 pub LearnerV1 is store.Row
 
 pub fn Learner.new(commute: Commute) -> Learner { Learner { commute } }
-
-// Whether that ride is open, the start date has come, and it's after the last installment's.
-pub spec fn Learner.may_collect(self, ride: RideId, clock: WallClock) -> Bool {
-  @commute.is_open(ride, clock)
-    and clock.today >= @commute.start_date
-    and if @last_ride is some(last) {
-      last.date < ride.date or (last.date == ride.date and last.number < ride.number)
-    }
-}
-
-// The 14 is from NOTES.md, and not `long_absence_days`, so that a slip there is caught.
-spec fn Learner.has_been_absent(self, today: Date) -> Bool {
-  @last_ride is some(last) and epoch_day(today) - epoch_day(last.date) >= 14
-}
 
 // As much of a learner's past as decides their next recap.
 data Past { last_day: Int?, was_only_recap: Bool, parts_had: Size }
@@ -111,88 +97,36 @@ fn saved_for(schedule: Schedule, slot: Slot, minutes: Minutes, piece: Piece) -> 
 
 // Returns the open ride's installment, and counts it as delivered.
 pub fn Learner.collect(edit self, outline: Outline, clock: WallClock) -> Ride {
+  // What an installment is for, and what's in it.
   claim if succeeds {
-    @commute.departure(result.id) is some(ride)
-      and (result.pieces.size == 1 or result.pieces.sum(piece => piece.minutes) <= ride.minutes)
+    (old self).may_collect(result.id, clock) and @last_ride == some(result.id)
   }
 
-  // It runs over only if no later ride, today or tomorrow, would hold it.
-  claim if succeeds and @commute.departure(result.id) is some(ride) {
-    total = result.pieces.sum(piece => piece.minutes)
-    total <= ride.minutes or not @schedule(clock).has_room_later(slot_of(result.id), total)
-  }
-
+  claim if succeeds { @has_time_for(result, clock) }
   claim if succeeds {
-    packing.follows_prerequisites(outline, old @progress, result.pieces)
-  }
-
-  claim if succeeds { packing.keeps_parts_in_order(old @progress, result.pieces) }
-  claim if succeeds { packing.repeats_nothing(old @progress, result.pieces) }
-  claim if succeeds { packing.is_as_published(outline, result.pieces) }
-  claim if succeeds { packing.revisits_only_the_past(old @progress, result.pieces) }
-  claim if succeeds { packing.records(old @progress, result.pieces, @progress) }
-  claim if succeeds {
-    packing.brings_owed_catch_ups(outline, old @progress, result.pieces)
+    delivers_in_turn(outline, old @progress, result.pieces, @progress)
   }
 
   claim if succeeds {
-    packing.settles(outline, old @progress, result.pieces, @progress)
+    recaps_after_absence(old self, result.pieces, self, clock.today)
   }
 
-  // A recap comes only after a long absence, and always then, unless the last ride was just one.
-  claim if succeeds and result.pieces.any(piece => piece.kind is :recap) {
-    (old self).has_been_absent(clock.today)
-  }
-
-  claim if succeeds
-      and (old self).has_been_absent(clock.today)
-      and old @progress.received.size > 0
-      and not old @last_was_only_recap {
-    result.pieces.first() is some(first) and first.kind is :recap
-  }
-
-  claim if succeeds {
-    @last_was_only_recap == every piece in result.pieces { piece.kind is :recap }
-  }
-
-  claim if succeeds { (old self).may_collect(result.id, clock) }
-  claim if succeeds { @last_ride == some(result.id) }
+  // A ride that may have one is only refused for these two reasons, and a refusal changes nothing.
   claim (succeeds or fails NothingDue.up_to_date or fails NothingDue.saved_for_later)
     == any ride: RideId { (old self).may_collect(ride, clock) }
-  claim if fails NothingDue.up_to_date { packing.is_finished(outline, @progress) }
-  claim if fails NothingDue.saved_for_later {
-    identical(self, old self)
-      and @commute.open_ride(clock) is some(open)
-      and @commute.departure(open) is some(ride)
-      and @progress.due(outline).first() is some(next)
-      and next.minutes > ride.minutes
-      and @schedule(clock).has_room_later(slot_of(open), next.minutes)
-  }
-
-  // It does just what a plan expects of that ride.
-  spec due = (old @progress).due(outline)
-  spec standing = (old self).past().standing()
-  spec schedule = (old self).schedule(clock)
+  claim if fails NothingDue.up_to_date { @has_nothing_left(outline) }
+  claim if fails NothingDue.saved_for_later { @awaits_a_longer_ride(outline, clock) }
   claim if fails { identical(self, old self) }
-  claim if fails NothingDue.up_to_date { due.is_empty() }
-  claim if succeeds and not clock.skipped.has(slot_of(result.id)) {
-    slot = slot_of(result.id)
-    read = standing.reads(schedule, slot, due)
-    due.first() is some(next)
-      and standing.gets_some(schedule, slot, next.minutes)
-      and packing.is_all_thats_due(outline, @progress, due[read..])
-      and @past().standing() == standing.after(day_of(slot), due[..read])
+
+  // It does just what a plan expects of that ride, so that finishing dates come true.
+  claim if succeeds { goes_as_planned(old self, result.id, self, outline, clock) }
+  claim if fails { @has_nothing_planned_now(outline, clock) }
+
+  if @why_no_ride(clock) is some(reason) {
+    prove @has_nothing_planned_now(outline, clock)  // This spares the prover a long search.
+    fail reason
   }
 
-  spec unclosed = first_unclosed(old @commute, clock)
-  claim if fails
-      and latest_opened(@commute, clock) is not none
-      and @plan_starts(clock) == unclosed
-      and due.first() is some(next) {
-    not standing.gets_some(schedule, unclosed, next.minutes)
-  }
-
-  if @why_no_ride(clock) is some(reason) { fail reason }
   id = @commute.open_ride(clock) else panic("a ride is open")
   minutes = @commute.departure(id)?.minutes else panic("an open ride is in the timetable")
   recap = @past().recap_on(id.date.day_number())
@@ -201,8 +135,11 @@ pub fn Learner.collect(edit self, outline: Outline, clock: WallClock) -> Ride {
     fail NothingDue.saved_for_later
   }
 
+  // The steps around `advance` show that it takes as much as a plan would.
+  spec due = @progress.due(outline)
+  spec schedule = @schedule(clock)
   spec queue = @progress.queue(outline, minutes, recap)
-  spec recapped = standing.recapped(epoch_day(id.date), minutes, due[0].minutes)
+  spec recapped = @past().standing().recapped(epoch_day(id.date), minutes, due[0].minutes)
   prove queue[recapped..] == due
   proof packing.fits_behind_recap(queue, recapped, minutes)
   pieces = @progress.advance(outline, minutes, recap)
@@ -210,6 +147,7 @@ pub fn Learner.collect(edit self, outline: Outline, clock: WallClock) -> Ride {
   prove pieces.size == recapped + read
   prove packing.new_parts(pieces) == packing.new_parts(due[..read])
   prove if not clock.skipped.has(slot_of(id)) { schedule.length_of(slot_of(id)) == some(minutes) }
+
   @last_ride = id
   @last_was_only_recap = pieces.all(piece => piece.kind is :recap)
   Ride { id, pieces }

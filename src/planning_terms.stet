@@ -80,3 +80,35 @@ spec fn Standing.ends_on(self, schedule: Schedule, due: [Piece], slot: Int, day:
 spec fn Learner.ends_on(self, due: [Piece], clock: WallClock, day: Int) -> Bool {
   @past().standing().ends_on(@schedule(clock), due, @plan_starts(clock), day)
 }
+
+// Whether a plan has an installment on that ride, and it leaves the learner as `after` is. A ride
+// that summer time skips is in no plan.
+spec fn goes_as_planned(
+  before: Learner,
+  ride: RideId,
+  after: Learner,
+  outline: Outline,
+  clock: WallClock,
+) -> Bool {
+  slot = slot_of(ride)
+  if clock.skipped.has(slot) { return true }
+
+  due = before.progress.due(outline)
+  standing = before.past().standing()
+  schedule = before.schedule(clock)
+  read = standing.reads(schedule, slot, due)
+  due.first() is some(next)
+    and standing.gets_some(schedule, slot, next.minutes)
+    and packing.is_all_thats_due(outline, after.progress, due[read..])
+    and after.past().standing() == standing.after(day_of(slot), due[..read])
+}
+
+// Whether a plan has no installment on the open ride, if there is one.
+spec fn Learner.has_nothing_planned_now(self, outline: Outline, clock: WallClock) -> Bool {
+  unclosed = first_unclosed(@commute, clock)
+  if latest_opened(@commute, clock) is not none
+      and @plan_starts(clock) == unclosed
+      and @progress.due(outline).first() is some(next) {
+    not @past().standing().gets_some(@schedule(clock), unclosed, next.minutes)
+  }
+}
