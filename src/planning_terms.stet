@@ -1,4 +1,7 @@
 // The terms that claims about plans are written in. None of this runs in the server.
+//
+// The 4 rides a day, 14 days' absence and 3 recapped parts are from README.md and NOTES.md. They
+// aren't the code's constants, so that a slip in those is caught.
 part of learner
 
 // The position among today's rides of the last whose time has come.

@@ -1,4 +1,7 @@
 // All of a learner's rides in one line, so that a plan of thousands is quick to walk.
+//
+// Claims, spec functions and proof steps write 4 rides a day and 28 a week as plain numbers, from
+// README.md. They don't use the code's constants, so that a slip in those is caught.
 import time { Date, epoch_day }
 import ./commute { RideId }
 import ./outline { Minutes }

@@ -1,4 +1,5 @@
-// Nothing calls this code. It is here to be proved.
+// Nothing calls this code. It is here to be proved. As in planning_terms.stet, the 4 rides a day
+// are a plain number, so that a slip in `max_rides_per_day` is caught.
 part of learner
 
 // Rides that get nothing make no difference to when a learner finishes.
