@@ -5,8 +5,8 @@ import server/http { Request, Response, SignedIn }
 import server/store
 import server/verbs { Verbs }
 import ./access
-import ./authors { member_named }
 import ./impact
+import ./member_names { member_named }
 import ./paging { Listing, Wanted }
 import ./rules
 import ./state { Invitation, State, database }

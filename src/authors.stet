@@ -2,9 +2,9 @@
 import error
 import json { Json }
 import server/http { Request, Response, SignedIn }
-import server/members { Member, Members }
 import server/verbs { Verbs }
 import ./access
+import ./member_names { member_named, name_of }
 import ./state { database }
 
 const max_authors = 100
@@ -14,14 +14,6 @@ pub fn add_routes(edit router: http.Router<Text>) {
   router.write("PUT /courses/:course/authors/:name", add)
   router.write("DELETE /courses/:course/authors/:name", remove)
 }
-
-pub fn name_of(known: Members, id: Str) -> Text {
-  known.get(id)?.name else panic("no member is ever removed")
-}
-
-// `by_name` doesn't find a name that looks like an email address, since this service confirms none.
-// Whoever signed up with one could then never be added to a course, or removed from it.
-pub fn member_named(known: Members, name: Str) -> Member { error.found(known.any_by_name(name)) }
 
 data Writers is Json { editor: Text, authors: List<Text> }
 

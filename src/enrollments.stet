@@ -5,9 +5,9 @@ import time { Date }
 import server/http { Request, Response, SignedIn }
 import server/verbs { Verbs }
 import ./access
-import ./authors
 import ./commute { Commute, StartDate }
 import ./learner { Learner, Ride }
+import ./member_names { name_of }
 import ./outline { Minutes, Outline }
 import ./packing { Kind }
 import ./paging { Listing, Wanted }
@@ -73,7 +73,7 @@ fn enroll(caller: SignedIn<Text>, request: Request, course: Str, form: CommuteFo
     var learner = current?.learner else Learner(new_commute)
     learner.commute = new_commute
 
-    name = authors.name_of(tx.members, tx.user_id)
+    name = name_of(tx.members, tx.user_id)
     state.enrollments.put((tx.user_id, course), Enrollment { name, learner })
     check_quotas(state, tx.user_id, course)
     http.empty(if current is none { 201 } else { 200 })

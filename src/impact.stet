@@ -7,12 +7,15 @@ import ./packing { Kind, Piece, Progress }
 import ./state { Enrollment, State }
 import ./wall_clock { WallClock }
 
-// `from` is none if the course was empty.
-pub data Move { learner: Text, from: Date?, to: Date? }
-pub Move is Json { writes_null = true }
+// A finishing date that would change. `from` is none if the course was empty.
+pub data DateChange { learner: Text, from: Date?, to: Date? }
+pub DateChange is Json { writes_null = true }
 
 // Learners are given by name.
-pub data Impact is Json { needs_catch_up: List<Text> = [], finishing_date_moves: List<Move> = [] }
+pub data Impact is Json {
+  needs_catch_up: List<Text> = [],
+  finishing_date_moves: List<DateChange> = [],
+}
 
 // Whether the change of outline gives this learner a catch-up: it put a section that they lack
 // behind their place, or it corrected a part that they've had and came with one, or a part that
@@ -47,10 +50,15 @@ pub spec fn finishing_date(learner: Learner, outline: Outline, now: Moment) -> D
 }
 
 // How that learner's finishing date differs between the two outlines, if it does.
-spec fn move_of(enrollment: Enrollment, before: Outline, after: Outline, now: Moment) -> Move? {
+spec fn date_change_of(
+  enrollment: Enrollment,
+  before: Outline,
+  after: Outline,
+  now: Moment,
+) -> DateChange? {
   from = finishing_date(enrollment.learner, before, now)
   to = finishing_date(enrollment.learner, after, now)
-  if from == to { none } else { Move { learner: enrollment.name, from, to } }
+  if from == to { none } else { DateChange { learner: enrollment.name, from, to } }
 }
 
 pub spec fn taking(state: State, member: Text, course: Str) -> Enrollment? {
@@ -64,7 +72,9 @@ pub spec fn taking(state: State, member: Text, course: Str) -> Enrollment? {
 // Whether this lists whatever the change of outline does to that learner.
 spec fn Impact.covers(self, it: Enrollment, before: Outline, after: Outline, now: Moment) -> Bool {
   (if needs_catch_up(before, after, it.learner.progress) { @needs_catch_up.has(it.name) })
-    and (if move_of(it, before, after, now) is some(move) { @finishing_date_moves.has(move) })
+    and (if date_change_of(it, before, after, now) is some(change) {
+      @finishing_date_moves.has(change)
+    })
 }
 
 // Whether all that this lists would really happen to someone who's taking the course.
@@ -83,10 +93,10 @@ spec fn Impact.invents_nothing(
     }
   }
 
-  catch_ups_are_real and every move in @finishing_date_moves {
+  catch_ups_are_real and every change in @finishing_date_moves {
     any member: Text {
       taking(state, member, course) is some(it)
-        and move_of(it, state.outline(course), after, now) == some(move)
+        and date_change_of(it, state.outline(course), after, now) == some(change)
     }
   }
 }
@@ -134,8 +144,8 @@ fn Impact.add(edit self, enrollment: Enrollment, before: Outline, after: Outline
       old @needs_catch_up
     }
 
-  claim @finishing_date_moves == match move_of(enrollment, before, after, now) {
-    some(move) => old @finishing_date_moves + [move]
+  claim @finishing_date_moves == match date_change_of(enrollment, before, after, now) {
+    some(change) => old @finishing_date_moves + [change]
     none => old @finishing_date_moves
   }
 
@@ -151,7 +161,9 @@ fn Impact.add(edit self, enrollment: Enrollment, before: Outline, after: Outline
 
   from = learner.finishing_date(was_due, clock)
   to = learner.finishing_date(due, clock)
-  if from != to { @finishing_date_moves.push(Move { learner: name, from, to }) }
+  if from != to {
+    @finishing_date_moves.push(DateChange { learner: name, from, to })
+  }
 }
 
 // Correcting a catch-up that a learner is still waiting for doesn't give them another.

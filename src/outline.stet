@@ -38,13 +38,16 @@ pub data Section {
   parts: List<Part>,
 }
 
-// The reading that comes with a correction, for those who had the part before that edition.
-pub data CatchUp { part: PartId, edition: Edition, minutes: Minutes }
+// The reading that comes with a correction, for those who had the part before that edition. It's
+// delivered with the kind `correction`. The kind `catch_up` is for a part that was left behind.
+pub data CorrectionCatchUp { part: PartId, edition: Edition, minutes: Minutes }
 
 pub type Outline {
   pub readonly edition: Edition = 0,
   pub readonly sections: List<Section> = [],
-  pub readonly catch_ups: List<CatchUp> = [],  // oldest first, without those that are withdrawn
+
+  // Oldest first, without those that are withdrawn.
+  pub readonly catch_ups: List<CorrectionCatchUp> = [],
 }
   claim every section in @sections { section.id <= @edition }
   // allow(slow-guard): an outline has at most `max_sections` sections.
@@ -270,7 +273,7 @@ pub fn Outline.correct(edit self, amendment: Amendment) {
   var catch_ups = @catch_ups.filter(it => not (amendment.withdraws_catch_ups and it.part == id))
   if amendment.catch_up_minutes is some(minutes) {
     if catch_ups.size >= max_catch_ups { fail Misfit.course_full }
-    catch_ups.push(CatchUp { part: id, edition, minutes })
+    catch_ups.push(CorrectionCatchUp { part: id, edition, minutes })
   }
 
   @catch_ups = catch_ups

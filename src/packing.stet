@@ -2,13 +2,14 @@
 part packing_terms, proofs/packing
 
 import server/store
-import ./outline { CatchUp, Edition, Minutes, Outline, PartId, Section }
+import ./outline { CorrectionCatchUp, Edition, Minutes, Outline, PartId, Section }
 
 const max_recapped_parts = 3
 
 // A `catch_up` is a part that an insertion or a move left behind the place that the learner had
-// reached. A `correction` is the catch-up reading for a part that was corrected after they had it.
-// A `recap` is the one-minute summary of a part that they've had.
+// reached. A `correction` is a CorrectionCatchUp, for a part that was corrected after they had it.
+// A `recap` is the one-minute summary of a part that they've had. Replies and stored installments
+// have these names.
 pub table Kind | is_first_reading: Bool {
   new          | true
   catch_up     | true

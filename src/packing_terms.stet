@@ -93,11 +93,11 @@ pub spec fn records(before: Progress, pieces: [Piece], after: Progress) -> Bool 
 }
 
 // Whether the learner had the text that a correction replaced, and hasn't had its catch-up.
-pub spec fn is_owed(progress: Progress, catch_up: CatchUp) -> Bool {
+pub spec fn is_owed(progress: Progress, catch_up: CorrectionCatchUp) -> Bool {
   progress.received.get(catch_up.part) is some(had) and had < catch_up.edition
 }
 
-spec fn brings(pieces: [Piece], catch_up: CatchUp) -> Bool {
+spec fn brings(pieces: [Piece], catch_up: CorrectionCatchUp) -> Bool {
   any piece in pieces {
     piece.kind is :correction and piece.edition == catch_up.edition
   }

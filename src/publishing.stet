@@ -13,7 +13,7 @@ import ./access
 import ./content { Change, CorrectionDraft }
 import ./drafts { DraftView }
 import ./impact { Impact }
-import ./outline { Amendment, CatchUp, Edition, Insertion, Misfit, Outline, Part, PartId }
+import ./outline { Amendment, CorrectionCatchUp, Edition, Insertion, Misfit, Outline, Part, PartId }
 import ./state { Correction, Draft, State, TextKey, database, text_key }
 
 pub fn add_routes(edit router: http.Router<Text>) {

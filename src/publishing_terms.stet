@@ -27,7 +27,7 @@ spec fn has_shape_of(outline: Outline, change: Change) -> Bool {
         and section.parts.get(part.index)
           == some(Part { minutes: written.replacement.minutes, edition })
         and if written.catch_up is some(catch_up) {
-          outline.catch_ups.has(CatchUp { part, edition, minutes: catch_up.minutes })
+          outline.catch_ups.has(CorrectionCatchUp { part, edition, minutes: catch_up.minutes })
         }
     }
     :move(written) => outline.has_just_ahead(written.section, written.before)
