@@ -1,39 +1,49 @@
 # Lessons on Each Reader's Clock
 
-An HTTP service that releases a course in installments that fit each learner's train ride. Authors
-draft sections, corrections and moves. The editor sees what each would do to those who are underway,
-and publishes it. Learners collect one installment on each ride, of which a day may have four.
+This is an HTTP service for a course that people read on the train. They join on different days and
+have rides of different lengths, so it gives each of them the course in installments that fit their
+own rides. The course can still be changed while they're underway, and its editor sees whom a change
+would affect before she publishes it.
 
-    stet build
-    tmp/main    # serves http://127.0.0.1:8080
+## How it works
 
-`HOST` and `PORT` say where it listens, `HOSTS` lists its public names, and `DATA` is the folder for
-its data (data/ by default).
+A course has one *editor*, and any *authors* whom she adds. It's a list of *sections*, and a section
+may have others as its *prerequisites*. Each section is a list of *parts*. A part is the text
+between two stopping points, has a reading time in minutes, and is never split.
 
-Anyone who can reach the server may sign up, unless you set `JOIN_CODE`. Then signing up needs that
-code, while members carry on and log in without it. The server won't start with a code of under 16
-characters. Choose one that's hard to guess, since wrong guesses aren't limited.
+Every change begins as a *draft*, which is a new section, a *correction* that replaces one part, or
+a *move* that puts a section elsewhere. The editor looks at the draft's *preview* and then publishes
+it. Each publication makes the course's next *edition*, counting from 1.
 
-**Whoever can sign up can still fill the server, or an open course's places.** Nothing limits the
-number of accounts, and each may store 200 MB of courses and drafts. Once memory is full, everyone's
-writes get 507, even a learner's request for an installment.
-
-**Nobody checks an email address.** Anyone can sign up as `sam@example.com`, and it's just a name.
-So before you invite such a name or make it an author, ask its owner whether the account is theirs.
+A *learner* joins a course with their *commute*, which says when they ride and for how long. On each
+*ride* they ask for an *installment*. After a long absence it opens with a *recap* of what they last
+read. It may also have a *catch-up*, which is either a part that a change left behind the place that
+they had reached, or a short reading that came with a correction. An installment never changes once
+it's delivered, so a later correction is attached beside it, with a *note* on what changed.
 
 ## Try it
+
+Build the server and start it. It serves http://127.0.0.1:8080, and keeps its data in data/.
+
+```sh
+stet build
+tmp/main
+```
+
+Then run this in bash, in another terminal. It needs curl and Python 3. Eve publishes a section, Ann
+collects its first part, and Eve then inserts a section and corrects that part.
 
 ```sh
 api() { curl -s -X "$2" "127.0.0.1:8080$3" -H "Authorization: Bearer $1" ${4:+--json "$4"}; echo; }
 field() { python3 -c "import json, sys; print(json.load(sys.stdin)['$1'])"; }
-join() { curl -s 127.0.0.1:8080/join -d "name=$1&password=a+long+password" | field token; }
+sign_up() { curl -s 127.0.0.1:8080/join -d "name=$1&password=a+long+password" | field token; }
 publish() {
   draft=$course/drafts/$(api $eve POST $course/drafts "$1" | field id)
   preview=$(api $eve GET $draft/preview); echo "$preview"
   api $eve POST $draft/publish "{\"confirmation\": \"$(echo "$preview" | field confirmation)\"}"
 }
 
-eve=$(join eve); ann=$(join ann)
+eve=$(sign_up eve); ann=$(sign_up ann)
 course=/courses/$(api $eve POST /courses '{"title": "Tides"}' | field id)
 publish '{"kind": "section", "key": "moon", "title": "The Moon", "parts": [
   {"text": "The Moon pushes the sea.", "minutes": 12}, {"text": "Twice a day.", "minutes": 10}]}'
@@ -41,190 +51,194 @@ publish '{"kind": "section", "key": "moon", "title": "The Moon", "parts": [
 api $ann PUT $course/enrollment '{"minutes": 15, "time_zone": "Europe/Oslo"}'
 today=$(api $ann POST $course/installments | field date)
 
-# Each preview says that Ann will need a catch-up. The first also moves her finishing date.
+# This preview says that Ann will need a catch-up, and that her finishing date will move.
 publish '{"kind": "section", "key": "gravity", "title": "Gravity", "before": "moon",
   "parts": [{"text": "Masses attract.", "minutes": 8}]}'
-publish '{"kind": "correction", "section": "moon", "part": 1, "note": "It pulls.",
-  "replacement": {"text": "The Moon pulls the sea.", "minutes": 12},
+
+# Eve reads the section, and her correction names the edition that she read.
+edition=$(api $eve GET $course/sections/moon | field edition)
+publish '{"kind": "correction", "section": "moon", "part": 1, "written_from": '$edition',
+  "note": "It pulls.", "replacement": {"text": "The Moon pulls the sea.", "minutes": 12},
   "catch_up": {"text": "We said that it pushes, but it pulls.", "minutes": 1}}'
 
-api $ann GET $course/installments/$today    # as she got it, with the correction attached
-api $ann GET $course/enrollment             # her coming rides
+api $ann GET $course/installments/$today    # It's as she got it, with the correction attached.
+api $ann GET $course/enrollment             # Her next ride has both catch-ups.
 ```
+
+## Settings
+
+`HOST` and `PORT` say where the server listens, `HOSTS` lists its public names, and `DATA` is the
+folder for its data. Anyone who can reach it may sign up as a *member*, unless you set `JOIN_CODE`.
+Then signing up needs that code, though logging in doesn't. The server won't start with a code of
+under 16 characters, even an empty one. Read [Limits](#limits) before you let strangers reach it.
 
 ## Routes
 
 All but `/join`, `/login` and `/healthz` need a bearer token. `C` stands for `/courses/:course`.
+NOTES.md has the finer rules.
 
-| Route | Who | What |
+| Route | Who | What it does |
 |-|-|-|
-| `POST /join`, `/login`, `/logout` | anyone | The first two take `name` and `password`, and return a `token`. If there's a `JOIN_CODE`, `/join` takes it as `code`, or else gets 403 `wrong_code` |
-| `POST /courses` | member | Creates a course from a `title`, with the caller as its editor |
-| `GET /courses`, `GET C` | member | The courses, and one course's outline and `by_invitation` |
-| `PUT`, `DELETE C/authors/:name` | editor | Adds or removes an author |
-| `GET C/authors`, `GET C/sections/:key` | editor, author | The authors, and a section's current text, with the course's `edition` |
-| `POST`, `GET C/drafts` | editor, author | Adds a draft, or lists them |
-| `GET`, `PUT`, `DELETE C/drafts/:draft` | editor, author | Shows, replaces or discards one |
-| `GET C/drafts/:draft/preview` | editor | The `draft` itself, `needs_catch_up`, `finishing_date_moves` and a `confirmation` |
-| `POST C/drafts/:draft/publish` | editor | Takes the `confirmation`. It gets 409 `preview_outdated` if the draft, the course or what the preview showed has changed |
-| `PUT C/admission` | editor | Takes `by_invitation`, which is false at first |
-| `PUT`, `DELETE C/learners/:name` | editor | Invites a member, or withdraws any invitation and removes them from the course, as if they had left |
-| `GET C/learners` | editor | The `name` of each member who is `invited` or `taking` the course |
-| `PUT C/enrollment` | member | Joins, or changes the commute: `minutes` and `days` (as in `["mon", "thu"]`) or else `rides`, and `time_zone` and `start_date`. Only a first enrollment needs `minutes` or `rides`, and the rest are optional. Joining gets 403 `not_invited` if it needs an invitation and has none |
-| `GET`, `DELETE C/enrollment` | learner | The commute, the `upcoming` rides, each with its `date`, `ride` and `at`, and the `finishing_date`, or leaves |
-| `GET /enrollments` | member | The courses that the caller has joined |
-| `POST C/installments` | learner | The open ride's installment. If that ride can't have a new one, or none is open, it's today's latest, or else 409 `not_started`, `no_ride_today` or `too_early`. A ride with nothing to bring gets 409 `up_to_date` or `saved_for_later` |
-| `GET C/installments`, `GET C/installments/:date/:ride` | learner | Those delivered, by `date` and `ride`, with their `corrections`. Without `/:ride`, the day's first |
+| `POST /join`, `/login`, `/logout` | anyone | The first two take `name` and `password`, and return a `token`. If there's a `JOIN_CODE`, `/join` takes it as `code`, or else gets 403 `wrong_code`. |
+| `POST /courses` | member | Creates a course from a `title`, with the caller as its editor. |
+| `GET /courses`, `GET C` | member | Lists the courses, or shows one course's outline and `by_invitation`. |
+| `PUT`, `DELETE C/authors/:name` | editor | Adds or removes an author. |
+| `GET C/authors`, `GET C/sections/:key` | editor, author | Lists the authors, or shows a section's current text and the course's `edition`. |
+| `POST`, `GET C/drafts` | editor, author | Adds a draft, or lists them. |
+| `GET`, `PUT`, `DELETE C/drafts/:draft` | editor, author | Shows, replaces or discards any of the course's drafts. |
+| `GET C/drafts/:draft/preview` | editor | Shows the `draft` itself, `needs_catch_up`, `finishing_date_moves` and a `confirmation`. |
+| `POST C/drafts/:draft/publish` | editor | Takes the `confirmation`, which is good for that draft alone. It gets 409 `preview_outdated` if the draft, the course or what the preview showed has changed. |
+| `PUT C/admission` | editor | Takes `by_invitation`, which is false at first. While it's true, joining without an invitation gets 403 `not_invited`. |
+| `PUT`, `DELETE C/learners/:name` | editor | Invites a member, or withdraws any invitation and removes them from the course, as if they had left. |
+| `GET C/learners` | editor | Lists the `name` of each member who is `invited` or `taking` the course. |
+| `PUT C/enrollment` | member | Joins the course, or changes the commute. |
+| `GET`, `DELETE C/enrollment` | learner | Shows the commute, the `finishing_date` and the `upcoming` rides, each with its `date`, `ride` and `at`, or leaves the course. |
+| `GET /enrollments` | member | Lists the courses that the caller has joined. |
+| `POST C/installments` | learner | Collects an installment. |
+| `GET C/installments`, `GET C/installments/:date/:ride` | learner | Lists those delivered, or shows one with its `corrections`. Without `/:ride`, it shows the day's first. |
 
-`rides` is a timetable of 1 to 28 entries, such as `{"days": ["mon", "tue"], "at": "07:30",
-"minutes": 10}`. A day's rides are numbered from 1, and each is open from its `at` until the next one
-or midnight, on the learner's clock. Without a timetable, each ride day has one ride at 00:00. A part
-or a catch-up that's too long for the open ride waits, if a later ride today or tomorrow would hold
-it.
+A list takes `limit`, and `from`, which is the previous page's `next`. An error is
+`{"error": code, "message": text}`.
 
-A section is a list of *parts*, with a permitted stopping point after each, so a section of one part
-is unbreakable. It may have `prerequisites`, which are other sections' keys, and goes `before` a
-section or else at the end. A part may have a `summary`, for recaps. A correction replaces one part,
-and may have a `catch_up` and a new `title` for the section.
+**Commutes.** A commute has `minutes` and `days`, as in `["mon", "thu"]`, which give one ride at
+00:00 on each of those days. Or it has a timetable in `rides`, with entries such as
+`{"days": ["mon", "tue"], "at": "07:30", "minutes": 10}`. It also has a `time_zone` and a
+`start_date`. A first enrollment needs `minutes` or `rides`, and every other field is optional. A
+day's rides are numbered from 1 in order of time, and each is *open* from its `at` until the next
+one or midnight, on the learner's clock.
 
-A correction should have `written_from`, which is the `edition` that its author read, from 0 to the
-course's. Its preview and its publication then get 409 `corrected_since` if its part has changed
-since that edition, or if it renames the section and any part has. Saving it again unchanged doesn't
-clear that. **Without `written_from`, the check only goes back to when the draft was last saved,**
-so it can undo a correction that was published after its author read the text and before they saved.
+**Installments.** Asking gives the open ride's installment. If that ride can't have a new one, or
+none is open, it shows today's latest, or else gets 409 `not_started`, `no_ride_today` or
+`too_early`. A learner who has had everything gets 409 `up_to_date`. If what's next is too long for
+this ride but fits a later one, today or tomorrow, it waits, and they get 409 `saved_for_later`.
+Each of an installment's `items` has a `kind`, which is `new`, `recap`, `catch_up` for a part that
+was left behind, or `correction` for a correction's catch-up.
 
-If a correction has `withdraws_catch_ups` true, publishing it withdraws that part's earlier
-catch-ups from everyone who hasn't had them, including those who have left. Its own goes out as
-usual, and delivered installments and notes stay. A draft shows these two fields only if they were
-sent.
+**Sections.** A new section goes `before` another, or else at the end. Its `prerequisites` are other
+sections' keys, and each of its parts may have a `summary`, for recaps.
 
-A move, such as `{"kind": "move", "section": "tides", "before": "moon"}`, puts a published section
-just ahead of another, or at the end if `before` is left out. Learners get what they lack in the new
-order. Its preview and its publication get 409 `unknown_section` if either name isn't published,
-`already_there` if the order wouldn't change, and `prerequisite_comes_later` if any section would
-end up ahead of one of its prerequisites.
+**Corrections.** A correction replaces a part's text, minutes and summary, and may have a `catch_up`
+and a new `title` for the section. It should have `written_from`, which is the `edition` that its
+author read, from 0 to the course's. Its preview and its publication then get 409 `corrected_since`
+if its part is newer than that edition, or if it renames the section and any part is. Without
+`written_from`, that check only goes back to when the draft was last saved. If it has
+`withdraws_catch_ups` true, the part's earlier catch-ups are withdrawn from everyone who hasn't had
+them, including those who have left. Their notes stay, and its own catch-up goes out as usual.
 
-An installment's `items` each have a `kind`: `new`, `catch_up` (a part that an insertion or a move
-left behind the learner), `correction` (a correction's catch-up) or `recap`. A list takes `limit`,
-and `from`, which is the previous page's `next`. An error is `{"error": code, "message": text}`. A
-write may have an `idempotency-key` header, which makes it safe to send again.
+**Moves.** A move, such as `{"kind": "move", "section": "tides", "before": "moon"}`, puts a section
+just ahead of another, or at the end without `before`. Learners get what they lack in the new order.
+Its preview and its publication get 409 with the first code that applies: `unknown_section` if
+either name isn't published, `already_there` if the order wouldn't change or `before` names the
+section itself, and `prerequisite_comes_later` if a section would end up ahead of a prerequisite.
 
-A preview's `draft` is just as `GET C/drafts/:draft` shows it, and its `confirmation` is good for
-that draft alone. So read the words there before you publish.
+**Retries.** A write that's sent again within a day, with the same `idempotency-key` header, isn't
+done again, and gets its first reply, even from an author who has since been removed. An installment
+is the one that the key collected, with its corrections as they are now. An enrollment shows the
+commute and the plan as they are now, and doesn't bring back someone who has left or been removed.
 
 ## What's proved and what's tested
 
-The numbers are those of the rules in NOTES.md. "As new" means for the first time, whether the item
-is marked `new` or `catch_up`. All of the proofs share three limits:
-- They trust the library's store and sign-in.
-- They're about requests that get an answer. That no request panics is only tested.
-- They take as given the day and time on a learner's clock, and which rides summer time skips.
-  Working those out is only tested.
+`stet prove` runs the proofs, and `stet test` runs the tests, which are in src/ and named by
+subject. The numbers below are those of the rules in NOTES.md. The proofs trust the library's store
+and sign-in, say nothing about a request that panics, and take as given the time on a learner's
+clock and which rides summer time skips.
 
-Proved for every route, including any that's added later (src/rules.stet):
-- A delivered installment always shows the same items and minutes. It's never removed, and the texts
-  that it shows are kept even once they've been corrected. (1)
-- A published section keeps its key, prerequisites and stopping points. A change of order makes a
-  new edition, and changes nothing else in the outline.
-- No part is delivered as new until all of its section's prerequisites have been, and the earlier
-  parts of its own section. A recap or a correction's catch-up is only of a part already had. (2)
-- No part is delivered twice as new, in one installment or in two. A correction's catch-up comes at
-  most once, from the oldest, and only to someone who had the part before it. (3)
-- Each item has its published reading time, or a minute for a recap. An installment is for a ride
-  in the learner's timetable, and fits its minutes, or else is one whole part or one correction's
-  catch-up, by itself. (4)
-- An installment runs over only if no later ride, today or tomorrow, would hold it. (12)
-- Each date and ride number has one installment at most, and the numbers go up to four. (11)
-- A catch-up is only withdrawn along with a correction to its part. After that it's never delivered,
-  and never comes back. (5, 16)
-- Nothing is counted as read unless it was delivered. (5)
-- Only the editor publishes, invites or changes a course's admission, and only the editor and
-  authors change drafts. Only a learner changes their enrollment or collects for it, except that the
-  editor may end it. That leaves their installments, their commute and the parts that they've had as
-  they were. (6, 7, 9)
-- While a course is by invitation, nobody joins it, or joins again, without one. Someone who doesn't
-  write for it, take it or have an invitation can't change the course, its outline, its drafts or
-  the enrollment of anyone who takes it (src/admission.stet). That they have no other way to outdate
-  a preview is only tested. (8)
+These are proved for every route, including any that's added later (src/rules.stet):
+- A delivered installment always shows the same items and minutes. (1)
+- A published section keeps its key, prerequisites and stopping points. A part comes only once as
+  new, and only after its prerequisites and the earlier parts of its section. (2, 3)
+- Nothing counts as read unless it was delivered. A recap is only of parts already had, and a
+  correction's catch-up comes at most once, to someone who had the older text. Only a correction to
+  its part withdraws one, and then it never comes. (2, 3, 5)
+- A ride gets one installment at most, and a day four. It fits the ride, unless it's a single part
+  or catch-up that no later ride, today or tomorrow, would hold. (4, 10)
+- Only the editor publishes or invites, and only she and her authors change drafts. Only a learner
+  collects or changes their enrollment, though the editor may end it, which loses nothing. (6, 7, 9)
+- While a course is by invitation, nobody joins without one, and no outsider can change its outline,
+  its drafts or its learners. (8)
 
-Most of these are checked at run time too, at every change. Those that are only proved are in
-`may_come_next`, `settles_catch_ups` and `outsiders_outdate_no_preview`.
+These are proved of today's code for packing and publishing (src/learner.stet, src/publishing.stet):
+- From their start date, a learner who asks on an open ride that's later than their last gets an
+  installment, unless they've had everything or what's next is waiting for a longer ride. It has as
+  much as fits, in order, of any recap, their catch-ups and the parts that they lack. (5, 10)
+- An installment has a recap only if their last was 14 days ago or more. Then it opens with one, if
+  they've had any part and their last wasn't just a recap.
+- A learner who takes every ride finishes on the date that's worked out for them, if neither the
+  course nor their commute changes. (11)
+- A preview lists just those who would need a catch-up or whose date would move. Publishing takes
+  only the confirmation that a preview would have at that moment, and does what it would show. (6)
+- A draft's texts, reading times and prerequisites, and a move's place, are published as written,
+  and no other part or catch-up comes with them. A correction withdraws just what it says, and
+  replaces nothing that's newer than its `written_from`. (5, 6, 13)
 
-Proved of the code that packs and plans installments (src/learner.stet, src/planning.stet and
-src/packing.stet), with or without a timetable:
-- A day's rides are those that the commute lists, in order of time, and the open one is the last
-  whose time has come. That no ride is counted twice is only tested.
-- A learner gets a new installment only for the open ride, only from their start date, and only if
-  that ride is later than their last installment's. A refusal records nothing. (11)
-- If they ask then, they do get one, with two exceptions: they've had every part and catch-up, or
-  what's next is too long for this ride but fits a later one, today or tomorrow. (5, 12)
-- An installment is the front of the learner's queue, up to the first thing that doesn't fit. The
-  queue has any recap, then the catch-ups that they're owed, then every part that they lack in the
-  course's order. A part is marked `catch_up` just if they've begun a later section.
-- An installment has a recap only if the learner's last was 14 days ago or more. Then it opens with
-  one, if they've had any part and their last wasn't just a recap.
-- The finishing date that's worked out comes true: a learner who takes every ride ends on that day,
-  if neither the course nor their commute changes. That their enrollment shows them this date is
-  only tested. (13)
+These are proved of today's GET routes, if each passes on the real caller (src/privacy.stet):
+- Only the editor and authors see drafts or look up a section, and only the editor sees previews and
+  the list of learners. A learner can always read their own installments, and nobody else's. (7, 9)
+- Apart from those replies and the caller's own lists, no reply depends on a published text, an
+  invitation, or someone else's enrollment or installment, nor on a draft or a note unless the
+  caller writes for its course. An installment only has notes on its own parts. (2, 7, 15)
 
-Proved of today's routes for publishing (src/impact.stet and src/publishing.stet):
-- A preview lists everyone taking the course to whom the draft would give a catch-up, and everyone
-  whose finishing date it would move, with both dates. It lists nobody else. A move gives a catch-up
-  if a part that would have come as `new` would now come as `catch_up`. (6)
-- The editor publishes what her preview showed. It's proved that publishing succeeds just with the
-  `confirmation` that a preview would have at that moment, and does what that preview would show.
-  It's only tested that the confirmation changes when the draft or the preview's lists do. (10)
-- A draft's key, prerequisites, stopping points, reading times, texts, note and catch-up are
-  published as they were written, and no other part or catch-up comes with it. A new section's
-  place, a title and summaries are only tested.
-- A correction with `written_from` leaves alone every part and catch-up that's newer than that
-  edition, and the title of a section that has such a part. (15)
-- A publication withdraws all of the corrected part's earlier catch-ups if its draft says to, and no
-  others. (5, 16)
-- A move puts its section just ahead of the one that it names, or else last. The others keep their
-  order, and no section or catch-up is changed, added or lost. No section ends up ahead of one of
-  its prerequisites. (2, 5)
+Everything else is only tested. That includes the following:
+- The tests check that the routes show the right texts, dates and refusals, what a recap has, which
+  notes are attached, and a new section's place, title and summaries. src/model_comparison.tests
+  compares most of this with a plain model, over drawn histories.
+- They check which drafts and timetables are refused, that a day's rides are each counted once, and
+  what time zones and summer time do.
+- They check that a confirmation changes when its draft or its lists do, that an outsider has no
+  other way to outdate it, and what a correction without `written_from` may replace. (6, 8)
+- They check that sign-up needs the join code, that those who may join a course are let in, and that
+  a write in another course spoils no retry. (8, 12, 14)
+- They check that writes, a member's own lists and any new route give nothing away, and that nobody
+  sees a note from before they had the part. How long a reply takes isn't checked. (7, 15)
+- They check the quotas, retries, races, crashes and disk faults, and that no request panics.
 
-Proved of today's GET routes, trusting each handler to pass on the real caller (src/privacy.stet):
-- Only the editor gets a preview or the list of learners, and only the editor and authors get a
-  draft or look up a section's text. They can read any of their course's drafts, and a learner any
-  of their own installments, even after leaving or being removed. (9)
-- No reply or refusal depends on a draft of a course that the caller doesn't write for, or on
-  someone else's installment. Someone else's enrollment affects only an editor's previews and list
-  of learners, and an invitation affects only that list. (7)
-- The caller's own lists of drafts, installments and enrollments are an exception. There it's proved
-  that each item is one of theirs, and only tested that the list gives nothing else away.
-- A part's published text or summary shows only in a section that the editor or an author looks up,
-  and in an installment that the caller was given. That those two show the right texts is only
-  tested. (2)
-- Except for a course's writers, no reply or refusal depends on a stored note or catch-up text,
-  apart from the caller's own installments and their list. An installment only has notes on its own
-  parts. That those are newer than its text of the part, and that nothing else in it or in the list
-  gives one away, is only tested. (18)
+## Limits
 
-Only tested:
-- What's in a recap, and that two installments running are never just recaps. Also the `upcoming`
-  rides, what a change of commute keeps, which installment is shown when there's no new one, and the
-  corrections that a reply attaches. The server is compared with a plain model for these, over drawn
-  insertions, prerequisites, corrections, withdrawals, moves, start dates, time zones, ride days,
-  timetables, absences, and leaving or being removed and joining again.
-- That no route makes an account without the join code, over drawn guesses (src/join_code.tests). (14)
-- Which timetables are refused, and what happens to rides when summer time begins or ends
-  (src/rides.tests and src/wall_clock.tests).
-- That those who may join are let in, what inviting and removing do, and who is on the editor's
-  list. These are compared with a small model too, over drawn histories (src/admission.tests).
-- That a correction without `written_from` replaces nothing that has changed since its draft was
-  saved, and that a section shows the edition that its texts are from.
-- Which drafts, including moves, can be previewed and published, and which are refused.
-- That a move attaches nothing to an installment, and leaves a correction's draft publishable
-  (src/moves.tests).
-- That the route saves and sends the installment that was packed, and refuses with the right code.
-- That the replies to writes give nothing away, and nor does a route that's added later
-  (src/privacy.tests). How long a reply takes isn't checked.
-- That no route, including one that's added later, shows a note or a catch-up to someone who hadn't
-  had its part, over drawn histories (src/leaks.tests and src/privacy.tests). (18)
-- That no write in another course changes what a retry gets (src/repeats.tests). (17)
-- Quotas, repeated writes, races, crashes and disk faults.
+These are the quotas:
+- A member edits at most 10 courses, and joins at most 100, counting those that they've left.
+- A course has at most 1,000 learners, 1,000 invitations, 100 authors, 500 sections, 2,000 parts,
+  and 1,000 corrections' catch-ups that aren't withdrawn.
+- A course publishes at most 10 MB in all. Corrections count, even if their catch-ups are withdrawn,
+  and nothing frees any. So a full course can't be corrected, though it can still have a move.
+- A course has at most 500 drafts, of 10 MB together. Each has at most 1 MB, 100 parts and 50
+  prerequisites. A text has at most 100,000 bytes, a summary or a note 1,000 characters, and a title
+  200.
+- A reading time or a ride is 1 to 1,440 whole minutes, and a start date is before the year 9000. A
+  timetable has 1 to 28 entries, with at most four rides on a day, each at its own time.
+- A page of a list has 50 items, unless `limit` asks for 1 to 200.
 
-slow/largest.py fills a course to its quotas on the built program. With 1,000 learners and 2,000
-parts, a preview or a publication took about 0.15 s, and up to 0.5 s with the slowest timetables.
+An operator should know these:
+- **Whoever can sign up can fill the server.** Nothing limits the number of accounts, and each may
+  store 200 MB. Once memory or the disk is full, everyone's writes get 507, even a request for an
+  installment. No route lets you remove such a member or their drafts.
+- Wrong guesses at the join code aren't limited, so choose one that's hard to guess.
+- No route deletes a course or an account, changes a password or hands a course on. If an editor
+  loses her password, nobody can publish in her course.
+- If the server's clock is ahead when a learner collects, they get nothing new until that date has
+  really come, and no route resets that.
+- The time zones' rules are built in, so it takes a new build to follow a change of law.
+- Only one server can use a data folder. It starts with what's left of a truncated data file, and
+  logs that. An older build may refuse a newer one's data, so going back takes a backup.
+- Working out a publication may take 1 s of CPU time. With 1,000 learners and 2,000 parts, it takes
+  about 0.15 s, or 0.5 s with the slowest timetables. slow/largest.py measures that.
+
+An editor should know these:
+- **A name proves nothing.** Anyone can sign up as `sam@example.com`, which is then a name like any
+  other, or as `аnn` with a Cyrillic first letter. So before you invite a name or make it an author,
+  ask its owner whether the account is theirs.
+- A stranger with many accounts can take all of an open course's places, and you can only remove
+  them one at a time. Even someone who is invited then gets 409 `too_many_learners`.
+- A preview can be outdated while you read it, by a listed learner who misses a ride or by anyone
+  who joins. In an open course, a stranger can do that again and again.
+- A correction without `written_from` can undo one that was published after its author read the text
+  and before they saved. If two writers save the same draft, the second silently replaces the first.
+- A published section can't be removed, and its stopping points and prerequisites are fixed. So a
+  prerequisite that's listed by mistake fixes two sections' order for good. To give a section new
+  groundwork, insert another before it.
+
+A learner should know these:
+- A recap can use up the only ride that would hold a long part, which then comes on a shorter one.
+- A part that's waiting for a longer ride goes on waiting until you take one, or change your
+  timetable.
+- If you collect in the morning and then drop that ride from your timetable, the evening's ride
+  takes its number, and so gets nothing new that day.
