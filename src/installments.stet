@@ -5,13 +5,14 @@ import error
 import json { Json }
 import time { Date }
 import server/http { Request, Response, SignedIn }
+import server/store
 import server/verbs { Verbs }
 import ./commute { RideId, RideNumber }
 import ./outline { Edition, Outline, PartId }
 import ./packing { Kind, Piece }
 import ./paging { Listing, Wanted }
 import ./rules
-import ./state { Installment, State, TextKey, database, text_key }
+import ./state { Correction, Installment, State, TextKey, database, text_key }
 
 pub fn add_routes(edit router: http.Router<Text>) {
   router.read("GET /courses/:course/installments", list)
@@ -57,9 +58,7 @@ fn show(
 pub fn installment_for(state: State, member: Str, course: Str, ride: RideId) -> InstallmentView {
   claim succeeds == (state.installments.row((member, course, ride)) is not none)
   claim if succeeds and state.installments.row((member, course, ride)) is some(own) {
-    every entry in result.corrections {
-      any piece in own.pieces { are_notes_on(state, course, piece.part, entry.notes) }
-    }
+    are_on_own_parts(state, course, own, result.corrections)
   }
 
   view(state, course, ride, error.found(state.installments.get((member, course, ride))))

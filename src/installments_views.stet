@@ -34,10 +34,20 @@ pub data InstallmentView is Json {
 pub data InstallmentLine is Json { date: Date, ride: RideNumber, minutes: Int, corrections: Int }
 
 fn view(state: State, course: Str, ride: RideId, installment: Installment) -> InstallmentView {
+  claim are_on_own_parts(state, course, installment, result.corrections)
+
   outline = state.outline(course)
   items = installment.pieces.map(piece => item_view(state, course, outline, installment, piece))
-  corrections = attached_to(state, course, installment)
-    .map(attached => correction_view(state, course, outline, attached))
+  var corrections = List<CorrectionView>()
+  for_each_attached(state, course, installment, (part, newer) => {
+    invariant are_on_own_parts(state, course, installment, corrections)
+
+    prove any piece in installment.pieces { piece.part == part }
+    attached = newer.values()
+    if not attached.is_empty() {
+      corrections.push(correction_view(state, course, outline, part, attached))
+    }
+  })
 
   InstallmentView {
     date: ride.date,
@@ -50,31 +60,28 @@ fn view(state: State, course: Str, ride: RideId, installment: Installment) -> In
 
 fn line(state: State, member: Str, course: Str, ride: RideId) -> InstallmentLine {
   installment = state.installments.get((member, course, ride)) else panic("it was just listed")
+  var count = 0
+  for_each_attached(state, course, installment, (_, newer) => count += newer.count())
   InstallmentLine {
     date: ride.date,
     ride: ride.number,
     minutes: installment.minutes(),
-    corrections: attached_to(state, course, installment).sum(attached => attached.count),
+    corrections: count,
   }
 }
 
-// The notes on one part that are attached to an installment: the `count` that came after the
-// edition `since`. They aren't copied here, since a list only counts them.
-data Attached { part: PartId, since: Edition, count: Size }
-
-// A part has a note attached for each correction that's newer than its oldest text here.
-fn attached_to(state: State, course: Str, installment: Installment) -> List<Attached> {
-  claim every attached in result {
-    any piece in installment.pieces { piece.part == attached.part }
+// Calls `f` with each part that the installment shows, and the corrections to it that are attached.
+// Those are the ones that are newer than its oldest text here. They're left unread, so that a list
+// can count them without copying any.
+inline fn for_each_attached(
+  state: State,
+  course: Str,
+  installment: Installment,
+  f: fn(PartId, take store.Iter<TextKey, Correction>),
+) {
+  for part, oldest in installment.oldest_texts() {
+    f(part, state.corrections_to(course, part, oldest))
   }
-
-  var found = List<Attached>()
-  for part, since in installment.oldest_texts() {
-    count = state.corrections_to(course, part, since).count()
-    if count > 0 { found.push(Attached { part, since, count }) }
-  }
-
-  found
 }
 
 fn item_view(
@@ -107,17 +114,11 @@ fn correction_view(
   state: State,
   course: Str,
   outline: Outline,
-  attached: Attached,
+  part: PartId,
+  corrections: [Correction],
 ) -> CorrectionView {
-  claim are_notes_on(state, course, attached.part, result.notes)
-
-  Attached { part, since, .. } = attached
-  corrections = state.corrections_to(course, part, since).values()
-  prove every it in corrections {
-    any key: TextKey {
-      is_key_for_part(key, course, part) and state.corrections.row(key) == some(it)
-    }
-  }
+  proved require are_corrections_to(state, course, part, corrections)
+  claim are_notes_on(state, course, part, result.notes)
 
   section = outline.section_of(part)
   CorrectionView {

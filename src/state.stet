@@ -69,6 +69,10 @@ pub data Installment { pieces: List<Piece>, titles: Map<Edition, Text> }
 // Each part that it shows, in the order that they first appear, with the edition of its oldest text
 // here. That isn't always the first, since a recap may be newer than the catch-up that follows it.
 pub fn Installment.oldest_texts(self) -> Map<PartId, Edition> {
+  claim every part, _ in result {
+    any piece in @pieces { piece.part == part }
+  }
+
   var oldest = Map<PartId, Edition>()
   for piece in @pieces {
     oldest[piece.part] = min(piece.edition, oldest.get(piece.part) else piece.edition)
