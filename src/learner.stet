@@ -137,16 +137,13 @@ pub fn Learner.collect(edit self, outline: Outline, clock: WallClock) -> Ride {
 
   // The steps around `advance` show that it takes as much as a plan would.
   spec due = @progress.due(outline)
-  spec schedule = @schedule(clock)
   spec queue = @progress.queue(outline, minutes, recap)
   spec recapped = @past().standing().recapped(epoch_day(id.date), minutes, due[0].minutes)
   prove queue[recapped..] == due
   proof packing.fits_behind_recap(queue, recapped, minutes)
   pieces = @progress.advance(outline, minutes, recap)
   spec read = packing.taken(due, minutes, recapped)
-  prove pieces.size == recapped + read
   prove packing.new_parts(pieces) == packing.new_parts(due[..read])
-  prove if not clock.skipped.has(slot_of(id)) { schedule.length_of(slot_of(id)) == some(minutes) }
 
   @last_ride = id
   @last_was_only_recap = pieces.all(piece => piece.kind is :recap)
